@@ -1,0 +1,117 @@
+// The table of yearly figures: a CSV with a row for each town and year, and a column for each
+// measure.
+import csv
+import unicode
+import ./exact { Exact }
+import ./mistake { Mistake }
+import ./names
+
+pub type Year = Int where 1000 <= it <= 9999
+
+// A figure, with the line of the table that it came from.
+pub data Figure { value: Exact, line: Int }
+
+// One town's figures for one measure, by year. A missing year has no entry.
+pub type Series = Map<Int, Figure>
+
+pub data Town { name: Text, key: Text, series: Map<Text, Series> }
+
+pub data Table { towns: List<Town>, years: Set<Year> }
+
+// How statistics offices mark a figure that's unknown or withheld. None of them is read as zero.
+const missing_markers: List<Text> = ["", "-", "..", ":", "*", "x", "na", "n/a", "[x]", "[c]", "[z]"]
+
+pub fn read_year(text: Str) -> Year? { Year.of(try text.parse_digits(10)) }
+
+// A count that's withheld for being small, such as <5, is missing too.
+fn is_missing(cell: Str) -> Bool {
+  missing_markers.has(cell.lower_ascii())
+    or (cell.strip_prefix("<") is some(limit) and exact.read(limit.trim()) is not none)
+}
+
+fn find_column(header: [Text], key: Str, line: Int) -> Size {
+  keys = header.map(name => names.column_key(name))
+  if keys.count(other => other == key) > 1 {
+    fail Mistake { line, message: "more than one column is named {key}" }
+  }
+
+  keys.find_where(other => other == key)
+    else fail Mistake { line, message: "no column is named {key}, only {keys.join(", ")}" }
+}
+
+fn next_row(edit reader: csv.Reader) -> Bool {
+  reader.next() catch e { fail Mistake { line: e.line, message: "{e.kind.message()}" } }
+}
+
+// A table as it's being read, with what's needed to notice a repeated town or row.
+type Builder {
+  towns: Map<Text, Town> = Map(),
+  row_lines: Map<(Text, Year), Int> = Map(),
+  years: Set<Year> = Set(),
+}
+
+// Returns the key of the row's town.
+fn Builder.add_row(edit self, name: Str, year: Year, measures: [Text], line: Int) -> Text {
+  key = names.town_key(name)
+  if key.is_empty() or name.chars.any(char => char.is_unsafe_to_print()) {
+    fail Mistake { line, message: "the town's name is blank or can't be printed" }
+  }
+
+  // Two spellings would split one town's years in two, and give the halves the same file.
+  known = @towns.get_or_insert_by(key, () => Town {
+    name,
+    key,
+    series: Map.of(measures, measure => (measure, Series())),
+  }).name
+
+  if known != name {
+    fail Mistake { line, message: "\"{name}\" is too like \"{known}\" to be another town" }
+  }
+
+  if @row_lines.get((key, year)) is some(first) {
+    fail Mistake { line, message: "{name} already has a row for {year}, on line {first}" }
+  }
+
+  @row_lines[(key, year)] = line
+  @years.add(year)
+  key
+}
+
+fn Builder.add_cell(edit self, key: Str, measure: Str, year: Year, cell: Str, line: Int) {
+  if is_missing(cell) { return }
+  value = exact.read(cell)
+    else fail Mistake { line, message: "\"{cell}\" under {measure} isn't a number" }
+  edit town = @towns.get(key) else panic("the row's town was added")
+  edit series = town.series.get(measure) else panic("a town has a series for each measure")
+  series[year] = Figure { value, line }
+}
+
+// Reads only the columns in `measures`, so the others may hold anything, such as area codes.
+pub fn read(text: Str, measures: [Text]) -> Table {
+  var reader = csv.reader(text, ',')
+  if not next_row(edit reader) { fail Mistake { line: 1, message: "the table is empty" } }
+  header = copy reader.row
+  town_column = find_column(header, "town", reader.line)
+  year_column = find_column(header, "year", reader.line)
+  columns = measures.map(measure => find_column(header, measure, reader.line))
+
+  var builder = Builder {}
+  while next_row(edit reader) {
+    line = reader.line
+    cells = reader.row.map(cell => unicode.trim(cell))
+    if cells.all(cell => cell.is_empty()) { continue }
+    if cells.size != header.size {
+      fail Mistake { line, message: "expected {header.size} cells, but found {cells.size}" }
+    }
+
+    year = read_year(cells[year_column])
+      else fail Mistake { line, message: "\"{cells[year_column]}\" isn't a year such as 2025" }
+    key = builder.add_row(cells[town_column], year, measures, line)
+    for at, measure in measures {
+      builder.add_cell(key, measure, year, cells[columns[at]], line)
+    }
+  }
+
+  if builder.towns.is_empty() { fail Mistake { line: 1, message: "the table has no towns" } }
+  Table { towns: builder.towns.values(), years: builder.years }
+}

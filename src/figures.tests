@@ -1,0 +1,48 @@
+fn thefts(table: Table, town: Size, year: Year) -> Text? {
+  series = try table.towns[town].series.get("thefts")
+  series.get(year).map(figure => "{figure.value.working()} on line {figure.line}")
+}
+
+fn complaint(text: Str) -> Text {
+  _ = read(text, ["thefts"]) catch e { return "{e.line}: {e.message}" }
+  "none"
+}
+
+test "reads rows in any order, and only the columns that are wanted" {
+  table = read(
+    "\u{feff}Year,Code,Town, Thefts\r\n2025,E1,Ash,\"1,200\"\r\n2025,E2,Bray,0\r\n,,,\r\n2023,E1, Ash ,7.5",
+    ["thefts"],
+  )
+  expect table.towns.map(town => town.name) == ["Ash", "Bray"]
+  expect table.years == Set.of([2023, 2025])
+  expect thefts(table, 0, 2025) == "1,200 on line 2"
+  expect thefts(table, 0, 2024) is none
+  expect thefts(table, 0, 2023) == "7.5 on line 5"
+  expect thefts(table, 1, 2025) == "0 on line 3"
+}
+
+test "an unknown or withheld figure is missing, and not zero" {
+  cell = each("", " ", "-", "..", "N/A", "[c]", "<5")
+  expect thefts(read("town,year,thefts\nAsh,2025,{cell}", ["thefts"]), 0, 2025) is none
+}
+
+test "a header's mistakes" {
+  expect complaint("") == "1: the table is empty"
+  expect complaint("town,year,thefts\n") == "1: the table has no towns"
+  expect complaint("town,year,Car thefts")
+    == "1: no column is named thefts, only town, year, car_thefts"
+  expect complaint("town,year,thefts,Thefts") == "1: more than one column is named thefts"
+}
+
+test "a row's mistakes" {
+  start = "town,year,thefts\nSt Ives,2025,1\n"
+  expect complaint(start + "Ash,2025,1,200") == "3: expected 3 cells, but found 4"
+  expect complaint(start + "Ash,2024/25,1") == "3: \"2024/25\" isn't a year such as 2025"
+  expect complaint(start + "Ash,2025,1O") == "3: \"1O\" under thefts isn't a number"
+  expect complaint(start + "..,2025,1") == "3: the town's name is blank or can't be printed"
+  expect complaint(start + "\"A\nB\",2025,1") == "3: the town's name is blank or can't be printed"
+  expect complaint(start + "St Ives,2025,") == "3: St Ives already has a row for 2025, on line 2"
+  expect complaint(start + "St. Ives,2024,1")
+    == "3: \"St. Ives\" is too like \"St Ives\" to be another town"
+  expect complaint(start + "\"Ash,2025,1").starts_with("3: ")
+}

@@ -1,0 +1,22 @@
+// Names as people type them, reduced to a form that can be compared or used in a file's name.
+import unicode
+
+fn is_separator(char: Char) -> Bool {
+  char.is_space() or char.is_unsafe_to_print() or unicode.is_punctuation_or_symbol(char)
+}
+
+fn words(name: Str) -> List<Text> {
+  key = unicode.name_key(name)
+  unicode.split_where(key, is_separator).filter(word => not word.is_empty()).map(word => Text(word))
+}
+
+// The name by which a story refers to a column: "Cycle thefts" is cycle_thefts.
+pub fn column_key(name: Str) -> Text { words(name).join("_") }
+
+// The name of a town's files: "St. Ives" is st-ives.
+pub fn town_key(name: Str) -> Text { words(name).join("-") }
+
+expect column_key(" Cycle thefts (%) ") == "cycle_thefts"
+expect column_key("cycle_thefts") == "cycle_thefts"
+expect town_key("St. Ives") == "st-ives"
+expect town_key("../Ynys Mo\u{302}n") == "ynys-môn"
