@@ -1,0 +1,84 @@
+fn cut(article: Str) -> Text { split(article).map(sentence => sentence.text).join("|") }
+
+// Drops each sentence that has an X.
+fn without_x(article: Str) -> Text {
+  all = split(article)
+  join(all, all.map(sentence => if sentence.text.has('X') { none } else { some(sentence.text) }))
+}
+
+test "cuts at the end of each sentence" {
+  expect cut("One. Two?  Three!\nFour\nwraps.") == "One.|Two?|Three!|Four\nwraps."
+  expect cut("Headline\r\n\r\nSee example.com. Then 2019. Go")
+    == "Headline|See example.com.|Then 2019.|Go"
+  expect cut(" \n") == ""
+}
+
+test "a mark is part of its sentence, whatever is in it" {
+  expect cut(`It was 4.5. {town}'s {figure a | No. Yes}. End.`)
+    == `It was 4.5.|{town}'s {figure a | No. Yes}.|End.`
+}
+
+test "doesn't cut a sentence in two" {
+  sentence = each(
+    "Det. Insp. Rao of St. Albans said so.",
+    "J. R. Lee told the U.S. Census on Jan. 5.",
+    "Ask (Dr.\nRao) about it.",
+    "It rose 5 pc. in all.",
+    "Bgdr.\u{a0}Rao left.",
+    "She said: \"It rose. We know.\"",
+    "“It rose. We know,” she said.",
+    "\"Why?\" Cllr Rao asked.",
+    "It rose (we checked. Twice) again.",
+    "It rose\n- Rao says - again.",
+    "1. It rose.",
+  )
+  expect cut("Before. {sentence} After.") == "Before.|{sentence}|After."
+}
+
+test "an abbreviation ends a sentence at the end of a line" {
+  expect cut("It led the U.S.\nThen it fell.") == "It led the U.S.|Then it fell."
+}
+
+test "an open quotation ends with its paragraph, and inches don't open one" {
+  expect cut("\"One. Two.\n\nA 5\" pipe. Three.") == "\"One. Two.|A 5\" pipe.|Three."
+}
+
+test "headings and items are sentences" {
+  expect cut("# Title\nFacts:\n- one\n- two\n  more. Three")
+    == "Title|Facts:|one|two\n  more.|Three"
+}
+
+test "a sentence knows its line" {
+  expect split("\nOne \{a\nb}. Two.\n\nThree.").map(sentence => sentence.line) == [2, 3, 5]
+}
+
+test "a stray brace is a mistake" {
+  expect split("Fine.\nA \{town and \{year}.") fails Mistake { line: 2, .. }
+  expect split("A town}.") fails Mistake { line: 1, .. }
+}
+
+test "a drop leaves the layout around it as it was" {
+  expect without_x("Aa. Xx. Bb.") == "Aa. Bb.\n"
+  expect without_x("Xx. Aa. Xx.\n\nXx.\n\nXx. Bb.") == "Aa.\n\nBb.\n"
+  expect without_x("Aa:\n\n- Xx\n- Xx. Bb\n- Xx\n\nCc.") == "Aa:\n\n- Bb\n\nCc.\n"
+  expect without_x("Aa:\n- Xx.\n  Bb.") == "Aa:\n- Bb.\n"
+  expect without_x("Aa.\n\n# Xx\nBb.") == "Aa.\n\nBb.\n"
+  expect without_x("Xx.") == ""
+}
+
+table Token | text: Str {
+  word      | "Word"
+  stop      | "."
+  space     | " "
+  newline   | "\n"
+  quote     | "\""
+  bracket   | "("
+  bullet    | "-"
+  hash      | "#"
+  mark      | `{a. B}`
+}
+
+test "with nothing dropped, the article is unchanged" (tokens: List<Token>) {
+  article = tokens.map(token => token.text).join("").trim()
+  expect without_x(article) == if article.is_empty() { "" } else { article + "\n" }
+}
