@@ -1,0 +1,43 @@
+// The desk's article: sentences with marks in them, before any town's figures are filled in.
+import ./marks { Mark }
+import ./mistake { Mistake }
+import ./sentences { Sentence }
+
+pub type Piece = text(Text) | mark(written: Text, mark: Mark)
+
+pub data Template { sentence: Sentence, pieces: List<Piece> }
+
+pub data Article { templates: List<Template> }
+
+fn pieces_of(sentence: Sentence) -> List<Piece> {
+  var pieces = List<Piece>(), rest: Str = sentence.text
+  loop {
+    (before, opened) = rest.cut('{')
+    if not before.is_empty() { pieces.push(:text(before)) }
+    inside = opened else return pieces
+    (request, some(after)) = inside.cut('}') else panic("a sentence's braces are in pairs")
+    written = "\{{request.words().list().join(" ")}}"
+    mark = marks.read(request) else {
+      line = sentence.line + sentence.text[..sentence.text.size - inside.size].count("\n")
+      fail Mistake { line, message: "can't read {written}: {marks.advice(request)}" }
+    }
+
+    pieces.push(:mark(written, mark))
+    rest = after
+  }
+}
+
+pub fn read(text: Str) -> Article {
+  all = sentences.split(text)
+  if all.is_empty() { fail Mistake { line: 1, message: "the article is empty" } }
+  Article { templates: all.map(sentence => Template { sentence, pieces: pieces_of(sentence) }) }
+}
+
+pub fn Template.marks(self) -> List<Mark> {
+  @pieces.filter_map(piece => if piece is :mark(_, mark) { some(mark) } else { none })
+}
+
+// Every measure that the article names, once each.
+pub fn Article.measures(self) -> List<Text> {
+  Set.of(@templates.flat_map(template => template.marks()).flat_map(mark => mark.measures())).keys()
+}

@@ -1,0 +1,35 @@
+fn complaint(text: Str) -> Text {
+  _ = read(text) catch e { return "{e.line}: {e.message}" }
+  "none"
+}
+
+test "a sentence is text and marks" {
+  expect read(
+    "In \{town}: \{figure  Car_Thefts\nin 2019 | car theft | car thefts}."
+  ).templates[0].pieces
+    == [
+      :text("In "),
+      :mark(`{town}`, :town),
+      :text(": "),
+      :mark(
+        `{figure Car_Thefts in 2019 | car theft | car thefts}`,
+        :figure("car_thefts", :year(2019), marks.Noun { one: "car theft", many: "car thefts" }),
+      ),
+      :text("."),
+    ]
+}
+
+test "lists the measures that it needs" {
+  text = `{year} had {figure a}, {figure b}. {previous year} had {figure a in previous year}.`
+  expect read(text).measures() == ["a", "b"]
+}
+
+test "a mark that can't be read is a mistake, with its line" {
+  expect complaint("One.\nTwo\n\{figure a in 19}.")
+    == `3: can't read {figure a in 19}: write {figure MEASURE [in YEAR] [| SINGULAR | PLURAL]}`
+  expect complaint(`{twon}`).starts_with(`1: can't read {twon}: a mark begins with one of: town, `)
+  expect complaint(each(`{}`, `{town | a | b}`, `{figure a | b}`)).starts_with("1: can't read")
+  expect complaint("\n") == "1: the article is empty"
+}
+
+test "any text is read or refused, without a panic" (text: Text) { _ = complaint(text) }

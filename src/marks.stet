@@ -1,0 +1,74 @@
+// What's written between braces in an article, such as {figure burglaries in 2019}.
+import ./figures { Year }
+import ./names
+
+pub type When = this_year | previous_year | year(Year)
+
+pub data Noun { one: Text, many: Text }
+
+pub type Mark = town | year(When) | figure(measure: Text, when: When, noun: Noun?)
+
+// How each kind of mark is written, for the message about one that can't be read.
+const forms: List<Text> = [
+  "town",
+  "year",
+  "previous year",
+  "figure MEASURE [in YEAR] [| SINGULAR | PLURAL]",
+]
+
+pub fn When.in_story_of(self, story_year: Year) -> Int {
+  match self {
+    :this_year => story_year
+    :previous_year => story_year - 1
+    :year(year) => year
+  }
+}
+
+pub fn Mark.measures(self) -> List<Text> {
+  match self {
+    :town | :year(_) => []
+    :figure(measure, _, _) => [measure]
+  }
+}
+
+fn read_when(words: [Str]) -> When? {
+  match words {
+    ["previous", "year"] => :previous_year
+    [year] => :year(try figures.read_year(year))
+    else => none
+  }
+}
+
+// Reads what follows the first bar in {figure thefts | theft | thefts}.
+fn read_noun(text: Str) -> Noun? {
+  [one, many] = text.split('|').map(form => form.trim()) else return none
+  if one.is_empty() or many.is_empty() { none } else { Noun { one, many } }
+}
+
+// Reads a mark without its braces.
+pub fn read(text: Str) -> Mark? {
+  (request, after_bar) = text.cut('|')
+  words = request.words().list()
+  var noun: Noun? = none
+  if after_bar is some(nouns) {
+    if words is not ["figure", ..] { return none }
+    noun = try read_noun(nouns)
+  }
+
+  match words {
+    ["town"] => :town
+    ["year"] => :year(:this_year)
+    ["previous", "year"] => :year(:previous_year)
+    ["figure", name] => :figure(names.column_key(name), :this_year, noun)
+    ["figure", name, "in", ..] => :figure(names.column_key(name), try read_when(words[3..]), noun)
+    else => none
+  }
+}
+
+// Says what could have been meant by a mark that can't be read.
+pub fn advice(text: Str) -> Text {
+  form = forms.first_where(form => form.words().first() == text.words().first())
+  if form is some(meant) { return "write \{{meant}}" }
+  kinds = forms.map(other => other.cut(' ').0)
+  "a mark begins with one of: {kinds.join(", ")}"
+}
