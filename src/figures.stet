@@ -8,8 +8,8 @@ import ./names
 
 pub type Year = Int where 1000 <= it <= 9999
 
-// A figure, with the line of the table that it came from.
-pub data Figure { value: Exact, line: Int }
+// A figure, with how many decimal places it was written to, and on which line of the table.
+pub data Figure { value: Exact, places: Size, line: Int }
 
 // One town's figures for one measure, by year. A missing year has no entry.
 pub type Series = Map<Int, Figure>
@@ -22,6 +22,10 @@ pub data Table { towns: List<Town>, years: Set<Year> }
 const missing_markers: List<Text> = ["", "-", "..", ":", "*", "x", "na", "n/a", "[x]", "[c]", "[z]"]
 
 pub fn read_year(text: Str) -> Year? { Year.of(try text.parse_digits(10)) }
+
+pub fn Town.series_of(self, measure: Str) -> read Series {
+  @series.get(measure) else panic("the table was read with every measure of the article")
+}
 
 // A count that's withheld for being small, such as <5, is missing too.
 fn is_missing(cell: Str) -> Bool {
@@ -83,7 +87,7 @@ fn Builder.add_cell(edit self, key: Str, measure: Str, year: Year, cell: Str, li
     else fail Mistake { line, message: "\"{cell}\" under {measure} isn't a number" }
   edit town = @towns.get(key) else panic("the row's town was added")
   edit series = town.series.get(measure) else panic("a town has a series for each measure")
-  series[year] = Figure { value, line }
+  series[year] = Figure { value, places: (cell.cut('.').1 else "").size, line }
 }
 
 // Reads only the columns in `measures`, so the others may hold anything, such as area codes.

@@ -1,0 +1,47 @@
+// Puts each mark into words for one town, and writes down the arithmetic behind them.
+import ./figures { Figure, Table, Town, Year }
+import ./marks { Mark, Noun }
+
+// What all of a run's stories are made from.
+pub data Edition { table: Table, year: Year }
+
+pub type Verdict = words(Text) | unsupported(reason: Text)
+
+// A verdict on one mark, with the steps that led to it.
+pub data Finding { verdict: Verdict, working: List<Text> }
+
+type Unsupported { reason: Text }
+
+// Works on one mark. Each method adds its steps to `working`, and fails with Unsupported.
+type Checker { edition: read Edition, town: read Town, working: List<Text> = [] }
+
+fn Checker.note(edit self, step: Str) { @working.push(step) }
+
+fn Checker.look_up(edit self, measure: Str, year: Int) -> Figure {
+  figure = copy @town.series_of(measure).get(year)
+    else fail Unsupported { reason: "there's no figure for {measure} in {year}" }
+  @note("{measure} in {year} = {figure.value.to_fixed(figure.places)} (table line {figure.line})")
+  figure
+}
+
+fn Checker.figure(edit self, measure: Str, year: Int, noun: Noun?) -> Text {
+  figure = @look_up(measure, year)
+  number = figure.value.to_fixed(figure.places)
+  forms = noun else return number
+  "{number} {if number == "1" { forms.one } else { forms.many }}"
+}
+
+fn Checker.words_for(edit self, mark: Mark) -> Text {
+  year = @edition.year
+  match mark {
+    :town => @town.name
+    :year(when) => "{when.in_story_of(year)}"
+    :figure(measure, when, noun) => @figure(measure, when.in_story_of(year), noun)
+  }
+}
+
+pub fn check(mark: Mark, town: Town, edition: Edition) -> Finding {
+  var checker = Checker { edition, town }
+  verdict = Verdict.words(checker.words_for(mark)) catch e { Verdict.unsupported(e.reason) }
+  Finding { verdict, working: checker.working }
+}

@@ -1,0 +1,39 @@
+// What an editor checks the stories against.
+import ./figures { Year }
+import ./story { Filled, Story }
+
+fn on_one_line(text: Str) -> Text { text.words().list().join(" ") }
+
+// A sentence that's kept and takes nothing from the figures leaves nothing to check.
+fn needs_checking(filled: Filled) -> Bool {
+  filled.outcome is :dropped(_)
+    or filled.parts.any(part => part is :mark(_, finding) and not finding.working.is_empty())
+}
+
+fn entry(filled: Filled) -> Text {
+  var text = "Line {filled.sentence.line}: {on_one_line(filled.sentence.text)}\n"
+  text.add(match filled.outcome {
+    :kept(words) => "Printed: {on_one_line(words)}\n"
+    :dropped(_) => "DROPPED\n"
+  })
+
+  for part in filled.parts {
+    :mark(written, finding) = part else continue
+    match finding.verdict {
+      :words(_) if finding.working.is_empty() => {}
+      :words(words) => text.add("  {written} gives \"{words}\"\n")
+      :unsupported(reason) => text.add("  {written} is unsupported: {reason}\n")
+    }
+
+    for step in finding.working { text.add("    {step}\n") }
+  }
+
+  text
+}
+
+pub fn checking_sheet(local: Story, year: Year) -> Text {
+  dropped = local.drop_count()
+  heading = "Checking sheet for {local.town}, {year}\n"
+    + "Sentences: {local.sentences.size - dropped} printed, {dropped} dropped\n"
+  heading + local.sentences.filter(needs_checking).map(filled => "\n" + entry(filled)).join("")
+}

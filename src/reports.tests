@@ -1,0 +1,21 @@
+import ./helpers { first_story, history }
+
+test "the sheet has each sentence that uses a figure, printed or dropped" {
+  text = "In \{town}.\nIt was\n\{figure x}. It's \{figure x} after \{figure x in 2024}."
+  expect checking_sheet(first_story(text, history("- 9")), 2025) == """
+    Checking sheet for Ash, 2025
+    Sentences: 2 printed, 1 dropped
+
+    Line 2: It was \{figure x}.
+    Printed: It was 9.
+      \{figure x} gives "9"
+        x in 2025 = 9 (table line 3)
+
+    Line 3: It's \{figure x} after \{figure x in 2024}.
+    DROPPED
+      \{figure x} gives "9"
+        x in 2025 = 9 (table line 3)
+      \{figure x in 2024} is unsupported: there's no figure for x in 2024
+
+    """
+}

@@ -1,0 +1,68 @@
+// One town's version of the article.
+import ./article { Article, Template }
+import ./figures { Town }
+import ./phrases { Edition, Finding }
+import ./sentences { Sentence }
+
+pub type Part = text(Text) | mark(written: Text, finding: Finding)
+
+// Why this part can't be printed, or none if it can.
+fn Part.objection(self) -> Text? {
+  match self {
+    :mark(written, Finding { verdict: :unsupported(reason), .. }) => "{written}: {reason}"
+    else => none
+  }
+}
+
+fn Part.words(self) -> Str {
+  match self {
+    :text(text) | :mark(_, Finding { verdict: :words(text), .. }) => text
+    else => panic("a sentence with an unsupported mark is never printed")
+  }
+}
+
+pub type Outcome = kept(Text) | dropped(reasons: List<Text>)
+
+pub data Filled { sentence: Sentence, parts: List<Part>, outcome: Outcome }
+
+pub data Story { town: Text, key: Text, sentences: List<Filled> }
+
+spec fn is_unsupported(part: Part) -> Bool {
+  part is :mark(_, Finding { verdict: :unsupported(_), .. })
+}
+
+fn outcome_of(parts: [Part]) -> Outcome {
+  // One unsupported mark drops the whole sentence, nothing else does, and a drop has a reason.
+  claim (result is :dropped(_)) == any part in parts { is_unsupported(part) }
+  claim if result is :dropped(reasons) { reasons.size > 0 }
+
+  reasons = parts.filter_map(part => part.objection())
+  if reasons.is_empty() {
+    :kept(parts.map(part => part.words()).join(""))
+  } else {
+    :dropped(reasons)
+  }
+}
+
+fn fill(template: Template, town: Town, edition: Edition) -> Filled {
+  parts = template.pieces.map(piece => match piece {
+    :text(text) => Part.text(text)
+    :mark(written, mark) => Part.mark(written, phrases.check(mark, town, edition))
+  })
+
+  Filled { sentence: template.sentence, outcome: outcome_of(parts), parts }
+}
+
+pub fn write(source: Article, town: Town, edition: Edition) -> Story {
+  filled = source.templates.map(template => fill(template, town, edition))
+  Story { town: town.name, key: town.key, sentences: filled }
+}
+
+pub fn Story.text(self) -> Text {
+  sentences.join(
+    @sentences.map(filled => filled.sentence),
+    @sentences.map(filled => if filled.outcome is :kept(text) { some(text) } else { none }),
+  )
+}
+
+pub fn Story.drop_count(self) -> Int { @sentences.count(filled => filled.outcome is :dropped(_)) }

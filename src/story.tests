@@ -1,0 +1,20 @@
+import ./helpers { first_story, history }
+
+test "fills in the town, the years and the figures as the table has them" {
+  text = `{town} had {figure x} in {year}, {figure x in previous year} in {previous year}.`
+  expect first_story(text, history("2.50 12000")).text()
+    == "Ash had 12,000 in 2025, 2.50 in 2024.\n"
+}
+
+test "a noun agrees with its figure" {
+  text = `{figure x in 2023|theft|thefts}, {figure x in 2024|theft|thefts}, {figure x|theft|thefts}`
+  expect first_story(text, history("0 1 2")).text() == "0 thefts, 1 theft, 2 thefts\n"
+}
+
+test "a sentence with a missing figure is dropped whole, and its neighbors stay" {
+  text = `First. It was {figure x}, against {figure x in 2024}. It was {figure x in 2023}.`
+  local = first_story(text, history("7 - 9"))
+  expect local.text() == "First. It was 7.\n"
+  expect local.sentences[1].outcome
+    == :dropped([`{figure x in 2024}: there's no figure for x in 2024`])
+}
