@@ -4,6 +4,7 @@ import io
 import system
 import ./article
 import ./figures { Year }
+import ./folder
 import ./mistake { Mistake }
 import ./names
 import ./phrases { Edition }
@@ -14,12 +15,18 @@ import ./story
 data Options {
   article: cli.File,
   figures: cli.File,
-  town: Text,   // print this town's story and sheet
-  year: Year?,  // the year to write about, if not the table's latest
-}
+  out: cli.File?,  // write every town's story and sheet in this folder
+  replace: Bool,   // let --out replace an earlier run's folder
+  town: Text?,     // print just this town's story and sheet
+  year: Year?,     // the year to write about, if not the table's latest
+} where (out is none) != (town is none), "give either --out or --town"
 
 Options is cli.Cli {
-  article as "ARTICLE", figures as "FIGURES", town as "--town NAME", year as "--year YEAR"
+  article as "ARTICLE",
+  figures as "FIGURES",
+  out as "--out FOLDER",
+  town as "--town NAME",
+  year as "--year YEAR"
 }
 
 // Why a run stopped, with its exit code and the message for the user.
@@ -59,11 +66,43 @@ fn preview(name: Str, source: article.Article, edition: Edition) {
   print("{local.text()}\n----\n{reports.checking_sheet(local, edition.year)}")
 }
 
+fn publish(out: cli.File, replace: Bool, source: article.Article, edition: Edition) {
+  stranger = folder.find_stranger(out.path()) catch e {
+    fail Stop { code: cannot_start, message: "{e}" }
+  }
+
+  if stranger is some(name) {
+    fail Stop { code: cannot_start, message: "{out.text()} holds {name}, which no run wrote" }
+  }
+
+  stories = edition.table.towns.map(town => story.write(source, town, edition))
+  files = stories.map(local => folder.TownFiles {
+    key: local.key,
+    story: local.text(),
+    sheet: reports.checking_sheet(local, edition.year),
+  })
+
+  folder.save(out.path(), files, reports.dropped_sentences(stories), replace) catch e {
+    if e.code == "exists" and not replace {
+      fail Stop { code: cannot_start, message: "{out.text()} holds an earlier run: add --replace" }
+    }
+
+    fail Stop { code: cannot_write, message: "can't write {out.text()}: {e.detail()}" }
+  }
+
+  dropped = stories.sum(local => local.drop_count())
+  print("Wrote {stories.size.with_noun("story", "stories")} for {edition.year} in {out.text()}.\n")
+  if dropped > 0 {
+    print("Dropped {dropped.with_noun("sentence", "sentences")}: see {folder.report_name} there.\n")
+  }
+}
+
 fn run(options: Options) {
   source = read_input(options.article, text => article.read(text))
   table = read_input(options.figures, text => figures.read(text, source.measures()))
   edition = Edition { year: story_year(options.year, table.years), table }
-  preview(options.town, source, edition)
+  if options.town is some(name) { preview(name, source, edition) }
+  if options.out is some(out) { publish(out, options.replace, source, edition) }
 }
 
 fn main() -> u8 {

@@ -1,5 +1,7 @@
 // These tests run the real main on a simulated machine.
-import server/scenarios { CommandResult, run_command, write_file }
+import server/scenarios {
+  CommandResult, check_all_or_nothing, check_concurrent, read_file, run_command, write_file,
+}
 
 const table_text = """
   town,year,thefts
@@ -55,6 +57,8 @@ test "a wrong command line exits with 2" with scenarios {
     expect run_command("a.txt f.csv --town Ash") == stops(2, "the table has no town named Ash")
     expect run_command("a.txt f.csv --town Bray --year 2020")
       == stops(2, "the table has no rows for 2020")
+    expect run_command("a.txt f.csv").exit_code == 2
+    expect run_command("a.txt f.csv --town Bray --out o").exit_code == 2
     expect run_command("--help").stdout.contains("usage")
   })
 }
@@ -67,4 +71,63 @@ test "a mistake in a file exits with 1, and gives its line" with scenarios {
     expect run_command("a.txt bad.csv --town Bray")
       == stops(1, "bad.csv:5: \"lots\" under thefts isn't a number")
   })
+}
+
+test "writes every story, every sheet and the report" with scenarios {
+  with_tool(() => {
+    expect run_command("a.txt f.csv --out o") == CommandResult {
+      stdout: "Wrote 2 stories for 2025 in o.\nDropped 1 sentence: see dropped.csv there.\n",
+    }
+
+    expect read_file("o/stories/st-ives.txt") == "In St. Ives. It was 78.\n"
+    expect read_file("o/stories/bray.txt") == "In Bray.\n"
+    expect read_file("o/checks/bray.txt") is some(sheet) and sheet.contains("DROPPED")
+    expect read_file("o/dropped.csv")
+      == "\u{feff}town,line,sentence,reason\r\n"
+        + `"Bray","1","It was {figure thefts}.",`
+        + "\"\{figure thefts}: there's no figure for thefts in 2025\"\r\n"
+  })
+}
+
+test "an earlier run is only replaced on request, and then nothing of it stays" with scenarios {
+  with_tool(() => {
+    expect run_command("a.txt f.csv --out o").exit_code == 0
+    write_file("f.csv", "town,year,thefts\nBray,2025,3")
+    expect run_command("a.txt f.csv --out o") == stops(2, "o holds an earlier run: add --replace")
+    expect read_file("o/stories/bray.txt") == "In Bray.\n"
+    expect run_command("a.txt f.csv --out o --replace")
+      == CommandResult { stdout: "Wrote 1 story for 2025 in o.\n" }
+    expect read_file("o/stories/bray.txt") == "In Bray. It was 3.\n"
+    expect read_file("o/stories/st-ives.txt") is none
+  })
+}
+
+test "other people's files are never replaced" with scenarios {
+  name = each("notes.txt", "stories/bray-edited.txt", "checks/notes.txt")
+  with_tool(() => {
+    expect run_command("a.txt f.csv --out o").exit_code == 0
+    write_file("o/{name}", "mine")
+    expect run_command("a.txt f.csv --out o --replace")
+      == stops(2, "o holds {name}, which no run wrote")
+    expect read_file("o/{name}") == "mine"
+    expect run_command("a.txt f.csv --out f.csv --replace").exit_code == 2
+    expect read_file("f.csv") == table_text
+  })
+}
+
+test "whatever fails, the folder is all of the old run or all of the new" with scenarios {
+  with_tool(() => {
+    expect run_command("a.txt f.csv --out o --year 2024").exit_code == 0
+    check_all_or_nothing("a.txt f.csv --out o --replace")
+  })
+}
+
+test "two runs at once don't mix their files" with scenarios {
+  with_tool(
+    () => check_concurrent(
+      "a.txt f.csv --out o --replace",
+      "a.txt f.csv --out o --replace --year 2024",
+      busy: ["it's busy"],
+    )
+  )
 }

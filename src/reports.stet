@@ -1,4 +1,5 @@
 // What an editor checks the stories against.
+import csv
 import ./figures { Year }
 import ./story { Filled, Story }
 
@@ -36,4 +37,25 @@ pub fn checking_sheet(local: Story, year: Year) -> Text {
   heading = "Checking sheet for {local.town}, {year}\n"
     + "Sentences: {local.sentences.size - dropped} printed, {dropped} dropped\n"
   heading + local.sentences.filter(needs_checking).map(filled => "\n" + entry(filled)).join("")
+}
+
+// A spreadsheet of every dropped sentence, with a row for each reason.
+pub fn dropped_sentences(stories: [Story]) -> Text {
+  var writer = csv.Writer.for_people(',')
+  writer.write_row(["town", "line", "sentence", "reason"])
+  for local in stories {
+    for filled in local.sentences {
+      :dropped(reasons) = filled.outcome else continue
+      for reason in reasons {
+        writer.write_row([
+          local.town,
+          "{filled.sentence.line}",
+          on_one_line(filled.sentence.text),
+          reason,
+        ])
+      }
+    }
+  }
+
+  "\u{feff}{writer.take_text()}"  // Excel needs the mark to read it as UTF-8.
 }
