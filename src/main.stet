@@ -10,15 +10,17 @@ import ./names
 import ./phrases { Edition }
 import ./reports
 import ./story
+import ./style
 
 // Fills an article with each town's figures, and writes a checking sheet for every story.
 data Options {
   article: cli.File,
   figures: cli.File,
-  out: cli.File?,  // write every town's story and sheet in this folder
-  replace: Bool,   // let --out replace an earlier run's folder
-  town: Text?,     // print just this town's story and sheet
-  year: Year?,     // the year to write about, if not the table's latest
+  out: cli.File?,    // write every town's story and sheet in this folder
+  replace: Bool,     // let --out replace an earlier run's folder
+  town: Text?,       // print just this town's story and sheet
+  style: cli.File?,  // the desk's own thresholds and words
+  year: Year?,       // the year to write about, if not the table's latest
 } where (out is none) != (town is none), "give either --out or --town"
 
 Options is cli.Cli {
@@ -26,6 +28,7 @@ Options is cli.Cli {
   figures as "FIGURES",
   out as "--out FOLDER",
   town as "--town NAME",
+  style as "--style FILE",
   year as "--year YEAR"
 }
 
@@ -99,8 +102,14 @@ fn publish(out: cli.File, replace: Bool, source: article.Article, edition: Editi
 
 fn run(options: Options) {
   source = read_input(options.article, text => article.read(text))
+  desk = if options.style is some(file) {
+    read_input(file, text => style.read(text))
+  } else {
+    style.house()
+  }
+
   table = read_input(options.figures, text => figures.read(text, source.measures()))
-  edition = Edition { year: story_year(options.year, table.years), table }
+  edition = Edition { year: story_year(options.year, table.years), table, style: desk }
   if options.town is some(name) { preview(name, source, edition) }
   if options.out is some(out) { publish(out, options.replace, source, edition) }
 }

@@ -51,6 +51,16 @@ test "the year is the table's latest, even for a town whose rows stop earlier" w
   })
 }
 
+test "takes the desk's style from a file" with scenarios {
+  with_tool(() => {
+    write_file("desk", "places of thefts = 1")
+    expect run_command("a.txt f.csv --town st-ives --style desk").stdout.contains("It was 78.0.\n")
+    write_file("desk", "places")
+    expect run_command("a.txt f.csv --town st-ives --style desk")
+      == stops(1, "desk:1: expected SETTING = VALUE")
+  })
+}
+
 test "a wrong command line exits with 2" with scenarios {
   with_tool(() => {
     expect run_command("a.txt x --town Bray") == stops(2, "\"x\": no such file or folder")

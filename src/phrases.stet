@@ -1,9 +1,12 @@
 // Puts each mark into words for one town, and writes down the arithmetic behind them.
+import ./exact
 import ./figures { Figure, Table, Town, Year }
 import ./marks { Mark, Noun }
+import ./style { Style }
+import ./wording
 
 // What all of a run's stories are made from.
-pub data Edition { table: Table, year: Year }
+pub data Edition { table: Table, style: Style, year: Year }
 
 pub type Verdict = words(Text) | unsupported(reason: Text)
 
@@ -24,9 +27,25 @@ fn Checker.look_up(edit self, measure: Str, year: Int) -> Figure {
   figure
 }
 
+// Writes figures as the table has them, or to the desk's decimal places. It adds places where
+// rounding would turn something into nothing, or make two of the figures look the same.
+fn Checker.numbers(edit self, measure: Str, shown: [Figure]) -> List<Text> {
+  wanted = @edition.style.places.get(measure)
+    else return shown.map(figure => figure.value.to_fixed(figure.places))
+  places =
+    wording.places_to_tell_apart(shown.map(figure => figure.value) + [exact.whole(0)], wanted)
+  for figure in shown {
+    if not figure.value.rounded(places).equals(figure.value) {
+      @note("{figure.value.working()} rounds to {figure.value.to_fixed(places)}")
+    }
+  }
+
+  shown.map(figure => figure.value.to_fixed(places))
+}
+
 fn Checker.figure(edit self, measure: Str, year: Int, noun: Noun?) -> Text {
   figure = @look_up(measure, year)
-  number = figure.value.to_fixed(figure.places)
+  number = @numbers(measure, [figure])[0]
   forms = noun else return number
   "{number} {if number == "1" { forms.one } else { forms.many }}"
 }

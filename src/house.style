@@ -1,0 +1,26 @@
+# The thresholds that apply unless the desk's own style file says otherwise.
+
+# A count under this only gets its plain numbers.
+small count = 10
+
+# A change under this has "barely changed".
+steady = 1%
+
+# How far short of a landmark is "nearly", and how far past it is "more than". Each is a proportion
+# of the landmark, so with 10%, a rise of 90% has nearly doubled.
+change nearly = 10%
+change more than = 20%
+
+# Landmarks. "nearly" or "more than" goes in place of {}.
+rise 1/4 = rose by {} a quarter
+rise 1/3 = rose by {} a third
+rise 1/2 = rose by {} half
+rise 100% = {} doubled
+rise 200% = {} tripled
+rise 300% = {} quadrupled
+
+fall 1/4 = fell by {} a quarter
+fall 1/3 = fell by {} a third
+fall 1/2 = {} halved
+fall 2/3 = fell by {} two thirds
+fall 3/4 = fell by {} three quarters

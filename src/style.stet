@@ -1,0 +1,111 @@
+// The desk's thresholds and words. A style file has lines of the form SETTING = VALUE, and what it
+// leaves out comes from house.style.
+import ./exact { Exact }
+import ./landmarks { Landmark, Margins }
+import ./mistake { Mistake }
+import ./names
+
+pub data Style {
+  small_count: Exact = exact.whole(0),
+  small_counts: Map<Text, Exact> = Map(),  // for measures that have their own
+  places: Map<Text, u8> = Map(),
+  steady: Exact = exact.whole(0),
+  change_margins: Margins = Margins { nearly: exact.whole(0), more_than: exact.whole(0) },
+  rises: List<Landmark> = [],
+  falls: List<Landmark> = [],
+}
+
+pub fn Style.small_count_of(self, measure: Str) -> Exact {
+  @small_counts.get(measure) else @small_count
+}
+
+const house_text: [u8] = embed "house.style"
+
+type BadSetting { message: Text }
+
+fn expected(what: Str, found: Str) -> BadSetting {
+  BadSetting { message: "expected {what}, but found \"{found}\"" }
+}
+
+fn read_count(text: Str) -> Exact {
+  count = exact.read(text) else fail expected("a number", text)
+  if count.is_negative() { fail expected("a number that isn't negative", text) }
+  count
+}
+
+fn read_places(text: Str) -> u8 {
+  if text.parse_digits(10) is some(number) and u8.of(number) is some(places) { return places }
+  fail expected("a number of decimal places", text)
+}
+
+fn parse_proportion(text: Str) -> Exact? {
+  if text.strip_suffix("%") is some(percent) {
+    return (try exact.read(percent)).over(exact.whole(100))
+  }
+
+  (top, bottom) = text.cut('/')
+  (try exact.read(top)).over(try exact.read(try bottom))
+}
+
+// A bare number is refused, since 5 could mean 5% or five times.
+fn read_proportion(text: Str) -> Exact {
+  if parse_proportion(text) is some(proportion) and not proportion.is_negative() {
+    return proportion
+  }
+
+  fail expected("a proportion such as 5% or 1/3", text)
+}
+
+fn add_landmark(edit known: List<Landmark>, position: Str, words: Str) {
+  at = read_proportion(position)
+  if not at.is_positive() { fail expected("a landmark above zero", position) }
+  if known.any(other => other.at.equals(at)) {
+    fail BadSetting { message: "there's already a landmark at {position}" }
+  }
+
+  if words.count(`{}`) != 1 or words == `{}` {
+    fail expected(`words with one {} where "nearly" can go`, words)
+  }
+
+  known.push(Landmark { at, words })
+}
+
+fn Style.set(edit self, setting: [Str], value: Str) {
+  match setting {
+    ["small", "count"] => @small_count = read_count(value)
+    ["small", "count", "of", name] => @small_counts[names.column_key(name)] = read_count(value)
+    ["places", "of", name] => @places[names.column_key(name)] = read_places(value)
+    ["steady"] => @steady = read_proportion(value)
+    ["change", "nearly"] => @change_margins.nearly = read_proportion(value)
+    ["change", "more", "than"] => @change_margins.more_than = read_proportion(value)
+    ["rise", at] => add_landmark(edit @rises, at, value)
+    ["fall", at] => add_landmark(edit @falls, at, value)
+    else => fail BadSetting { message: "there's no setting named \"{setting.join(" ")}\"" }
+  }
+}
+
+// If `text` has landmarks of one kind, they take the place of all of that kind in `base`.
+fn read_over(base: Style, text: Str) -> Style {
+  var style = Style { ..base, rises: [], falls: [] }, seen = Set<Text>()
+  for index, raw in text.lines() {
+    line = index + 1
+    if raw.is_blank() or raw.trim().starts_with("#") { continue }
+    (left, some(value)) = raw.cut('=')
+      else fail Mistake { line, message: "expected SETTING = VALUE" }
+    setting = left.words().list()
+    style.set(setting, value.trim()) catch e { fail Mistake { line, message: e.message } }
+    if not seen.add(setting.join(" ")) {
+      fail Mistake { line, message: "\"{left.trim()}\" is set twice" }
+    }
+  }
+
+  if style.rises.is_empty() { style.rises = base.rises }
+  if style.falls.is_empty() { style.falls = base.falls }
+  style
+}
+
+pub fn house() -> Style {
+  read_over(Style {}, house_text.utf8_lossy()) catch e { panic("house.style has a mistake") }
+}
+
+pub fn read(text: Str) -> Style { read_over(house(), text) }

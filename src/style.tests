@@ -1,0 +1,28 @@
+fn complaint(text: Str) -> Text {
+  _ = read(text) catch e { return "{e.line}: {e.message}" }
+  "none"
+}
+
+test "a style file changes only what it names" {
+  style =
+    read("# Ours\n\nsteady = 1/40\nsmall count of Jobless_Rate = 0\r\nrise 900% = rose \{} tenfold")
+  expect style.steady.percent_working() == "2.5%"
+  expect style.small_count_of("jobless_rate").working() == "0"
+  expect style.small_count_of("thefts").working() == "10"
+  expect style.rises.map(landmark => landmark.words) == [`rose {} tenfold`]
+  expect style.falls == house().falls
+}
+
+test "a style file's mistakes" {
+  expect complaint("\nsteady") == "2: expected SETTING = VALUE"
+  expect complaint("stedy = 1%") == `1: there's no setting named "stedy"`
+  expect complaint("steady = 5") == `1: expected a proportion such as 5% or 1/3, but found "5"`
+  expect complaint("steady = {each("-5%", "1/0", "")}").starts_with("1: expected a proportion")
+  expect complaint("steady = 1%\nsteady = 2%") == `2: "steady" is set twice`
+  expect complaint("small count = -1") == `1: expected a number that isn't negative, but found "-1"`
+  expect complaint("places of x = 1.5") == `1: expected a number of decimal places, but found "1.5"`
+  expect complaint(`rise 0% = {} flat`) == `1: expected a landmark above zero, but found "0%"`
+  expect complaint("fall 1/2 = \{} a\nfall 50% = \{} b") == "2: there's already a landmark at 50%"
+  expect complaint("rise 100% = doubled")
+    == `1: expected words with one {} where "nearly" can go, but found "doubled"`
+}
