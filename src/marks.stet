@@ -6,7 +6,11 @@ pub type When = this_year | previous_year | year(Year)
 
 pub data Noun { one: Text, many: Text }
 
-pub type Mark = town | year(When) | figure(measure: Text, when: When, noun: Noun?)
+pub type Mark =
+  | town
+  | year(When)
+  | figure(measure: Text, when: When, noun: Noun?)
+  | change(measure: Text, since: When)
 
 // How each kind of mark is written, for the message about one that can't be read.
 const forms: List<Text> = [
@@ -14,6 +18,7 @@ const forms: List<Text> = [
   "year",
   "previous year",
   "figure MEASURE [in YEAR] [| SINGULAR | PLURAL]",
+  "change MEASURE [since YEAR]",
 ]
 
 pub fn When.in_story_of(self, story_year: Year) -> Int {
@@ -27,7 +32,7 @@ pub fn When.in_story_of(self, story_year: Year) -> Int {
 pub fn Mark.measures(self) -> List<Text> {
   match self {
     :town | :year(_) => []
-    :figure(measure, _, _) => [measure]
+    :figure(measure, _, _) | :change(measure, _) => [measure]
   }
 }
 
@@ -61,6 +66,8 @@ pub fn read(text: Str) -> Mark? {
     ["previous", "year"] => :year(:previous_year)
     ["figure", name] => :figure(names.column_key(name), :this_year, noun)
     ["figure", name, "in", ..] => :figure(names.column_key(name), try read_when(words[3..]), noun)
+    ["change", name] => :change(names.column_key(name), :previous_year)
+    ["change", name, "since", ..] => :change(names.column_key(name), try read_when(words[3..]))
     else => none
   }
 }

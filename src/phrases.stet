@@ -1,5 +1,6 @@
 // Puts each mark into words for one town, and writes down the arithmetic behind them.
-import ./exact
+import ./changes
+import ./exact { Exact }
 import ./figures { Figure, Table, Town, Year }
 import ./marks { Mark, Noun }
 import ./style { Style }
@@ -50,12 +51,62 @@ fn Checker.figure(edit self, measure: Str, year: Int, noun: Noun?) -> Text {
   "{number} {if number == "1" { forms.one } else { forms.many }}"
 }
 
+fn Checker.is_small(edit self, measure: Str, figure: Figure) -> Bool {
+  limit = @edition.style.small_count_of(measure)
+  if not figure.value.abs().is_below(limit) { return false }
+  @note("{figure.value.working()} is a very small count, since it's under {limit.working()}")
+  true
+}
+
+fn Checker.percentage(edit self, proportion: Exact) -> Text {
+  words = wording.percentage(proportion)
+  @note("no landmark is near enough, and {proportion.percent_working()} is written as {words}")
+  words
+}
+
+fn Checker.change(edit self, measure: Str, since: Int) -> Text {
+  year = @edition.year
+  if since >= year { fail Unsupported { reason: "{since} isn't before {year}" } }
+  before = @look_up(measure, since)
+  after = @look_up(measure, year)
+  is_small = @is_small(measure, before) or @is_small(measure, after)
+  desk = @edition.style
+  (from, to) = (before.value.working(), after.value.working())
+  match changes.judge(before.value, after.value, is_small, desk) {
+    :unchanged => {
+      @note("the two are exactly equal")
+      "stayed the same"
+    }
+    :plain(direction, caution) => {
+      @note(caution.explanation)
+      numbers = @numbers(measure, [before, after])
+      "{direction.name} from {numbers[0]} to {numbers[1]}"
+    }
+    :measured(direction, size, scale) => {
+      sign = if direction is :rose { "+" } else { "-" }
+      @note("({to} - {from}) ÷ {from} = {sign}{size.percent_working()}")
+      match scale {
+        :steady => {
+          @note("{size.percent_working()} is under the {desk.steady.percent_working()} for steady")
+          "barely changed"
+        }
+        :landmark(found) => {
+          @note(found.working(size, desk.change_margins))
+          found.words()
+        }
+        :percentage => "{direction.name} by {@percentage(size)}"
+      }
+    }
+  }
+}
+
 fn Checker.words_for(edit self, mark: Mark) -> Text {
   year = @edition.year
   match mark {
     :town => @town.name
     :year(when) => "{when.in_story_of(year)}"
     :figure(measure, when, noun) => @figure(measure, when.in_story_of(year), noun)
+    :change(measure, since) => @change(measure, since.in_story_of(year))
   }
 }
 

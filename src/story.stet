@@ -1,8 +1,10 @@
 // One town's version of the article.
+import unicode
 import ./article { Article, Template }
 import ./figures { Town }
 import ./phrases { Edition, Finding }
 import ./sentences { Sentence }
+import ./wording
 
 pub type Part = text(Text) | mark(written: Text, finding: Finding)
 
@@ -45,10 +47,26 @@ fn outcome_of(parts: [Part]) -> Outcome {
 }
 
 fn fill(template: Template, town: Town, edition: Edition) -> Filled {
-  parts = template.pieces.map(piece => match piece {
-    :text(text) => Part.text(text)
-    :mark(written, mark) => Part.mark(written, phrases.check(mark, town, edition))
-  })
+  var parts = List<Part>(), is_opening = true
+  for piece in template.pieces {
+    match piece {
+      :text(text) => {
+        parts.push(:text(text))
+        if text.chars.any(char => unicode.is_letter(char) or char.is_digit()) { is_opening = false }
+      }
+      :mark(written, mark) => {
+        var finding = phrases.check(mark, town, edition)
+
+        // A town's name stays as the table spells it, as with 's-Hertogenbosch.
+        if is_opening and mark is not :town and finding.verdict is :words(words) {
+          finding.verdict = :words(wording.capitalized(words))
+        }
+
+        parts.push(:mark(written, finding))
+        is_opening = false
+      }
+    }
+  }
 
   Filled { sentence: template.sentence, outcome: outcome_of(parts), parts }
 }

@@ -18,3 +18,9 @@ test "a sentence with a missing figure is dropped whole, and its neighbors stay"
   expect local.sentences[1].outcome
     == :dropped([`{figure x in 2024}: there's no figure for x in 2024`])
 }
+
+test "a phrase that opens a sentence gets a capital, but a town keeps its spelling" {
+  table = "town,year,x\nde Lier,2024,10\nde Lier,2025,20"
+  expect first_story(`{town} {change x}. “{change x}!”`, table).text()
+    == "de Lier doubled. “Doubled!”\n"
+}

@@ -105,7 +105,7 @@ fn read_over(base: Style, text: Str) -> Style {
 }
 
 pub fn house() -> Style {
-  read_over(Style {}, house_text.utf8_lossy()) catch e { panic("house.style has a mistake") }
+  read_over(Style {}, house_text.utf8_lossy()) catch _ { panic("house.style has a mistake") }
 }
 
 pub fn read(text: Str) -> Style { read_over(house(), text) }
