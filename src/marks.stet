@@ -1,6 +1,7 @@
 // What's written between braces in an article, such as {figure burglaries in 2019}.
 import ./figures { Year }
 import ./names
+import ./ranks { End }
 
 pub type When = this_year | previous_year | year(Year)
 
@@ -11,6 +12,8 @@ pub type Mark =
   | year(When)
   | figure(measure: Text, when: When, noun: Noun?)
   | change(measure: Text, since: When)
+  | rank(measure: Text, end: End?)
+  | ranked(measure: Text)  // how many towns have a figure
 
 // How each kind of mark is written, for the message about one that can't be read.
 const forms: List<Text> = [
@@ -19,6 +22,8 @@ const forms: List<Text> = [
   "previous year",
   "figure MEASURE [in YEAR] [| SINGULAR | PLURAL]",
   "change MEASURE [since YEAR]",
+  "rank MEASURE [highest or lowest]",
+  "ranked MEASURE",
 ]
 
 pub fn When.in_story_of(self, story_year: Year) -> Int {
@@ -32,7 +37,7 @@ pub fn When.in_story_of(self, story_year: Year) -> Int {
 pub fn Mark.measures(self) -> List<Text> {
   match self {
     :town | :year(_) => []
-    :figure(measure, _, _) | :change(measure, _) => [measure]
+    :figure(measure, _, _) | :change(measure, _) | :rank(measure, _) | :ranked(measure) => [measure]
   }
 }
 
@@ -68,6 +73,9 @@ pub fn read(text: Str) -> Mark? {
     ["figure", name, "in", ..] => :figure(names.column_key(name), try read_when(words[3..]), noun)
     ["change", name] => :change(names.column_key(name), :previous_year)
     ["change", name, "since", ..] => :change(names.column_key(name), try read_when(words[3..]))
+    ["rank", name] => :rank(names.column_key(name), none)
+    ["rank", name, end] => :rank(names.column_key(name), try End.from_name(end))
+    ["ranked", name] => :ranked(names.column_key(name))
     else => none
   }
 }

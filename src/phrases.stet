@@ -3,6 +3,7 @@ import ./changes
 import ./exact { Exact }
 import ./figures { Figure, Table, Town, Year }
 import ./marks { Mark, Noun }
+import ./ranks { End }
 import ./style { Style }
 import ./wording
 
@@ -17,7 +18,7 @@ pub data Finding { verdict: Verdict, working: List<Text> }
 type Unsupported { reason: Text }
 
 // Works on one mark. Each method adds its steps to `working`, and fails with Unsupported.
-type Checker { edition: read Edition, town: read Town, working: List<Text> = [] }
+type Checker { edition: read Edition, town: read Town, sentence: [Mark], working: List<Text> = [] }
 
 fn Checker.note(edit self, step: Str) { @working.push(step) }
 
@@ -100,6 +101,87 @@ fn Checker.change(edit self, measure: Str, since: Int) -> Text {
   }
 }
 
+// A town's figure for the story's year.
+type Entry { town: Str, value: read Exact }
+
+// Notes which towns have no figure for the story's year, and returns how many have one.
+fn Checker.count_ranked(edit self, measure: Str) -> Int {
+  (towns, year) = (@edition.table.towns[..], @edition.year)
+  absent = towns.filter_map(town => if town.series_of(measure).has(year) {
+    none
+  } else {
+    some(town.name[..])
+  })
+
+  @note("{towns.size - absent.size} of {towns.size} towns have a figure for {measure} in {year}")
+  if not absent.is_empty() { @note("without one: {wording.short_list(absent)}") }
+  towns.size - absent.size
+}
+
+fn rivals_of(own: Town, edition: Edition, measure: Str) -> List<Entry> {
+  var rivals = List<Entry>()
+  for town in edition.table.towns {
+    if town.key != own.key and town.series_of(measure).get(edition.year) is some(figure) {
+      rivals.push(Entry { town: town.name, value: figure.value })
+    }
+  }
+
+  rivals
+}
+
+// Notes how many rivals are toward one end from `own`, and the nearest of them.
+fn Checker.note_side(edit self, own: Exact, rivals: [Entry], end: End) {
+  side = rivals.filter(rival => end.beats(rival.value, own))
+  var nearest = side.first() else return @note("{end.comparative}: 0")
+  for rival in side {
+    if end.beats(nearest.value, rival.value) { nearest = rival }
+  }
+
+  @note(
+    "{end.comparative}: {side.size}, the nearest being {nearest.town} with {nearest.value.working()}"
+  )
+}
+
+fn Checker.rank(edit self, measure: Str, named_end: End?) -> Text {
+  own = @look_up(measure, @edition.year)
+  if @is_small(measure, own) {
+    fail Unsupported { reason: "a very small count isn't ranked" }
+  }
+
+  if @count_ranked(measure) < @edition.table.towns.size and not @sentence.has(:ranked(measure)) {
+    fail Unsupported {
+      reason: "some towns have no figure, so the sentence has to give \{ranked {measure}}",
+    }
+  }
+
+  rivals = rivals_of(@town, @edition, measure)
+  level = rivals.filter(rival => rival.value.equals(own.value)).map(rival => rival.town)
+  if level.size == rivals.size {
+    fail Unsupported { reason: "no town has a different figure" }
+  }
+
+  end = named_end else :highest
+  standing = ranks.standing(own.value, rivals.map(rival => copy rival.value), end)
+  @note_side(own.value, rivals, :highest)
+  if not level.is_empty() { @note("exactly level: {wording.short_list(level)}") }
+  @note_side(own.value, rivals, :lowest)
+  @note("place = {standing.place - 1} {end.comparative} + 1 = {standing.place}")
+
+  joint = if standing.is_joint { "joint " } else { "" }
+  place = wording.ordinal(standing.place)
+  if named_end is none { return "{joint}{place}" }
+  if standing.place == 1 { "{joint}{end.name}" } else { "{joint}{place} {end.name}" }
+}
+
+fn Checker.ranked(edit self, measure: Str) -> Text {
+  count = @count_ranked(measure)
+  if count == 0 {
+    fail Unsupported { reason: "no town has a figure for {measure}" }
+  }
+
+  wording.cardinal(count)
+}
+
 fn Checker.words_for(edit self, mark: Mark) -> Text {
   year = @edition.year
   match mark {
@@ -107,11 +189,14 @@ fn Checker.words_for(edit self, mark: Mark) -> Text {
     :year(when) => "{when.in_story_of(year)}"
     :figure(measure, when, noun) => @figure(measure, when.in_story_of(year), noun)
     :change(measure, since) => @change(measure, since.in_story_of(year))
+    :rank(measure, end) => @rank(measure, end)
+    :ranked(measure) => @ranked(measure)
   }
 }
 
-pub fn check(mark: Mark, town: Town, edition: Edition) -> Finding {
-  var checker = Checker { edition, town }
+// `sentence` has all the marks in this one's sentence.
+pub fn check(mark: Mark, sentence: [Mark], town: Town, edition: Edition) -> Finding {
+  var checker = Checker { edition, town, sentence }
   verdict = Verdict.words(checker.words_for(mark)) catch e { Verdict.unsupported(e.reason) }
   Finding { verdict, working: checker.working }
 }

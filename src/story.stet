@@ -55,7 +55,7 @@ fn fill(template: Template, town: Town, edition: Edition) -> Filled {
         if text.chars.any(char => unicode.is_letter(char) or char.is_digit()) { is_opening = false }
       }
       :mark(written, mark) => {
-        var finding = phrases.check(mark, town, edition)
+        var finding = phrases.check(mark, template.marks(), town, edition)
 
         // A town's name stays as the table spells it, as with 's-Hertogenbosch.
         if is_opening and mark is not :town and finding.verdict is :words(words) {
