@@ -3,6 +3,9 @@
 # A count under this only gets its plain numbers.
 small count = 10
 
+# The fewest years, counting the story's, that make a record.
+record years = 3
+
 # A change under this has "barely changed".
 steady = 1%
 

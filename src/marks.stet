@@ -14,6 +14,7 @@ pub type Mark =
   | change(measure: Text, since: When)
   | rank(measure: Text, end: End?)
   | ranked(measure: Text)  // how many towns have a figure
+  | record(measure: Text, end: End?)
 
 // How each kind of mark is written, for the message about one that can't be read.
 const forms: List<Text> = [
@@ -24,6 +25,7 @@ const forms: List<Text> = [
   "change MEASURE [since YEAR]",
   "rank MEASURE [highest or lowest]",
   "ranked MEASURE",
+  "record MEASURE [highest or lowest]",
 ]
 
 pub fn When.in_story_of(self, story_year: Year) -> Int {
@@ -37,7 +39,11 @@ pub fn When.in_story_of(self, story_year: Year) -> Int {
 pub fn Mark.measures(self) -> List<Text> {
   match self {
     :town | :year(_) => []
-    :figure(measure, _, _) | :change(measure, _) | :rank(measure, _) | :ranked(measure) => [measure]
+    :figure(measure, _, _)
+      | :change(measure, _)
+      | :rank(measure, _)
+      | :ranked(measure)
+      | :record(measure, _) => [measure]
   }
 }
 
@@ -76,6 +82,8 @@ pub fn read(text: Str) -> Mark? {
     ["rank", name] => :rank(names.column_key(name), none)
     ["rank", name, end] => :rank(names.column_key(name), try End.from_name(end))
     ["ranked", name] => :ranked(names.column_key(name))
+    ["record", name] => :record(names.column_key(name), none)
+    ["record", name, end] => :record(names.column_key(name), try End.from_name(end))
     else => none
   }
 }

@@ -4,6 +4,7 @@ import ./exact { Exact }
 import ./figures { Figure, Table, Town, Year }
 import ./marks { Mark, Noun }
 import ./ranks { End }
+import ./records
 import ./style { Style }
 import ./wording
 
@@ -53,8 +54,8 @@ fn Checker.figure(edit self, measure: Str, year: Int, noun: Noun?) -> Text {
 }
 
 fn Checker.is_small(edit self, measure: Str, figure: Figure) -> Bool {
+  if not @edition.style.is_small(measure, figure) { return false }
   limit = @edition.style.small_count_of(measure)
-  if not figure.value.abs().is_below(limit) { return false }
   @note("{figure.value.working()} is a very small count, since it's under {limit.working()}")
   true
 }
@@ -182,6 +183,44 @@ fn Checker.ranked(edit self, measure: Str) -> Text {
   wording.cardinal(count)
 }
 
+fn Checker.record(edit self, measure: Str, named_end: End?) -> Text {
+  year = @edition.year
+  own = @look_up(measure, year)
+  series = @town.series_of(measure)
+  end = named_end else records.likely_end(series, year)
+  run = records.run_back(series, year, end)
+  var covered: List<Figure> = [own]
+  for past in reverse run.first..year { covered.push(@look_up(measure, past)) }
+  if run.is_bounded {
+    _ = @look_up(measure, run.first - 1)
+    @note("{run.first - 1} was {end.comparative}, so the run stops after it")
+  } else {
+    @note("there's no figure for {run.first - 1}, so the run stops after it")
+  }
+
+  years = year - run.first + 1
+  @note("{run.first} to {year} = {years.with_noun("year", "years")} with none {end.comparative}")
+  if years < @edition.style.record_years {
+    fail Unsupported {
+      reason: "it's known to be the {end.name} for {years.with_noun("year", "years")}, "
+        + "and a record needs {@edition.style.record_years}",
+    }
+  }
+
+  if not run.is_ahead {
+    fail Unsupported { reason: "the figure was the same in all those years" }
+  }
+
+  if covered.all(figure => @edition.style.is_small(measure, figure)) {
+    fail Unsupported { reason: "a run of very small counts makes no record" }
+  }
+
+  if run.is_joint { @note("an earlier year in the run is exactly level") }
+  joint = if run.is_joint { "joint " } else { "" }
+  at_least = if run.is_bounded { "" } else { "at least " }
+  "the {joint}{end.name} in {at_least}{wording.cardinal(years)} years"
+}
+
 fn Checker.words_for(edit self, mark: Mark) -> Text {
   year = @edition.year
   match mark {
@@ -191,6 +230,7 @@ fn Checker.words_for(edit self, mark: Mark) -> Text {
     :change(measure, since) => @change(measure, since.in_story_of(year))
     :rank(measure, end) => @rank(measure, end)
     :ranked(measure) => @ranked(measure)
+    :record(measure, end) => @record(measure, end)
   }
 }
 

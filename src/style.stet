@@ -1,6 +1,7 @@
 // The desk's thresholds and words. A style file has lines of the form SETTING = VALUE, and what it
 // leaves out comes from house.style.
 import ./exact { Exact }
+import ./figures { Figure }
 import ./landmarks { Landmark, Margins }
 import ./mistake { Mistake }
 import ./names
@@ -13,10 +14,15 @@ pub data Style {
   change_margins: Margins = Margins { nearly: exact.whole(0), more_than: exact.whole(0) },
   rises: List<Landmark> = [],
   falls: List<Landmark> = [],
+  record_years: Int = 2,
 }
 
 pub fn Style.small_count_of(self, measure: Str) -> Exact {
   @small_counts.get(measure) else @small_count
+}
+
+pub fn Style.is_small(self, measure: Str, figure: Figure) -> Bool {
+  figure.value.abs().is_below(@small_count_of(measure))
 }
 
 const house_text: [u8] = embed "house.style"
@@ -36,6 +42,11 @@ fn read_count(text: Str) -> Exact {
 fn read_places(text: Str) -> u8 {
   if text.parse_digits(10) is some(number) and u8.of(number) is some(places) { return places }
   fail expected("a number of decimal places", text)
+}
+
+fn read_years(text: Str) -> Int {
+  if text.parse_digits(10) is some(years) and years >= 2 { return years }
+  fail expected("a number of years from 2 up", text)
 }
 
 fn parse_proportion(text: Str) -> Exact? {
@@ -75,6 +86,7 @@ fn Style.set(edit self, setting: [Str], value: Str) {
     ["small", "count"] => @small_count = read_count(value)
     ["small", "count", "of", name] => @small_counts[names.column_key(name)] = read_count(value)
     ["places", "of", name] => @places[names.column_key(name)] = read_places(value)
+    ["record", "years"] => @record_years = read_years(value)
     ["steady"] => @steady = read_proportion(value)
     ["change", "nearly"] => @change_margins.nearly = read_proportion(value)
     ["change", "more", "than"] => @change_margins.more_than = read_proportion(value)
