@@ -13,6 +13,8 @@ steady = 1%
 # of the landmark, so with 10%, a rise of 90% has nearly doubled.
 change nearly = 10%
 change more than = 20%
+share nearly = 5%
+share more than = 5%
 
 # Landmarks. "nearly" or "more than" goes in place of {}.
 rise 1/4 = rose by {} a quarter
@@ -27,3 +29,16 @@ fall 1/3 = fell by {} a third
 fall 1/2 = {} halved
 fall 2/3 = fell by {} two thirds
 fall 3/4 = fell by {} three quarters
+
+share 1/10 = {} one in ten
+share 1/5 = {} a fifth
+share 1/4 = {} a quarter
+share 1/3 = {} a third
+share 2/5 = {} two fifths
+share 1/2 = {} half
+share 3/5 = {} three fifths
+share 2/3 = {} two thirds
+share 3/4 = {} three quarters
+share 4/5 = {} four fifths
+share 9/10 = {} nine in ten
+share 100% = {} all

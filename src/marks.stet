@@ -15,6 +15,7 @@ pub type Mark =
   | rank(measure: Text, end: End?)
   | ranked(measure: Text)  // how many towns have a figure
   | record(measure: Text, end: End?)
+  | share(part: Text, whole: Text)
 
 // How each kind of mark is written, for the message about one that can't be read.
 const forms: List<Text> = [
@@ -26,6 +27,7 @@ const forms: List<Text> = [
   "rank MEASURE [highest or lowest]",
   "ranked MEASURE",
   "record MEASURE [highest or lowest]",
+  "share PART of WHOLE",
 ]
 
 pub fn When.in_story_of(self, story_year: Year) -> Int {
@@ -44,6 +46,7 @@ pub fn Mark.measures(self) -> List<Text> {
       | :rank(measure, _)
       | :ranked(measure)
       | :record(measure, _) => [measure]
+    :share(part, whole) => [part, whole]
   }
 }
 
@@ -82,6 +85,7 @@ pub fn read(text: Str) -> Mark? {
     ["rank", name] => :rank(names.column_key(name), none)
     ["rank", name, end] => :rank(names.column_key(name), try End.from_name(end))
     ["ranked", name] => :ranked(names.column_key(name))
+    ["share", part, "of", whole] => :share(names.column_key(part), names.column_key(whole))
     ["record", name] => :record(names.column_key(name), none)
     ["record", name, end] => :record(names.column_key(name), try End.from_name(end))
     else => none

@@ -5,6 +5,7 @@ import ./figures { Figure, Table, Town, Year }
 import ./marks { Mark, Noun }
 import ./ranks { End }
 import ./records
+import ./shares
 import ./style { Style }
 import ./wording
 
@@ -221,6 +222,28 @@ fn Checker.record(edit self, measure: Str, named_end: End?) -> Text {
   "the {joint}{end.name} in {at_least}{wording.cardinal(years)} years"
 }
 
+fn Checker.share(edit self, part_measure: Str, whole_measure: Str) -> Text {
+  part = @look_up(part_measure, @edition.year)
+  whole = @look_up(whole_measure, @edition.year)
+  is_small = @is_small(whole_measure, whole) or @is_small(part_measure, part)
+  desk = @edition.style
+  (top, bottom) = (part.value.working(), whole.value.working())
+  match shares.judge(part.value, whole.value, is_small, desk) {
+    :impossible => fail Unsupported { reason: "{top} can't be a share of {bottom}" }
+    :nothing => "none"
+    :plain => {
+      @note("a very small count gets no fraction")
+      "{@numbers(part_measure, [part])[0]} out of {@numbers(whole_measure, [whole])[0]}"
+    }
+    :measured(size, landmark) => {
+      @note("{top} ÷ {bottom} = {size.percent_working()}")
+      found = landmark else return @percentage(size)
+      @note(found.working(size, desk.share_margins))
+      found.words()
+    }
+  }
+}
+
 fn Checker.words_for(edit self, mark: Mark) -> Text {
   year = @edition.year
   match mark {
@@ -231,6 +254,7 @@ fn Checker.words_for(edit self, mark: Mark) -> Text {
     :rank(measure, end) => @rank(measure, end)
     :ranked(measure) => @ranked(measure)
     :record(measure, end) => @record(measure, end)
+    :share(part, whole) => @share(part, whole)
   }
 }
 

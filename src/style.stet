@@ -14,6 +14,8 @@ pub data Style {
   change_margins: Margins = Margins { nearly: exact.whole(0), more_than: exact.whole(0) },
   rises: List<Landmark> = [],
   falls: List<Landmark> = [],
+  share_margins: Margins = Margins { nearly: exact.whole(0), more_than: exact.whole(0) },
+  shares: List<Landmark> = [],
   record_years: Int = 2,
 }
 
@@ -90,6 +92,9 @@ fn Style.set(edit self, setting: [Str], value: Str) {
     ["steady"] => @steady = read_proportion(value)
     ["change", "nearly"] => @change_margins.nearly = read_proportion(value)
     ["change", "more", "than"] => @change_margins.more_than = read_proportion(value)
+    ["share", "nearly"] => @share_margins.nearly = read_proportion(value)
+    ["share", "more", "than"] => @share_margins.more_than = read_proportion(value)
+    ["share", at] => add_landmark(edit @shares, at, value)
     ["rise", at] => add_landmark(edit @rises, at, value)
     ["fall", at] => add_landmark(edit @falls, at, value)
     else => fail BadSetting { message: "there's no setting named \"{setting.join(" ")}\"" }
@@ -98,7 +103,7 @@ fn Style.set(edit self, setting: [Str], value: Str) {
 
 // If `text` has landmarks of one kind, they take the place of all of that kind in `base`.
 fn read_over(base: Style, text: Str) -> Style {
-  var style = Style { ..base, rises: [], falls: [] }, seen = Set<Text>()
+  var style = Style { ..base, rises: [], falls: [], shares: [] }, seen = Set<Text>()
   for index, raw in text.lines() {
     line = index + 1
     if raw.is_blank() or raw.trim().starts_with("#") { continue }
@@ -113,6 +118,7 @@ fn read_over(base: Style, text: Str) -> Style {
 
   if style.rises.is_empty() { style.rises = base.rises }
   if style.falls.is_empty() { style.falls = base.falls }
+  if style.shares.is_empty() { style.shares = base.shares }
   style
 }
 
