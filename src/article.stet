@@ -5,12 +5,15 @@ import ./sentences { Sentence }
 
 pub type Piece = text(Text) | mark(written: Text, mark: Mark)
 
-pub data Template { sentence: Sentence, pieces: List<Piece> }
+// Opens a sentence that makes no sense without the one before it, such as "That was a record."
+pub const also_mark = `{also}`
+
+pub data Template { sentence: Sentence, needs_previous: Bool, pieces: List<Piece> }
 
 pub data Article { templates: List<Template> }
 
 fn pieces_of(sentence: Sentence) -> List<Piece> {
-  var pieces = List<Piece>(), rest: Str = sentence.text
+  var pieces = List<Piece>(), rest: Str = sentence.text.trim_prefix(also_mark).trim_start()
   loop {
     (before, opened) = rest.cut('{')
     if not before.is_empty() { pieces.push(:text(before)) }
@@ -30,7 +33,17 @@ fn pieces_of(sentence: Sentence) -> List<Piece> {
 pub fn read(text: Str) -> Article {
   all = sentences.split(text)
   if all.is_empty() { fail Mistake { line: 1, message: "the article is empty" } }
-  Article { templates: all.map(sentence => Template { sentence, pieces: pieces_of(sentence) }) }
+  if all[0].text.starts_with(also_mark) {
+    fail Mistake { line: all[0].line, message: "{also_mark} has no sentence before it" }
+  }
+
+  Article {
+    templates: all.map(sentence => Template {
+      sentence,
+      needs_previous: sentence.text.starts_with(also_mark),
+      pieces: pieces_of(sentence),
+    }),
+  }
 }
 
 pub fn Template.marks(self) -> List<Mark> {

@@ -33,3 +33,9 @@ test "a mark that can't be read is a mistake, with its line" {
 }
 
 test "any text is read or refused, without a panic" (text: Text) { _ = complaint(text) }
+
+test "\{also} has to open a sentence that follows another" {
+  expect complaint(`{also} One.`) == `1: {also} has no sentence before it`
+  expect complaint(`One. Two {also}.`)
+    == `1: can't read {also}: write {also}, and only at the start of a sentence`
+}

@@ -2,7 +2,7 @@
 import unicode
 import ./article { Article, Template }
 import ./figures { Town }
-import ./phrases { Edition, Finding }
+import ./phrases { Edition, Finding, Verdict }
 import ./sentences { Sentence }
 import ./wording
 
@@ -46,8 +46,13 @@ fn outcome_of(parts: [Part]) -> Outcome {
   }
 }
 
-fn fill(template: Template, town: Town, edition: Edition) -> Filled {
+fn fill(template: Template, follows_drop: Bool, town: Town, edition: Edition) -> Filled {
   var parts = List<Part>(), is_opening = true
+  if template.needs_previous and follows_drop {
+    verdict = Verdict.unsupported("the sentence before it was dropped")
+    parts.push(:mark(article.also_mark, Finding { verdict, working: [] }))
+  }
+
   for piece in template.pieces {
     match piece {
       :text(text) => {
@@ -72,7 +77,12 @@ fn fill(template: Template, town: Town, edition: Edition) -> Filled {
 }
 
 pub fn write(source: Article, town: Town, edition: Edition) -> Story {
-  filled = source.templates.map(template => fill(template, town, edition))
+  var filled = List<Filled>()
+  for template in source.templates {
+    follows_drop = filled.last() is some(previous) and previous.outcome is :dropped(_)
+    filled.push(fill(template, follows_drop, town, edition))
+  }
+
   Story { town: town.name, key: town.key, sentences: filled }
 }
 

@@ -24,3 +24,13 @@ test "a phrase that opens a sentence gets a capital, but a town keeps its spelli
   expect first_story(`{town} {change x}. “{change x}!”`, table).text()
     == "de Lier doubled. “Doubled!”\n"
 }
+
+test "a sentence that leans on the one before it goes when that one does" {
+  text = `It was {figure x}. {also} That's odd. {also}{change x}, too. The end.`
+  expect first_story(text, history("10 20")).text()
+    == "It was 20. That's odd. Doubled, too. The end.\n"
+  expect first_story(text, history("- 20")).text() == "It was 20. That's odd. The end.\n"
+  local = first_story(text, history("10 -"))
+  expect local.text() == "The end.\n"
+  expect local.sentences[1].outcome == :dropped([`{also}: the sentence before it was dropped`])
+}
