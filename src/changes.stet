@@ -25,8 +25,10 @@ fn scale_of(size: Exact, direction: Direction, desk: Style) -> Scale {
   :landmark(landmarks.closest(size, candidates, desk.change_margins) else return :percentage)
 }
 
-// `is_small` says whether either figure rests on a very small count.
-pub fn judge(before: Exact, after: Exact, is_small: Bool, desk: Style) -> Change {
+pub fn judge(before: Exact, after: Exact, measure: Str, desk: Style) -> Change {
+  spec limit = desk.small_count_of(measure)
+  spec is_small = less(before, limit) or less(after, limit)
+
   // A change from zero, or with a very small count, never gets a percentage or a landmark.
   claim if before.top() == 0 or is_small { result is not :measured(_, _, _) }
 
@@ -56,6 +58,9 @@ pub fn judge(before: Exact, after: Exact, is_small: Bool, desk: Style) -> Change
   direction: Direction = if before.is_below(after) { :rose } else { :fell }
   if before.is_negative() or after.is_negative() { return :plain(direction, :negative) }
   size = after.minus(before).abs().over(before) else return :plain(direction, :from_zero)
-  if is_small { return :plain(direction, :small_count) }
+  if desk.is_small(measure, before) or desk.is_small(measure, after) {
+    return :plain(direction, :small_count)
+  }
+
   :measured(direction, size, scale_of(size, direction, desk))
 }

@@ -54,11 +54,10 @@ fn Checker.figure(edit self, measure: Str, year: Int, noun: Noun?) -> Text {
   "{number} {if number == "1" { forms.one } else { forms.many }}"
 }
 
-fn Checker.is_small(edit self, measure: Str, figure: Figure) -> Bool {
-  if not @edition.style.is_small(measure, figure) { return false }
+fn Checker.note_if_small(edit self, measure: Str, figure: Figure) {
+  if not @edition.style.is_small(measure, figure.value) { return }
   limit = @edition.style.small_count_of(measure)
   @note("{figure.value.working()} is a very small count, since it's under {limit.working()}")
-  true
 }
 
 fn Checker.percentage(edit self, proportion: Exact) -> Text {
@@ -72,15 +71,18 @@ fn Checker.change(edit self, measure: Str, since: Int) -> Text {
   if since >= year { fail Unsupported { reason: "{since} isn't before {year}" } }
   before = @look_up(measure, since)
   after = @look_up(measure, year)
-  is_small = @is_small(measure, before) or @is_small(measure, after)
   desk = @edition.style
   (from, to) = (before.value.working(), after.value.working())
-  match changes.judge(before.value, after.value, is_small, desk) {
+  match changes.judge(before.value, after.value, measure, desk) {
     :unchanged => {
       @note("the two are exactly equal")
       "stayed the same"
     }
     :plain(direction, caution) => {
+      if caution is :small_count {
+        for figure in [before, after] { @note_if_small(measure, figure) }
+      }
+
       @note(caution.explanation)
       numbers = @numbers(measure, [before, after])
       "{direction.name} from {numbers[0]} to {numbers[1]}"
@@ -146,7 +148,8 @@ fn Checker.note_side(edit self, own: Exact, rivals: [Entry], end: End) {
 
 fn Checker.rank(edit self, measure: Str, named_end: End?) -> Text {
   own = @look_up(measure, @edition.year)
-  if @is_small(measure, own) {
+  if @edition.style.is_small(measure, own.value) {
+    @note_if_small(measure, own)
     fail Unsupported { reason: "a very small count isn't ranked" }
   }
 
@@ -212,7 +215,7 @@ fn Checker.record(edit self, measure: Str, named_end: End?) -> Text {
     fail Unsupported { reason: "the figure was the same in all those years" }
   }
 
-  if covered.all(figure => @edition.style.is_small(measure, figure)) {
+  if covered.all(figure => @edition.style.is_small(measure, figure.value)) {
     fail Unsupported { reason: "a run of very small counts makes no record" }
   }
 
@@ -225,13 +228,14 @@ fn Checker.record(edit self, measure: Str, named_end: End?) -> Text {
 fn Checker.share(edit self, part_measure: Str, whole_measure: Str) -> Text {
   part = @look_up(part_measure, @edition.year)
   whole = @look_up(whole_measure, @edition.year)
-  is_small = @is_small(whole_measure, whole) or @is_small(part_measure, part)
   desk = @edition.style
   (top, bottom) = (part.value.working(), whole.value.working())
-  match shares.judge(part.value, whole.value, is_small, desk) {
+  match shares.judge(part.value, whole.value, (part_measure, whole_measure), desk) {
     :impossible => fail Unsupported { reason: "{top} can't be a share of {bottom}" }
     :nothing => "none"
     :plain => {
+      @note_if_small(part_measure, part)
+      @note_if_small(whole_measure, whole)
       @note("a very small count gets no fraction")
       "{@numbers(part_measure, [part])[0]} out of {@numbers(whole_measure, [whole])[0]}"
     }

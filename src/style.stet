@@ -1,7 +1,6 @@
 // The desk's thresholds and words. A style file has lines of the form SETTING = VALUE, and what it
 // leaves out comes from house.style.
 import ./exact { Exact }
-import ./figures { Figure }
 import ./landmarks { Landmark, Margins }
 import ./mistake { Mistake }
 import ./names
@@ -23,8 +22,8 @@ pub fn Style.small_count_of(self, measure: Str) -> Exact {
   @small_counts.get(measure) else @small_count
 }
 
-pub fn Style.is_small(self, measure: Str, figure: Figure) -> Bool {
-  figure.value.abs().is_below(@small_count_of(measure))
+pub fn Style.is_small(self, measure: Str, value: Exact) -> Bool {
+  value.abs().is_below(@small_count_of(measure))
 }
 
 const house_text: [u8] = embed "house.style"
