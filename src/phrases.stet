@@ -195,20 +195,17 @@ fn Checker.record(edit self, measure: Str, named_end: End?) -> Text {
   run = records.run_back(series, year, end)
   var covered: List<Figure> = [own]
   for past in reverse run.first..year { covered.push(@look_up(measure, past)) }
-  if run.is_bounded {
-    _ = @look_up(measure, run.first - 1)
-    @note("{run.first - 1} was {end.comparative}, so the run stops after it")
+  if run.is_bounded { _ = @look_up(measure, run.first - 1) }
+  stop = if run.is_bounded {
+    "{run.first - 1} was {end.comparative}"
   } else {
-    @note("there's no figure for {run.first - 1}, so the run stops after it")
+    "there's no figure for {run.first - 1}"
   }
 
   years = year - run.first + 1
-  @note("{run.first} to {year} = {years.with_noun("year", "years")} with none {end.comparative}")
+  @note("{stop}, so the run is {run.first} to {year} = {years.with_noun("year", "years")}")
   if years < @edition.style.record_years {
-    fail Unsupported {
-      reason: "it's known to be the {end.name} for {years.with_noun("year", "years")}, "
-        + "and a record needs {@edition.style.record_years}",
-    }
+    fail Unsupported { reason: "a record needs {@edition.style.record_years} years, but {stop}" }
   }
 
   if not run.is_ahead {

@@ -15,9 +15,9 @@ test "a record stops at a missing year, and says that it may be longer" {
   expect record("20 20 20 - 20 30 50") == "the highest in at least three years"
   expect record("20 30 50") == "the highest in at least three years"
   expect record("20 20 20 20 - 50")
-    == "dropped: it's known to be the highest for 1 year, and a record needs 3"
+    == "dropped: a record needs 3 years, but there's no figure for 2024"
   expect phrase("record x", "town,year,x\nAsh,2021,20\nAsh,2025,50\nAsh,2022,20\nAsh,2024,20")
-    == "dropped: it's known to be the highest for 2 years, and a record needs 3"
+    == "dropped: a record needs 3 years, but there's no figure for 2023"
 }
 
 test "a year that's level makes it joint" {
@@ -27,8 +27,7 @@ test "a year that's level makes it joint" {
 }
 
 test "the desk says how many years make a record" {
-  expect record("90 20 50")
-    == "dropped: it's known to be the highest for 2 years, and a record needs 3"
+  expect record("90 20 50") == "dropped: a record needs 3 years, but 2023 was higher"
   expect record("90 20 50", "record years = 2") == "the highest in two years"
 }
 
@@ -53,7 +52,6 @@ test "the sheet shows every year of the run, and why it stops" {
     "x in 2024 = 30 (table line 5)",
     "x in 2023 = 20 (table line 4)",
     "x in 2022 = 90 (table line 3)",
-    "2022 was higher, so the run stops after it",
-    "2023 to 2025 = 3 years with none higher",
+    "2022 was higher, so the run is 2023 to 2025 = 3 years",
   ]
 }
