@@ -73,9 +73,20 @@ fn Word.is_bullet(self) -> Bool { @text is "-" | "*" | "•" }
 fn Word.is_heading_marker(self) -> Bool { @text.bytes.all(byte => byte == '#') }
 
 // A quotation or an aside is kept in one piece, so that a drop can't leave it open.
-type Nesting { is_quoted: Bool = false, brackets: Int = 0 }
+type Nesting { is_quoted: Bool = false, is_single_quoted: Bool = false, brackets: Int = 0 }
+
+fn is_single_quote(char: Char) -> Bool { char is '\'' | '‘' | '’' }
 
 fn Nesting.pass(edit self, word: Str) {
+  // Inside a word, or before a digit as in '90s, a single quote is an apostrophe.
+  (quotes, rest) = unicode.split_prefix_where(word, is_single_quote)
+  if not quotes.is_empty() and rest.chars.first() is some(first) and not first.is_digit() {
+    @is_single_quoted = true
+  }
+
+  tail = unicode.split_suffix_where(word, unicode.is_punctuation_or_symbol).1
+  if tail.chars.any(is_single_quote) { @is_single_quoted = false }
+
   var previous: Char = ' '
   for char in word.chars {
     match char {

@@ -28,6 +28,9 @@ test "doesn't cut a sentence in two" {
     "She said: \"It rose. We know.\"",
     "“It rose. We know,” she said.",
     "\"Why?\" Cllr Rao asked.",
+    "She said: 'It's up. We know.'",
+    "‘It rose. We know’, she said.",
+    "In the '90s the towns' 'real' total rose.",
     "It rose (we checked. Twice) again.",
     "It rose\n- Rao says - again.",
     "1. It rose.",
