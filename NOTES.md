@@ -7,13 +7,33 @@
   ends at a missing year or at the start of the table, and not at a higher figure, the words are
   "in at least six years".
 - **What is a very small count allowed?** Only its plain numbers, as in "rose from 2 to 5". It gets
-  no percentage, fraction, rank or record.
+  no percentage, fraction or rank, and a run of them makes no record. Every measure is taken to be a
+  count until the style says otherwise.
 
 ## Rules that must always hold
 1. Towns and years are compared on their exact figures. Two that only round alike aren't "joint".
 2. A record never reaches across a missing year, and no year that it covers beats it.
-3. A change from zero, or between very small counts, never gets a percentage or a word like "doubled".
+3. A change from zero, or to or from a very small count, never gets a percentage or a word
+   like "doubled".
 4. The words are true: "rose" means it rose, and "nearly" means just short, by the desk's threshold.
 5. A sentence that the figures can't support is dropped whole and reported. No other is dropped.
 6. Every phrase in a story has its arithmetic on that story's checking sheet.
 7. A run never leaves stories and sheets from different runs, and never replaces other people's files.
+
+## Other rules
+- Towns that tie share the best of their places, so joint third is followed by fifth.
+- A town with a very small count still counts toward other towns' places.
+- A change with a negative figure gets its plain numbers. A small count is judged without its sign.
+- A change since a year that isn't before the story's drops its sentence.
+- Of two landmarks in range the closer wins, and of two as close, the one listed first.
+- Halves round away from zero. A percentage is whole, unless that would make it 0% or 100%.
+- A figure is printed to the table's places or the desk's, with more where it would round to zero, or
+  where "rose from … to …" would show the same number twice.
+- Places, numbers of years and numbers of towns are words up to ten. Figures are always digits.
+- A phrase that opens a sentence gets a capital. A town's name is never changed.
+- Two rows for one town and year are refused, and so are two names that differ only in case or
+  punctuation. Columns that the article doesn't use aren't read.
+- A style's lines for a measure that the article doesn't use are ignored, so one style suits many tables.
+- A town whose sentences are all dropped gets an empty story, and a sheet that says why.
+- A sheet names at most ten of the towns that are level, or that have no figure.
+- The folder that holds `--out` has to exist. A run that finds another writing there stops with 3.
