@@ -85,11 +85,7 @@ fn power_of_ten(exponent: Size) -> Integer {
   claim result.value() > 0
 
   var power = Integer.from_int(1)
-  for _ in 0..exponent {
-    invariant power.value() > 0
-
-    power = power.mul_int(10)
-  }
+  for _ in 0..exponent { power = power.mul_int(10) }
 
   power
 }

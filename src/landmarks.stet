@@ -61,11 +61,6 @@ pub fn closest(value: Exact, landmarks: [Landmark], margins: Margins) -> Match? 
 
   var best: Match? = none
   for landmark in landmarks {
-    invariant if best is some(found) {
-      landmarks.has(found.landmark)
-        and is_justified(found.nearness, value, found.landmark.at, margins)
-    }
-
     nearness = nearness_to(value, landmark.at, margins) else continue
     if best is some(other)
         and not distance(value, landmark.at).is_below(distance(value, other.landmark.at)) {

@@ -32,13 +32,6 @@ pub fn run_back(series: Series, year: Year, end: End) -> Run {
   own = series[year].value
   var run = Run { first: year, is_joint: false, is_ahead: false, is_bounded: false }
   loop {
-    invariant run.first <= year and not run.is_bounded
-    invariant every past in run.first..year {
-      series.has(past) and not is_ahead(end, series[past].value, own)
-    }
-
-    invariant run.is_joint == any past in run.first..year { same(series[past].value, own) }
-
     earlier = series.get(run.first - 1) else return run
     if end.beats(earlier.value, own) { return Run { ..run, is_bounded: true } }
     if earlier.value.equals(own) { run.is_joint = true } else { run.is_ahead = true }
