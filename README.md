@@ -82,7 +82,7 @@ Proved for all figures and thresholds:
   of it or past it, within the desk's margin. That it's the closest one is only tested.
 - A sentence is dropped, with a reason, just when one of its marks was found unsupported.
 
-Only tested: reading the three files, cutting sentences, finding marks unsupported, putting the
-decisions above into words, rounding, and the sheets and the report. Whole stories are compared with
-a plain model on generated tables. Simulated kills, power cuts and simultaneous runs test that the
-folder is always all of one run.
+Only tested: reading the three files, looking up a measure's figures and thresholds, cutting
+sentences, finding marks unsupported, putting the decisions above into words, rounding, and the sheets
+and the report. Whole stories are compared with a plain model on generated tables. Simulated kills,
+power cuts and simultaneous runs test that the folder is always all of one run.
