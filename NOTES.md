@@ -36,4 +36,6 @@
 - A style's lines for a measure that the article doesn't use are ignored, so one style suits many tables.
 - A town whose sentences are all dropped gets an empty story, and a sheet that says why.
 - A sheet names at most ten of the towns that are level, or that have no figure.
+- An earlier run's files are known by their content: a sheet by its heading, a story by its sheet, and
+  `dropped.csv` by there being such a pair. Anything else is somebody's own, whatever its name.
 - The folder that holds `--out` has to exist. A run that finds another writing there stops with 3.

@@ -23,7 +23,8 @@ The first run prints one town's story and sheet. The second writes, for every to
         (78 - 40) ÷ 40 = +95%
 
 Stories are about the table's latest year, or the one given by `--year`. To write over an earlier
-run, and any edits made to its files, add `--replace`. A folder that holds anything else is refused.
+run, and any edits made to its files, add `--replace`. A folder that holds anything else is refused,
+and so is one with a sheet that has lost its heading or its story.
 
 It exits with 0 even if sentences were dropped, 1 for a mistake in a file, 2 for a wrong option or a
 file that can't be read, and 3 if it couldn't write.

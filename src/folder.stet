@@ -3,6 +3,7 @@
 import file_trees
 import io
 import system
+import ./reports
 
 const stories = "stories"
 const checks = "checks"
@@ -10,22 +11,35 @@ pub const report_name = "dropped.csv"
 
 pub data TownFiles { key: Text, story: Text, sheet: Text }
 
-// A run writes stories and sheets in pairs, so one without its partner is somebody else's file.
-fn is_ours(name: Str, files: Set<Text>) -> Bool {
-  (top, some(file)) = name.cut('/') else return name == report_name
-  (top == stories or top == checks)
-    and files.has("{stories}/{file}")
-    and files.has("{checks}/{file}")
+fn story_name(key: Str) -> Text { "{stories}/{key}.txt" }
+fn sheet_name(key: Str) -> Text { "{checks}/{key}.txt" }
+
+// The files that an earlier run left. A name alone proves nothing, since anybody may have a
+// dropped.csv. So a sheet is known by its heading, a story by its sheet, and the report by there
+// being a story.
+fn earlier_files(entries: [io.WalkEntry]) -> Set<Text> {
+  files = Set.of(entries.filter(entry => entry.stat.kind is :file).map(entry => entry.name))
+  var earlier = Set<Text>()
+  for entry in entries {
+    key = entry.name.trim_prefix("{checks}/").trim_suffix(".txt")
+    is_paired =
+      entry.name == sheet_name(key) and files.has(entry.name) and files.has(story_name(key))
+    if is_paired and io.read(entry.path).contains(reports.sheet_heading) {
+      earlier.extend([story_name(key), sheet_name(key), report_name])
+    }
+  }
+
+  earlier
 }
 
-// Returns the name of something in the folder that no run would have written, if there is one.
+// Returns the name of something in the folder that no run wrote, if there is one.
 pub fn find_stranger(folder: Path) -> Text? {
   if not io.exists(folder) { return none }
   entries = io.walk(folder, below => below == stories or below == checks)
-  files = Set.of(entries.filter(entry => entry.stat.kind is :file).map(entry => entry.name))
+  earlier = earlier_files(entries)
   stranger = try entries.first_where(entry => match entry.stat.kind {
     :folder => entry.name != stories and entry.name != checks
-    :file => not is_ours(entry.name, files)
+    :file => not earlier.has(entry.name)
     else => true
   })
 
@@ -43,8 +57,8 @@ pub fn save(folder: Path, towns: [TownFiles], report: Str, replace: Bool) {
 
   file_trees.save_tree_with(folder, options, (edit tree) => {
     for town in towns {
-      tree.add_file("{stories}/{town.key}.txt", add => add(town.story))
-      tree.add_file("{checks}/{town.key}.txt", add => add(town.sheet))
+      tree.add_file(story_name(town.key), add => add(town.story))
+      tree.add_file(sheet_name(town.key), add => add(town.sheet))
     }
 
     tree.add_file(report_name, add => add(report))

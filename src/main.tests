@@ -125,6 +125,45 @@ test "other people's files are never replaced" with scenarios {
   })
 }
 
+test "a file isn't taken for a run's just because of its name" with scenarios {
+  files = each(
+    "dropped.csv",
+    "dropped.csv stories/notes.txt",
+    "checks/bray.txt stories/bray.txt",
+    "checks/bray.txt dropped.csv stories/bray.txt",
+  )
+    .words()
+    .list()
+  flag = each("", " --replace")
+  with_tool(() => {
+    for name in files { write_file("o/{name}", "mine") }
+    expect run_command("a.txt f.csv --out o{flag}")
+      == stops(2, "o holds {files[0]}, which no run wrote")
+    for name in files { expect read_file("o/{name}") == "mine" }
+  })
+}
+
+test "somebody's own pair of files isn't replaced along with a run" with scenarios {
+  with_tool(() => {
+    expect run_command("a.txt f.csv --out o").exit_code == 0
+    for name in ["checks", "stories"] { write_file("o/{name}/notes.txt", "mine") }
+    expect run_command("a.txt f.csv --out o --replace")
+      == stops(2, "o holds checks/notes.txt, which no run wrote")
+    expect read_file("o/stories/notes.txt") == "mine"
+  })
+}
+
+test "a run whose files were edited is still a run" with scenarios {
+  with_tool(() => {
+    expect run_command("a.txt f.csv --out o").exit_code == 0
+    write_file("o/stories/bray.txt", "Rewritten.")
+    write_file("o/checks/bray.txt", "Seen by JB\n{read_file("o/checks/bray.txt") else ""}")
+    write_file("o/dropped.csv", "town;reason")
+    expect run_command("a.txt f.csv --out o --replace").exit_code == 0
+    expect read_file("o/stories/bray.txt") == "In Bray.\n"
+  })
+}
+
 test "whatever fails, the folder is all of the old run or all of the new" with scenarios {
   with_tool(() => {
     expect run_command("a.txt f.csv --out o --year 2024").exit_code == 0

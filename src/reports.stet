@@ -32,9 +32,12 @@ fn entry(filled: Filled) -> Text {
   text
 }
 
+// Opens every sheet, and is how a later run knows one.
+pub const sheet_heading = "Checking sheet for"
+
 pub fn checking_sheet(local: Story, year: Year) -> Text {
   dropped = local.drop_count()
-  heading = "Checking sheet for {local.town}, {year}\n"
+  heading = "{sheet_heading} {local.town}, {year}\n"
     + "Sentences: {local.sentences.size - dropped} printed, {dropped} dropped\n"
   heading + local.sentences.filter(needs_checking).map(filled => "\n" + entry(filled)).join("")
 }
