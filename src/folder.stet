@@ -33,7 +33,7 @@ fn earlier_files(entries: [io.WalkEntry]) -> Set<Text> {
 }
 
 // Returns the name of something in the folder that no run wrote, if there is one.
-pub fn find_stranger(folder: Path) -> Text? {
+fn find_stranger(folder: Path) -> Text? {
   if not io.exists(folder) { return none }
   entries = io.walk(folder, below => below == stories or below == checks)
   earlier = earlier_files(entries)
@@ -44,6 +44,15 @@ pub fn find_stranger(folder: Path) -> Text? {
   })
 
   stranger.name
+}
+
+// Something in the folder that no run wrote.
+pub data Stranger { name: Text }
+
+pub fn refuse_strangers(folder: Path) {
+  claim if succeeds { last find_stranger(folder) returned none }
+
+  if find_stranger(folder) is some(name) { fail Stranger { name } }
 }
 
 pub fn save(folder: Path, towns: [TownFiles], report: Str, replace: Bool) {
@@ -62,5 +71,8 @@ pub fn save(folder: Path, towns: [TownFiles], report: Str, replace: Bool) {
     }
 
     tree.add_file(report_name, add => add(report))
+
+    // Writing many towns takes a while, so look again as late as possible.
+    refuse_strangers(folder)
   })
 }

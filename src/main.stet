@@ -1,5 +1,6 @@
 // localstories ARTICLE FIGURES: the command line, the files and the exit codes.
 import cli
+import error
 import io
 import system
 import ./article
@@ -11,6 +12,10 @@ import ./phrases { Edition }
 import ./reports
 import ./story
 import ./style
+
+// The output folder is all that's ever written, and only once it's been found to hold no stranger.
+claim before folder.save(out, _, _, _) { last folder.refuse_strangers(out) returned _ }
+claim never uses files except [files.read, folder.save]
 
 // Fills an article with each town's figures, and writes a checking sheet for every story.
 data Options {
@@ -69,13 +74,16 @@ fn preview(name: Str, source: article.Article, edition: Edition) {
   print("{local.text()}\n----\n{reports.checking_sheet(local, edition.year)}")
 }
 
-fn publish(out: cli.File, replace: Bool, source: article.Article, edition: Edition) {
-  stranger = folder.find_stranger(out.path()) catch e {
-    fail Stop { code: cannot_start, message: "{e}" }
-  }
+fn refusal(out: cli.File, stranger: folder.Stranger) -> Stop {
+  Stop { code: cannot_start, message: "{out.text()} holds {stranger.name}, which no run wrote" }
+}
 
-  if stranger is some(name) {
-    fail Stop { code: cannot_start, message: "{out.text()} holds {name}, which no run wrote" }
+fn publish(out: cli.File, replace: Bool, source: article.Article, edition: Edition) {
+  folder.refuse_strangers(out.path()) catch e {
+    fail match e {
+      folder.Stranger(stranger) => refusal(out, stranger)
+      io.Error(reason) => Stop { code: cannot_start, message: "{reason}" }
+    }
   }
 
   stories = edition.table.towns.map(town => story.write(source, town, edition))
@@ -86,11 +94,18 @@ fn publish(out: cli.File, replace: Bool, source: article.Article, edition: Editi
   })
 
   folder.save(out.path(), files, reports.dropped_sentences(stories), replace) catch e {
-    if e.code == "exists" and not replace {
-      fail Stop { code: cannot_start, message: "{out.text()} holds an earlier run: add --replace" }
+    fail match e {
+      folder.Stranger(stranger) => refusal(out, stranger)
+      error.Error(reason) if reason.code == "exists" and not replace => Stop {
+        code: cannot_start,
+        message: "{out.text()} holds an earlier run: add --replace",
+      }
+      error.Error(reason) => Stop {
+        code: cannot_write,
+        message: "can't write {out.text()}: {reason.detail()}",
+      }
+      io.Error(reason) => Stop { code: cannot_write, message: "can't write {out.text()}: {reason}" }
     }
-
-    fail Stop { code: cannot_write, message: "can't write {out.text()}: {e.detail()}" }
   }
 
   dropped = stories.sum(local => local.drop_count())

@@ -1,6 +1,7 @@
 // These tests run the real main on a simulated machine.
 import server/scenarios {
-  CommandResult, check_all_or_nothing, check_concurrent, read_file, run_command, write_file,
+  CommandResult, check_all_or_nothing, check_concurrent, read_file, run_command, set_disk_fault,
+  start_command, write_file,
 }
 
 const table_text = """
@@ -150,6 +151,23 @@ test "somebody's own pair of files isn't replaced along with a run" with scenari
     expect run_command("a.txt f.csv --out o --replace")
       == stops(2, "o holds checks/notes.txt, which no run wrote")
     expect read_file("o/stories/notes.txt") == "mine"
+  })
+}
+
+test "a file that's added after the run has begun isn't lost" with scenarios {
+  with_tool(() => {
+    expect run_command("a.txt f.csv --out o").exit_code == 0
+
+    // This holds the run up after it has listed the folder.
+    set_disk_fault(:stalled("o/checks/bray.txt"))
+    second = start_command("a.txt f.csv --out o --replace --year 2024")
+    expect second.wait_for_exit(1s) is none
+    write_file("o/notes.txt", "mine")
+    set_disk_fault(:ok)
+    expect second.wait_for_exit(1s) == 2
+    expect second.stderr() == "localstories: o holds notes.txt, which no run wrote\n"
+    expect read_file("o/notes.txt") == "mine"
+    expect read_file("o/stories/bray.txt") == "In Bray.\n"
   })
 }
 
