@@ -1,10 +1,6 @@
-fn cut(article: Str) -> Text { split(article).map(sentence => sentence.text).join("|") }
+import ./mistake { Mistake }
 
-// Drops each sentence that has an X.
-fn without_x(article: Str) -> Text {
-  all = split(article)
-  join(all, all.map(sentence => if sentence.text.has('X') { none } else { some(sentence.text) }))
-}
+fn cut(article: Str) -> Text { split(article).map(sentence => sentence.text).join("|") }
 
 test "cuts at the end of each sentence" {
   expect cut("One. Two?  Three!\nFour\nwraps.") == "One.|Two?|Three!|Four\nwraps."
@@ -58,30 +54,4 @@ test "a sentence knows its line" {
 test "a stray brace is a mistake" {
   expect split("Fine.\nA \{town and \{year}.") fails Mistake { line: 2, .. }
   expect split("A town}.") fails Mistake { line: 1, .. }
-}
-
-test "a drop leaves the layout around it as it was" {
-  expect without_x("Aa. Xx. Bb.") == "Aa. Bb.\n"
-  expect without_x("Xx. Aa. Xx.\n\nXx.\n\nXx. Bb.") == "Aa.\n\nBb.\n"
-  expect without_x("Aa:\n\n- Xx\n- Xx. Bb\n- Xx\n\nCc.") == "Aa:\n\n- Bb\n\nCc.\n"
-  expect without_x("Aa:\n- Xx.\n  Bb.") == "Aa:\n- Bb.\n"
-  expect without_x("Aa.\n\n# Xx\nBb.") == "Aa.\n\nBb.\n"
-  expect without_x("Xx.") == ""
-}
-
-table Token | text: Str {
-  word      | "Word"
-  stop      | "."
-  space     | " "
-  newline   | "\n"
-  quote     | "\""
-  bracket   | "("
-  bullet    | "-"
-  hash      | "#"
-  mark      | `{a. B}`
-}
-
-test "with nothing dropped, the article is unchanged" (tokens: List<Token>) {
-  article = tokens.map(token => token.text).join("").trim()
-  expect without_x(article) == if article.is_empty() { "" } else { article + "\n" }
 }

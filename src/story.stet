@@ -2,6 +2,7 @@
 import unicode
 import ./article { Article, Template }
 import ./figures { Town }
+import ./layout
 import ./phrases { Edition, Finding, Verdict }
 import ./sentences { Sentence }
 import ./wording
@@ -87,8 +88,8 @@ pub fn write(source: Article, town: Town, edition: Edition) -> Story {
 }
 
 pub fn Story.text(self) -> Text {
-  sentences.join(
-    @sentences.map(filled => filled.sentence),
+  layout.join(
+    @sentences.map(filled => filled.sentence.place),
     @sentences.map(filled => if filled.outcome is :kept(text) { some(text) } else { none }),
   )
 }

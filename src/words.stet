@@ -1,0 +1,62 @@
+// Cuts an article into words, and tells which of them can end a sentence.
+import scan
+import unicode
+import ./mistake { Mistake }
+
+// A run of text without whitespace, apart from any inside a mark.
+pub data Word { space: Str, text: Str, line: Int }
+
+const whitespace = ascii_set(" \t\r\n")
+const word_stops = ascii_set(" \t\r\n\{}")
+const mark_stops = ascii_set("\{}")
+
+pub fn split(article: Str) -> List<Word> {
+  var scanner = scan.new(article), found = List<Word>(), line = 1
+  loop {
+    space = scanner.eat_while(whitespace)
+    if scanner.is_at_end() { return found }
+    line += space.count("\n")
+    start = scanner.offset()
+    loop {
+      _ = scanner.eat_until_one_of(word_stops)
+      if scanner.eat("}") { fail Mistake { line, message: "a } has no \{ before it" } }
+      if not scanner.eat("\{") { break }
+      _ = scanner.eat_until_one_of(mark_stops)
+      if not scanner.eat("}") { fail Mistake { line, message: "a \{ isn't closed" } }
+    }
+
+    text = scanner.text_since(start)
+    found.push(Word { space, text, line })
+    line += text.count("\n")
+  }
+}
+
+// These come before a name or a number, so they never end a sentence.
+const titles = """
+  Mr Mrs Ms Mx Dr Prof Rev Fr St Mt Ft Cllr Coun Gov Sen Rep Hon Rt Gen Col Maj Capt Lt Sgt Det Insp
+  Supt Ch Con Asst No Nos vs approx e.g i.e
+  """
+
+// These may end a sentence, and are taken to do so only at the end of a line.
+const abbreviations = "Jan Feb Aug Sep Sept Oct Nov Dec Jr Sr Inc Ltd Co Corp Dept Ave Rd Blvd etc"
+
+fn is_opener(char: Char) -> Bool { char is '"' | '\'' | '“' | '‘' | '(' | '[' | '*' | '_' }
+fn is_closer(char: Char) -> Bool { char is '"' | '\'' | '”' | '’' | ')' | ']' | '*' | '_' }
+
+// Whether it's like J or U.S, without its last full stop.
+fn is_initials(stem: Str) -> Bool {
+  stem.split('.').all(part => part.char_count() == 1 and part.chars.all(unicode.is_letter))
+}
+
+pub fn is_sentence_end(word: Word, next: Word) -> Bool {
+  if next.text.chars.first() is some(first) and unicode.is_lower(first) { return false }
+  (bare, closers) = unicode.split_suffix_where(word.text, is_closer)
+
+  // A quoted question is often followed by who asked it.
+  if bare.ends_with("?") or bare.ends_with("!") { return closers.is_empty() or next.starts_line() }
+  stem = unicode.split_prefix_where(bare, is_opener).1.strip_suffix(".") else return false
+  if titles.words().has(stem) { return false }
+  next.starts_line() or not (abbreviations.words().has(stem) or is_initials(stem))
+}
+
+pub fn Word.starts_line(self) -> Bool { @space.has('\n') }
