@@ -34,6 +34,9 @@
 - Two rows for one town and year are refused, and so are two names that differ only in case or
   punctuation. Columns that the article doesn't use aren't read.
 - A style's lines for a measure that the article doesn't use are ignored, so one style suits many tables.
+- A list that counts 1, 2, 3 closes up around a dropped item, and other numbers stay as written. What
+  was indented under a dropped item moves out to its level.
+- A lone line that begins like an item, after a line with no stop or colon, is a wrapped sentence.
 - A town whose sentences are all dropped gets an empty story, and a sheet that says why.
 - A sheet names at most ten of the towns that are level, or that have no figure.
 - An earlier run's files are known by their content: a sheet by its heading, a story by its sheet, and

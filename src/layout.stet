@@ -12,35 +12,76 @@ fn wider(first: Str, second: Str) -> Text {
   if first.count("\n") > second.count("\n") { first } else { second }
 }
 
+// An item that later blocks may be indented under.
+data Parent { margin: Text, printed_margin: Text, is_kept: Bool }
+
+// A list that has counted 1, 2, 3 as far as `number`, and how many of those items were dropped.
+data Count { number: Int, dropped: Int }
+
 // What the blocks so far hand on to the next.
-type Page { is_blank: Bool = true, skipped_gap: Text? = none }
+type Page {
+  is_blank: Bool = true,
+  skipped_gap: Text? = none,
+  parents: List<Parent> = [],
+  counts: Map<Size, Count> = Map(),  // by depth
+}
 
-// Passes over a block whose sentences are all dropped.
-fn Page.skip(edit self, frame: Frame) { @skipped_gap = wider(@skipped_gap else "", frame.gap) }
-
-// Returns what goes before a block's first sentence that's kept.
-fn Page.open(edit self, frame: Frame) -> Text {
-  var gap = copy frame.gap
-  if @skipped_gap.take() is some(skipped) {
-    gap = wider(skipped, gap)
-
-    // The dropped block may have been all that kept this one apart from the one before.
-    if frame.kind is not :item and gap.count("\n") == 1 { gap = gap.repeat(2) }
+// What was under a dropped item moves out to its level, or it would seem to be under the one
+// before.
+fn Page.margin_for(edit self, frame: Frame, is_kept: Bool) -> Text {
+  @parents.truncate(frame.depth)
+  var margin = copy frame.margin
+  if @parents.last() is some(parent) {
+    extra = frame.margin.trim_prefix(parent.margin)
+    margin = parent.printed_margin + if parent.is_kept { extra } else { extra.trim_start() }
   }
 
-  if replace(edit @is_blank, false) { gap = "" }
-  gap + frame.margin + frame.marker
+  if frame.kind is :item {
+    @parents.push(Parent { margin: frame.margin, printed_margin: margin, is_kept })
+  }
+
+  margin
+}
+
+// A list that counts from 1 closes up. Any other numbers may mean something, such as years, and
+// stay.
+fn Page.marker_for(edit self, frame: Frame, is_kept: Bool) -> Text {
+  number = blocks.item_number(frame.marker) else return frame.marker
+  previous = @counts.swap_remove(frame.depth)
+  dropped = match previous {
+    _ if number == 1 => 0
+    some(count) if count.number + 1 == number => count.dropped
+    else => return frame.marker
+  }
+
+  @counts[frame.depth] = Count { number, dropped: dropped + Int(not is_kept) }
+  frame.marker.replace("{number}", "{number - dropped}")
+}
+
+// Returns what goes before a block's first sentence that's kept, if it has one.
+fn Page.open(edit self, frame: Frame, is_kept: Bool) -> Text? {
+  opening = @margin_for(frame, is_kept) + @marker_for(frame, is_kept)
+  skipped = @skipped_gap.take()
+  var gap = wider(skipped else "", frame.gap)
+  if not is_kept {
+    @skipped_gap = gap
+    return none
+  }
+
+  // A dropped block may have been all that kept this one apart from the one before.
+  if skipped is not none and frame.kind is not :item and gap.count("\n") == 1 {
+    gap = gap.repeat(2)
+  }
+
+  if replace(edit @is_blank, false) { opening } else { gap + opening }
 }
 
 fn Page.add_block(edit self, places: [Place], is_kept: [Bool]) -> List<Surround> {
   :opens(frame) = places[0] else panic("a block's first sentence opens it")
   var around = List.filled(places.size, Surround {})
-  first = is_kept.find(true) else {
-    @skip(frame)
-    return around
-  }
-
-  around[first].before = @open(frame)
+  opening = @open(frame, is_kept.has(true))
+  (some(first), some(before)) = (is_kept.find(true), opening) else return around
+  around[first].before = before
   var space = ""
   for at in first + 1..places.size {
     if places[at] is :follows(own) { space = wider(space, own) }

@@ -19,6 +19,40 @@ test "a drop leaves the layout around it as it was" {
   expect without_x("Xx.") == ""
 }
 
+test "an item goes with its marker, and takes no other item" {
+  bullet = each("-", "*", "+", "•")
+  lead_in = each("", "Facts\n", "**Facts:**\n", "So.\n", "# Facts\n")
+  expect without_x("{lead_in}{bullet} aa\n{bullet} Xx\n{bullet} bb")
+    == "{lead_in}{bullet} aa\n{bullet} bb\n"
+  expect without_x("{lead_in}1. Aa\n2. Xx") == "{lead_in}1. Aa\n"
+}
+
+test "a list that counts from 1 closes up, and other numbers stay" {
+  expect without_x("1) Xx\n2) aa\n3) Xx. Bb\n4) Xx\n5) cc") == "1) aa\n2) Bb\n3) cc\n"
+  expect without_x("1. Xx\n\nAa.\n\n2. Bb\n\n1. Cc\n2. Dd") == "Aa.\n\n1. Bb\n\n1. Cc\n2. Dd\n"
+  expect without_x("1. Aa\n1. Xx\n1. Bb") == "1. Aa\n1. Bb\n"
+  expect without_x("3. Aa\n2. Xx\n1. Bb") == "3. Aa\n1. Bb\n"
+  expect without_x("1. Aa\n3. Xx\n12. Bb") == "1. Aa\n12. Bb\n"
+  expect without_x("2023. Xx\n2024. Aa") == "2024. Aa\n"
+}
+
+test "a line that was wrapped before a number isn't an item" {
+  expect without_x("Xx rose in\n2019. Aa.") == "Aa.\n"
+  expect without_x("Xx came\n1. Aa.") == "Aa.\n"
+  expect without_x("1. Xx rose in\n2019. Aa.") == "1. Aa.\n"
+  expect without_x("1. Xx rose to\n   2. Aa.") == "1. Aa.\n"
+  expect without_x("- Xx rose to\n2. Aa.") == "- Aa.\n"
+}
+
+test "what was under a dropped item doesn't end up under another" {
+  expect without_x("- aa\n- Xx\n  - bb\n    - cc\n- dd\n  - ee")
+    == "- aa\n- bb\n  - cc\n- dd\n  - ee\n"
+  expect without_x("- aa\n  - Xx\n- bb") == "- aa\n- bb\n"
+  expect without_x("- aa\n- Xx\n\n  Bb\n- cc") == "- aa\n\nBb\n- cc\n"
+  expect without_x("Facts\n- aa\n  1. Xx\n\n- bb") == "Facts\n- aa\n\n- bb\n"
+  expect without_x("1. aa\n   1. Xx\n   2. bb\n2. cc") == "1. aa\n   1. bb\n2. cc\n"
+}
+
 table Token | text: Str {
   word      | "Word"
   stop      | "."
@@ -27,6 +61,9 @@ table Token | text: Str {
   quote     | "\""
   bracket   | "("
   bullet    | "-"
+  plus      | "+"
+  one       | "1."
+  two       | "2)"
   hash      | "#"
   mark      | `{a. B}`
 }

@@ -34,3 +34,10 @@ test "a sentence that leans on the one before it goes when that one does" {
   expect local.text() == "The end.\n"
   expect local.sentences[1].outcome == :dropped([`{also}: the sentence before it was dropped`])
 }
+
+test "a numbered item leaves no number behind, and opens with a capital" {
+  text = "1. There were \{figure x} thefts\n2. Thefts \{change x}"
+  expect first_story(text, history("- 20")).text() == "1. There were 20 thefts\n"
+  expect first_story("1. \{change x}\n2. \{also} Odd", history("10 20")).text()
+    == "1. Doubled\n2. Odd\n"
+}

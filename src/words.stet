@@ -60,3 +60,7 @@ pub fn is_sentence_end(word: Word, next: Word) -> Bool {
 }
 
 pub fn Word.starts_line(self) -> Bool { @space.has('\n') }
+
+pub fn Word.is_lead_in(self) -> Bool {
+  unicode.split_suffix_where(@text, is_closer).0.ends_with(":")
+}
