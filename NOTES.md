@@ -9,6 +9,8 @@
 - **What is a very small count allowed?** Only its plain numbers, as in "rose from 2 to 5". It gets
   no percentage, fraction or rank, and a run of them makes no record. Every measure is taken to be a
   count until the style says otherwise.
+- **What becomes of a table whose first row is dropped?** Its other rows are supported, so they stay,
+  under blank headings. And headings stay when all the rows below them go, as a list's lead-in does.
 
 ## Rules that must always hold
 1. Towns and years are compared on their exact figures. Two that only round alike aren't "joint".

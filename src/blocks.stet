@@ -1,8 +1,14 @@
-// Groups an article's words into paragraphs, headings and items, and sets each one's Markdown apart
-// from its sentences.
+// Groups an article's words into paragraphs, headings, items and rows, and sets each one's Markdown
+// apart from its sentences.
 import ./words { Word, is_sentence_end }
 
-pub type Kind = paragraph | heading | item
+pub type Kind =
+  | paragraph
+  | heading
+  | item
+  | column_headings  // a table's first row
+  | row
+  | rule  // a line across the page
 
 // All of a block but its sentences. It's printed as long as one of them is.
 pub data Frame {
@@ -10,6 +16,7 @@ pub data Frame {
   gap: Text,     // the line breaks before it
   margin: Text,  // what its first line is indented by
   marker: Text,  // such as "# ", "- " or "2. "
+  ending: Text,  // such as the line under a heading
   depth: Size,   // how many items it's indented under
 }
 
@@ -38,13 +45,44 @@ fn lines_of(all: [Word]) -> List<Line> {
   lines
 }
 
+const rule_chars = ascii_set("-*_")
+const underline_chars = ascii_set("=-")
+const divider_chars = ascii_set("|-:")
+
+fn is_hashes(word: Word) -> Bool { word.text.bytes.all(byte => byte == '#') }
+
 fn Line.starts_paragraph(self) -> Bool { @gap.count("\n") > 1 }
 fn Line.last_word(self) -> Word { @words[@words.size - 1] }
 
-// What the line is, if it's the first of a block.
+// The line without its whitespace, if it's made of these characters alone.
+fn Line.only(self, set: AsciiSet) -> Text? {
+  if not @words.all(word => word.text.skip(0, set) == word.text.size) { return none }
+  @words.map(word => word.text).join("")
+}
+
+fn Line.is_rule(self) -> Bool {
+  @only(rule_chars) is some(text) and text.size >= 3 and text.bytes.all(byte => byte == text[0])
+}
+
+// Whether it makes a heading of the paragraph above it.
+fn Line.is_underline(self) -> Bool {
+  not @starts_paragraph()
+    and @words.size == 1
+    and @only(underline_chars) is some(text)
+    and text.size >= 2
+}
+
+// Whether it makes a table of the line above it, as |---|--:| does.
+fn Line.is_divider(self) -> Bool {
+  not @starts_paragraph() and @only(divider_chars) is some(text) and text.has('|') and text.has('-')
+}
+
+// What the line is by its own look, if it's the first of a block.
 fn Line.kind(self) -> Kind {
+  if @is_rule() { return :rule }
+  if @words[0].text.starts_with("|") { return :row }
   [first, _, ..] = @words else return :paragraph
-  if first.text.bytes.all(byte => byte == '#') { return :heading }
+  if is_hashes(first) { return :heading }
   is_bullet = first.text is "-" | "*" | "+" | "•"
   if is_bullet or item_number(first.text) is not none { :item } else { :paragraph }
 }
@@ -81,40 +119,66 @@ fn is_item(previous: Line, rest: [Line], items: [Frame]) -> Bool {
   not items.is_empty() or (next is some(later) and later.is_item_like(line))
 }
 
-// Whether the first of `rest` carries on a block of this kind, whose latest line is `previous`.
-fn carries_on(kind: Kind, previous: Line, rest: [Line], items: [Frame]) -> Bool {
-  if kind is :heading or rest[0].starts_paragraph() { return false }
-  match rest[0].kind() {
+// What the first of `rest` is if it's the first of a block, given the block before it.
+fn kind_of(rest: [Line], previous: Kind?) -> Kind {
+  line = rest[0]
+  if rest.get(1) is some(next) and next.is_divider() { return :column_headings }
+  is_in_table = previous is some(:column_headings | :row) and not line.starts_paragraph()
+  if is_in_table and line.words.any(word => word.text.has('|')) { :row } else { line.kind() }
+}
+
+// Whether the first of `rest` carries on a paragraph or an item, whose latest line is `previous`.
+fn carries_on(previous: Line, rest: [Line], items: [Frame]) -> Bool {
+  if rest[0].starts_paragraph() or rest[0].is_underline() { return false }
+  match kind_of(rest, none) {
     :paragraph => true
-    :heading => false
     :item => not is_item(previous, rest, items)
+    :heading | :column_headings | :row | :rule => false
   }
 }
 
-fn block_from(line: Line, depth: Size) -> Block {
-  kind = line.kind()
-  has_marker = kind is :heading | :item
-  marker = if has_marker { line.words[0].text + line.words[1].space } else { "" }
-  Block {
-    frame: Frame { kind, gap: line.gap, margin: line.margin, marker, depth },
-    words: line.words[Int(has_marker)..],
-  }
+// How many of `rest` hold the sentences of a block that opens with the first.
+fn line_count(kind: Kind, rest: [Line], items: [Frame]) -> Int {
+  if kind is not :paragraph | :item { return 1 }
+  var count = 1
+  while count < rest.size and carries_on(rest[count - 1], rest[count..], items) { count += 1 }
+  count
 }
+
+fn as_written(run: [Word]) -> Text { run.map(word => word.space + word.text).join("") }
 
 pub fn split(all: [Word]) -> List<Block> {
   lines = lines_of(all)
-  var blocks = List<Block>(), items = List<Frame>()
-  for at, line in lines {
-    if blocks.last() is some(block)
-        and carries_on(block.frame.kind, lines[at - 1], lines[at..], items) {
-      blocks[blocks.size - 1].words.extend(line.words)
-      continue
+  var blocks = List<Block>(), items = List<Frame>(), at = 0
+  while lines.get(at) is some(line) {
+    items.retain(item => line.is_under(item))
+    kind = kind_of(lines[at..], blocks.last()?.frame.kind)
+    has_marker = kind is :heading | :item
+    marker = if has_marker { line.words[0].text + line.words[1].space } else { "" }
+    var frame = Frame {
+      kind,
+      gap: line.gap,
+      margin: line.margin,
+      marker,
+      ending: "",
+      depth: items.size,
     }
 
-    items.retain(item => line.is_under(item))
-    block = block_from(line, items.size)
-    if block.frame.kind is :item { items.push(block.frame) }
-    blocks.push(block)
+    if kind is :item { items.push(frame) }
+
+    count = line_count(kind, lines[at..], items)
+    var body =
+      line.words[Int(has_marker)..] + lines[at + 1..at + count].flat_map(later => later.words)
+    at += count
+    if kind is :heading and body.size > 1 and is_hashes(body[body.size - 1]) {
+      frame.ending = as_written(body.split_off(body.size - 1))
+    } else if lines.get(at) is some(next)
+        and (kind is :column_headings or (kind is :paragraph and next.is_underline())) {
+      frame.ending = as_written(next.words)
+      at += 1
+    }
+
+    blocks.push(Block { frame, words: body })
   }
 
   blocks

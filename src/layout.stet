@@ -22,6 +22,7 @@ data Count { number: Int, dropped: Int }
 type Page {
   is_blank: Bool = true,
   skipped_gap: Text? = none,
+  owed_headings: Text = "",  // for a table whose first row was dropped
   parents: List<Parent> = [],
   counts: Map<Size, Count> = Map(),  // by depth
 }
@@ -58,18 +59,29 @@ fn Page.marker_for(edit self, frame: Frame, is_kept: Bool) -> Text {
   frame.marker.replace("{number}", "{number - dropped}")
 }
 
+// The rows below a dropped first row are still a table, so they get a blank one.
+fn blank_headings(frame: Frame) -> Text {
+  columns = frame.ending.split('|').filter(cell => cell.has('-')).size
+  "|{" |".repeat(columns)}{frame.ending}"
+}
+
 // Returns what goes before a block's first sentence that's kept, if it has one.
 fn Page.open(edit self, frame: Frame, is_kept: Bool) -> Text? {
-  opening = @margin_for(frame, is_kept) + @marker_for(frame, is_kept)
+  var opening = @margin_for(frame, is_kept) + @marker_for(frame, is_kept)
+  if frame.kind is not :row { @owed_headings = "" }
   skipped = @skipped_gap.take()
   var gap = wider(skipped else "", frame.gap)
   if not is_kept {
+    if frame.kind is :column_headings { @owed_headings = opening + blank_headings(frame) }
     @skipped_gap = gap
     return none
   }
 
+  headings = replace(edit @owed_headings, "")
+  if not headings.is_empty() { opening = headings + frame.gap + opening }
+
   // A dropped block may have been all that kept this one apart from the one before.
-  if skipped is not none and frame.kind is not :item and gap.count("\n") == 1 {
+  if skipped is not none and frame.kind is not :item | :row and gap.count("\n") == 1 {
     gap = gap.repeat(2)
   }
 
@@ -82,11 +94,15 @@ fn Page.add_block(edit self, places: [Place], is_kept: [Bool]) -> List<Surround>
   opening = @open(frame, is_kept.has(true))
   (some(first), some(before)) = (is_kept.find(true), opening) else return around
   around[first].before = before
-  var space = ""
+  var space = "", last = first
   for at in first + 1..places.size {
     if places[at] is :follows(own) { space = wider(space, own) }
-    if is_kept[at] { around[at].before = replace(edit space, "") }
+    if not is_kept[at] { continue }
+    around[at].before = replace(edit space, "")
+    last = at
   }
+
+  around[last].after = frame.ending
 
   around
 }

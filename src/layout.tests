@@ -53,6 +53,30 @@ test "what was under a dropped item doesn't end up under another" {
   expect without_x("1. aa\n   1. Xx\n   2. bb\n2. cc") == "1. aa\n   1. bb\n2. cc\n"
 }
 
+test "a table loses only the row that's dropped" {
+  top = "Aa\n| a | b |\n|---|--:|\n"
+  expect without_x(top + "| c | 1 |\n| d. E | X |\n| f | 3 |\nBb")
+    == top + "| c | 1 |\n| f | 3 |\nBb\n"
+  expect without_x(top + "| X | 1 |\n\nBb") == top + "\nBb\n"
+  expect without_x("a | b\n--- | ---\nX | 1\nc | 2") == "a | b\n--- | ---\nc | 2\n"
+  expect without_x("| a | 1 |\n| X | 2 |") == "| a | 1 |\n"
+}
+
+test "a table whose headings are dropped keeps its rows, under blank ones" {
+  top = "Aa.\n\n| X | b |\n|---|---|\n"
+  expect without_x(top + "| X | 1 |\n| c | 2 |") == "Aa.\n\n| | |\n|---|---|\n| c | 2 |\n"
+  expect without_x(top + "| X | 1 |\n\nBb.") == "Aa.\n\nBb.\n"
+}
+
+test "a heading's underline goes or stays with it, and a rule stays" {
+  expect without_x("Xx\n{each("==", "-----")}\nAa") == "Aa\n"
+  expect without_x("Aa. Xx\n===\nXx\n\nBb") == "Aa.\n===\n\nBb\n"
+  expect without_x("## Aa. Xx. ##\n## Xx. ##") == "## Aa. ##\n"
+  rule = each("***", "* * *", "- - -", "___")
+  expect without_x("Xx\n{rule}\nXx\n\nAa") == "{rule}\n\nAa\n"
+  expect without_x("Aa:\n- Xx\n---\nBb") == "Aa:\n\n---\nBb\n"
+}
+
 table Token | text: Str {
   word      | "Word"
   stop      | "."
@@ -64,6 +88,9 @@ table Token | text: Str {
   plus      | "+"
   one       | "1."
   two       | "2)"
+  bar       | "|"
+  divider   | "|-|"
+  dashes    | "---"
   hash      | "#"
   mark      | `{a. B}`
 }

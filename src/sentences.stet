@@ -36,8 +36,10 @@ fn Nesting.pass(edit self, word: Str) {
   }
 }
 
-// Where each of a block's sentences begins, among its words.
+// Where each of a block's sentences begins, among its words. A table's row stays in one piece,
+// since half of one would put figures under the wrong headings.
 fn starts_of(block: Block) -> List<Int> {
+  if block.frame.kind is :column_headings | :row { return [0] }
   var starts: List<Int> = [0], nesting = Nesting {}
   for at, word in block.words[..block.words.size - 1] {
     nesting.pass(word.text)
