@@ -1,8 +1,13 @@
 // Joins the sentences that are left into a story. It's never given a dropped sentence's words.
 import ./blocks { Frame }
 
-// Where a sentence stands: at the start of a block, or after some whitespace within one.
-pub type Place = opens(Frame) | follows(space: Text)
+// Where a sentence stands: at the start of a block, or after some whitespace within one, where some
+// emphasis may be open.
+pub type Place = opens(Frame) | follows(space: Text, emphasis: List<Text>)
+
+fn Place.emphasis(self) -> List<Text> {
+  if self is :follows(_, open) { open } else { [] }
+}
 
 // What's printed on each side of a sentence that's kept.
 data Surround { before: Text = "", after: Text = "" }
@@ -88,22 +93,35 @@ fn Page.open(edit self, frame: Frame, is_kept: Bool) -> Text? {
   if replace(edit @is_blank, false) { opening } else { gap + opening }
 }
 
+fn closing(emphasis: [Text]) -> Text { emphasis.reversed().join("") }
+
+// What goes between two kept sentences of one block. `places` runs from the one after the first up
+// to the second. Emphasis that ended or began in a dropped sentence now does so here.
+fn bridge(places: [Place]) -> Text {
+  (from, to) = (places[0].emphasis(), places[places.size - 1].emphasis())
+  var common = 0, space = ""
+  while common < from.size and from.get(common) == to.get(common) { common += 1 }
+  for place in places {
+    if place is :follows(own, _) { space = wider(space, own) }
+  }
+
+  closing(from[common..]) + space + to[common..].join("")
+}
+
 fn Page.add_block(edit self, places: [Place], is_kept: [Bool]) -> List<Surround> {
   :opens(frame) = places[0] else panic("a block's first sentence opens it")
   var around = List.filled(places.size, Surround {})
   opening = @open(frame, is_kept.has(true))
   (some(first), some(before)) = (is_kept.find(true), opening) else return around
-  around[first].before = before
-  var space = "", last = first
+  around[first].before = before + places[first].emphasis().join("")
+  var last = first
   for at in first + 1..places.size {
-    if places[at] is :follows(own) { space = wider(space, own) }
     if not is_kept[at] { continue }
-    around[at].before = replace(edit space, "")
+    around[at].before = bridge(places[last + 1..at + 1])
     last = at
   }
 
-  around[last].after = frame.ending
-
+  around[last].after = closing(places.get(last + 1)?.emphasis() else []) + frame.ending
   around
 }
 

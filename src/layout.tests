@@ -77,6 +77,36 @@ test "a heading's underline goes or stays with it, and a rule stays" {
   expect without_x("Aa:\n- Xx\n---\nBb") == "Aa:\n\n---\nBb\n"
 }
 
+test "emphasis stays on the sentences that are left" {
+  e = each("*", "**", "***", "_", "__", "~~")
+  expect without_x("{e}Xx. That is bad.{e}") == "{e}That is bad.{e}\n"
+  expect without_x("So {e}aa. Xx{e}. Bb.") == "So {e}aa.{e} Bb.\n"
+  expect without_x("Aa. Xx {e}xx. Bb{e} bb.") == "Aa. {e}Bb{e} bb.\n"
+  expect without_x("{e}Aa. Xx. Bb.{e}") == "{e}Aa. Bb.{e}\n"
+  expect without_x("Aa. {e}Xx. Xx.{e} Bb.") == "Aa. Bb.\n"
+  expect without_x("- {e}\{X} xx. \{a}{e}'s.") == "- {e}\{a}{e}'s.\n"
+}
+
+test "one emphasis may be inside another, or follow it" {
+  expect without_x("**Aa _aa. Xx._ Bb.**") == "**Aa _aa._ Bb.**\n"
+  expect without_x("***Xx. Aa.* Bb.**") == "***Aa.* Bb.**\n"
+  expect without_x("*Aa. Xx.* **Xx. Bb.**") == "*Aa.* **Bb.**\n"
+  expect without_x(`**Aa (*"a"*). Xx.**`) == `**Aa (*"a"*).**` + "\n"
+}
+
+test "a star that isn't emphasis is left as it is" {
+  star = each("12*", "2 * 3", "2*3", "\\*a", "`*a`", "a_b", "~5")
+  expect without_x("Xx {star}. Aa {star}.") == "Aa {star}.\n"
+  expect without_x("Aa *aa. Xx.\n\nXx. Bb* b.") == "Aa *aa.\n\nBb* b.\n"
+}
+
+test "a link or a footnote goes with its sentence" {
+  expect without_x("[Xx. See more.](a.html) Aa.") == "Aa.\n"
+  expect without_x("Aa.[^1] Xx.[^2] See [Bb](b.html). Xx.") == "Aa.[^1] See [Bb](b.html).\n"
+  expect without_x("Xx [Why?](a.html) Rao wrote. Aa.") == "Aa.\n"
+  expect without_x("Xx `a. B` xx. Aa.") == "Aa.\n"
+}
+
 table Token | text: Str {
   word      | "Word"
   stop      | "."
@@ -91,6 +121,7 @@ table Token | text: Str {
   bar       | "|"
   divider   | "|-|"
   dashes    | "---"
+  star      | "*"
   hash      | "#"
   mark      | `{a. B}`
 }

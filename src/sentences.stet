@@ -2,13 +2,19 @@
 // since dropping two is safer than printing half of one.
 import unicode
 import ./blocks { Block }
+import ./emphasis
 import ./layout { Place }
 import ./words { Word, is_sentence_end }
 
 pub data Sentence { place: Place, text: Text, line: Int }
 
-// A quotation or an aside is kept in one piece, so that a drop can't leave it open.
-type Nesting { is_quoted: Bool = false, is_single_quoted: Bool = false, brackets: Int = 0 }
+// A quotation, an aside, a link or code is kept in one piece, so that a drop can't leave it open.
+type Nesting {
+  is_quoted: Bool = false,
+  is_single_quoted: Bool = false,
+  is_code: Bool = false,
+  brackets: Int = 0,
+}
 
 fn is_single_quote(char: Char) -> Bool { char is '\'' | '‘' | '’' }
 
@@ -26,9 +32,11 @@ fn Nesting.pass(edit self, word: Str) {
   for char in word.chars {
     match char {
       '“' | '”' => @is_quoted = char == '“'
-      '"' => @is_quoted = not @is_quoted and previous is ' ' | '(' | '[' | ':' | '—' | '*' | '_'
-      '(' => @brackets += 1
-      ')' if @brackets > 0 => @brackets -= 1
+      '"' => @is_quoted =
+        not @is_quoted and previous is ' ' | '(' | '[' | ':' | '—' | '*' | '_' | '~'
+      '`' => @is_code = not @is_code
+      '(' | '[' => @brackets += 1
+      ')' | ']' if @brackets > 0 => @brackets -= 1
       else => {}
     }
 
@@ -60,9 +68,15 @@ pub fn split(article: Str) -> List<Sentence> {
   var sentences = List<Sentence>()
   for block in blocks.split(all) {
     starts = starts_of(block)
+    spans = emphasis.spans(block.words)
     for at, start in starts {
       run = block.words[start..(starts.get(at + 1) else block.words.size)]
-      place: Place = if at == 0 { :opens(block.frame) } else { :follows(run[0].space) }
+      place: Place = if at == 0 {
+        :opens(block.frame)
+      } else {
+        :follows(run[0].space, emphasis.open_at(spans, start))
+      }
+
       sentences.push(Sentence { place, text: text_of(run), line: run[0].line })
     }
   }

@@ -7,6 +7,7 @@ import ./mistake { Mistake }
 pub data Word { space: Str, text: Str, line: Int }
 
 const whitespace = ascii_set(" \t\r\n")
+const emphasis_chars = ascii_set("*_~")
 const word_stops = ascii_set(" \t\r\n\{}")
 const mark_stops = ascii_set("\{}")
 
@@ -40,17 +41,25 @@ const titles = """
 // These may end a sentence, and are taken to do so only at the end of a line.
 const abbreviations = "Jan Feb Aug Sep Sept Oct Nov Dec Jr Sr Inc Ltd Co Corp Dept Ave Rd Blvd etc"
 
-fn is_opener(char: Char) -> Bool { char is '"' | '\'' | '“' | '‘' | '(' | '[' | '*' | '_' }
-fn is_closer(char: Char) -> Bool { char is '"' | '\'' | '”' | '’' | ')' | ']' | '*' | '_' }
+fn is_opener(char: Char) -> Bool { char is '"' | '\'' | '“' | '‘' | '(' | '[' | '*' | '_' | '~' }
+fn is_closer(char: Char) -> Bool { char is '"' | '\'' | '”' | '’' | ')' | ']' | '*' | '_' | '~' }
 
 // Whether it's like J or U.S, without its last full stop.
 fn is_initials(stem: Str) -> Bool {
   stem.split('.').all(part => part.char_count() == 1 and part.chars.all(unicode.is_letter))
 }
 
+// A word without the address of a link or the footnote that follows it, as in end.](a.html) or
+// end.[^1]
+fn without_reference(text: Str) -> Str {
+  bare = text.trim_chars(emphasis_chars)
+  if bare.ends_with(")") and text.find_bytes("](") is some(at) { return text[..at + 1] }
+  if bare.ends_with("]") { text.cut_text("[^").0 } else { text }
+}
+
 pub fn is_sentence_end(word: Word, next: Word) -> Bool {
   if next.text.chars.first() is some(first) and unicode.is_lower(first) { return false }
-  (bare, closers) = unicode.split_suffix_where(word.text, is_closer)
+  (bare, closers) = unicode.split_suffix_where(without_reference(word.text), is_closer)
 
   // A quoted question is often followed by who asked it.
   if bare.ends_with("?") or bare.ends_with("!") { return closers.is_empty() or next.starts_line() }
