@@ -14,7 +14,7 @@ pub type Kind =
 pub data Frame {
   kind: Kind,
   gap: Text,     // the line breaks before it
-  margin: Text,  // what its first line is indented by
+  margin: Text,  // the indentation of its first line, with any > that quotes it
   marker: Text,  // such as "# ", "- " or "2. "
   ending: Text,  // such as the line under a heading
   depth: Size,   // how many items it's indented under
@@ -98,12 +98,16 @@ fn Line.is_under(self, item: Frame) -> Bool {
   extra.starts_with("  ") or extra.has('\t')
 }
 
+// Whether a sentence can't be running on from this line to the next.
+fn Line.is_finished(self, next: Line) -> Bool {
+  @last_word().is_lead_in() or is_sentence_end(@last_word(), next.words[0])
+}
+
 // Whether a line that begins like an item is one, and not a sentence that was wrapped just before a
 // dash or a number. `rest` is the lines from this one on, and `items` those that are still open.
 fn is_item(previous: Line, rest: [Line], items: [Frame]) -> Bool {
   line = rest[0]
-  lead_in = previous.last_word()
-  if lead_in.is_lead_in() or is_sentence_end(lead_in, line.words[0]) { return true }
+  if previous.is_finished(line) { return true }
 
   // The number that follows 9 may be 10 or 12, but 2019 is a year.
   if line.number() is some(number) and number != 1 {
@@ -131,7 +135,8 @@ fn kind_of(rest: [Line], previous: Kind?) -> Kind {
 fn carries_on(previous: Line, rest: [Line], items: [Frame]) -> Bool {
   if rest[0].starts_paragraph() or rest[0].is_underline() { return false }
   match kind_of(rest, none) {
-    :paragraph => true
+    :paragraph =>
+      rest[0].margin.count(">") <= previous.margin.count(">") or not previous.is_finished(rest[0])
     :item => not is_item(previous, rest, items)
     :heading | :column_headings | :row | :rule => false
   }

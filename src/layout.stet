@@ -12,10 +12,13 @@ fn Place.emphasis(self) -> List<Text> {
 // What's printed on each side of a sentence that's kept.
 data Surround { before: Text = "", after: Text = "" }
 
-// Of two stretches of whitespace around something dropped, the one that's left.
+// Of two stretches of whitespace around something dropped, the one that's left. A blank line parts
+// more than one with only a >.
 fn wider(first: Str, second: Str) -> Text {
-  if first.count("\n") > second.count("\n") { first } else { second }
+  if width(first) > width(second) { first } else { second }
 }
+
+fn width(space: Str) -> (Int, Int) { (space.count("\n"), -space.count(">")) }
 
 // An item that later blocks may be indented under.
 data Parent { margin: Text, printed_margin: Text, is_kept: Bool }
@@ -25,7 +28,7 @@ data Count { number: Int, dropped: Int }
 
 // What the blocks so far hand on to the next.
 type Page {
-  is_blank: Bool = true,
+  last_margin: Text? = none,  // of the last block printed
   skipped_gap: Text? = none,
   owed_headings: Text = "",  // for a table whose first row was dropped
   parents: List<Parent> = [],
@@ -90,7 +93,9 @@ fn Page.open(edit self, frame: Frame, is_kept: Bool) -> Text? {
     gap = gap.repeat(2)
   }
 
-  if replace(edit @is_blank, false) { opening } else { gap + opening }
+  above = replace(edit @last_margin, frame.margin) else return opening
+  is_in_quote = above.has('>') and frame.margin.has('>')
+  (if skipped is none or is_in_quote { gap } else { gap.replace(">", "") }) + opening
 }
 
 fn closing(emphasis: [Text]) -> Text { emphasis.reversed().join("") }

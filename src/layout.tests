@@ -107,6 +107,21 @@ test "a link or a footnote goes with its sentence" {
   expect without_x("Xx `a. B` xx. Aa.") == "Aa.\n"
 }
 
+test "a block quote keeps its > for as long as it has a sentence" {
+  expect without_x("> Xx. Aa.\n> Xx.\n> Bb.") == "> Aa.\n> Bb.\n"
+  expect without_x("Aa:\n> Xx.\n\nBb.") == "Aa:\n\nBb.\n"
+  expect without_x("Xx:\n>Aa.") == ">Aa.\n"
+  expect without_x("> Aa.\n>\n> Xx.\n>\n> Bb.") == "> Aa.\n>\n> Bb.\n"
+  expect without_x("Aa.\n\n> Xx.\n>\n> Bb.\n>\n> Xx.\n\nCc.") == "Aa.\n\n> Bb.\n\nCc.\n"
+  expect without_x("Aa:\n> Xx.\n>\n> Bb.") == "Aa:\n\n> Bb.\n"
+  expect without_x("> 1. Xx\n> 2. aa") == "> 1. aa\n"
+}
+
+test "a > that's a sign goes with its sentence" {
+  expect without_x(">50% xX. Aa.") == "Aa.\n"
+  expect without_x("Xx was\n> half. Aa.") == "Aa.\n"
+}
+
 table Token | text: Str {
   word      | "Word"
   stop      | "."
@@ -122,6 +137,7 @@ table Token | text: Str {
   divider   | "|-|"
   dashes    | "---"
   star      | "*"
+  quoted    | "\n> Word"
   hash      | "#"
   mark      | `{a. B}`
 }

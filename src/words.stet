@@ -11,10 +11,23 @@ const emphasis_chars = ascii_set("*_~")
 const word_stops = ascii_set(" \t\r\n\{}")
 const mark_stops = ascii_set("\{}")
 
+// The > that quotes a line is part of its margin, unless it's a sign, as in >50%.
+fn eat_space(edit scanner: scan.Scanner) -> Str {
+  start = scanner.offset()
+  is_margin = scanner.eat_while(whitespace).has('\n') or start == 0
+  while is_margin
+      and not (scanner.rest.get(1) is some(next) and next.is_digit())
+      and scanner.eat(">") {
+    scanner.skip_while(whitespace)
+  }
+
+  scanner.text[start..scanner.offset()]
+}
+
 pub fn split(article: Str) -> List<Word> {
   var scanner = scan.new(article), found = List<Word>(), line = 1
   loop {
-    space = scanner.eat_while(whitespace)
+    space = eat_space(edit scanner)
     if scanner.is_at_end() { return found }
     line += space.count("\n")
     start = scanner.offset()
