@@ -30,7 +30,8 @@
 - Of two landmarks in range the closer wins, and of two as close, the one listed first.
 - Halves round away from zero. A percentage is whole, unless that would make it 0% or 100%.
 - A figure is printed to the table's places or the desk's, with more where it would round to zero, or
-  where "rose from … to …" would show the same number twice.
+  where "rose from … to …" would show the same number twice. "… out of …" has the table's places where
+  rounding would change whether the part is all of the whole.
 - Places, numbers of years and numbers of towns are words up to ten. Figures are always digits.
 - A phrase that opens a sentence gets a capital. A town's name is never changed.
 - Two rows for one town and year are refused, and so are two names that differ only in case or

@@ -31,20 +31,24 @@ fn Checker.look_up(edit self, measure: Str, year: Int) -> Figure {
   figure
 }
 
-// Writes figures as the table has them, or to the desk's decimal places. It adds places where
-// rounding would turn something into nothing, or make two of the figures look the same.
-fn Checker.numbers(edit self, measure: Str, shown: [Figure]) -> List<Text> {
-  wanted = @edition.style.places.get(measure)
-    else return shown.map(figure => figure.value.to_fixed(figure.places))
-  places =
-    wording.places_to_tell_apart(shown.map(figure => figure.value) + [exact.whole(0)], wanted)
-  for figure in shown {
-    if not figure.value.rounded(places).equals(figure.value) {
-      @note("{figure.value.working()} rounds to {figure.value.to_fixed(places)}")
-    }
+// How many places a figure is written to: the table's, or the desk's. It adds places where rounding
+// would turn something into nothing, or make two of the figures in `shown` look the same.
+fn places_for(figure: Figure, shown: [Figure], measure: Str, desk: Style) -> Size {
+  wanted = desk.places.get(measure) else return figure.places
+  wording.places_to_tell_apart(shown.map(other => other.value) + [exact.whole(0)], wanted)
+}
+
+fn Checker.number(edit self, figure: Figure, places: Size) -> Text {
+  text = figure.value.to_fixed(places)
+  if not figure.value.rounded(places).equals(figure.value) {
+    @note("{figure.value.working()} rounds to {text}")
   }
 
-  shown.map(figure => figure.value.to_fixed(places))
+  text
+}
+
+fn Checker.numbers(edit self, measure: Str, shown: [Figure]) -> List<Text> {
+  shown.map(figure => @number(figure, places_for(figure, shown, measure, @edition.style)))
 }
 
 fn Checker.figure(edit self, measure: Str, year: Int, noun: Noun?) -> Text {
@@ -222,6 +226,21 @@ fn Checker.record(edit self, measure: Str, named_end: End?) -> Text {
   "the {joint}{end.name} in {at_least}{wording.cardinal(years)} years"
 }
 
+// The two measures may be rounded differently. Where that would make some look like all, or all
+// look like more or less, they're written as the table has them.
+fn Checker.out_of(edit self, part: Figure, whole: Figure, measures: (Str, Str)) -> Text {
+  var part_places = places_for(part, [part], measures.0, @edition.style)
+  var whole_places = places_for(whole, [whole], measures.1, @edition.style)
+  (top, bottom) = (part.value.rounded(part_places), whole.value.rounded(whole_places))
+  is_true = if part.value.equals(whole.value) { top.equals(bottom) } else { top.is_below(bottom) }
+  if not is_true {
+    part_places = part.places
+    whole_places = whole.places
+  }
+
+  "{@number(part, part_places)} out of {@number(whole, whole_places)}"
+}
+
 fn Checker.share(edit self, part_measure: Str, whole_measure: Str) -> Text {
   part = @look_up(part_measure, @edition.year)
   whole = @look_up(whole_measure, @edition.year)
@@ -234,7 +253,7 @@ fn Checker.share(edit self, part_measure: Str, whole_measure: Str) -> Text {
       @note_if_small(part_measure, part)
       @note_if_small(whole_measure, whole)
       @note("a very small count gets no fraction")
-      "{@numbers(part_measure, [part])[0]} out of {@numbers(whole_measure, [whole])[0]}"
+      @out_of(part, whole, (part_measure, whole_measure))
     }
     :measured(size, landmark) => {
       @note("{top} ÷ {bottom} = {size.percent_working()}")

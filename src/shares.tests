@@ -27,6 +27,13 @@ test "very small counts get their plain numbers" {
   expect share("9", "1800") == "9 out of 1,800"
 }
 
+test "rounding doesn't make some look like all, or like more than all" {
+  expect share("9.99", "10", "places of a = 0") == "9.99 out of 10"
+  expect share("4.6", "4.9", "places of a = 0") == "4.6 out of 4.9"
+  expect share("4.4", "4.4", "places of a = 0") == "4.4 out of 4.4"
+  expect share("3.6", "4.9", "places of a = 0") == "4 out of 4.9"
+}
+
 test "a share that can't be one is dropped" {
   expect share("0", "0") == "dropped: 0 can't be a share of 0"
   expect share("51", "50") == "dropped: 51 can't be a share of 50"
