@@ -31,7 +31,40 @@ pub spec fn is_justified(nearness: Nearness, value: Exact, at: Exact, margins: M
   }
 }
 
+pub spec fn is_in_range(value: Exact, at: Exact, margins: Margins) -> Bool {
+  opaque
+  is_justified(:exactly, value, at, margins)
+    or is_justified(:nearly, value, at, margins)
+    or is_justified(:more_than, value, at, margins)
+}
+
+// |value - a| < |value - b|, with the denominators multiplied out.
+pub spec fn is_closer(value: Exact, a: Exact, b: Exact) -> Bool {
+  opaque
+  to_a = value.top() * a.bottom() - a.top() * value.bottom()
+  to_b = value.top() * b.bottom() - b.top() * value.bottom()
+  max(to_a, -to_a) * b.bottom() < max(to_b, -to_b) * a.bottom()
+}
+
 pub fn distance(value: Exact, at: Exact) -> Exact { value.minus(at).abs() }
+
+fn is_nearer(value: Exact, a: Exact, b: Exact) -> Bool {
+  claim result == is_closer(value, a, b)
+
+  (to_a, to_b) = (distance(value, a), distance(value, b))
+  proof factor_cancels(to_a.top(), b.bottom(), to_b.top(), a.bottom(), value.bottom())
+  to_a.is_below(to_b)
+}
+
+proof fn factor_cancels(a: Int, b: Int, c: Int, d: Int, factor: Int) {
+  require factor > 0
+  claim (a * (factor * b) < c * (factor * d)) == (a * b < c * d)
+}
+
+proof fn closer_is_transitive(value: Exact, a: Exact, b: Exact, c: Exact) {
+  require is_closer(value, a, b), is_closer(value, b, c)
+  claim is_closer(value, a, c)
+}
 
 fn is_in_margin(value: Exact, at: Exact, margin: Exact) -> Bool {
   claim result == is_within(value, at, margin)
@@ -43,6 +76,8 @@ fn nearness_to(value: Exact, at: Exact, margins: Margins) -> Nearness? {
   claim every nearness: Nearness {
     (result == nearness) == is_justified(nearness, value, at, margins)
   }
+
+  claim (result is not none) == is_in_range(value, at, margins)
 
   if value.equals(at) { return :exactly }
   if value.is_below(at) {
@@ -59,12 +94,32 @@ pub fn closest(value: Exact, landmarks: [Landmark], margins: Margins) -> Match? 
       and is_justified(found.nearness, value, found.landmark.at, margins)
   }
 
+  // A landmark that's in range is never passed over for a percentage, or for one that's further
+  // off.
+  claim every landmark in landmarks {
+    if is_in_range(value, landmark.at, margins) {
+      result is some(found) and not is_closer(value, landmark.at, found.landmark.at)
+    }
+  }
+
   var best: Match? = none
-  for landmark in landmarks {
+  for index, landmark in landmarks {
+    invariant every passed in landmarks[..index] {
+      if is_in_range(value, passed.at, margins) {
+        best is some(found) and not is_closer(value, passed.at, found.landmark.at)
+      }
+    }
+
     nearness = nearness_to(value, landmark.at, margins) else continue
-    if best is some(other)
-        and not distance(value, landmark.at).is_below(distance(value, other.landmark.at)) {
-      continue
+    if best is some(other) {
+      if not is_nearer(value, landmark.at, other.landmark.at) { continue }
+      prove every passed in landmarks {
+        if is_closer(value, passed.at, landmark.at) {
+          is_closer(value, passed.at, other.landmark.at)
+        }
+      } by {
+        closer_is_transitive(value, passed.at, landmark.at, other.landmark.at)
+      }
     }
 
     best = Match { landmark, nearness }

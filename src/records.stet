@@ -28,6 +28,8 @@ pub fn run_back(series: Series, year: Year, end: End) -> Run {
 
   claim result.is_joint
     == any past in result.first..year { same(series[past].value, series[year].value) }
+  claim result.is_ahead
+    == any past in result.first..year { is_ahead(end, series[year].value, series[past].value) }
 
   own = series[year].value
   var run = Run { first: year, is_joint: false, is_ahead: false, is_bounded: false }
@@ -39,8 +41,26 @@ pub fn run_back(series: Series, year: Year, end: End) -> Run {
   }
 }
 
+// Whether an unbroken run back from `year` beats some year, before any year beats it.
+pub spec fn leads(series: Series, year: Int, end: End) -> Bool {
+  series.get(year) is some(own) and any first: Int {
+    first < year
+      and series.has(first)
+      and is_ahead(end, own.value, series[first].value)
+      and every past in first..year {
+        series.has(past) and not is_ahead(end, series[past].value, own.value)
+      }
+  }
+}
+
 // The end at which the figure could be a record. The last different figure decides, so it's never
 // both.
 pub fn likely_end(series: Series, year: Year) -> End {
+  require series.has(year)
+
+  claim every end: End {
+    if leads(series, year, end) { result == end }
+  }
+
   if run_back(series, year, :lowest).is_ahead { :lowest } else { :highest }
 }

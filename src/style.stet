@@ -19,10 +19,19 @@ pub data Style {
 }
 
 pub fn Style.small_count_of(self, measure: Str) -> Exact {
+  claim result == if @small_counts.has(measure) { @small_counts[measure] } else { @small_count }
+
   @small_counts.get(measure) else @small_count
 }
 
+// |value| < limit, with the denominators multiplied out.
+pub spec fn is_small_count(value: Exact, limit: Exact) -> Bool {
+  max(value.top(), -value.top()) * limit.bottom() < limit.top() * value.bottom()
+}
+
 pub fn Style.is_small(self, measure: Str, value: Exact) -> Bool {
+  claim result == is_small_count(value, @small_count_of(measure))
+
   value.abs().is_below(@small_count_of(measure))
 }
 
