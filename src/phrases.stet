@@ -7,6 +7,7 @@ import ./ranks { End }
 import ./records
 import ./shares
 import ./style { Style }
+import ./support { figure_of }
 import ./wording
 
 // What all of a run's stories are made from.
@@ -25,6 +26,9 @@ type Checker { edition: read Edition, town: read Town, sentence: [Mark], working
 fn Checker.note(edit self, step: Str) { @working.push(step) }
 
 fn Checker.look_up(edit self, measure: Str, year: Int) -> Figure {
+  claim succeeds == (figure_of(@town, measure, year) is not none)
+  claim if succeeds { figure_of(@town, measure, year) == result }
+
   figure = copy @town.series_of(measure).get(year)
     else fail Unsupported { reason: "there's no figure for {measure} in {year}" }
   @note("{measure} in {year} = {figure.value.to_fixed(figure.places)} (table line {figure.line})")
@@ -52,6 +56,8 @@ fn Checker.numbers(edit self, measure: Str, shown: [Figure]) -> List<Text> {
 }
 
 fn Checker.figure(edit self, measure: Str, year: Int, noun: Noun?) -> Text {
+  claim succeeds == (figure_of(@town, measure, year) is not none)
+
   figure = @look_up(measure, year)
   number = @numbers(measure, [figure])[0]
   forms = noun else return number
@@ -71,6 +77,8 @@ fn Checker.percentage(edit self, proportion: Exact) -> Text {
 }
 
 fn Checker.change(edit self, measure: Str, since: Int) -> Text {
+  claim succeeds == support.has_change(measure, since, @town, @edition.year)
+
   year = @edition.year
   if since >= year { fail Unsupported { reason: "{since} isn't before {year}" } }
   before = @look_up(measure, since)
@@ -114,6 +122,8 @@ type Entry { town: Str, value: read Exact }
 
 // Notes which towns have no figure for the story's year, and returns how many have one.
 fn Checker.count_ranked(edit self, measure: Str) -> Int {
+  claim result == support.ranked_count(measure, @edition)
+
   (towns, year) = (@edition.table.towns[..], @edition.year)
   absent = towns.filter_map(town => if town.series_of(measure).has(year) {
     none
@@ -127,6 +137,10 @@ fn Checker.count_ranked(edit self, measure: Str) -> Int {
 }
 
 fn rivals_of(own: Town, edition: Edition, measure: Str) -> List<Entry> {
+  claim result.map(rival => copy rival.value) == edition.table.towns.filter_map(
+    other => support.rival_figure(other, own, measure, edition.year).map(figure => figure.value)
+  )
+
   var rivals = List<Entry>()
   for town in edition.table.towns {
     if town.key != own.key and town.series_of(measure).get(edition.year) is some(figure) {
@@ -151,6 +165,8 @@ fn Checker.note_side(edit self, own: Exact, rivals: [Entry], end: End) {
 }
 
 fn Checker.rank(edit self, measure: Str, named_end: End?) -> Text {
+  claim succeeds == support.has_rank(measure, @sentence, @town, @edition)
+
   own = @look_up(measure, @edition.year)
   if @edition.style.is_small(measure, own.value) {
     @note_if_small(measure, own)
@@ -165,7 +181,7 @@ fn Checker.rank(edit self, measure: Str, named_end: End?) -> Text {
 
   rivals = rivals_of(@town, @edition, measure)
   level = rivals.filter(rival => rival.value.equals(own.value)).map(rival => rival.town)
-  if level.size == rivals.size {
+  if rivals.all(rival => rival.value.equals(own.value)) {
     fail Unsupported { reason: "no town has a different figure" }
   }
 
@@ -183,6 +199,8 @@ fn Checker.rank(edit self, measure: Str, named_end: End?) -> Text {
 }
 
 fn Checker.ranked(edit self, measure: Str) -> Text {
+  claim succeeds == (support.ranked_count(measure, @edition) > 0)
+
   count = @count_ranked(measure)
   if count == 0 {
     fail Unsupported { reason: "no town has a figure for {measure}" }
@@ -192,13 +210,21 @@ fn Checker.ranked(edit self, measure: Str) -> Text {
 }
 
 fn Checker.record(edit self, measure: Str, named_end: End?) -> Text {
+  claim succeeds == support.has_record(measure, named_end, @town, @edition)
+
   year = @edition.year
   own = @look_up(measure, year)
   series = @town.series_of(measure)
   end = named_end else records.likely_end(series, year)
   run = records.run_back(series, year, end)
   var covered: List<Figure> = [own]
-  for past in reverse run.first..year { covered.push(@look_up(measure, past)) }
+  for past in reverse run.first..year {
+    invariant covered.size == year - past + 1
+    invariant every back, figure in covered { figure_of(@town, measure, year - back) == figure }
+
+    covered.push(@look_up(measure, past))
+  }
+
   if run.is_bounded { _ = @look_up(measure, run.first - 1) }
   stop = if run.is_bounded {
     "{run.first - 1} was {end.comparative}"
@@ -220,6 +246,7 @@ fn Checker.record(edit self, measure: Str, named_end: End?) -> Text {
     fail Unsupported { reason: "a run of very small counts makes no record" }
   }
 
+  prove support.is_record(run.first, end, measure, @town, @edition)
   if run.is_joint { @note("an earlier year in the run is exactly level") }
   joint = if run.is_joint { "joint " } else { "" }
   at_least = if run.is_bounded { "" } else { "at least " }
@@ -242,6 +269,8 @@ fn Checker.out_of(edit self, part: Figure, whole: Figure, measures: (Str, Str)) 
 }
 
 fn Checker.share(edit self, part_measure: Str, whole_measure: Str) -> Text {
+  claim succeeds == support.has_share(part_measure, whole_measure, @town, @edition.year)
+
   part = @look_up(part_measure, @edition.year)
   whole = @look_up(whole_measure, @edition.year)
   desk = @edition.style
@@ -265,6 +294,8 @@ fn Checker.share(edit self, part_measure: Str, whole_measure: Str) -> Text {
 }
 
 fn Checker.words_for(edit self, mark: Mark) -> Text {
+  claim succeeds == support.is_supported(mark, @sentence, @town, @edition)
+
   year = @edition.year
   match mark {
     :town => @town.name
@@ -280,6 +311,8 @@ fn Checker.words_for(edit self, mark: Mark) -> Text {
 
 // `sentence` has all the marks in this one's sentence.
 pub fn check(mark: Mark, sentence: [Mark], town: Town, edition: Edition) -> Finding {
+  claim (result.verdict is :words(_)) == support.is_supported(mark, sentence, town, edition)
+
   var checker = Checker { edition, town, sentence }
   verdict = Verdict.words(checker.words_for(mark)) catch e { Verdict.unsupported(e.reason) }
   Finding { verdict, working: checker.working }

@@ -1,0 +1,100 @@
+// When the figures support a mark, as README.md says it. These terms are only for claims, and call
+// none of the code that they judge.
+import ./exact { Exact, same }
+import ./figures { Figure, Town }
+import ./marks { Mark, When }
+import ./phrases { Edition }
+import ./ranks { End, is_ahead }
+import ./style { Style, is_small_count }
+
+pub spec fn figure_of(town: Town, measure: Str, year: Int) -> Figure? {
+  (try town.series.get(measure)).get(year)
+}
+
+pub spec fn year_of(when: When, story_year: Int) -> Int {
+  match when {
+    :this_year => story_year
+    :previous_year => story_year - 1
+    :year(year) => year
+  }
+}
+
+pub spec fn is_small(value: Exact, measure: Str, desk: Style) -> Bool {
+  is_small_count(value, desk.small_counts.get(measure) else desk.small_count)
+}
+
+// The figure that `other` is ranked by against `town`. A town isn't its own rival.
+pub spec fn rival_figure(other: Town, town: Town, measure: Str, year: Int) -> Figure? {
+  if other.key == town.key { none } else { figure_of(other, measure, year) }
+}
+
+pub spec fn ranked_count(measure: Str, edition: Edition) -> Int {
+  edition.table.towns.count(other => figure_of(other, measure, edition.year) is not none)
+}
+
+pub spec fn has_rank(measure: Str, sentence: [Mark], town: Town, edition: Edition) -> Bool {
+  own = figure_of(town, measure, edition.year) else return false
+  not is_small(own.value, measure, edition.style)
+    and (ranked_count(measure, edition) == edition.table.towns.size
+      or sentence.has(:ranked(measure)))
+    and any other in edition.table.towns {
+      rival_figure(other, town, measure, edition.year) is some(rival)
+        and not same(rival.value, own.value)
+    }
+}
+
+// Every year from `first` to the story's has a figure, and none of them beats the story's.
+pub spec fn is_unbeaten(first: Int, end: End, measure: Str, town: Town, year: Int) -> Bool {
+  figure_of(town, measure, year) is some(own) and every past in first..year {
+    figure_of(town, measure, past) is some(earlier) and not is_ahead(end, earlier.value, own.value)
+  }
+}
+
+// Those years are also enough for the desk, aren't all equal, and aren't all very small counts.
+pub spec fn is_record(first: Int, end: End, measure: Str, town: Town, edition: Edition) -> Bool {
+  year = edition.year
+  own = figure_of(town, measure, year) else return false
+  is_unbeaten(first, end, measure, town, year)
+    and year - first + 1 >= edition.style.record_years
+    and (any past in first..year {
+      figure_of(town, measure, past) is some(earlier) and is_ahead(end, own.value, earlier.value)
+    })
+    and any past in first..=year {
+      figure_of(town, measure, past) is some(figure)
+        and not is_small(figure.value, measure, edition.style)
+    }
+}
+
+pub spec fn has_record(measure: Str, named_end: End?, town: Town, edition: Edition) -> Bool {
+  any first: Int {
+    (named_end != :lowest and is_record(first, :highest, measure, town, edition))
+      or (named_end != :highest and is_record(first, :lowest, measure, town, edition))
+  }
+}
+
+pub spec fn has_change(measure: Str, since: Int, town: Town, year: Int) -> Bool {
+  since < year
+    and figure_of(town, measure, since) is not none
+    and figure_of(town, measure, year) is not none
+}
+
+pub spec fn has_share(part_measure: Str, whole_measure: Str, town: Town, year: Int) -> Bool {
+  part = figure_of(town, part_measure, year) else return false
+  whole = figure_of(town, whole_measure, year) else return false
+  whole.value.top() > 0 and part.value.top() >= 0 and not exact.less(whole.value, part.value)
+}
+
+// `sentence` has all the marks in this one's sentence.
+pub spec fn is_supported(mark: Mark, sentence: [Mark], town: Town, edition: Edition) -> Bool {
+  opaque
+  year = edition.year
+  match mark {
+    :town | :year(_) => true
+    :figure(measure, when, _) => figure_of(town, measure, year_of(when, year)) is not none
+    :change(measure, since) => has_change(measure, year_of(since, year), town, year)
+    :rank(measure, _) => has_rank(measure, sentence, town, edition)
+    :ranked(measure) => ranked_count(measure, edition) > 0
+    :record(measure, end) => has_record(measure, end, town, edition)
+    :share(part, whole) => has_share(part, whole, town, year)
+  }
+}
