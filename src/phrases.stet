@@ -3,6 +3,7 @@ import ./changes
 import ./exact { Exact }
 import ./figures { Figure, Table, Town, Year }
 import ./marks { Mark, Noun }
+import ./meaning
 import ./ranks { End }
 import ./records
 import ./shares
@@ -37,12 +38,14 @@ fn Checker.look_up(edit self, measure: Str, year: Int) -> Figure {
 
 // How many places a figure is written to: the table's, or the desk's. It adds places where rounding
 // would turn something into nothing, or make two of the figures in `shown` look the same.
-fn places_for(figure: Figure, shown: [Figure], measure: Str, desk: Style) -> Size {
+pub fn places_for(figure: Figure, shown: [Figure], measure: Str, desk: Style) -> Size {
   wanted = desk.places.get(measure) else return figure.places
   wording.places_to_tell_apart(shown.map(other => other.value) + [exact.whole(0)], wanted)
 }
 
 fn Checker.number(edit self, figure: Figure, places: Size) -> Text {
+  claim result == figure.value.to_fixed(places)
+
   text = figure.value.to_fixed(places)
   if not figure.value.rounded(places).equals(figure.value) {
     @note("{figure.value.working()} rounds to {text}")
@@ -51,15 +54,14 @@ fn Checker.number(edit self, figure: Figure, places: Size) -> Text {
   text
 }
 
-fn Checker.numbers(edit self, measure: Str, shown: [Figure]) -> List<Text> {
-  shown.map(figure => @number(figure, places_for(figure, shown, measure, @edition.style)))
-}
-
 fn Checker.figure(edit self, measure: Str, year: Int, noun: Noun?) -> Text {
   claim succeeds == (figure_of(@town, measure, year) is not none)
+  claim if succeeds {
+    meaning.says_figure(result, measure, year, noun, @town, @edition)
+  }
 
   figure = @look_up(measure, year)
-  number = @numbers(measure, [figure])[0]
+  number = @number(figure, places_for(figure, [figure], measure, @edition.style))
   forms = noun else return number
   "{number} {if number == "1" { forms.one } else { forms.many }}"
 }
@@ -78,6 +80,15 @@ fn Checker.percentage(edit self, proportion: Exact) -> Text {
 
 fn Checker.change(edit self, measure: Str, since: Int) -> Text {
   claim succeeds == support.has_change(measure, since, @town, @edition.year)
+  claim if succeeds { meaning.says_change(result, measure, since, @town, @edition) }
+
+  // Whatever the desk's thresholds, a reader is given nothing but the numbers for a change from
+  // zero.
+  claim if succeeds and figure_of(@town, measure, since) is some(base) and base.value.top() == 0 {
+    result == "stayed the same"
+      or result.starts_with("rose from ")
+      or result.starts_with("fell from ")
+  }
 
   year = @edition.year
   if since >= year { fail Unsupported { reason: "{since} isn't before {year}" } }
@@ -96,8 +107,9 @@ fn Checker.change(edit self, measure: Str, since: Int) -> Text {
       }
 
       @note(caution.explanation)
-      numbers = @numbers(measure, [before, after])
-      "{direction.name} from {numbers[0]} to {numbers[1]}"
+      first = @number(before, places_for(before, [before, after], measure, desk))
+      second = @number(after, places_for(after, [before, after], measure, desk))
+      "{direction.name} from {first} to {second}"
     }
     :measured(direction, size, scale) => {
       sign = if direction is :rose { "+" } else { "-" }
@@ -136,10 +148,10 @@ fn Checker.count_ranked(edit self, measure: Str) -> Int {
   towns.size - absent.size
 }
 
+// All the other towns that have a figure, each once.
 fn rivals_of(own: Town, edition: Edition, measure: Str) -> List<Entry> {
-  claim result.map(rival => copy rival.value) == edition.table.towns.filter_map(
-    other => support.rival_figure(other, own, measure, edition.year).map(figure => figure.value)
-  )
+  claim result.map(rival => copy rival.value)
+    == support.rival_values(edition.table.towns, own, measure, edition.year)
 
   var rivals = List<Entry>()
   for town in edition.table.towns {
@@ -166,6 +178,9 @@ fn Checker.note_side(edit self, own: Exact, rivals: [Entry], end: End) {
 
 fn Checker.rank(edit self, measure: Str, named_end: End?) -> Text {
   claim succeeds == support.has_rank(measure, @sentence, @town, @edition)
+  claim if succeeds {
+    meaning.says_rank(result, measure, named_end, @town, @edition)
+  }
 
   own = @look_up(measure, @edition.year)
   if @edition.style.is_small(measure, own.value) {
@@ -187,6 +202,10 @@ fn Checker.rank(edit self, measure: Str, named_end: End?) -> Text {
 
   end = named_end else :highest
   standing = ranks.standing(own.value, rivals.map(rival => copy rival.value), end)
+  prove standing.place == 1 + meaning.rivals_ahead(own.value, end, measure, @town, @edition) by {
+    meaning.counts_rivals(@edition.table.towns, own.value, end, measure, @town, @edition.year)
+  }
+
   @note_side(own.value, rivals, :highest)
   if not level.is_empty() { @note("exactly level: {wording.short_list(level)}") }
   @note_side(own.value, rivals, :lowest)
@@ -211,6 +230,9 @@ fn Checker.ranked(edit self, measure: Str) -> Text {
 
 fn Checker.record(edit self, measure: Str, named_end: End?) -> Text {
   claim succeeds == support.has_record(measure, named_end, @town, @edition)
+  claim if succeeds {
+    meaning.says_record(result, measure, named_end, @town, @edition)
+  }
 
   year = @edition.year
   own = @look_up(measure, year)
@@ -255,21 +277,24 @@ fn Checker.record(edit self, measure: Str, named_end: End?) -> Text {
 
 // The two measures may be rounded differently. Where that would make some look like all, or all
 // look like more or less, they're written as the table has them.
-fn Checker.out_of(edit self, part: Figure, whole: Figure, measures: (Str, Str)) -> Text {
-  var part_places = places_for(part, [part], measures.0, @edition.style)
-  var whole_places = places_for(whole, [whole], measures.1, @edition.style)
-  (top, bottom) = (part.value.rounded(part_places), whole.value.rounded(whole_places))
+pub fn places_out_of(
+  part: Figure,
+  whole: Figure,
+  measures: (Str, Str),
+  desk: Style,
+) -> (Size, Size) {
+  places =
+    (places_for(part, [part], measures.0, desk), places_for(whole, [whole], measures.1, desk))
+  (top, bottom) = (part.value.rounded(places.0), whole.value.rounded(places.1))
   is_true = if part.value.equals(whole.value) { top.equals(bottom) } else { top.is_below(bottom) }
-  if not is_true {
-    part_places = part.places
-    whole_places = whole.places
-  }
-
-  "{@number(part, part_places)} out of {@number(whole, whole_places)}"
+  if is_true { places } else { (part.places, whole.places) }
 }
 
 fn Checker.share(edit self, part_measure: Str, whole_measure: Str) -> Text {
   claim succeeds == support.has_share(part_measure, whole_measure, @town, @edition.year)
+  claim if succeeds {
+    meaning.says_share(result, part_measure, whole_measure, @town, @edition)
+  }
 
   part = @look_up(part_measure, @edition.year)
   whole = @look_up(whole_measure, @edition.year)
@@ -282,7 +307,8 @@ fn Checker.share(edit self, part_measure: Str, whole_measure: Str) -> Text {
       @note_if_small(part_measure, part)
       @note_if_small(whole_measure, whole)
       @note("a very small count gets no fraction")
-      @out_of(part, whole, (part_measure, whole_measure))
+      places = places_out_of(part, whole, (part_measure, whole_measure), desk)
+      "{@number(part, places.0)} out of {@number(whole, places.1)}"
     }
     :measured(size, landmark) => {
       @note("{top} ÷ {bottom} = {size.percent_working()}")
@@ -295,6 +321,7 @@ fn Checker.share(edit self, part_measure: Str, whole_measure: Str) -> Text {
 
 fn Checker.words_for(edit self, mark: Mark) -> Text {
   claim succeeds == support.is_supported(mark, @sentence, @town, @edition)
+  claim if succeeds { meaning.says(result, mark, @town, @edition) }
 
   year = @edition.year
   match mark {
@@ -312,6 +339,7 @@ fn Checker.words_for(edit self, mark: Mark) -> Text {
 // `sentence` has all the marks in this one's sentence.
 pub fn check(mark: Mark, sentence: [Mark], town: Town, edition: Edition) -> Finding {
   claim (result.verdict is :words(_)) == support.is_supported(mark, sentence, town, edition)
+  claim if result.verdict is :words(text) { meaning.says(text, mark, town, edition) }
 
   var checker = Checker { edition, town, sentence }
   verdict = Verdict.words(checker.words_for(mark)) catch e { Verdict.unsupported(e.reason) }

@@ -28,6 +28,10 @@ pub spec fn rival_figure(other: Town, town: Town, measure: Str, year: Int) -> Fi
   if other.key == town.key { none } else { figure_of(other, measure, year) }
 }
 
+pub spec fn rival_values(towns: [Town], town: Town, measure: Str, year: Int) -> [Exact] {
+  towns.filter_map(other => rival_figure(other, town, measure, year).map(figure => figure.value))
+}
+
 pub spec fn ranked_count(measure: Str, edition: Edition) -> Int {
   edition.table.towns.count(other => figure_of(other, measure, edition.year) is not none)
 }

@@ -1,0 +1,177 @@
+// What a supported mark's words have to be, given the table. These terms are only for claims. They
+// leave digits and a landmark's own words to the code that writes them.
+import ./changes
+import ./exact { Exact, same }
+import ./figures { Town }
+import ./marks { Mark, Noun }
+import ./phrases { Edition }
+import ./ranks { End, is_ahead }
+import ./shares
+import ./support { figure_of, is_record, is_unbeaten, rival_figure, year_of }
+import ./wording
+
+pub spec fn says_figure(
+  text: Str,
+  measure: Str,
+  year: Int,
+  noun: Noun?,
+  town: Town,
+  edition: Edition,
+) -> Bool {
+  opaque
+  figure = figure_of(town, measure, year) else return false
+  number = figure.value.to_fixed(phrases.places_for(figure, [figure], measure, edition.style))
+  forms = noun else return text == number
+  text == "{number} {if number == "1" { forms.one } else { forms.many }}"
+}
+
+pub spec fn says_change(text: Str, measure: Str, since: Int, town: Town, edition: Edition) -> Bool {
+  opaque
+  before = figure_of(town, measure, since) else return false
+  after = figure_of(town, measure, edition.year) else return false
+  verb = if exact.less(before.value, after.value) { "rose" } else { "fell" }
+  match changes.judge(before.value, after.value, measure, edition.style) {
+    :unchanged => text == "stayed the same"
+    :plain(_, _) => {
+      from =
+        before.value.to_fixed(phrases.places_for(before, [before, after], measure, edition.style))
+      to = after.value.to_fixed(phrases.places_for(after, [before, after], measure, edition.style))
+      text == "{verb} from {from} to {to}"
+    }
+    :measured(_, _, :steady) => text == "barely changed"
+    :measured(_, _, :landmark(found)) => text == found.words()
+    :measured(_, size, :percentage) => text == "{verb} by {wording.percentage(size)}"
+  }
+}
+
+pub spec fn says_share(
+  text: Str,
+  part_measure: Str,
+  whole_measure: Str,
+  town: Town,
+  edition: Edition,
+) -> Bool {
+  opaque
+  part = figure_of(town, part_measure, edition.year) else return false
+  whole = figure_of(town, whole_measure, edition.year) else return false
+  match shares.judge(part.value, whole.value, (part_measure, whole_measure), edition.style) {
+    :impossible => false
+    :nothing => text == "none"
+    :plain => {
+      (top, bottom) =
+        phrases.places_out_of(part, whole, (part_measure, whole_measure), edition.style)
+      text == "{part.value.to_fixed(top)} out of {whole.value.to_fixed(bottom)}"
+    }
+    :measured(_, some(found)) => text == found.words()
+    :measured(size, none) => text == wording.percentage(size)
+  }
+}
+
+pub spec fn rivals_ahead(own: Exact, end: End, measure: Str, town: Town, edition: Edition) -> Int {
+  edition.table.towns.count(
+    other => rival_figure(other, town, measure, edition.year) is some(rival)
+      and is_ahead(end, rival.value, own)
+  )
+}
+
+pub proof fn counts_rivals(
+  towns: [Town],
+  own: Exact,
+  end: End,
+  measure: Str,
+  town: Town,
+  year: Int,
+) {
+  claim support.rival_values(towns, town, measure, year).count(value => is_ahead(end, value, own))
+    == towns.count(
+      other => rival_figure(other, town, measure, year) is some(rival)
+        and is_ahead(end, rival.value, own)
+    )
+
+  if towns.size > 0 {
+    counts_rivals(towns[..towns.size - 1], own, end, measure, town, year)
+  }
+}
+
+pub spec fn has_level_rival(own: Exact, measure: Str, town: Town, edition: Edition) -> Bool {
+  any other in edition.table.towns {
+    rival_figure(other, town, measure, edition.year) is some(rival) and same(rival.value, own)
+  }
+}
+
+pub spec fn says_rank(
+  text: Str,
+  measure: Str,
+  named_end: End?,
+  town: Town,
+  edition: Edition,
+) -> Bool {
+  opaque
+  own = figure_of(town, measure, edition.year) else return false
+  end = named_end else :highest
+  ahead = rivals_ahead(own.value, end, measure, town, edition)
+  is_level = has_level_rival(own.value, measure, town, edition)
+  joint = if is_level { "joint " } else { "" }
+  side = if end is :highest { "highest" } else { "lowest" }
+  place = wording.ordinal(ahead + 1)
+  if named_end is none {
+    text == "{joint}{place}"
+  } else if ahead == 0 {
+    text == "{joint}{side}"
+  } else {
+    text == "{joint}{place} {side}"
+  }
+}
+
+// The words for a record that runs from `first`, and can't be taken any further back.
+pub spec fn says_run(
+  text: Str,
+  first: Int,
+  end: End,
+  measure: Str,
+  town: Town,
+  edition: Edition,
+) -> Bool {
+  year = edition.year
+  own = figure_of(town, measure, year) else return false
+  is_level = any past in first..year {
+    figure_of(town, measure, past) is some(earlier) and same(earlier.value, own.value)
+  }
+
+  joint = if is_level { "joint " } else { "" }
+  side = if end is :highest { "highest" } else { "lowest" }
+  at_least = if figure_of(town, measure, first - 1) is none { "at least " } else { "" }
+  is_record(first, end, measure, town, edition)
+    and not is_unbeaten(first - 1, end, measure, town, year)
+    and Int.of(year - first + 1) is some(count)
+    and text == "the {joint}{side} in {at_least}{wording.cardinal(count)} years"
+}
+
+pub spec fn says_record(
+  text: Str,
+  measure: Str,
+  named_end: End?,
+  town: Town,
+  edition: Edition,
+) -> Bool {
+  opaque
+  any first: Int, end: End {
+    (named_end is none or named_end == end) and says_run(text, first, end, measure, town, edition)
+  }
+}
+
+pub spec fn says(text: Str, mark: Mark, town: Town, edition: Edition) -> Bool {
+  opaque
+  year = edition.year
+  match mark {
+    :town => text == town.name
+    :year(when) => text == signed_decimal(year_of(when, year))
+    :figure(measure, when, noun) =>
+      says_figure(text, measure, year_of(when, year), noun, town, edition)
+    :change(measure, since) => says_change(text, measure, year_of(since, year), town, edition)
+    :rank(measure, end) => says_rank(text, measure, end, town, edition)
+    :ranked(measure) => text == wording.cardinal(support.ranked_count(measure, edition))
+    :record(measure, end) => says_record(text, measure, end, town, edition)
+    :share(part, whole) => says_share(text, part, whole, town, edition)
+  }
+}
