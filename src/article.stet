@@ -47,6 +47,10 @@ pub fn read(text: Str) -> Article {
 }
 
 pub fn Template.marks(self) -> List<Mark> {
+  claim every mark: Mark {
+    result.has(mark) == any piece in @pieces { piece is :mark(_, other) and other == mark }
+  }
+
   @pieces.filter_map(piece => if piece is :mark(_, mark) { some(mark) } else { none })
 }
 

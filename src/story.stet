@@ -1,10 +1,12 @@
 // One town's version of the article.
 import unicode
-import ./article { Article, Template }
+import ./article { Article, Piece, Template }
 import ./figures { Town }
 import ./layout
+import ./marks { Mark }
 import ./phrases { Edition, Finding, Verdict }
 import ./sentences { Sentence }
+import ./support { is_supported }
 import ./wording
 
 pub type Part = text(Text) | mark(written: Text, finding: Finding)
@@ -38,6 +40,7 @@ fn outcome_of(parts: [Part]) -> Outcome {
   // One unsupported mark drops the whole sentence, nothing else does, and a drop has a reason.
   claim (result is :dropped(_)) == any part in parts { is_unsupported(part) }
   claim if result is :dropped(reasons) { reasons.size > 0 }
+  claim if result is :kept(text) { text == parts.map(part => part.words()).join("") }
 
   reasons = parts.filter_map(part => part.objection())
   if reasons.is_empty() {
@@ -47,37 +50,127 @@ fn outcome_of(parts: [Part]) -> Outcome {
   }
 }
 
+spec fn has_unsupported_mark(template: Template, town: Town, edition: Edition) -> Bool {
+  any piece in template.pieces {
+    piece is :mark(_, mark) and not is_supported(mark, template.marks(), town, edition)
+  }
+}
+
+// The desk's own words are unchanged, and a mark has the words and the working that were found for
+// it.
+spec fn is_filled(
+  part: Part,
+  piece: Piece,
+  sentence: [Mark],
+  town: Town,
+  edition: Edition,
+) -> Bool {
+  opaque
+  match piece {
+    :text(text) => part == :text(text)
+    :mark(_, mark) => {
+      found = phrases.check(mark, sentence, town, edition)
+      part is :mark(_, finding)
+        and finding.working == found.working
+        and (finding.verdict == found.verdict
+          or (found.verdict is :words(words)
+            and finding.verdict == :words(wording.capitalized(words))))
+    }
+  }
+}
+
+// A printed sentence is all of the template's pieces in order, and nothing else.
+spec fn is_whole(filled: Filled, template: Template, town: Town, edition: Edition) -> Bool {
+  opaque
+  :kept(text) = filled.outcome else return true
+  filled.parts.size == template.pieces.size
+    and (every at, piece in template.pieces {
+      is_filled(filled.parts[at], piece, template.marks(), town, edition)
+    })
+    and (every part in filled.parts { not is_unsupported(part) })
+    and text == filled.parts.map(part => part.words()).join("")
+}
+
+fn fill_piece(
+  piece: Piece,
+  is_opening: Bool,
+  sentence: [Mark],
+  town: Town,
+  edition: Edition,
+) -> Part {
+  claim is_filled(result, piece, sentence, town, edition)
+  claim is_unsupported(result)
+    == (piece is :mark(_, mark) and not is_supported(mark, sentence, town, edition))
+
+  match piece {
+    :text(text) => :text(text)
+    :mark(written, mark) => {
+      var finding = phrases.check(mark, sentence, town, edition)
+
+      // A town's name stays as the table spells it, as with 's-Hertogenbosch.
+      if is_opening and mark is not :town and finding.verdict is :words(words) {
+        finding.verdict = :words(wording.capitalized(words))
+      }
+
+      :mark(written, finding)
+    }
+  }
+}
+
+fn has_words(piece: Piece) -> Bool {
+  :text(text) = piece else return true
+  text.chars.any(char => unicode.is_letter(char) or char.is_digit())
+}
+
 fn fill(template: Template, follows_drop: Bool, town: Town, edition: Edition) -> Filled {
+  claim result.sentence == template.sentence
+  claim (result.outcome is :dropped(_))
+    == ((template.needs_previous and follows_drop) or has_unsupported_mark(template, town, edition))
+  claim is_whole(result, template, town, edition)
+
+  sentence = template.marks()
   var parts = List<Part>(), is_opening = true
-  if template.needs_previous and follows_drop {
-    verdict = Verdict.unsupported("the sentence before it was dropped")
-    parts.push(:mark(article.also_mark, Finding { verdict, working: [] }))
+  for at, piece in template.pieces {
+    invariant parts.size == at
+    invariant every done in 0..at {
+      is_filled(parts[done], template.pieces[done], sentence, town, edition)
+    }
+
+    invariant every done in 0..at {
+      is_unsupported(parts[done])
+        == (template.pieces[done] is :mark(_, mark)
+          and not is_supported(mark, sentence, town, edition))
+    }
+
+    parts.push(fill_piece(piece, is_opening, sentence, town, edition))
+    if has_words(piece) { is_opening = false }
   }
 
-  for piece in template.pieces {
-    match piece {
-      :text(text) => {
-        parts.push(:text(text))
-        if text.chars.any(char => unicode.is_letter(char) or char.is_digit()) { is_opening = false }
-      }
-      :mark(written, mark) => {
-        var finding = phrases.check(mark, template.marks(), town, edition)
-
-        // A town's name stays as the table spells it, as with 's-Hertogenbosch.
-        if is_opening and mark is not :town and finding.verdict is :words(words) {
-          finding.verdict = :words(wording.capitalized(words))
-        }
-
-        parts.push(:mark(written, finding))
-        is_opening = false
-      }
-    }
+  if template.needs_previous and follows_drop {
+    verdict = Verdict.unsupported("the sentence before it was dropped")
+    parts.insert(0, :mark(article.also_mark, Finding { verdict, working: [] }))
+    prove is_unsupported(parts[0])
   }
 
   Filled { sentence: template.sentence, outcome: outcome_of(parts), parts }
 }
 
 pub fn write(source: Article, town: Town, edition: Edition) -> Story {
+  claim result.town == town.name and result.key == town.key
+  claim result.sentences.size == source.templates.size
+
+  // A sentence is dropped just when the table can't support one of its marks, or it leans on a
+  // sentence that was dropped. Any other is printed whole.
+  claim every at, template in source.templates {
+    filled = result.sentences[at]
+    leans_on_drop =
+      template.needs_previous and at > 0 and result.sentences[at - 1].outcome is :dropped(_)
+    filled.sentence == template.sentence
+      and (filled.outcome is :dropped(_))
+        == (leans_on_drop or has_unsupported_mark(template, town, edition))
+      and is_whole(filled, template, town, edition)
+  }
+
   var filled = List<Filled>()
   for template in source.templates {
     follows_drop = filled.last() is some(previous) and previous.outcome is :dropped(_)
