@@ -142,14 +142,43 @@ fn surrounds(places: [Place], is_kept: [Bool]) -> List<Surround> {
   around
 }
 
+// A kept sentence, with all that's printed on its account.
+pub data Printed { before: Text, words: Text, after: Text }
+
 // `texts` has what's to be printed for each sentence, or none if it's dropped.
+pub fn arrange(places: [Place], texts: [Text?]) -> List<Printed> {
+  require texts.size == places.size
+
+  // Each kept sentence is printed once, unchanged and in order, and nothing is printed without one.
+  claim result.map(printed => printed.words) == texts.filter_map(text => text)
+
+  around = surrounds(places, texts.map(text => text is not none))
+  var all = List<Printed>()
+  for at, text in texts {
+    if text is some(words) {
+      all.push(Printed { before: around[at].before, words, after: around[at].after })
+    }
+  }
+
+  all
+}
+
 pub fn join(places: [Place], texts: [Text?]) -> Text {
   require texts.size == places.size
 
-  around = surrounds(places, texts.map(text => text is not none))
+  claim if texts.all(text => text is none) { result == "" }
+  claim every text in texts {
+    if text is some(words) { result.contains(words) }
+  }
+
+  all = arrange(places, texts)
   var story = ""
-  for at, text in texts {
-    if text is some(words) { story.add(around[at].before + words + around[at].after) }
+  for at, printed in all {
+    invariant every done in all[..at] { story.contains(done.words) }
+
+    spec start = story.size + printed.before.size
+    story.add(printed.before + printed.words + printed.after)
+    prove appears_at(story.bytes, printed.words.bytes, start)
   }
 
   if story.is_empty() { story } else { story + "\n" }

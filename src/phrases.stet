@@ -322,6 +322,7 @@ fn Checker.share(edit self, part_measure: Str, whole_measure: Str) -> Text {
 fn Checker.words_for(edit self, mark: Mark) -> Text {
   claim succeeds == support.is_supported(mark, @sentence, @town, @edition)
   claim if succeeds { meaning.says(result, mark, @town, @edition) }
+  claim if succeeds and mark is not :town | :year(_) { @working.size > 0 }
 
   year = @edition.year
   match mark {
@@ -340,6 +341,9 @@ fn Checker.words_for(edit self, mark: Mark) -> Text {
 pub fn check(mark: Mark, sentence: [Mark], town: Town, edition: Edition) -> Finding {
   claim (result.verdict is :words(_)) == support.is_supported(mark, sentence, town, edition)
   claim if result.verdict is :words(text) { meaning.says(text, mark, town, edition) }
+
+  // Words that come from the figures are never without their working.
+  claim if result.verdict is :words(_) and mark is not :town | :year(_) { result.working.size > 0 }
 
   var checker = Checker { edition, town, sentence }
   verdict = Verdict.words(checker.words_for(mark)) catch e { Verdict.unsupported(e.reason) }

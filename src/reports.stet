@@ -1,6 +1,7 @@
 // What an editor checks the stories against.
 import csv
 import ./figures { Year }
+import ./phrases { Finding }
 import ./story { Filled, Story }
 
 fn on_one_line(text: Str) -> Text { text.words().list().join(" ") }
@@ -11,25 +12,52 @@ fn needs_checking(filled: Filled) -> Bool {
     or filled.parts.any(part => part is :mark(_, finding) and not finding.working.is_empty())
 }
 
-fn entry(filled: Filled) -> Text {
-  var text = "Line {filled.sentence.line}: {on_one_line(filled.sentence.text)}\n"
-  text.add(match filled.outcome {
+// `lines` has every step of the sentence's arithmetic.
+spec fn shows_working(lines: [Text], filled: Filled) -> Bool {
+  every part in filled.parts {
+    if part is :mark(_, finding) {
+      every step in finding.working { lines.has("    {step}\n") }
+    }
+  }
+}
+
+fn lines_for(written: Str, finding: Finding) -> List<Text> {
+  claim every step in finding.working { result.has("    {step}\n") }
+
+  verdict: List<Text> = match finding.verdict {
+    :words(_) if finding.working.is_empty() => []
+    :words(words) => ["  {written} gives \"{words}\"\n"]
+    :unsupported(reason) => ["  {written} is unsupported: {reason}\n"]
+  }
+
+  verdict + finding.working.map(step => "    {step}\n")
+}
+
+fn entry(filled: Filled) -> List<Text> {
+  claim shows_working(result, filled)
+
+  var lines: List<Text> = ["\nLine {filled.sentence.line}: {on_one_line(filled.sentence.text)}\n"]
+  lines.push(match filled.outcome {
     :kept(words) => "Printed: {on_one_line(words)}\n"
     :dropped(_) => "DROPPED\n"
   })
 
   for part in filled.parts {
-    :mark(written, finding) = part else continue
-    match finding.verdict {
-      :words(_) if finding.working.is_empty() => {}
-      :words(words) => text.add("  {written} gives \"{words}\"\n")
-      :unsupported(reason) => text.add("  {written} is unsupported: {reason}\n")
-    }
-
-    for step in finding.working { text.add("    {step}\n") }
+    if part is :mark(written, finding) { lines.append(lines_for(written, finding)) }
   }
 
-  text
+  lines
+}
+
+fn sheet_lines(local: Story) -> List<Text> {
+  claim every filled in local.sentences { shows_working(result, filled) }
+
+  var lines = List<Text>()
+  for filled in local.sentences {
+    if needs_checking(filled) { lines.append(entry(filled)) }
+  }
+
+  lines
 }
 
 // Opens every sheet, and is how a later run knows one.
@@ -39,7 +67,7 @@ pub fn checking_sheet(local: Story, year: Year) -> Text {
   dropped = local.drop_count()
   heading = "{sheet_heading} {local.town}, {year}\n"
     + "Sentences: {local.sentences.size - dropped} printed, {dropped} dropped\n"
-  heading + local.sentences.filter(needs_checking).map(filled => "\n" + entry(filled)).join("")
+  heading + sheet_lines(local).join("")
 }
 
 // A spreadsheet of every dropped sentence, with a row for each reason.

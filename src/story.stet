@@ -181,6 +181,12 @@ pub fn write(source: Article, town: Town, edition: Edition) -> Story {
 }
 
 pub fn Story.text(self) -> Text {
+  claim every filled in @sentences {
+    if filled.outcome is :kept(words) { result.contains(words) }
+  }
+
+  claim if @sentences.all(filled => filled.outcome is :dropped(_)) { result == "" }
+
   layout.join(
     @sentences.map(filled => filled.sentence.place),
     @sentences.map(filled => if filled.outcome is :kept(text) { some(text) } else { none }),
