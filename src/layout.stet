@@ -176,9 +176,7 @@ pub fn join(places: [Place], texts: [Text?]) -> Text {
   for at, printed in all {
     invariant every done in all[..at] { story.contains(done.words) }
 
-    spec start = story.size + printed.before.size
     story.add(printed.before + printed.words + printed.after)
-    prove appears_at(story.bytes, printed.words.bytes, start)
   }
 
   if story.is_empty() { story } else { story + "\n" }

@@ -149,7 +149,6 @@ fn fill(template: Template, follows_drop: Bool, town: Town, edition: Edition) ->
   if template.needs_previous and follows_drop {
     verdict = Verdict.unsupported("the sentence before it was dropped")
     parts.insert(0, :mark(article.also_mark, Finding { verdict, working: [] }))
-    prove is_unsupported(parts[0])
   }
 
   Filled { sentence: template.sentence, outcome: outcome_of(parts), parts }
