@@ -38,10 +38,14 @@ test "a list that counts from 1 closes up, and other numbers stay" {
 
 test "a line that was wrapped before a number isn't an item" {
   expect without_x("Xx rose in\n2019. Aa.") == "Aa.\n"
-  expect without_x("Xx came\n1. Aa.") == "Aa.\n"
   expect without_x("1. Xx rose in\n2019. Aa.") == "1. Aa.\n"
   expect without_x("1. Xx rose to\n   2. Aa.") == "1. Aa.\n"
   expect without_x("- Xx rose to\n2. Aa.") == "- Aa.\n"
+}
+
+test "a 1. that may or may not be an item is never left bare" {
+  expect without_x("Facts\n1. Xx\n\nAa.") == "Aa.\n"
+  expect without_x("Xx came\n1. Bb. Aa.") == "Aa.\n"
 }
 
 test "what was under a dropped item doesn't end up under another" {
@@ -105,6 +109,11 @@ test "a link or a footnote goes with its sentence" {
   expect without_x("Aa.[^1] Xx.[^2] See [Bb](b.html). Xx.") == "Aa.[^1] See [Bb](b.html).\n"
   expect without_x("Xx [Why?](a.html) Rao wrote. Aa.") == "Aa.\n"
   expect without_x("Xx `a. B` xx. Aa.") == "Aa.\n"
+}
+
+test "an HTML tag is never left without its partner" {
+  expect without_x(`<b>Xx. Bb.</b> Aa. <a href="a">Bb. Xx.</a> Cc.`) == "Aa. Cc.\n"
+  expect without_x("Xx <5 <br> xx. Aa.") == "Aa.\n"
 }
 
 test "a block quote keeps its > for as long as it has a sentence" {

@@ -8,13 +8,17 @@ import ./words { Word, is_sentence_end }
 
 pub data Sentence { place: Place, text: Text, line: Int }
 
-// A quotation, an aside, a link or code is kept in one piece, so that a drop can't leave it open.
+// A quotation, an aside, a link, code or text in HTML tags is kept in one piece, so that a drop
+// can't leave it open.
 type Nesting {
   is_quoted: Bool = false,
   is_single_quoted: Bool = false,
   is_code: Bool = false,
   brackets: Int = 0,
+  tags: Int = 0,
 }
+
+const inline_tags = "a b em i mark s small span strong sub sup u"
 
 fn is_single_quote(char: Char) -> Bool { char is '\'' | '‘' | '’' }
 
@@ -27,6 +31,11 @@ fn Nesting.pass(edit self, word: Str) {
 
   tail = unicode.split_suffix_where(word, unicode.is_punctuation_or_symbol).1
   if tail.chars.any(is_single_quote) { @is_single_quoted = false }
+
+  for tag in word.split('<').list()[1..] {
+    if not inline_tags.words().has(tag.trim_prefix("/").cut('>').0) { continue }
+    @tags = if tag.starts_with("/") { max(@tags - 1, 0) } else { @tags + 1 }
+  }
 
   var previous: Char = ' '
   for char in word.chars {
@@ -52,7 +61,10 @@ fn starts_of(block: Block) -> List<Int> {
   for at, word in block.words[..block.words.size - 1] {
     nesting.pass(word.text)
     is_item_number = starts.last() == at and word.text.trim_suffix(".").parse_digits(10) is not none
-    if nesting != Nesting {} or is_item_number { continue }
+
+    // This may be a list's only item, or a wrapped sentence's end. Cutting could leave it bare.
+    may_be_item = word.starts_line() and word.text == "1."
+    if nesting != Nesting {} or is_item_number or may_be_item { continue }
     if is_sentence_end(word, block.words[at + 1]) { starts.push(at + 1) }
   }
 

@@ -62,17 +62,18 @@ fn is_initials(stem: Str) -> Bool {
   stem.split('.').all(part => part.char_count() == 1 and part.chars.all(unicode.is_letter))
 }
 
-// A word without the address of a link or the footnote that follows it, as in end.](a.html) or
-// end.[^1]
-fn without_reference(text: Str) -> Str {
+// A word without the link's address, the footnote or the closing tags that follow it, as in
+// end.](a.html), end.[^1] or end.</b>
+fn without_markup(text: Str) -> Str {
   bare = text.trim_chars(emphasis_chars)
   if bare.ends_with(")") and text.find_bytes("](") is some(at) { return text[..at + 1] }
+  if bare.ends_with(">") { return text.cut_text("</").0 }
   if bare.ends_with("]") { text.cut_text("[^").0 } else { text }
 }
 
 pub fn is_sentence_end(word: Word, next: Word) -> Bool {
   if next.text.chars.first() is some(first) and unicode.is_lower(first) { return false }
-  (bare, closers) = unicode.split_suffix_where(without_reference(word.text), is_closer)
+  (bare, closers) = unicode.split_suffix_where(without_markup(word.text), is_closer)
 
   // A quoted question is often followed by who asked it.
   if bare.ends_with("?") or bare.ends_with("!") { return closers.is_empty() or next.starts_line() }
