@@ -28,7 +28,9 @@ test "a mark that can't be read is a mistake, with its line" {
   expect complaint("One.\nTwo\n\{figure a in 19}.")
     == `3: can't read {figure a in 19}: write {figure MEASURE [in YEAR] [| SINGULAR | PLURAL]}`
   expect complaint(`{twon}`).starts_with(`1: can't read {twon}: a mark begins with one of: town, `)
-  expect complaint(each(`{}`, `{town | a | b}`, `{figure a | b}`)).starts_with("1: can't read")
+  expect complaint(
+    each(`{}`, `{town | a | b}`, `{figure a | b}`, `{figure a | | b}`, `{change a since}`)
+  ).starts_with("1: can't read")
   expect complaint("\n") == "1: the article is empty"
 }
 

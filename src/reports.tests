@@ -19,3 +19,12 @@ test "the sheet has each sentence that uses a figure, printed or dropped" {
 
     """
 }
+
+test "a mark that takes nothing from the figures has no entry of its own" {
+  expect checking_sheet(first_story(`{town} had {figure x}.`, history("9")), 2025).lines()[3..] == [
+    `Line 1: {town} had {figure x}.`,
+    "Printed: Ash had 9.",
+    `  {figure x} gives "9"`,
+    "    x in 2025 = 9 (table line 2)",
+  ]
+}

@@ -20,6 +20,7 @@ test "a style file's mistakes" {
   expect complaint("steady = {each("-5%", "1/0", "")}").starts_with("1: expected a proportion")
   expect complaint("steady = 1%\nsteady = 2%") == `2: "steady" is set twice`
   expect complaint("small count = -1") == `1: expected a number that isn't negative, but found "-1"`
+  expect complaint("small count = few") == `1: expected a number, but found "few"`
   expect complaint("record years = 1") == `1: expected a number of years from 2 up, but found "1"`
   expect complaint("places of x = 1.5") == `1: expected a number of decimal places, but found "1.5"`
   expect complaint(`rise 0% = {} flat`) == `1: expected a landmark above zero, but found "0%"`

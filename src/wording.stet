@@ -41,8 +41,8 @@ pub fn ordinal(place: Int) -> Text {
   "{place.with_commas()}{suffix}"
 }
 
-expect [1, 10, 11, 12, 13, 21, 22, 23, 111, 1001].map(ordinal).join(" ")
-  == "first tenth 11th 12th 13th 21st 22nd 23rd 111th 1,001st"
+expect [1, 10, 11, 12, 13, 14, 20, 21, 22, 23, 111, 1001].map(ordinal).join(" ")
+  == "first tenth 11th 12th 13th 14th 20th 21st 22nd 23rd 111th 1,001st"
 
 const cardinals: List<Text> = [
   "one", "two", "three", "four", "five", "six", "seven", "eight", "nine", "ten",

@@ -20,3 +20,10 @@ code=0
 "$PROGRAM" article.txt figures.csv --out . --replace || code=$?
 test "$code" = 2
 test -f article.txt
+
+# No run makes a link, so one is somebody else's, even under a run's name.
+ln -sf ../article.txt run/dropped.csv
+code=0
+"$PROGRAM" article.txt figures.csv --out run --replace || code=$?
+test "$code" = 2
+test -L run/dropped.csv
