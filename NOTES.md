@@ -19,6 +19,7 @@
    like "doubled".
 4. The words are true: "rose" means it rose, and "nearly" means just short, by the desk's threshold.
 5. A sentence that the figures can't support is dropped whole and reported. No other is dropped.
+   It leaves nothing behind, such as an item's number or half of a pair of `**`.
 6. Every phrase in a story has its arithmetic on that story's checking sheet.
 7. A run never leaves stories and sheets from different runs, and never replaces other people's files.
 
@@ -39,7 +40,8 @@
 - A style's lines for a measure that the article doesn't use are ignored, so one style suits many tables.
 - A list that counts 1, 2, 3 closes up around a dropped item, and other numbers stay as written. What
   was indented under a dropped item moves out to its level.
-- A lone line that begins like an item, after a line with no stop or colon, is a wrapped sentence.
+- A lone line that begins like an item, after a line with no stop or colon, is read as part of that
+  line's sentence.
 - A town whose sentences are all dropped gets an empty story, and a sheet that says why.
 - A sheet names at most ten of the towns that are level, or that have no figure.
 - An earlier run's files are known by their content: a sheet by its heading, a story by its sheet, and

@@ -57,10 +57,15 @@ A sentence is dropped if a figure that it needs is missing, or:
 - a **record** covers too few unbroken years, or only equal figures, or only very small counts;
 - a **share** is of nothing, is negative, or is larger than its whole.
 
-A sentence ends at `.`, `?` or `!`, and with its paragraph, heading or list item. A quotation or an
-aside in brackets stays in one piece. Common titles such as "Dr." and "St." never end one, and
-initials, "U.S." and "Jan." only do at the end of a line. After any other abbreviation that comes
-before a capital, a number or a mark, put a no-break space. The sheet shows each sentence as it was cut.
+A sentence ends at `.`, `?` or `!`, and with its paragraph, heading or list item. A table's row
+counts as one sentence, and a quotation, an aside in brackets, a link, code or text in inline HTML
+tags stays in one piece. Common titles such as "Dr." and "St." never end one, and initials, "U.S."
+and "Jan." only do at the end of a line. After any other abbreviation that comes before a capital, a
+number or a mark, put a no-break space. The sheet shows each sentence as it was cut.
+
+A heading's `#` or underline, an item's bullet or number, a block quote's `>` and bold or italic stay
+for as long as one of their sentences does, and go with the last. Fenced code, blocks of HTML and a
+second marker on a line, as in `- [ ]`, are read as ordinary text.
 
 ## The desk's style
 [src/house.style](src/house.style) has the built-in thresholds and landmark words, and explains them.
@@ -72,18 +77,35 @@ in its own way, which suits a rate:
     places of jobless_rate = 1
 
 ## What's proved, and what's tested
-Proved for all figures and thresholds:
-- Figures are compared exactly. A place is one more than the number of towns strictly ahead, and is
-  joint just when another is exactly level. Gathering the other towns' figures is only tested.
-- The years that a record covers all have figures, none of them beats the story's, and they go back
-  as far as that's true. It's joint just when one of them is level.
+Proved for all figures and thresholds, from the table, article and style as they were read, to the
+story's text. [src/support.stet](src/support.stet) and [src/meaning.stet](src/meaning.stet) have the terms.
+- A sentence is dropped, with a reason, just when one of its marks is unsupported by the rules above,
+  or it has `{also}` and the one before it was dropped. A mark whose figure is missing is unsupported.
+- Any other sentence is the desk's words and its marks' words, in order, and the story contains it. If
+  no sentence is kept, the story is empty. That a story has nothing more is only tested.
+- Figures are compared exactly. A town's rivals are all the other towns with a figure. Its place is
+  one more than the number of them strictly ahead, and is "joint" just when one is exactly level.
+- The years that a record covers all have figures, none of them beats the story's, it beats at least
+  one of them, and they go back as far as that's true. It's "joint" just when one of them is level, and
+  "at least" just when the year before them has no figure. `{record x}` takes whichever end makes one.
 - A change from zero, or a change or share with a very small count, is never given a percentage or a
-  landmark. A change is judged a rise or a fall only if it is one.
+  landmark. A change is "rose" or "fell", or takes a rise's or a fall's landmark, only if it is one.
 - A landmark is chosen as exact, "nearly" or "more than" only if the true proportion is on it, short
-  of it or past it, within the desk's margin. That it's the closest one is only tested.
-- A sentence is dropped, with a reason, just when one of its marks was found unsupported.
+  of it or past it, within the desk's margin. No landmark in range is closer than the one chosen.
+- Every phrase that comes from the figures has some working, and every step of it is among its sheet's
+  lines. That the steps show the right arithmetic is only tested.
+- The program writes no files except by saving the `--out` folder, and only after its check for other
+  people's files has passed. That the check finds them is only tested.
 
-Only tested: reading the three files, looking up a measure's figures and thresholds, cutting
-sentences, finding marks unsupported, putting the decisions above into words, rounding, and the sheets
-and the report. Whole stories are compared with a plain model on generated tables. Simulated kills,
-power cuts and simultaneous runs test that the folder is always all of one run.
+The proofs cover runs that finish without a panic. They stop at these, which are only tested:
+- reading the three files, choosing the year, cutting sentences, and finding marks and Markdown;
+- the last step of joining sentences in order, and the Markdown and spaces around them;
+- writing a number: its decimal places, rounding, percentages, and words such as "third" or "six";
+- putting "nearly" or "more than" into a landmark's words, which of two as close wins, and capitals;
+- the rest of a sheet, `dropped.csv`, and which file each story and sheet goes in.
+
+Whole stories are compared with a plain model on generated tables and styles, which have decimals,
+negative figures and figures that only round alike. Generated Markdown articles test that a story is
+the article as if its dropped sentences had never been written. Simulated kills, power cuts and
+simultaneous runs test that the folder is always all of one run. It's checked for other people's files
+again once the new stories are written, but a file added between then and the swap would be lost.
