@@ -154,6 +154,17 @@ test "somebody's own pair of files isn't replaced along with a run" with scenari
   })
 }
 
+test "an editor's copy of a story and its sheet isn't replaced" with scenarios {
+  with_tool(() => {
+    expect run_command("a.txt f.csv --out o").exit_code == 0
+    write_file("o/stories/bray-final.txt", "Rewritten.")
+    write_file("o/checks/bray-final.txt", read_file("o/checks/bray.txt") else "")
+    expect run_command("a.txt f.csv --out o --replace")
+      == stops(2, "o holds checks/bray-final.txt, which no run wrote")
+    expect read_file("o/stories/bray-final.txt") == "Rewritten."
+  })
+}
+
 test "a file that's added after the run has begun isn't lost" with scenarios {
   with_tool(() => {
     expect run_command("a.txt f.csv --out o").exit_code == 0
