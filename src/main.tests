@@ -165,6 +165,27 @@ test "an editor's copy of a story and its sheet isn't replaced" with scenarios {
   })
 }
 
+test "a file that no run wrote is kept, even if it's made from a run's own" with scenarios {
+  name = each("bray-2", "bra", "st", "ives", "St. Ives", "Bray", "bray-2025")
+  source = each("checks/bray.txt", "checks/st-ives.txt", "stories/bray.txt", "dropped.csv")
+  with_tool(() => {
+    expect run_command("a.txt f.csv --out o").exit_code == 0
+    content = read_file("o/{source}") else panic("the run wrote it")
+    for kind in ["checks", "stories"] { write_file("o/{kind}/{name}.txt", content) }
+    expect run_command("a.txt f.csv --out o --replace").exit_code == 2
+    for kind in ["checks", "stories"] { expect read_file("o/{kind}/{name}.txt") == content }
+  })
+}
+
+test "a run knows its own files, whatever a town is called" with scenarios {
+  town = each("Bristol, City of", "Ynys Mo\u{302}n", "'s-Hertogenbosch", "Ward 7, 2025", "東京")
+  with_tool(() => {
+    write_file("f.csv", "town,year,thefts\n\"{town}\",2025,3")
+    expect run_command("a.txt f.csv --out o").exit_code == 0
+    expect run_command("a.txt f.csv --out o --replace").exit_code == 0
+  })
+}
+
 test "a file that's added after the run has begun isn't lost" with scenarios {
   with_tool(() => {
     expect run_command("a.txt f.csv --out o").exit_code == 0
