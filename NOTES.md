@@ -44,6 +44,7 @@
   line's sentence.
 - A town whose sentences are all dropped gets an empty story, and a sheet that says why.
 - A sheet names at most ten of the towns that are level, or that have no figure.
-- An earlier run's files are known by their content: a sheet by its heading, a story by its sheet, and
-  `dropped.csv` by there being such a pair. Anything else is somebody's own, whatever its name.
+- An earlier run's files are known by their content: a sheet by a heading for the town that it's named
+  after, a story by its sheet, and `dropped.csv` by there being such a pair. Anything else is somebody's
+  own, and that includes a renamed copy.
 - The folder that holds `--out` has to exist. A run that finds another writing there stops with 3.

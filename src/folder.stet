@@ -3,6 +3,7 @@
 import file_trees
 import io
 import system
+import ./names
 import ./reports
 
 const stories = "stories"
@@ -15,8 +16,8 @@ fn story_name(key: Str) -> Text { "{stories}/{key}.txt" }
 fn sheet_name(key: Str) -> Text { "{checks}/{key}.txt" }
 
 // The files that an earlier run left. A name alone proves nothing, since anybody may have a
-// dropped.csv. So a sheet is known by its heading, a story by its sheet, and the report by there
-// being a story.
+// dropped.csv, and neither does a heading, which a copy has too. So a sheet is known by a heading
+// for the town that it's named after, a story by its sheet, and the report by there being a story.
 fn earlier_files(entries: [io.WalkEntry]) -> Set<Text> {
   files = Set.of(entries.filter(entry => entry.stat.kind is :file).map(entry => entry.name))
   var earlier = Set<Text>()
@@ -24,7 +25,9 @@ fn earlier_files(entries: [io.WalkEntry]) -> Set<Text> {
     key = entry.name.trim_prefix("{checks}/").trim_suffix(".txt")
     is_paired =
       entry.name == sheet_name(key) and files.has(entry.name) and files.has(story_name(key))
-    if is_paired and io.read(entry.path).contains(reports.sheet_heading) {
+    if not is_paired { continue }
+    sheet = io.read(entry.path).utf8_lossy()
+    if reports.town_of(sheet) is some(town) and names.town_key(town) == key {
       earlier.extend([story_name(key), sheet_name(key), report_name])
     }
   }

@@ -61,7 +61,13 @@ fn sheet_lines(local: Story) -> List<Text> {
 }
 
 // Opens every sheet, and is how a later run knows one.
-pub const sheet_heading = "Checking sheet for"
+const sheet_heading = "Checking sheet for"
+
+// The town that a sheet's heading names. An editor may have written above it.
+pub fn town_of(sheet: Str) -> Str? {
+  heading = (try sheet.cut_text(sheet_heading).1).cut('\n').0
+  heading.cut_last(',').0.trim()
+}
 
 pub fn checking_sheet(local: Story, year: Year) -> Text {
   dropped = local.drop_count()
