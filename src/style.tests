@@ -28,3 +28,8 @@ test "a style file's mistakes" {
   expect complaint("rise 100% = doubled")
     == `1: expected words with one {} where "nearly" can go, but found "doubled"`
 }
+
+test "a measure can't be given two thresholds by spelling it two ways" {
+  expect complaint("small count of Thefts = 20\nsmall count of thefts = 0")
+    == `2: "small count of thefts" is set twice`
+}
