@@ -33,3 +33,26 @@ test "a measure can't be given two thresholds by spelling it two ways" {
   expect complaint("small count of Thefts = 20\nsmall count of thefts = 0")
     == `2: "small count of thefts" is set twice`
 }
+
+// What a style sets, or none if it's refused. A map's order makes no difference.
+fn accepted(lines: [Str]) -> Style? {
+  read(lines.join("\n")) catch _ { return none }
+}
+
+test "no line of a style overrides another, so their order doesn't matter" {
+  settings: List<Text> = [
+    "small count",
+    "small  count",
+    "small count of car_thefts",
+    "small count of Car-Thefts",
+    "small count of thefts",
+    "places of car_thefts",
+    "places of CAR_THEFTS",
+    "places of thefts",
+    "record years",
+  ]
+
+  (first, second) = ("{each(settings)} = 2", "{each(settings)} = 3")
+  expect accepted([first]) is not none
+  expect accepted([first, second]) == accepted([second, first])
+}
