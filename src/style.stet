@@ -91,11 +91,18 @@ fn add_landmark(edit known: List<Landmark>, position: Str, words: Str) {
   known.push(Landmark { at, words })
 }
 
-fn Style.set(edit self, setting: [Str], value: Str) {
+// The words of a setting's name, with any measure spelled as a mark would have it.
+fn read_setting(text: Str) -> List<Text> {
+  var setting = text.words().map(word => Text(word))
+  if setting is [.., "of", name] { setting[setting.size - 1] = names.column_key(name) }
+  setting
+}
+
+fn Style.set(edit self, setting: [Text], value: Str) {
   match setting {
     ["small", "count"] => @small_count = read_count(value)
-    ["small", "count", "of", name] => @small_counts[names.column_key(name)] = read_count(value)
-    ["places", "of", name] => @places[names.column_key(name)] = read_places(value)
+    ["small", "count", "of", name] => @small_counts[name] = read_count(value)
+    ["places", "of", name] => @places[name] = read_places(value)
     ["record", "years"] => @record_years = read_years(value)
     ["steady"] => @steady = read_proportion(value)
     ["change", "nearly"] => @change_margins.nearly = read_proportion(value)
@@ -117,7 +124,7 @@ fn read_over(base: Style, text: Str) -> Style {
     if raw.is_blank() or raw.trim().starts_with("#") { continue }
     (left, some(value)) = raw.cut('=')
       else fail Mistake { line, message: "expected SETTING = VALUE" }
-    setting = left.words().list()
+    setting = read_setting(left)
     style.set(setting, value.trim()) catch e { fail Mistake { line, message: e.message } }
     if not seen.add(setting.join(" ")) {
       fail Mistake { line, message: "\"{left.trim()}\" is set twice" }
