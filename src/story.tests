@@ -41,3 +41,14 @@ test "a numbered item leaves no number behind, and opens with a capital" {
   expect first_story("1. \{change x}\n2. \{also} Odd", history("10 20")).text()
     == "1. Doubled\n2. Odd\n"
 }
+
+test "no half of a dropped sentence is printed, wherever its line was wrapped" {
+  sentence = each(
+    "Thefts \{change x}, said Chief John F.\nKennedy on Monday.",
+    "The U.S.\nCensus Bureau says that thefts \{change x}.",
+    "Thefts \{change x} by Jan.\n5.",
+    "By Mar. 5, thefts \{change x}.",
+    "\"Why?\"\nCllr Rao asked, as thefts \{change x}.",
+  )
+  expect first_story("{sentence}\n\nLock up.", history("- 20")).text() == "Lock up.\n"
+}
