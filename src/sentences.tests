@@ -1,3 +1,4 @@
+import unicode/wrapping
 import ./mistake { Mistake }
 
 fn cut(article: Str) -> Text { split(article).map(sentence => sentence.text).join("|") }
@@ -32,6 +33,34 @@ test "doesn't cut a sentence in two" {
     "1. It rose.",
   )
   expect cut("Before. {sentence} After.") == "Before.|{sentence}|After."
+}
+
+// Parts of a sentence that have a stop in them, but don't end it.
+table Phrase | text: Str {
+  title      | "Det. Insp. Rao"
+  initials   | "J. A. Lee"
+  country    | "the U.S. Census"
+  mark       | `the U.K. {figure x}`
+  time       | "5 p.m. Monday"
+  firm       | "Acme Inc. CEO"
+  question   | `"Why?" Rao asked`
+  cry        | "(no!) Rao said"
+  film       | "*Mamma Mia!* DVDs"
+}
+
+const months = "Jan Feb Mar Apr Jun Jul Aug Sep Sept Oct Nov Dec"
+
+fn wrapped(text: Str, width: Int) -> Text {
+  wrapping.at_spaces(text, F64(width), line => F64(line.size)).join("\n")
+}
+
+test "a sentence is one sentence, at any width" (phrases: [Phrase; 3]) {
+  date = "{each(months.words().list())}. 5"
+  sentence = "So {phrases.map(phrase => phrase.text).join(" and ")} on {date}."
+  for width in 1..40 {
+    expect cut(wrapped("Before. {sentence} After.", width)).replace("\n", " ")
+      == "Before.|{sentence}|After."
+  }
 }
 
 test "an abbreviation ends a sentence at the end of a line" {
