@@ -11,6 +11,9 @@
   count until the style says otherwise.
 - **What becomes of a table whose first row is dropped?** Its other rows are supported, so they stay,
   under blank headings. And headings stay when all the rows below them go, as a list's lead-in does.
+- **Does a sentence end at "U.S." or "Why?" when a line ends there?** The line may just have been wrapped,
+  so only if something else shows it, as README.md says. Otherwise two sentences may be dropped and
+  reported as one. The alternative is to cut there, and sometimes print half a sentence unreported.
 
 ## Rules that must always hold
 1. Towns and years are compared on their exact figures. Two that only round alike aren't "joint".

@@ -1,6 +1,7 @@
 // Cuts an article into words, and tells which of them can end a sentence.
 import scan
 import unicode
+import ./article { also_mark }
 import ./mistake { Mistake }
 
 // A run of text without whitespace, apart from any inside a mark.
@@ -51,8 +52,16 @@ const titles = """
   Supt Ch Con Asst No Nos vs approx e.g i.e
   """
 
-// These may end a sentence, and are taken to do so only at the end of a line.
-const abbreviations = "Jan Feb Aug Sep Sept Oct Nov Dec Jr Sr Inc Ltd Co Corp Dept Ave Rd Blvd etc"
+// These may end a sentence, or may not.
+const abbreviations = """
+  Jan Feb Mar Apr Jun Jul Aug Sep Sept Oct Nov Dec Jr Sr Inc Ltd Co Corp Dept Ave Rd Blvd etc
+  """
+
+// These only have a capital when they open a sentence.
+const first_words = """
+  A An The This That These Those There It Its He His She Her We Our They Their You And But Yet Then
+  In On At By For Of If When While However Meanwhile
+  """
 
 fn is_opener(char: Char) -> Bool { char is '"' | '\'' | '“' | '‘' | '(' | '[' | '*' | '_' | '~' }
 fn is_closer(char: Char) -> Bool { char is '"' | '\'' | '”' | '’' | ')' | ']' | '*' | '_' | '~' }
@@ -71,15 +80,27 @@ fn without_markup(text: Str) -> Str {
   if bare.ends_with("]") { text.cut_text("[^").0 } else { text }
 }
 
+// Whether a stop that may not end a sentence does so before this word. A new line isn't enough,
+// since a line can be wrapped anywhere. Two spaces before it show that the writer meant it.
+fn is_plainly_first(word: Word) -> Bool {
+  word.starts_line()
+    and (word.space.starts_with("  ")
+      or word.text.starts_with(also_mark)
+      or first_words.words().has(word.text.trim_suffix(",")))
+}
+
 pub fn is_sentence_end(word: Word, next: Word) -> Bool {
   if next.text.chars.first() is some(first) and unicode.is_lower(first) { return false }
   (bare, closers) = unicode.split_suffix_where(without_markup(word.text), is_closer)
 
   // A quoted question is often followed by who asked it.
-  if bare.ends_with("?") or bare.ends_with("!") { return closers.is_empty() or next.starts_line() }
+  if bare.ends_with("?") or bare.ends_with("!") {
+    return closers.is_empty() or is_plainly_first(next)
+  }
+
   stem = unicode.split_prefix_where(bare, is_opener).1.strip_suffix(".") else return false
   if titles.words().has(stem) { return false }
-  next.starts_line() or not (abbreviations.words().has(stem) or is_initials(stem))
+  is_plainly_first(next) or not (abbreviations.words().has(stem) or is_initials(stem))
 }
 
 pub fn Word.starts_line(self) -> Bool { @space.has('\n') }
