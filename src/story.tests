@@ -52,3 +52,15 @@ test "no half of a dropped sentence is printed, wherever its line was wrapped" {
   )
   expect first_story("{sentence}\n\nLock up.", history("- 20")).text() == "Lock up.\n"
 }
+
+test "a supported sentence isn't dropped because its end was hidden" {
+  (first, space) = each(
+    ("Police spoke.", "\u{a0} "),
+    ("Police spoke.", "\u{2003}"),
+    ("Police spoke", "\n\u{a0}\n"),
+    ("**Is it safe?**", " "),
+    ("Police spoke.<br>", "\n"),
+    ("Police spoke.[1]", " "),
+  )
+  expect first_story("{first}{space}Thefts \{change x}.", history("- 20")).text() == "{first}\n"
+}
