@@ -10,6 +10,37 @@ test "cuts at the end of each sentence" {
   expect cut(" \n") == ""
 }
 
+// Every character that Unicode counts as a space.
+fn spaces() -> List<Char> {
+  List
+    .filled_by(0x3001, code => u32(code))
+    .filter_map(code => Char.of(code))
+    .filter(char => char.is_space())
+}
+
+test "a sentence ends at its stop, whatever markup and spaces follow it" {
+  stop = each(".", "?", "!")
+  (open, close) = each(
+    ("", ""),
+    ("**", "**"),
+    ("__", "__"),
+    ("~~", "~~"),
+    ("<b>", "</b>"),
+    ("<b>**", "**</b>"),
+    ("**<b>", "</b>**"),
+  )
+  after = each("", "[1]", "[^a]", "[1][2]", "<br>", "<br/>", "[1]<br>")
+  first = "{open}One two{stop}{close}{after}"
+  for space in spaces() {
+    for gap in ["{space} ", " {space}", "{space}\n", "\n{space}\n"] {
+      expect cut("{first}{gap}Three.") == "{first}|Three."
+    }
+
+    is_no_break = space is '\u{a0}' | '\u{2007}' | '\u{202f}'
+    expect cut("{first}{space}Three.").has('|') == not is_no_break
+  }
+}
+
 test "a mark is part of its sentence, whatever is in it" {
   expect cut(`It was 4.5. {town}'s {figure a | No. Yes}. End.`)
     == `It was 4.5.|{town}'s {figure a | No. Yes}.|End.`
