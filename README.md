@@ -61,11 +61,11 @@ A sentence ends at `.`, `?` or `!`, and with its paragraph, heading or list item
 counts as one sentence, and a quotation, an aside in brackets, a link, code or text in inline HTML
 tags stays in one piece. The sheet shows each sentence as it was cut.
 - A stop before a small letter never ends one, and nor do common titles such as "Dr." and "St.".
-- Initials, "U.S.", "Jan." and a `?` or `!` in quotes, brackets or emphasis may not be the end. They
+- Initials, "U.S.", "Jan." and a `?` or `!` in quotes, brackets or italics may not be the end. They
   only count at the end of a line, if it ends in two spaces or the next begins with `{also}` or a word
   such as "The", "It" or "But".
 - Any other stop before a capital, a number or a mark does end one. To prevent that, as in "Fig. 3" or
-  "Yahoo! News", make the space after it a no-break space.
+  "Yahoo! News", put a no-break space in place of the space after it.
 
 A heading's `#` or underline, an item's bullet or number, a block quote's `>` and bold or italic stay
 for as long as one of their sentences does, and go with the last. Fenced code, blocks of HTML and a

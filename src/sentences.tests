@@ -76,6 +76,7 @@ table Phrase | text: Str {
   firm       | "Acme Inc. CEO"
   question   | `"Why?" Rao asked`
   cry        | "(no!) Rao said"
+  book       | "<i>Who Pays?</i> Ltd"
   film       | "*Mamma Mia!* DVDs"
 }
 

@@ -4,22 +4,31 @@ import unicode
 import ./article { also_mark }
 import ./mistake { Mistake }
 
-// A run of text without whitespace, apart from any inside a mark.
+// A run of text without whitespace, apart from no-break spaces and any inside a mark.
 pub data Word { space: Str, text: Str, line: Int }
 
-const whitespace = ascii_set(" \t\r\n")
-const emphasis_chars = ascii_set("*_~")
-const word_stops = ascii_set(" \t\r\n\{}")
 const mark_stops = ascii_set("\{}")
+
+fn is_space(char: Char) -> Bool { char.is_space() }
+fn is_no_break(char: Char) -> Bool { char is '\u{a0}' | '\u{2007}' | '\u{202f}' }
+
+// No-break spaces join what's on each side of them, unless that's another space.
+fn eat_joining_space(edit scanner: scan.Scanner) -> Bool {
+  (run, rest) = unicode.split_prefix_where(scanner.rest, is_no_break)
+  not run.is_empty()
+    and rest.chars.first() is some(next)
+    and not next.is_space()
+    and scanner.eat(run)
+}
 
 // The > that quotes a line is part of its margin, unless it's a sign, as in >50%.
 fn eat_space(edit scanner: scan.Scanner) -> Str {
   start = scanner.offset()
-  is_margin = scanner.eat_while(whitespace).has('\n') or start == 0
+  is_margin = scanner.eat_chars_while(is_space).has('\n') or start == 0
   while is_margin
       and not (scanner.rest.get(1) is some(next) and next.is_digit())
       and scanner.eat(">") {
-    scanner.skip_while(whitespace)
+    _ = scanner.eat_chars_while(is_space)
   }
 
   scanner.text[start..scanner.offset()]
@@ -33,7 +42,8 @@ pub fn split(article: Str) -> List<Word> {
     line += space.count("\n")
     start = scanner.offset()
     loop {
-      _ = scanner.eat_until_one_of(word_stops)
+      _ = scanner.eat_chars_while(char => not char.is_space() and char is not '{' | '}')
+      if eat_joining_space(edit scanner) { continue }
       if scanner.eat("}") { fail Mistake { line, message: "a } has no \{ before it" } }
       if not scanner.eat("\{") { break }
       _ = scanner.eat_until_one_of(mark_stops)
@@ -71,13 +81,38 @@ fn is_initials(stem: Str) -> Bool {
   stem.split('.').all(part => part.char_count() == 1 and part.chars.all(unicode.is_letter))
 }
 
-// A word without the link's address, the footnote or the closing tags that follow it, as in
-// end.](a.html), end.[^1] or end.</b>
-fn without_markup(text: Str) -> Str {
-  bare = text.trim_chars(emphasis_chars)
-  if bare.ends_with(")") and text.find_bytes("](") is some(at) { return text[..at + 1] }
-  if bare.ends_with(">") { return text.cut_text("</").0 }
-  if bare.ends_with("]") { text.cut_text("[^").0 } else { text }
+// These may hold a title or someone's words, as a quotation does.
+const enclosing_tags = "</a> </cite> </em> </i> </q>"
+
+// Takes one piece off the end of a word: bold, a tag, a link's address, or a note such as [^1].
+fn without_markup(text: Str) -> Str? {
+  if text.last_bytes(2) is "**" | "__" | "~~" { return text[..text.size - 2] }
+  if text.ends_with(">") and text.find_last('<') is some(at) { return text[..at] }
+  if text.cut_text("](") is (link, some(address))
+      and address.ends_with(")")
+      and address.count(")") == address.count("(") + 1 {
+    return text[..link.size + 1]
+  }
+
+  (before, note) = (try text.strip_suffix("]")).cut_last('[')
+  label = try note
+  if label.starts_with("^") or label.parse_digits(10) is not none { before } else { none }
+}
+
+// A word up to where its stop would be, and whether that's in quotes, brackets, italics or a link.
+fn up_to_stop(word: Str) -> (Str, Bool) {
+  var bare = word, is_enclosed = false
+  loop {
+    if enclosing_tags.words().any(tag => bare.ends_with(tag)) { is_enclosed = true }
+    if without_markup(bare) is some(shorter) {
+      bare = shorter
+    } else if bare.chars.last() is some(last) and is_closer(last) {
+      bare = bare[..bare.size - last.utf8_size()]
+      is_enclosed = true
+    } else {
+      return (bare, is_enclosed)
+    }
+  }
 }
 
 // Whether a stop that may not end a sentence does so before this word. A new line isn't enough,
@@ -91,12 +126,10 @@ fn is_plainly_first(word: Word) -> Bool {
 
 pub fn is_sentence_end(word: Word, next: Word) -> Bool {
   if next.text.chars.first() is some(first) and unicode.is_lower(first) { return false }
-  (bare, closers) = unicode.split_suffix_where(without_markup(word.text), is_closer)
+  (bare, is_enclosed) = up_to_stop(word.text)
 
   // A quoted question is often followed by who asked it.
-  if bare.ends_with("?") or bare.ends_with("!") {
-    return closers.is_empty() or is_plainly_first(next)
-  }
+  if bare.ends_with("?") or bare.ends_with("!") { return not is_enclosed or is_plainly_first(next) }
 
   stem = unicode.split_prefix_where(bare, is_opener).1.strip_suffix(".") else return false
   if titles.words().has(stem) { return false }
@@ -105,6 +138,4 @@ pub fn is_sentence_end(word: Word, next: Word) -> Bool {
 
 pub fn Word.starts_line(self) -> Bool { @space.has('\n') }
 
-pub fn Word.is_lead_in(self) -> Bool {
-  unicode.split_suffix_where(@text, is_closer).0.ends_with(":")
-}
+pub fn Word.is_lead_in(self) -> Bool { up_to_stop(@text).0.ends_with(":") }
