@@ -64,3 +64,14 @@ test "a supported sentence isn't dropped because its end was hidden" {
   )
   expect first_story("{first}{space}Thefts \{change x}.", history("- 20")).text() == "{first}\n"
 }
+
+test "a drop never leaves a quotation open" {
+  quotation = each(
+    `She said: ‘Residents’ fears are real. Thefts {change x}.’`,
+    `She said: “They call it “the wave”. Thefts {change x}.”`,
+    `She said: '20 homes were hit. Thefts {change x}.'`,
+    `*'It is bad. Thefts {change x}.'*`,
+    "She said:\u{a0}\"It is bad. Thefts \{change x}.\"",
+  )
+  expect first_story("{quotation} Lock up.", history("- 20")).text() == "Lock up.\n"
+}
