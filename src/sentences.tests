@@ -103,6 +103,44 @@ test "an abbreviation ends a sentence if the next line plainly opens one" {
   expect cut("It led the U.S.\n1. Ash\n2. Bray") == "It led the U.S.|Ash|Bray"
 }
 
+table Quotes   | open: Str | close: Str {
+  straight     | `"`       | `"`
+  curly        | "“"       | "”"
+  single       | "'"       | "'"
+  curly_single | "‘"       | "’"
+}
+
+type Spoken = word | stop | possessive | contraction | inches | decade | number | inner(Quotes)
+type Speech = List<Spoken> where 1 <= it.size <= 6
+
+fn spoken(part: Spoken, apostrophe: Str) -> Text {
+  match part {
+    :word => "Word"
+    :stop => "End."
+    :possessive => "Towns{apostrophe} fears"
+    :contraction => "It{apostrophe}s"
+    :inches => `A 5" pipe`
+    :decade => "The {apostrophe}90s"
+    :number => "20 homes"
+    :inner(quotes) => "A {quotes.open}big wave{quotes.close}"
+  }
+}
+
+test "a quotation is one piece, whatever is in it" (
+  speech: Speech,
+  quotes: Quotes,
+  is_curly: Bool,
+) {
+  said = speech.map(part => spoken(part, if is_curly { "’" } else { "'" })).join(" ")
+  for lead in ["", "Rao: ", "Rao:\u{a0}", "Rao –", "Rao—", "*"] {
+    for ending in [".{quotes.close}", "{quotes.close}, Rao said."] {
+      quotation = "{lead}{quotes.open}{said} here. It goes{ending}"
+      expect cut("Before. {quotation} After. The towns' end.")
+        == "Before.|{quotation}|After.|The towns' end."
+    }
+  }
+}
+
 test "an open quotation ends with its paragraph, and inches don't open one" {
   expect cut("\"One. Two.\n\nA 5\" pipe. Three.") == "\"One. Two.|A 5\" pipe.|Three."
 }
