@@ -1,55 +1,32 @@
 // Cuts an article into sentences. Where it's unclear whether a sentence has ended, it carries on,
 // since dropping two is safer than printing half of one.
-import unicode
 import ./blocks { Block }
 import ./emphasis
 import ./layout { Place }
+import ./quotations
 import ./words { Word, is_sentence_end }
 
 pub data Sentence { place: Place, text: Text, line: Int }
 
-// A quotation, an aside, a link, code or text in HTML tags is kept in one piece, so that a drop
-// can't leave it open.
-type Nesting {
-  is_quoted: Bool = false,
-  is_single_quoted: Bool = false,
-  is_code: Bool = false,
-  brackets: Int = 0,
-  tags: Int = 0,
-}
+// An aside, a link, code or text in HTML tags is kept in one piece, as a quotation is, so that a
+// drop can't leave it open.
+type Nesting { is_code: Bool = false, brackets: Int = 0, tags: Int = 0 }
 
 const inline_tags = "a b em i mark s small span strong sub sup u"
 
-fn is_single_quote(char: Char) -> Bool { char is '\'' | '‘' | '’' }
-
 fn Nesting.pass(edit self, word: Str) {
-  // Inside a word, or before a digit as in '90s, a single quote is an apostrophe.
-  (quotes, rest) = unicode.split_prefix_where(word, is_single_quote)
-  if not quotes.is_empty() and rest.chars.first() is some(first) and not first.is_digit() {
-    @is_single_quoted = true
-  }
-
-  tail = unicode.split_suffix_where(word, unicode.is_punctuation_or_symbol).1
-  if tail.chars.any(is_single_quote) { @is_single_quoted = false }
-
   for tag in word.split('<').list()[1..] {
     if not inline_tags.words().has(tag.trim_prefix("/").cut('>').0) { continue }
     @tags = if tag.starts_with("/") { max(@tags - 1, 0) } else { @tags + 1 }
   }
 
-  var previous: Char = ' '
   for char in word.chars {
     match char {
-      '“' | '”' => @is_quoted = char == '“'
-      '"' => @is_quoted =
-        not @is_quoted and previous is ' ' | '(' | '[' | ':' | '—' | '*' | '_' | '~'
       '`' => @is_code = not @is_code
       '(' | '[' => @brackets += 1
       ')' | ']' if @brackets > 0 => @brackets -= 1
       else => {}
     }
-
-    previous = char
   }
 }
 
@@ -57,14 +34,16 @@ fn Nesting.pass(edit self, word: Str) {
 // since half of one would put figures under the wrong headings.
 fn starts_of(block: Block) -> List<Int> {
   if block.frame.kind is :column_headings | :row { return [0] }
+  quoted = quotations.find(block.words)
   var starts: List<Int> = [0], nesting = Nesting {}
   for at, word in block.words[..block.words.size - 1] {
     nesting.pass(word.text)
+    if nesting != Nesting {} or quoted.any(quotation => quotation.goes_on_after(at)) { continue }
     is_item_number = starts.last() == at and word.text.trim_suffix(".").parse_digits(10) is not none
 
     // This may be a list's only item, or a wrapped sentence's end. Cutting could leave it bare.
     may_be_item = word.starts_line() and word.text == "1."
-    if nesting != Nesting {} or is_item_number or may_be_item { continue }
+    if is_item_number or may_be_item { continue }
     if is_sentence_end(word, block.words[at + 1]) { starts.push(at + 1) }
   }
 
