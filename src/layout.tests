@@ -116,6 +116,13 @@ test "an HTML tag is never left without its partner" {
   expect without_x("Xx <5 <br> xx. Aa.") == "Aa.\n"
 }
 
+test "no part of a comment or of code is left without the rest" {
+  expect without_x("<!-- Xx with legal. The chief may be lying. -->\n\nAa.") == "Aa.\n"
+  expect without_x("```\nXx\n\nBb\n```\n\nAa.") == "Aa.\n"
+  expect without_x("``Xx. Bb.`` Aa.") == "Aa.\n"
+  expect without_x("<del>Xx. Bb.</del> <B>Xx. Bb.</B> Aa.") == "Aa.\n"
+}
+
 test "a block quote keeps its > for as long as it has a sentence" {
   expect without_x("> Xx. Aa.\n> Xx.\n> Bb.") == "> Aa.\n> Bb.\n"
   expect without_x("Aa:\n> Xx.\n\nBb.") == "Aa:\n\nBb.\n"
