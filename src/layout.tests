@@ -123,6 +123,44 @@ test "no part of a comment or of code is left without the rest" {
   expect without_x("<del>Xx. Bb.</del> <B>Xx. Bb.</B> Aa.") == "Aa.\n"
 }
 
+// The HTML standard's elements that mark up running text and have an end tag.
+const text_elements = """
+  a em strong small s cite q dfn abbr ruby rt rp data time code var samp kbd sub sup i b u mark bdi
+  bdo span ins del
+  """
+
+// Whichever sentence inside is dropped, the two ends go together, and their neighbors stay.
+fn check_pair(open: Str, close: Str, gap: Str) {
+  for (first, second) in [("Xx", "Bb"), ("Bb", "Xx")] {
+    for outer in [" ", "\n\n"] {
+      expect without_x("Aa.{outer}{open}{first}.{gap}{second}.{close}\n\nCc.") == "Aa.\n\nCc.\n"
+    }
+  }
+
+  kept = "{open}Aa.{gap}Bb.{close}"
+  expect without_x("{kept}\n\nXx. Cc.") == "{kept}\n\nCc.\n"
+}
+
+test "markup that has two ends is never left with one" {
+  for gap in [" ", "\n"] {
+    for name in text_elements.words() {
+      for written in [Text(name), name.upper_ascii()] {
+        check_pair("<{written}>", "</{written}>", gap)
+        check_pair("<{written} class=\"a b\">", "</{written}>", gap)
+      }
+    }
+
+    for count in 1..5 { check_pair("`".repeat(count), "`".repeat(count), gap) }
+    check_pair("`` ` ", "``", gap)
+  }
+
+  for gap in [" ", "\n", "\n\n", "\n\n# ", "\n- ", "\n\n---\n\n"] {
+    check_pair("<!--", "-->", gap)
+    check_pair("<!--\n\n", "\n\n-->", gap)
+    check_pair("```text\n", "\n```", gap)
+  }
+}
+
 test "a block quote keeps its > for as long as it has a sentence" {
   expect without_x("> Xx. Aa.\n> Xx.\n> Bb.") == "> Aa.\n> Bb.\n"
   expect without_x("Aa:\n> Xx.\n\nBb.") == "Aa:\n\nBb.\n"
@@ -155,6 +193,10 @@ table Token | text: Str {
   star      | "*"
   quoted    | "\n> Word"
   hash      | "#"
+  fence     | "```"
+  comment   | "<!--"
+  uncomment | "-->"
+  no_break  | "Word\u{a0}."
   mark      | `{a. B}`
 }
 
