@@ -58,8 +58,8 @@ A sentence is dropped if a figure that it needs is missing, or:
 - a **share** is of nothing, is negative, or is larger than its whole.
 
 A sentence ends at `.`, `?` or `!`, and with its paragraph, heading or list item. A table's row
-counts as one sentence, and a quotation, an aside in brackets, a link, code or text in inline HTML
-tags stays in one piece. The sheet shows each sentence as it was cut.
+counts as one sentence, and a quotation, an aside in brackets, a link, code, an HTML comment or text
+in inline HTML tags stays in one piece. The sheet shows each sentence as it was cut.
 - A stop before a small letter never ends one, and nor do common titles such as "Dr." and "St.".
 - Initials, "U.S.", "Jan." and a `?` or `!` in quotes, brackets or italics may not be the end. They
   only count at the end of a line, if it ends in two spaces or the next begins with `{also}` or a word
@@ -68,8 +68,9 @@ tags stays in one piece. The sheet shows each sentence as it was cut.
   "Yahoo! News", put a no-break space in place of the space after it.
 
 A heading's `#` or underline, an item's bullet or number, a block quote's `>` and bold or italic stay
-for as long as one of their sentences does, and go with the last. Fenced code, blocks of HTML and a
-second marker on a line, as in `- [ ]`, are read as ordinary text.
+for as long as one of their sentences does, and go with the last. Blocks of HTML such as `<p>`, code
+fenced by `~~~`, a footnote's `[^1]:` and a second marker on a line, as in `- [ ]`, are read as ordinary
+text, so they go with the one sentence that they're in.
 
 ## The desk's style
 [src/house.style](src/house.style) has the built-in thresholds and landmark words, and explains them.

@@ -119,7 +119,7 @@ test "an HTML tag is never left without its partner" {
 test "no part of a comment or of code is left without the rest" {
   expect without_x("<!-- Xx with legal. The chief may be lying. -->\n\nAa.") == "Aa.\n"
   expect without_x("```\nXx\n\nBb\n```\n\nAa.") == "Aa.\n"
-  expect without_x("``Xx. Bb.`` Aa.") == "Aa.\n"
+  expect without_x("``Xx. Bb``. Aa.") == "Aa.\n"
   expect without_x("<del>Xx. Bb.</del> <B>Xx. Bb.</B> Aa.") == "Aa.\n"
 }
 

@@ -10,21 +10,24 @@ pub data Sentence { place: Place, text: Text, line: Int }
 
 // An aside, a link, code or text in HTML tags is kept in one piece, as a quotation is, so that a
 // drop can't leave it open.
-type Nesting { is_code: Bool = false, brackets: Int = 0, tags: Int = 0 }
+type Nesting { backticks: Int = 0, brackets: Int = 0, tags: Int = 0 }
 
-const inline_tags = "a b em i mark s small span strong sub sup u"
+const inline_tags = """
+  a abbr b bdi bdo cite code data del dfn em i ins kbd mark q rp rt ruby s samp small span strong sub
+  sup time u var
+  """
 
 fn Nesting.pass(edit self, word: Str) {
-  for tag in word.split('<').list()[1..] {
+  for tag in word.lower_ascii().split('<').list()[1..] {
     if not inline_tags.words().has(tag.trim_prefix("/").cut('>').0) { continue }
     @tags = if tag.starts_with("/") { max(@tags - 1, 0) } else { @tags + 1 }
   }
 
-  for char in word.chars {
-    match char {
-      '`' => @is_code = not @is_code
-      '(' | '[' => @brackets += 1
-      ')' | ']' if @brackets > 0 => @brackets -= 1
+  for run in word.char_list().chunks_by(char => char) {
+    match run[0] {
+      '`' => @backticks = words.code_after(@backticks, run.size)
+      '(' | '[' => @brackets += run.size
+      ')' | ']' => @brackets = max(@brackets - run.size, 0)
       else => {}
     }
   }

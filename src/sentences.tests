@@ -156,5 +156,6 @@ test "a sentence knows its line" {
 
 test "a stray brace is a mistake" {
   expect split("Fine.\nA \{town and \{year}.") fails Mistake { line: 2, .. }
+  expect split("```\nFine.\n\nA \{town\n```") fails Mistake { line: 4, .. }
   expect split("A town}.") fails Mistake { line: 1, .. }
 }

@@ -4,7 +4,8 @@ import unicode
 import ./article { also_mark }
 import ./mistake { Mistake }
 
-// A run of text without whitespace, apart from no-break spaces and any inside a mark.
+// A run of text without whitespace, apart from no-break spaces and any inside a mark, a comment or
+// fenced code.
 pub data Word { space: Str, text: Str, line: Int }
 
 const mark_stops = ascii_set("\{}")
@@ -19,6 +20,14 @@ fn eat_joining_space(edit scanner: scan.Scanner) -> Bool {
     and rest.chars.first() is some(next)
     and not next.is_space()
     and scanner.eat(run)
+}
+
+// Whether a word so far has opened an HTML comment or a fence, which the rest of the article
+// closes.
+fn is_unfinished(text: Str, rest: Str) -> Bool {
+  fence = unicode.split_prefix_where(text, char => char == '`').0
+  if fence.size >= 3 { return text.count(fence) == 1 and rest.contains(fence) }
+  text.count("<!--") > text.count("-->") and rest.contains("-->")
 }
 
 // The > that quotes a line is part of its margin, unless it's a sign, as in >50%.
@@ -44,10 +53,19 @@ pub fn split(article: Str) -> List<Word> {
     loop {
       _ = scanner.eat_chars_while(char => not char.is_space() and char is not '{' | '}')
       if eat_joining_space(edit scanner) { continue }
-      if scanner.eat("}") { fail Mistake { line, message: "a } has no \{ before it" } }
-      if not scanner.eat("\{") { break }
-      _ = scanner.eat_until_one_of(mark_stops)
-      if not scanner.eat("}") { fail Mistake { line, message: "a \{ isn't closed" } }
+      here = line + scanner.text_since(start).count("\n")
+      if scanner.eat("}") {
+        fail Mistake { line: here, message: "a } has no \{ before it" }
+      }
+
+      if scanner.eat("\{") {
+        _ = scanner.eat_until_one_of(mark_stops)
+        if not scanner.eat("}") { fail Mistake { line: here, message: "a \{ isn't closed" } }
+      } else if is_unfinished(scanner.text_since(start), scanner.rest) {
+        _ = scanner.eat_chars_while(is_space)
+      } else {
+        break
+      }
     }
 
     text = scanner.text_since(start)
@@ -139,3 +157,8 @@ pub fn is_sentence_end(word: Word, next: Word) -> Bool {
 pub fn Word.starts_line(self) -> Bool { @space.has('\n') }
 
 pub fn Word.is_lead_in(self) -> Bool { up_to_stop(@text).0.ends_with(":") }
+
+// How many backticks the open code began with, or 0, after a run of them. Only as many close it.
+pub fn code_after(open: Int, backticks: Int) -> Int {
+  if open == 0 { backticks } else if open == backticks { 0 } else { open }
+}
