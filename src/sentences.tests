@@ -69,6 +69,9 @@ test "doesn't cut a sentence in two" {
 // Parts of a sentence that have a stop in them, but don't end it.
 table Phrase | text: Str {
   title      | "Det. Insp. Rao"
+  former     | "ex-Gov. Lee"
+  rank       | "Lt.-Col. Rao"
+  dash       | "one—Dr. Rao"
   initials   | "J. A. Lee"
   country    | "the U.S. Census"
   mark       | `the U.K. {figure x}`
