@@ -7,6 +7,7 @@ test "cuts at the end of each sentence" {
   expect cut("One. Two?  Three!\nFour\nwraps.") == "One.|Two?|Three!|Four\nwraps."
   expect cut("Headline\r\n\r\nSee example.com. Then 2019. Go")
     == "Headline|See example.com.|Then 2019.|Go"
+  expect cut("It's Rao's. A break-in. Covid-19. Go") == "It's Rao's.|A break-in.|Covid-19.|Go"
   expect cut(" \n") == ""
 }
 

@@ -92,6 +92,7 @@ const first_words = """
   """
 
 fn is_opener(char: Char) -> Bool { char is '"' | '\'' | '“' | '‘' | '(' | '[' | '*' | '_' | '~' }
+fn is_dash(char: Char) -> Bool { char is '-' | '–' | '—' }
 fn is_closer(char: Char) -> Bool { char is '"' | '\'' | '”' | '’' | ')' | ']' | '*' | '_' | '~' }
 
 // Whether it's like J or U.S, without its last full stop.
@@ -149,7 +150,8 @@ pub fn is_sentence_end(word: Word, next: Word) -> Bool {
   // A quoted question is often followed by who asked it.
   if bare.ends_with("?") or bare.ends_with("!") { return not is_enclosed or is_plainly_first(next) }
 
-  stem = unicode.split_prefix_where(bare, is_opener).1.strip_suffix(".") else return false
+  last = unicode.split_suffix_where(bare, char => not is_dash(char)).1
+  stem = unicode.split_prefix_where(last, is_opener).1.strip_suffix(".") else return false
   if titles.words().has(stem) { return false }
   is_plainly_first(next) or not (abbreviations.words().has(stem) or is_initials(stem))
 }
