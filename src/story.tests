@@ -75,3 +75,9 @@ test "a drop never leaves a quotation open" {
   )
   expect first_story("{quotation} Lock up.", history("- 20")).text() == "Lock up.\n"
 }
+
+test "a phrase gets its capital in a quotation's sentences too, and after a tag" {
+  text = `She said: "{change x}? It is bad. {change x} is bad." <b>{change x}</b>.`
+  expect first_story(text, history("10 20")).text()
+    == `She said: "Doubled? It is bad. Doubled is bad." <b>Doubled</b>.` + "\n"
+}
