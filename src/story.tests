@@ -81,3 +81,35 @@ test "a phrase gets its capital in a quotation's sentences too, and after a tag"
   expect first_story(text, history("10 20")).text()
     == `She said: "Doubled? It is bad. Doubled is bad." <b>Doubled</b>.` + "\n"
 }
+
+test "a phrase has a capital just where a word written in its place would" {
+  (open, close) = each(
+    ("", ""),
+    ("\"", "\""),
+    ("Rao said: “", "”"),
+    ("Rao said:\n'", "'"),
+    ("(", ")"),
+    ("**", "**"),
+    ("<b>", "</b>"),
+    (`<a href="a b">`, "</a>"),
+    ("[", "](a.html)"),
+    ("| ", " |"),
+  )
+  (lead, word) = each(
+    ("", "Doubled"),
+    ("It is bad. ", "Doubled"),
+    ("Is it bad?\n*", "Doubled"),
+    (`It is {figure x}. `, "Doubled"),
+    ("It ", "doubled"),
+    ("It *", "doubled"),
+    ("It \"", "doubled"),
+    ("Thefts: ", "doubled"),
+    ("Thefts in the U.S. ", "doubled"),
+    ("Thefts (why?) ", "doubled"),
+    (`{figure x} `, "doubled"),
+    (`{town} <i>`, "doubled"),
+  )
+  table = history("10 20")
+  expect first_story("{open}{lead}\{change x}.{close}", table).text()
+    == first_story("{open}{lead}{word}.{close}", table).text()
+}
