@@ -37,7 +37,8 @@
   where "rose from … to …" would show the same number twice. "… out of …" has the table's places where
   rounding would change whether the part is all of the whole.
 - Places, numbers of years and numbers of towns are words up to ten. Figures are always digits.
-- A phrase that opens a sentence gets a capital. A town's name is never changed.
+- A phrase that opens a sentence gets a capital, within a quotation too, and so does one that opens a
+  quotation after a colon. A town's name is never changed.
 - Two rows for one town and year are refused, and so are two names that differ only in case or
   punctuation. Columns that the article doesn't use aren't read.
 - A style's lines for a measure that the article doesn't use are ignored, so one style suits many tables.

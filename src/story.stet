@@ -1,5 +1,4 @@
 // One town's version of the article.
-import unicode
 import ./article { Article, Piece, Template }
 import ./figures { Town }
 import ./layout
@@ -8,6 +7,7 @@ import ./phrases { Edition, Finding, Verdict }
 import ./sentences { Sentence }
 import ./support { is_supported }
 import ./wording
+import ./words { leads_to_sentence }
 
 pub type Part = text(Text) | mark(written: Text, finding: Finding)
 
@@ -91,13 +91,7 @@ spec fn is_whole(filled: Filled, template: Template, town: Town, edition: Editio
     and text == filled.parts.map(part => part.words()).join("")
 }
 
-fn fill_piece(
-  piece: Piece,
-  is_opening: Bool,
-  sentence: [Mark],
-  town: Town,
-  edition: Edition,
-) -> Part {
+fn fill_piece(piece: Piece, before: Str, sentence: [Mark], town: Town, edition: Edition) -> Part {
   claim is_filled(result, piece, sentence, town, edition)
   claim is_unsupported(result)
     == (piece is :mark(_, mark) and not is_supported(mark, sentence, town, edition))
@@ -108,18 +102,13 @@ fn fill_piece(
       var finding = phrases.check(mark, sentence, town, edition)
 
       // A town's name stays as the table spells it, as with 's-Hertogenbosch.
-      if is_opening and mark is not :town and finding.verdict is :words(words) {
+      if mark is not :town and leads_to_sentence(before) and finding.verdict is :words(words) {
         finding.verdict = :words(wording.capitalized(words))
       }
 
       :mark(written, finding)
     }
   }
-}
-
-fn has_words(piece: Piece) -> Bool {
-  :text(text) = piece else return true
-  text.chars.any(char => unicode.is_letter(char) or char.is_digit())
 }
 
 fn fill(template: Template, follows_drop: Bool, town: Town, edition: Edition) -> Filled {
@@ -129,7 +118,7 @@ fn fill(template: Template, follows_drop: Bool, town: Town, edition: Edition) ->
   claim is_whole(result, template, town, edition)
 
   sentence = template.marks()
-  var parts = List<Part>(), is_opening = true
+  var parts = List<Part>(), before = ""
   for at, piece in template.pieces {
     invariant parts.size == at
     invariant every done in 0..at {
@@ -142,8 +131,11 @@ fn fill(template: Template, follows_drop: Bool, town: Town, edition: Edition) ->
           and not is_supported(mark, sentence, town, edition))
     }
 
-    parts.push(fill_piece(piece, is_opening, sentence, town, edition))
-    if has_words(piece) { is_opening = false }
+    parts.push(fill_piece(piece, before, sentence, town, edition))
+
+    // Any mark counts as a plain word, so that a town such as "Ash Jn." can't seem to end a
+    // sentence.
+    before.add(if piece is :text(text) { text[..] } else { "word" })
   }
 
   if template.needs_previous and follows_drop {

@@ -91,7 +91,12 @@ const first_words = """
   In On At By For Of If When While However Meanwhile
   """
 
-fn is_opener(char: Char) -> Bool { char is '"' | '\'' | '“' | '‘' | '(' | '[' | '*' | '_' | '~' }
+fn is_opening_quote(char: Char) -> Bool { char is '"' | '\'' | '“' | '‘' }
+
+fn is_opener(char: Char) -> Bool {
+  is_opening_quote(char) or char is '(' | '[' | '*' | '_' | '~'
+}
+
 fn is_dash(char: Char) -> Bool { char is '-' | '–' | '—' }
 fn is_closer(char: Char) -> Bool { char is '"' | '\'' | '”' | '’' | ')' | ']' | '*' | '_' | '~' }
 
@@ -154,6 +159,32 @@ pub fn is_sentence_end(word: Word, next: Word) -> Bool {
   stem = unicode.split_prefix_where(last, is_opener).1.strip_suffix(".") else return false
   if titles.words().has(stem) { return false }
   is_plainly_first(next) or not (abbreviations.words().has(stem) or is_initials(stem))
+}
+
+fn without_tags(text: Str) -> Text {
+  parts = text.split('<').list()
+  parts[0]
+    + parts[1..]
+      .map(part => if part.cut('>').1 is some(after) { Text(after) } else { "<{part}" })
+      .join("")
+}
+
+// Whether a word after this text would open a sentence. That may be one within a quotation or an
+// aside, where the article isn't cut.
+pub fn leads_to_sentence(before: Str) -> Bool {
+  plain = without_tags(before)
+  if not plain.chars.any(char => unicode.is_letter(char) or char.is_digit()) { return true }
+  (spaced, openers) = unicode.split_suffix_where(plain, is_opener)
+  (earlier, space) = unicode.split_suffix_where(spaced, is_space)
+  if space.chars.all(is_no_break) { return false }
+  last = Word {
+    space: "",
+    text: unicode.split_suffix_where(earlier, char => not char.is_space()).1,
+    line: 0,
+  }
+
+  (last.is_lead_in() and openers.chars.any(is_opening_quote))
+    or is_sentence_end(last, Word { space, text: "", line: 0 })
 }
 
 pub fn Word.starts_line(self) -> Bool { @space.has('\n') }
