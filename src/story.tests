@@ -113,3 +113,11 @@ test "a phrase has a capital just where a word written in its place would" {
   expect first_story("{open}{lead}\{change x}.{close}", table).text()
     == first_story("{open}{lead}{word}.{close}", table).text()
 }
+
+test "a rule or a comment doesn't part a sentence from the one that it leans on" {
+  between = each("---", "* * *", "<!-- page two -->", "<!-- page two -->\n\n---")
+  text = "Thefts \{change x}.\n\n{between}\n\n\{also} That's odd."
+  expect first_story(text, history("- 20")).text() == "{between}\n"
+  expect first_story(text, history("10 20")).text()
+    == "Thefts doubled.\n\n{between}\n\nThat's odd.\n"
+}
