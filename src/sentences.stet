@@ -77,3 +77,9 @@ pub fn split(article: Str) -> List<Sentence> {
 
   sentences
 }
+
+// A rule across the page or a hidden comment is laid out as a sentence is, but says nothing.
+pub fn Sentence.is_silent(self) -> Bool {
+  (@place is :opens(frame) and frame.kind is :rule)
+    or (@text.starts_with("<!--") and @text.cut_text("-->").1 == "")
+}

@@ -146,6 +146,15 @@ fn fill(template: Template, follows_drop: Bool, town: Town, edition: Edition) ->
   Filled { sentence: template.sentence, outcome: outcome_of(parts), parts }
 }
 
+// Whether the last of these sentences that says anything was dropped.
+spec fn ends_in_drop(sentences: [Filled]) -> Bool {
+  any at, filled in sentences {
+    not filled.sentence.is_silent()
+      and filled.outcome is :dropped(_)
+      and every later in at + 1..sentences.size { sentences[later].sentence.is_silent() }
+  }
+}
+
 pub fn write(source: Article, town: Town, edition: Edition) -> Story {
   claim result.town == town.name and result.key == town.key
   claim result.sentences.size == source.templates.size
@@ -154,8 +163,7 @@ pub fn write(source: Article, town: Town, edition: Edition) -> Story {
   // sentence that was dropped. Any other is printed whole.
   claim every at, template in source.templates {
     filled = result.sentences[at]
-    leans_on_drop =
-      template.needs_previous and at > 0 and result.sentences[at - 1].outcome is :dropped(_)
+    leans_on_drop = template.needs_previous and ends_in_drop(result.sentences[..at])
     filled.sentence == template.sentence
       and (filled.outcome is :dropped(_))
         == (leans_on_drop or has_unsupported_mark(template, town, edition))
