@@ -46,6 +46,7 @@
   was indented under a dropped item moves out to its level.
 - A lone line that begins like an item, after a line with no stop or colon, is read as part of that
   line's sentence.
+- `{also}` looks past a rule across the page or a comment. Otherwise each of those counts as a sentence.
 - A town whose sentences are all dropped gets an empty story, and a sheet that says why.
 - A sheet names at most ten of the towns that are level, or that have no figure.
 - An earlier run's files are known by their content: a sheet by a heading for the town that it's named

@@ -170,10 +170,13 @@ pub fn write(source: Article, town: Town, edition: Edition) -> Story {
       and is_whole(filled, template, town, edition)
   }
 
-  var filled = List<Filled>()
+  var filled = List<Filled>(), follows_drop = false
   for template in source.templates {
-    follows_drop = filled.last() is some(previous) and previous.outcome is :dropped(_)
-    filled.push(fill(template, follows_drop, town, edition))
+    invariant follows_drop == ends_in_drop(filled)
+
+    next = fill(template, follows_drop, town, edition)
+    if not next.sentence.is_silent() { follows_drop = next.outcome is :dropped(_) }
+    filled.push(next)
   }
 
   Story { town: town.name, key: town.key, sentences: filled }
