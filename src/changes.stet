@@ -1,6 +1,6 @@
 // Decides what may be said about the change between two figures.
 import ./exact { Exact, less, same }
-import ./landmarks { Match, is_justified }
+import ./landmarks { Match, is_justified, passes_none_over }
 import ./style { Style }
 
 pub type Direction = rose | fell
@@ -52,6 +52,12 @@ pub fn judge(before: Exact, after: Exact, measure: Str, desk: Style) -> Change {
           desk.falls.has(found.landmark)
         }) and is_justified(found.nearness, size, found.landmark.at, desk.change_margins)
       }
+  }
+
+  claim if result is :measured(direction, size, scale) and scale is not :steady {
+    choice = if scale is :landmark(found) { some(found) } else { none }
+    known = if direction is :rose { desk.rises[..] } else { desk.falls[..] }
+    passes_none_over(choice, size, known, desk.change_margins)
   }
 
   if before.equals(after) { return :unchanged }

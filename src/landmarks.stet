@@ -46,6 +46,20 @@ pub spec fn is_closer(value: Exact, a: Exact, b: Exact) -> Bool {
   max(to_a, -to_a) * b.bottom() < max(to_b, -to_b) * a.bottom()
 }
 
+// A landmark that's in range is never passed over for a percentage, or for one that's further off.
+pub spec fn passes_none_over(
+  choice: Match?,
+  value: Exact,
+  landmarks: [Landmark],
+  margins: Margins,
+) -> Bool {
+  every landmark in landmarks {
+    if is_in_range(value, landmark.at, margins) {
+      choice is some(found) and not is_closer(value, landmark.at, found.landmark.at)
+    }
+  }
+}
+
 pub fn distance(value: Exact, at: Exact) -> Exact { value.minus(at).abs() }
 
 fn is_nearer(value: Exact, a: Exact, b: Exact) -> Bool {
@@ -94,13 +108,7 @@ pub fn closest(value: Exact, landmarks: [Landmark], margins: Margins) -> Match? 
       and is_justified(found.nearness, value, found.landmark.at, margins)
   }
 
-  // A landmark that's in range is never passed over for a percentage, or for one that's further
-  // off.
-  claim every landmark in landmarks {
-    if is_in_range(value, landmark.at, margins) {
-      result is some(found) and not is_closer(value, landmark.at, found.landmark.at)
-    }
-  }
+  claim passes_none_over(result, value, landmarks, margins)
 
   var best: Match? = none
   for index, landmark in landmarks {

@@ -1,6 +1,6 @@
 // Decides what may be said about one figure as a fraction of another.
 import ./exact { Exact, less }
-import ./landmarks { Match, is_justified }
+import ./landmarks { Match, is_justified, passes_none_over }
 import ./style { Style }
 
 pub type Share =
@@ -28,6 +28,10 @@ pub fn judge(part: Exact, whole: Exact, measures: (Str, Str), desk: Style) -> Sh
   claim if result is :measured(size, some(found)) {
     desk.shares.has(found.landmark)
       and is_justified(found.nearness, size, found.landmark.at, desk.share_margins)
+  }
+
+  claim if result is :measured(size, choice) {
+    passes_none_over(choice, size, desk.shares, desk.share_margins)
   }
 
   size = part.over(whole) else return :impossible
