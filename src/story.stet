@@ -116,6 +116,7 @@ fn fill(template: Template, follows_drop: Bool, town: Town, edition: Edition) ->
   claim (result.outcome is :dropped(_))
     == ((template.needs_previous and follows_drop) or has_unsupported_mark(template, town, edition))
   claim is_whole(result, template, town, edition)
+  claim if result.outcome is :dropped(reasons) { reasons.size > 0 }
 
   sentence = template.marks()
   var parts = List<Part>(), before = ""
@@ -168,6 +169,11 @@ pub fn write(source: Article, town: Town, edition: Edition) -> Story {
       and (filled.outcome is :dropped(_))
         == (leans_on_drop or has_unsupported_mark(template, town, edition))
       and is_whole(filled, template, town, edition)
+  }
+
+  // dropped.csv has a row for each reason, so a drop without one would go unreported.
+  claim every sentence in result.sentences {
+    if sentence.outcome is :dropped(reasons) { reasons.size > 0 }
   }
 
   var filled = List<Filled>(), follows_drop = false
