@@ -14,6 +14,14 @@
 - **Does a sentence end at "U.S." or "Why?" when a line ends there?** The line may just have been wrapped,
   so only if something else shows it, as README.md says. Otherwise two sentences may be dropped and
   reported as one. The alternative is to cut there, and sometimes print half a sentence unreported.
+- **Should a quotation that runs over several paragraphs be dropped as one?** Each paragraph goes by
+  itself, so dropping the last leaves no closing mark. The alternative loses all of the quotation.
+- **Does the desk write in HTML, or use footnotes or task lists?** They're read as ordinary text, so a
+  drop can take a `<p>` and leave its `</p>`, or take a `[^1]:` and leave the rest of the note in the
+  story. Keeping each in one piece would lose its supported sentences too.
+- **May `--replace` keep the old folder beside the new one?** It deletes it, so a file that somebody saves
+  there between the last check and the swap is lost. That's as long as the disk takes to sync the new
+  stories. Keeping it would close the gap, but the program would have to write outside `--out`.
 
 ## Rules that must always hold
 1. Towns and years are compared on their exact figures. Two that only round alike aren't "joint".
@@ -44,6 +52,9 @@
 - A style's lines for a measure that the article doesn't use are ignored, so one style suits many tables.
 - A list that counts 1, 2, 3 closes up around a dropped item, and other numbers stay as written. What
   was indented under a dropped item moves out to its level.
+- Only `-`, `*`, `+`, `•` and numbers begin an item. Lines that begin with `–` or `a.` are running text.
+- A quotation mark or a bracket that's never closed holds the rest of its paragraph in one piece. An
+  apostrophe as in "the towns' total" doesn't close a quotation if a later mark does.
 - A lone line that begins like an item, after a line with no stop or colon, is read as part of that
   line's sentence.
 - `{also}` looks past a rule across the page or a comment. Otherwise each of those counts as a sentence.

@@ -24,7 +24,7 @@ The first run prints one town's story and sheet. The second writes, for every to
 
 Stories are about the table's latest year, or the one given by `--year`. To write over an earlier
 run, and any edits made to its files, add `--replace`. A folder that holds anything else is refused,
-and so is one with a sheet that has lost its heading or its story.
+and so is one with a renamed copy of a story, or a sheet that has lost its heading or its story.
 
 It exits with 0 even if sentences were dropped, 1 for a mistake in a file, 2 for a wrong option or a
 file that can't be read, and 3 if it couldn't write.
@@ -59,7 +59,8 @@ A sentence is dropped if a figure that it needs is missing, or:
 
 A sentence ends at `.`, `?` or `!`, and with its paragraph, heading or list item. A table's row
 counts as one sentence, and a quotation, an aside in brackets, a link, code, an HTML comment or text
-in inline HTML tags stays in one piece. The sheet shows each sentence as it was cut.
+in inline HTML tags stays in one piece. A quotation only does so within a paragraph. The sheet shows
+each sentence as it was cut.
 - A stop before a small letter never ends one, and nor do common titles such as "Dr." and "St.".
 - Initials, "U.S.", "Jan." and a `?` or `!` in quotes, brackets or italics may not be the end. They
   only count at the end of a line, if it ends in two spaces or the next begins with `{also}` or a word
@@ -96,7 +97,8 @@ story's text. [src/support.stet](src/support.stet) and [src/meaning.stet](src/me
 - A change from zero, or a change or share with a very small count, is never given a percentage or a
   landmark. A change is "rose" or "fell", or takes a rise's or a fall's landmark, only if it is one.
 - A landmark is chosen as exact, "nearly" or "more than" only if the true proportion is on it, short
-  of it or past it, within the desk's margin. No landmark in range is closer than the one chosen.
+  of it or past it, within the desk's margin. A landmark in range is never passed over for a percentage,
+  or for one that's further off.
 - Every phrase that comes from the figures has some working, and every step of it is among its sheet's
   lines. That the steps show the right arithmetic is only tested.
 - The program writes no files except by saving the `--out` folder, and only after its check for other
@@ -111,6 +113,7 @@ The proofs cover runs that finish without a panic. They stop at these, which are
 
 Whole stories are compared with a plain model on generated tables and styles, which have decimals,
 negative figures and figures that only round alike. Generated Markdown articles test that a story is
-the article as if its dropped sentences had never been written. Simulated kills, power cuts and
-simultaneous runs test that the folder is always all of one run. It's checked for other people's files
-again once the new stories are written, but a file added between then and the swap would be lost.
+the article as if its dropped sentences had never been written, and generated sentences and quotations
+that none is cut in two, however its lines are wrapped. Simulated kills, power cuts and simultaneous
+runs test that the folder is always all of one run. It's checked for other people's files again once
+the new stories are written, but a file added between then and the swap would be lost.
