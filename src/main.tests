@@ -230,3 +230,37 @@ test "two runs at once don't mix their files" with scenarios {
     )
   )
 }
+
+// A has no figure for last year, so it loses each sentence with {change x}. B loses none.
+fn with_article(text: Str, scene: fn()) {
+  table = "town,year,x\nA,2025,80\nB,2024,40\nB,2025,50\n"
+  scenarios.run(main, autostart: false, files: [("a.txt", text), ("t.csv", table)], scene)
+}
+
+test "fenced code is dropped whole, and by itself" with scenarios {
+  fence = each("~~~", "```")
+  text = "Lock up.\n\n{fence}\nThefts \{change x}.\nMore.\n{fence}\nThere were \{figure x}.\n"
+  with_article(text, () => {
+    expect run_command("a.txt t.csv --town A") == CommandResult {
+      stdout: """
+        Lock up.
+
+        There were 80.
+
+        ----
+        Checking sheet for A, 2025
+        Sentences: 2 printed, 1 dropped
+
+        Line 3: {fence} Thefts \{change x}. More. {fence}
+        DROPPED
+          \{change x} is unsupported: there's no figure for x in 2024
+
+        Line 7: There were \{figure x}.
+        Printed: There were 80.
+          \{figure x} gives "80"
+            x in 2025 = 80 (table line 2)
+
+        """,
+    }
+  })
+}
