@@ -53,6 +53,7 @@ fn is_hashes(word: Word) -> Bool { word.text.bytes.all(byte => byte == '#') }
 
 fn Line.starts_paragraph(self) -> Bool { @gap.count("\n") > 1 }
 fn Line.last_word(self) -> Word { @words[@words.size - 1] }
+fn Line.ends_code(self) -> Bool { @last_word().is_fenced_code }
 
 // The line without its whitespace, if it's made of these characters alone.
 fn Line.only(self, set: AsciiSet) -> Text? {
@@ -134,6 +135,9 @@ fn kind_of(rest: [Line], previous: Kind?) -> Kind {
 // Whether the first of `rest` carries on a paragraph or an item, whose latest line is `previous`.
 fn carries_on(previous: Line, rest: [Line], items: [Frame]) -> Bool {
   if rest[0].starts_paragraph() or rest[0].is_underline() { return false }
+
+  // Code isn't part of a heading that follows it.
+  if previous.ends_code() and rest.get(1) is some(next) and next.is_underline() { return false }
   match kind_of(rest, none) {
     :paragraph =>
       rest[0].margin.count(">") <= previous.margin.count(">") or not previous.is_finished(rest[0])
@@ -178,7 +182,8 @@ pub fn split(all: [Word]) -> List<Block> {
     if kind is :heading and body.size > 1 and is_hashes(body[body.size - 1]) {
       frame.ending = as_written(body.split_off(body.size - 1))
     } else if lines.get(at) is some(next)
-        and (kind is :column_headings or (kind is :paragraph and next.is_underline())) {
+        and (kind is :column_headings
+          or (kind is :paragraph and next.is_underline() and not lines[at - 1].ends_code())) {
       frame.ending = as_written(next.words)
       at += 1
     }

@@ -56,6 +56,12 @@ fn Matcher.pass_run(edit self, run: [Char], before: Char?, after: Char?, word: I
 pub fn spans(block: [Word]) -> List<Span> {
   var matcher = Matcher {}
   for index, word in block {
+    // Emphasis can't reach across fenced code, and closing it there would spoil the fence.
+    if word.is_fenced_code {
+      matcher.open.clear()
+      continue
+    }
+
     chars = word.text.char_list()
     var at = 0
     for run in chars.chunks_by(char => char) {

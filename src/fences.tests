@@ -76,3 +76,34 @@ test "fenced code and what follows it each go whole, or stay whole" (
 test "no line of code reaches past its fence" {
   check_code([each(CodeLine.all)], :three, each(Sequel.all), "", "\n")
 }
+
+test "code stays apart from the layout around it" {
+  f = each("```", "~~~")
+  (kept, dropped) = ("{f}\nAa.\n{f}", "{f}\n\{change x}\n{f}")
+  expect story_of("{dropped}\n---\nAa.") == "---\nAa.\n"
+  expect story_of("{dropped}\n{kept}\n{dropped}\n\{also} Bb.\nCc.") == "{kept}\nCc.\n"
+  expect story_of("- {f}a b\n  \{change x}\n\n  Aa.\n  {f}\n- Bb") == "- Bb\n"
+  expect story_of("Aa. {dropped}\nBb.") == "Aa.\nBb.\n"
+  expect story_of("*Aa.\n{kept}\nIt \{change x}.*") == "*Aa.\n{kept}\n"
+}
+
+test "code goes with the words that lead in to it, and with a quotation that holds it" {
+  f = each("```", "~~~")
+  expect story_of("Run this:\n{f}\n\{change x}\n{f}\nAa.") == "Aa.\n"
+  expect story_of("\"Run this.\n{f}\nAa.\n{f}\nIt \{change x}.\" Bb.") == "Bb.\n"
+}
+
+test "a fence that's closed untidily, or never, still holds its code together" {
+  f = each("```", "~~~")
+  expect story_of("{f}\nIt \{change x}.\n\nAa.{f}\nBb.") == "Bb.\n"
+  expect story_of("{f}\nIt \{change x}.\n\nAa.\n{f} Bb.") == "Bb.\n"
+  expect story_of("{f}\nIt \{change x}.\nAa.\n\nBb.") == "Bb.\n"
+}
+
+test "what only looks like a fence doesn't end a sentence, or take a real one's place" {
+  f = each("```", "~~~")
+  expect story_of("{f}a{f} shows it \{change x}.\nAa.") == "Aa.\n"
+  expect story_of("Use {f}a\nb{f} to see it \{change x}.\nAa.") == "Aa.\n"
+  expect story_of("Type ` {f} ` first.\n\n{f}\n\{change x}\n\nAa.\n{f}") == "Type ` {f} ` first.\n"
+  expect story_of("Aa ~~~ bb. It \{change x}. Cc ~~~ dd.") == "Aa ~~~ bb. Cc ~~~ dd.\n"
+}

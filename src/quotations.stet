@@ -69,6 +69,7 @@ fn Matcher.close(edit self, kind: Kind, before: [Char], after: [Char], word: Int
 pub fn find(block: [Word]) -> List<Quotation> {
   var matcher = Matcher {}
   for index, word in block {
+    if word.is_fenced_code { continue }
     chars = word.text.char_list()
     for at, char in chars {
       kind = kind_of(char) else continue

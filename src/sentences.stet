@@ -2,6 +2,7 @@
 // since dropping two is safer than printing half of one.
 import ./blocks { Block }
 import ./emphasis
+import ./fences
 import ./layout { Place }
 import ./quotations
 import ./words { Word, is_sentence_end }
@@ -10,21 +11,26 @@ pub data Sentence { place: Place, text: Text, line: Int }
 
 // An aside, a link, code or text in HTML tags is kept in one piece, as a quotation is, so that a
 // drop can't leave it open.
-type Nesting { backticks: Int = 0, brackets: Int = 0, tags: Int = 0 }
+type Nesting { backticks: Int = 0, tildes: Int = 0, brackets: Int = 0, tags: Int = 0 }
 
 const inline_tags = """
   a abbr b bdi bdo cite code data del dfn em i ins kbd mark q rp rt ruby s samp small span strong sub
   sup time u var
   """
 
-fn Nesting.pass(edit self, word: Str) {
-  for tag in word.lower_ascii().split('<').list()[1..] {
+fn Nesting.pass(edit self, word: Word, opens_line: Bool) {
+  if word.is_fenced_code { return }
+  for tag in word.text.lower_ascii().split('<').list()[1..] {
     if not inline_tags.words().has(tag.trim_prefix("/").cut('>').0) { continue }
     @tags = if tag.starts_with("/") { max(@tags - 1, 0) } else { @tags + 1 }
   }
 
-  for run in word.char_list().chunks_by(char => char) {
+  // Within a line, tildes may be just an ornament.
+  is_fence = opens_line and fences.opening(word.text) is not none
+  for run in word.text.char_list().chunks_by(char => char) {
     match run[0] {
+      '~' if run.size >= 3 and (is_fence or @tildes > 0) =>
+        @tildes = words.code_after(@tildes, run.size)
       '`' => @backticks = words.code_after(@backticks, run.size)
       '(' | '[' => @brackets += run.size
       ')' | ']' => @brackets = max(@brackets - run.size, 0)
@@ -40,7 +46,7 @@ fn starts_of(block: Block) -> List<Int> {
   quoted = quotations.find(block.words)
   var starts: List<Int> = [0], nesting = Nesting {}
   for at, word in block.words[..block.words.size - 1] {
-    nesting.pass(word.text)
+    nesting.pass(word, at == 0 or word.starts_line())
     if nesting != Nesting {} or quoted.any(quotation => quotation.goes_on_after(at)) { continue }
     is_item_number = starts.last() == at and word.text.trim_suffix(".").parse_digits(10) is not none
 

@@ -2,11 +2,12 @@
 import scan
 import unicode
 import ./article { also_mark }
+import ./fences
 import ./mistake { Mistake }
 
 // A run of text without whitespace, apart from no-break spaces and any inside a mark, a comment or
 // fenced code.
-pub data Word { space: Str, text: Str, line: Int }
+pub data Word { space: Str, text: Str, line: Int, is_fenced_code: Bool = false }
 
 const mark_stops = ascii_set("\{}")
 
@@ -22,11 +23,15 @@ fn eat_joining_space(edit scanner: scan.Scanner) -> Bool {
     and scanner.eat(run)
 }
 
-// Whether a word so far has opened an HTML comment or a fence, which the rest of the article
-// closes.
+// Whether a word so far has opened an HTML comment, or code in running text, which the rest of the
+// article closes. Backticks that begin a line are a fence, and don't close that code.
 fn is_unfinished(text: Str, rest: Str) -> Bool {
   fence = unicode.split_prefix_where(text, char => char == '`').0
-  if fence.size >= 3 { return text.count(fence) == 1 and rest.contains(fence) }
+  if fence.size >= 3 {
+    (code, some(_)) = rest.cut_text(fence) else return false
+    return text.count(fence) == 1 and not fences.ends_in_margin(code)
+  }
+
   text.count("<!--") > text.count("-->") and rest.contains("-->")
 }
 
@@ -50,6 +55,7 @@ pub fn split(article: Str) -> List<Word> {
     if scanner.is_at_end() { return found }
     line += space.count("\n")
     start = scanner.offset()
+    code_size = fences.code_size(article[..start], scanner.rest)
     loop {
       _ = scanner.eat_chars_while(char => not char.is_space() and char is not '{' | '}')
       if eat_joining_space(edit scanner) { continue }
@@ -61,15 +67,22 @@ pub fn split(article: Str) -> List<Word> {
       if scanner.eat("\{") {
         _ = scanner.eat_until_one_of(mark_stops)
         if not scanner.eat("}") { fail Mistake { line: here, message: "a \{ isn't closed" } }
-      } else if is_unfinished(scanner.text_since(start), scanner.rest) {
-        _ = scanner.eat_chars_while(is_space)
-      } else {
-        break
+        continue
       }
+
+      so_far = scanner.text_since(start)
+      goes_on = if code_size is some(size) {
+        so_far.size < size
+      } else {
+        is_unfinished(so_far, scanner.rest)
+      }
+
+      if not goes_on { break }
+      _ = scanner.eat_chars_while(is_space)
     }
 
     text = scanner.text_since(start)
-    found.push(Word { space, text, line })
+    found.push(Word { space, text, line, is_fenced_code: code_size is not none })
     line += text.count("\n")
   }
 }
@@ -149,6 +162,7 @@ fn is_plainly_first(word: Word) -> Bool {
 }
 
 pub fn is_sentence_end(word: Word, next: Word) -> Bool {
+  if word.is_fenced_code { return true }
   if next.text.chars.first() is some(first) and unicode.is_lower(first) { return false }
   (bare, is_enclosed) = up_to_stop(word.text)
 
