@@ -264,3 +264,27 @@ test "fenced code is dropped whole, and by itself" with scenarios {
     }
   })
 }
+
+// The run names the line, and prints and writes nothing else, whatever the town's figures are.
+fn check_refused(text: Str, line: Int, advice: Str) {
+  options = each("--town A", "--town B", "--out o")
+  with_article(text, () => {
+    result = run_command("a.txt t.csv {options}")
+    expect (result.exit_code, result.stdout) == (1, "")
+    expect result.stderr.starts_with("localstories: a.txt:{line}: ")
+    expect result.stderr.contains(advice) and result.stderr.lines().size == 1
+    expect ["dropped.csv", "stories/a.txt"].all(name => read_file("o/{name}") is none)
+  })
+}
+
+test "a mark that could drop an HTML block's tag is refused" with scenarios {
+  (text, line) = each(
+    ("<h2>Thefts \{change x}</h2>\n<p>There were \{figure x}.</p>\n", 1),
+    ("<p>Thefts \{change x}. There were \{figure x}.</p>\n", 1),
+    (
+      "<h2>Thefts in \{town}</h2>\n<P class=\"lead\">Thefts \{change x}. There were \{figure x}.</P>\n",
+      2,
+    ),
+  )
+  check_refused(text, line, "use Markdown")
+}
