@@ -12,7 +12,17 @@ pub data Template { sentence: Sentence, needs_previous: Bool, pieces: List<Piece
 
 pub data Article { templates: List<Template> }
 
+// Fails if a mark that can drop its sentence is in one that has to stay.
+fn refuse_if_fragile(sentence: Sentence, written: Str, line: Int) {
+  held = sentence.holds else return
+  fail Mistake {
+    line,
+    message: "{written} can drop its sentence, which would break {held.place}: {held.remedy}",
+  }
+}
+
 fn pieces_of(sentence: Sentence) -> List<Piece> {
+  if sentence.text.starts_with(also_mark) { refuse_if_fragile(sentence, also_mark, sentence.line) }
   var pieces = List<Piece>(), rest: Str = sentence.text.trim_prefix(also_mark).trim_start()
   loop {
     (before, opened) = rest.cut('{')
@@ -20,11 +30,10 @@ fn pieces_of(sentence: Sentence) -> List<Piece> {
     inside = opened else return pieces
     (request, some(after)) = inside.cut('}') else panic("a sentence's braces are in pairs")
     written = "\{{request.words().list().join(" ")}}"
-    mark = marks.read(request) else {
-      line = sentence.line + sentence.text[..sentence.text.size - inside.size].count("\n")
-      fail Mistake { line, message: "can't read {written}: {marks.advice(request)}" }
-    }
-
+    line = sentence.line + sentence.text[..sentence.text.size - inside.size].count("\n")
+    mark = marks.read(request)
+      else fail Mistake { line, message: "can't read {written}: {marks.advice(request)}" }
+    if mark.can_drop() { refuse_if_fragile(sentence, written, line) }
     pieces.push(:mark(written, mark))
     rest = after
   }

@@ -67,6 +67,9 @@ test "a tag counts wherever its lines break, and after markup that hides nothing
   check_tag(each("` <p>", "`a` <p> `b`", "`` <p> `", "\\`<p>`", "<!-- a --><p>", "a <b <p>"), true)
   check_marks("`<!--` <p>It %.</p> `-->`")
   check_marks("<!-- <p>It %.")
+  check_marks("<div\n  title='%'\n>\nAa.")
+  check_marks("<div\n  class='a'\n>\nIt %.\n\nIt @.\n\n</div>")
+  check_marks("> <div>\n>\n> It @.\n>\n> </div>")
 }
 
 test "no other tag counts, nor one in code or in a comment" {

@@ -50,6 +50,9 @@ pub fn Mark.measures(self) -> List<Text> {
   }
 }
 
+// Whether some table could leave it unsupported.
+pub fn Mark.can_drop(self) -> Bool { self is not :town | :year(_) }
+
 fn read_when(words: [Str]) -> When? {
   match words {
     ["previous", "year"] => :previous_year

@@ -3,11 +3,17 @@
 import ./blocks { Block }
 import ./emphasis
 import ./fences
+import ./fragile { Fragile }
 import ./layout { Place }
 import ./quotations
 import ./words { Word, is_sentence_end }
 
-pub data Sentence { place: Place, text: Text, line: Int }
+pub data Sentence {
+  place: Place,
+  text: Text,
+  line: Int,
+  holds: Fragile?,  // what dropping it would break
+}
 
 // An aside, a link, code or text in HTML tags is kept in one piece, as a quotation is, so that a
 // drop can't leave it open.
@@ -64,9 +70,10 @@ fn text_of(run: [Word]) -> Text {
 }
 
 pub fn split(article: Str) -> List<Sentence> {
-  all = words.split(article)
+  all = blocks.split(words.split(article))
+  fragile_spans = fragile.spans(all)
   var sentences = List<Sentence>()
-  for block in blocks.split(all) {
+  for index, block in all {
     starts = starts_of(block)
     spans = emphasis.spans(block.words)
     for at, start in starts {
@@ -77,7 +84,8 @@ pub fn split(article: Str) -> List<Sentence> {
         :follows(run[0].space, emphasis.open_at(spans, start))
       }
 
-      sentences.push(Sentence { place, text: text_of(run), line: run[0].line })
+      holds = fragile.within(fragile_spans[index], start, start + run.size - 1)
+      sentences.push(Sentence { place, text: text_of(run), line: run[0].line, holds })
     }
   }
 
