@@ -288,3 +288,8 @@ test "a mark that could drop an HTML block's tag is refused" with scenarios {
   )
   check_refused(text, line, "use Markdown")
 }
+
+test "a mark that could drop part of a footnote is refused" with scenarios {
+  text = "There were \{figure x}.[^1]\n\n[^1]: Thefts \{change x}. Police gave the figures.\n"
+  check_refused(text, 3, "move it into the story")
+}
