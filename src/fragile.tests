@@ -104,3 +104,63 @@ test "a paragraph between HTML blocks is dropped by itself" {
 test "\{also} can drop its sentence too" {
   expect refused_line("Aa.\n\n<p>Bb.\n\{also} Cc.\nIt \{figure x}.</p>") == 4
 }
+
+// What may follow a footnote's first line, with M for a mark, and whether it's always part of it.
+table NotePart | text: Str                     | is_under: Bool {
+  same_line    | " Aa. It M."                  | true
+  next_line    | "\nIt M."                     | true
+  indented     | "\n\n    It M."               | true
+  two_spaces   | "\n\n  Aa. It M."             | true
+  tab          | "\n\n\tIt M."                 | true
+  item         | "\n\n    - It M"              | true
+  quote        | "\n\n    > It M."             | true
+  code         | "\n\n    ~~~\n    M\n    ~~~" | true
+  paragraph    | "\n\nAa."                     | false
+  heading      | "\n# It @\n\nAa."             | false
+}
+
+// A part, and whether it has a mark.
+type NoteParts = List<(NotePart, Bool)> where it.size <= 4
+
+test "a mark is refused from a footnote's label to the end of what's under it" (parts: NoteParts) {
+  lead = each("", "It @.[^1]\n\n", "It @.[^1]\n", "[^0]: Aa.\n", "- It @.\n\n", "```\n@\n```\n")
+  var text = "{lead}{each("[^1]: Aa.", "[^a-b]:Aa.", "[^a b]: Aa.")}", is_in_note = true
+  for (part, has_mark) in parts {
+    if not part.is_under { is_in_note = false }
+    text.add(
+      part.text.replace("M", if not has_mark { "80" } else if is_in_note { "%" } else { "@" })
+    )
+  }
+
+  check_marks(text + "\n\nIt @.")
+}
+
+test "a footnote may be quoted or in a list, or begin in the mark's sentence" {
+  check_marks(
+    each(
+      "[^1]:\n\n    It %.",
+      "> [^1]: Aa.\n>\n>     It %.",
+      "- It @.\n- [^1]: Aa. It %.",
+      "[^1]: Aa.\n\n    [^2]: Bb.\n\n    It %.",
+      "It % [^1]\n[^1]: Aa. Bb.",
+      "<!-- a --> [^1]: Aa. It %.",
+    )
+  )
+  expect refused_line("Aa.[^1]\n\n\{also} [^1]: Aa. Bb.") == 3
+}
+
+test "a reference, a link's address, a task or a label in code isn't a footnote" {
+  check_marks(
+    each(
+      "Rao said[^1]: it @.",
+      "Rao said [^1]: it @.",
+      "[^1] It @.",
+      "[1]: a.html?@",
+      "- [ ] It @.",
+      "`[^1]:` It @.",
+      "`a`[^1]: It @.",
+      "<!--\n[^1]: Aa.\n-->\nIt @.",
+      "~~~\n[^1]: It @.\n~~~\n\n    It @.",
+    )
+  )
+}
