@@ -94,10 +94,12 @@ fn Line.is_item_like(self, other: Line) -> Bool {
   @kind() is :item and (@number() is none) == (other.number() is none)
 }
 
-fn Line.is_under(self, item: Frame) -> Bool {
-  extra = @margin.strip_prefix(item.margin) else return false
+pub fn is_indented_under(margin: Str, outer_margin: Str) -> Bool {
+  extra = margin.strip_prefix(outer_margin) else return false
   extra.starts_with("  ") or extra.has('\t')
 }
+
+fn Line.is_under(self, item: Frame) -> Bool { is_indented_under(@margin, item.margin) }
 
 // Whether a sentence can't be running on from this line to the next.
 fn Line.is_finished(self, next: Line) -> Bool {

@@ -1,9 +1,10 @@
 // Finds the parts of an article that can't lose a sentence without being broken.
 import ./blocks { Block }
-import ./markup
+import ./markup { Plain }
 
 pub table Fragile | place: Str        | remedy: Str {
   html            | "a block of HTML" | "use Markdown, or put blank lines between the tags and the text"
+  footnote        | "a footnote"      | "move it into the story, and leave a blank line before the footnote"
 }
 
 // The part of one block that's fragile.
@@ -20,20 +21,60 @@ fn rest_of(block: Block, first_word: Int, kind: Fragile) -> Span {
   Span { kind, first_word, last_word: block.words.size - 1 }
 }
 
-fn add_html(all: [Block], edit found: [List<Span>]) {
+// A tag may end with a > on a line of its own, which is laid out with the next block.
+fn tag_ending(all: [Block], at: Int) -> Str {
+  if all[at].frame.margin.has('>') { "" } else { all.get(at + 1)?.frame.gap[..] else "" }
+}
+
+fn add_html(all: [Block], plain: [Plain], edit found: [List<Span>]) {
   for at, block in all {
-    // A tag may end with a > on a line of its own, which is laid out with the next block.
-    after = if block.frame.margin.has('>') { "" } else { all.get(at + 1)?.frame.gap[..] else "" }
-    if not markup.tags(block, after).any(name => html_blocks.words().has(name)) { continue }
+    if not plain[at].tags.any(name => html_blocks.words().has(name)) { continue }
     found[at].push(rest_of(block, 0, :html))
-    if after.has('>') { found[at + 1].push(rest_of(all[at + 1], 0, :html)) }
+    if tag_ending(all, at).has('>') { found[at + 1].push(rest_of(all[at + 1], 0, :html)) }
+  }
+}
+
+// Whether these words begin as [^label]: does.
+fn begins_with_label(rest: [Text]) -> Bool {
+  rest[0].starts_with("[^")
+    and rest.first_where(word => word.has(']')) is some(last)
+    and last.cut(']').1 is some(after)
+    and after.starts_with(":")
+}
+
+// A footnote's label, which has to be the first thing on its line.
+data Label { word: Int, margin: Text }
+
+fn labels_of(block: Block, seen: [Text]) -> List<Label> {
+  var labels = List<Label>(), margin: Str? = block.frame.margin
+  for at, word in block.words {
+    if word.starts_line() { margin = word.space.cut_last('\n').1 }
+    if seen[at].is_empty() { continue }
+    if margin.take() is some(own) and begins_with_label(seen[at..]) {
+      labels.push(Label { word: at, margin: own })
+    }
+  }
+
+  labels
+}
+
+fn add_footnotes(all: [Block], plain: [Plain], edit found: [List<Span>]) {
+  var open = List<Label>()
+  for at, block in all {
+    open.retain(label => blocks.is_indented_under(block.frame.margin, label.margin))
+    if not open.is_empty() { found[at].push(rest_of(block, 0, :footnote)) }
+    labels = labels_of(block, plain[at].words)
+    if labels.first() is some(first) { found[at].push(rest_of(block, first.word, :footnote)) }
+    open.append(labels)
   }
 }
 
 // Each block's spans.
 pub fn spans(all: [Block]) -> List<List<Span>> {
+  plain = List.filled_by(all.size, at => markup.read(all[at], tag_ending(all, at)))
   var found = List.filled(all.size, List<Span>())
-  add_html(all, edit found)
+  add_html(all, plain, edit found)
+  add_footnotes(all, plain, edit found)
   found
 }
 

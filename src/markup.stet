@@ -1,9 +1,10 @@
 // Tells a block's own words from its code, its comments and its HTML tags.
 import scan
 import unicode
+import ./article { also_mark }
 import ./blocks { Block }
 
-type Kind = code | comment | tag(name: Text) | literal
+type Kind = literal | code | tag(name: Text) | unseen
 
 data Markup { kind: Kind, size: Int }
 
@@ -47,34 +48,52 @@ fn tag_at(text: Str) -> Markup? {
   }
 }
 
-fn markup_at(text: Str) -> Markup? {
+fn markup_at(text: Str) -> Markup {
   if text.first_bytes(2) is "\\\\" | "\\<" | "\\`" { return Markup { kind: :literal, size: 2 } }
+  if text.starts_with(also_mark) { return Markup { kind: :unseen, size: also_mark.size } }
   if text.starts_with("`") { return code_at(text) }
   if text.starts_with("<!--") and text.cut_text("-->") is (comment, some(_)) {
-    return Markup { kind: :comment, size: comment.size + "-->".size }
+    return Markup { kind: :unseen, size: comment.size + "-->".size }
   }
 
-  tag_at(text)
+  first = text.chars.first() else panic("there's text left")
+  tag_at(text) else Markup { kind: :literal, size: first.utf8_size() }
 }
 
-// The block's words as they're written, without fenced code or the > that quotes each line.
-fn text_of(block: Block) -> Text {
-  block.words
-    .map(word => word.space + if word.is_fenced_code { "" } else { word.text })
-    .join("")
-    .replace("\n{block.frame.margin}", "\n")
+pub data Plain {
+  words: List<Text>,  // what a reader sees of each of the block's words, which may be nothing
+  tags: List<Text>,   // the names of its opening and closing tags, in small letters
 }
 
-// The names of a block's opening and closing tags, in small letters. The last may end in `after`.
-pub fn tags(block: Block, after: Str) -> List<Text> {
-  text = text_of(block) + after
-  var names = List<Text>(), read_to = 0
-  for (at, _) in unicode.char_indices(text) {
-    if at < read_to { continue }
-    found = markup_at(text[at..]) else continue
-    read_to = at + found.size
-    if found.kind is :tag(name) { names.push(name) }
+// The block's last tag may end in `after`.
+pub fn read(block: Block, after: Str) -> Plain {
+  var text = "", extents = List<(Int, Int)>()
+  for word in block.words {
+    text.add(word.space.replace("\n{block.frame.margin}", "\n"))
+    start = text.size
+    if not word.is_fenced_code { text.add(word.text) }
+    extents.push((start, text.size))
   }
 
-  names
+  text.add(after)
+  var plain = Plain { words: [], tags: [] }, read_to = 0
+  for (start, end) in extents {
+    var seen = ""
+    read_to = max(read_to, start)
+    while read_to < end {
+      found = markup_at(text[read_to..])
+      match found.kind {
+        :literal => seen.add(text[read_to..read_to + found.size])
+        :code => seen.add("code")  // It counts as a word, whatever is in it.
+        :tag(name) => plain.tags.push(name)
+        :unseen => {}
+      }
+
+      read_to += found.size
+    }
+
+    plain.words.push(seen)
+  }
+
+  plain
 }
