@@ -293,3 +293,76 @@ test "a mark that could drop part of a footnote is refused" with scenarios {
   text = "There were \{figure x}.[^1]\n\n[^1]: Thefts \{change x}. Police gave the figures.\n"
   check_refused(text, 3, "move it into the story")
 }
+
+test "a mark that could drop part of a long quotation is refused" with scenarios {
+  (text, line) = each(
+    ("Rao said: \"We are worried.\n\n\"Thefts \{change x}.\"\n", 3),
+    ("Rao said: \"Thefts \{change x}.\n\n\"Lock your doors.\"\n", 1),
+    (
+      "Rao said: \"We are worried.\n\n\"Lock your doors.\n\n\"Thefts \{change x}.\"\n\n"
+        + "There were \{figure x}.\n",
+      5,
+    ),
+    ("There were \{figure x}.\n\nRao said: “Thefts \{change x}.\n\n“Lock your doors.”\n", 3),
+  )
+  check_refused(text, line, "close the quotation in each paragraph")
+}
+
+test "a long quotation and HTML are printed as written, if nothing can drop them" with scenarios {
+  middle =
+    "Rao said: \"We are worried about \{town}.\n\n\"Lock your doors.\"\n\n<div>Map of \{town}</div>"
+  with_article("Thefts \{change x}. {middle}\n\nThere were <b>\{figure x}</b> thefts.\n", () => {
+    expect run_command("a.txt t.csv --town A") == CommandResult {
+      stdout: """
+        Rao said: "We are worried about A.
+
+        "Lock your doors."
+
+        <div>Map of A</div>
+
+        There were <b>80</b> thefts.
+
+        ----
+        Checking sheet for A, 2025
+        Sentences: 4 printed, 1 dropped
+
+        Line 1: Thefts \{change x}.
+        DROPPED
+          \{change x} is unsupported: there's no figure for x in 2024
+
+        Line 7: There were <b>\{figure x}</b> thefts.
+        Printed: There were <b>80</b> thefts.
+          \{figure x} gives "80"
+            x in 2025 = 80 (table line 2)
+
+        """,
+    }
+  })
+}
+
+test "a quotation that's closed in each paragraph is dropped by paragraphs" with scenarios {
+  text = "Rao said: \"We are worried.\"\n\n\"Thefts \{change x},\" she added.\n\nThere were \{figure x}.\n"
+  with_article(text, () => {
+    expect run_command("a.txt t.csv --town A") == CommandResult {
+      stdout: """
+        Rao said: "We are worried."
+
+        There were 80.
+
+        ----
+        Checking sheet for A, 2025
+        Sentences: 2 printed, 1 dropped
+
+        Line 3: "Thefts \{change x}," she added.
+        DROPPED
+          \{change x} is unsupported: there's no figure for x in 2024
+
+        Line 5: There were \{figure x}.
+        Printed: There were 80.
+          \{figure x} gives "80"
+            x in 2025 = 80 (table line 2)
+
+        """,
+    }
+  })
+}
