@@ -164,3 +164,112 @@ test "a reference, a link's address, a task or a label in code isn't a footnote"
     )
   )
 }
+
+table Quotes   | open: Str | close: Str | apostrophe: Str {
+  straight     | `"`       | `"`        | "'"
+  curly        | "“"       | "”"        | "’"
+  single       | "'"       | "'"        | "'"
+  curly_single | "‘"       | "’"        | "’"
+}
+
+// What's said, with M for a mark. A is an apostrophe, and O and C are quotation marks.
+table Spoken  | text: Str {
+  plain       | "It is bad"
+  marked      | "It is bad. It M"
+  possessive  | "The townsA fears grow"
+  contraction | "ItAs <b>Rao</b>As turn"
+  inches      | `It was a 5" pipe too`
+  decade      | "In the A90s we told Aem so"
+  number      | "20 homes were hit"
+  inner       | "They call it Othe waveC now"
+  hidden      | "It is `C` <!-- C --> bad"
+}
+
+table Dress | before: Str | after: Str {
+  bare      | ""          | ""
+  italic    | "*"         | "*"
+  tagged    | "<i>"       | "</i>"
+  quoted    | "> "        | ""
+}
+
+// None of these is the next paragraph.
+table Interlude | text: Str {
+  nothing       | ""
+  comment       | "<!-- @ -->\n\n"
+  rule          | "---\n\n"
+  heading       | "## It @\n\n"
+  footnote      | "[^1]: Aa.\n\n"
+}
+
+type Speech = List<(Spoken, Interlude)> where 1 <= it.size <= 3
+
+fn check_speech(speech: [(Spoken, Interlude)], quotes: Quotes, dress: Dress, runs_on: Bool) {
+  var text = "It @.\n\n"
+  for at, (spoken, interlude) in speech {
+    is_last = at + 1 == speech.size
+    said = spoken.text
+      .replace("A", quotes.apostrophe)
+      .replace("O", quotes.open)
+      .replace("C", quotes.close)
+      .replace("M", if runs_on and speech.size > 1 { "%" } else { "@" })
+    lead = if at == 0 { "It @. Rao said: " } else { "" }
+    ending = if is_last or not runs_on { ".{quotes.close} It @." } else { "." }
+    text.add("{dress.before}{lead}{quotes.open}{said}{ending}{dress.after}\n\n{interlude.text}")
+  }
+
+  check_marks("{text}{quotes.open}It @,{quotes.close} she added.")
+}
+
+test "a mark is refused in just the sentences of a quotation that runs on" (
+  speech: Speech,
+  quotes: Quotes,
+  dress: Dress,
+) {
+  check_speech(speech, quotes, dress, each(true, false))
+}
+
+test "nothing that's said hides whether a quotation runs on" {
+  (first, second) = each((each(Spoken.all), Spoken.marked), (Spoken.marked, each(Spoken.all)))
+  check_speech([(first, :nothing), (second, :nothing)], each(Quotes.all), :bare, each(true, false))
+}
+
+test "a sentence that holds any part of a long quotation has to stay" {
+  check_marks(
+    each(
+      "As it %, Rao said: \"Aa.\n\n\"Bb.\"",
+      "\"Aa.\n\n\"Bb,\" she said, as it %. It @.",
+      "\"Aa.\n\n\"Bb,\" she said. It @. Lee said: \"It %.\n\n\"Cc.\"",
+      "Rao said it was \"bad.\n\n“It %.”",
+      "Rao said: 'Aa.\r\n\r\n\"It %.\"",
+      "- Rao said: \"Aa.\n\n  \"It %.\"",
+      "Rao said, 'The towns' fears grow. It %.\n\n'Aa.'",
+      "\"Aa.\n\n\"Bb. It %.\n\nIt @.\n\n\"It @.\"",
+    )
+  )
+  expect refused_line("\"Aa.\n\n\{also} \"Bb.\"") == 3
+  expect refused_line("Aa. \{also} Rao said: \"Aa.\n\n\"Bb.\"") == 1
+}
+
+test "a quotation doesn't run on unless it's left open and taken up again" {
+  check_marks(
+    each(
+      "Rao said: \"It @.\n\nIt @. \"It @.\"",
+      "Rao said: \"It @.\n\n'90s thefts @.",
+      "Rao said: \"It @.\n\n`a` \"It @.\"",
+      "# \"It @\n\n\"It @.\"",
+      "\"We fear thefts\" was her view.\n\n\"It @.\"",
+      "He called them 'thugs' today.\n\n'It @.'",
+      "'We fear thefts' Rao said.\n\n'It @.'",
+      "Rao said: 'We fear thefts'\n\n'It @.'",
+      "'Safer Streets' is the plan.\n\n\"It @.\"",
+      "'Tis the season.\n\n\"It @.\"",
+      "Aa `\"a` <!-- \"b -->.\n\n\"It @.\"",
+      "~~~\nsay \"it\n~~~\n\n\"It @.\"",
+    )
+  )
+}
+
+test "the first mark that could break anything is the one that's named" {
+  parts = ["<p>It %.</p>", "[^1]: It %.", "\"It %.\n\n\"It %.\""]
+  check_marks("It @.\n\n{each(parts)}\n\n{each(parts)}")
+}
