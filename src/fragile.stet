@@ -1,10 +1,12 @@
 // Finds the parts of an article that can't lose a sentence without being broken.
 import ./blocks { Block }
 import ./markup { Plain }
+import ./quotations
 
-pub table Fragile | place: Str        | remedy: Str {
-  html            | "a block of HTML" | "use Markdown, or put blank lines between the tags and the text"
-  footnote        | "a footnote"      | "move it into the story, and leave a blank line before the footnote"
+pub table Fragile | place: Str                 | remedy: Str {
+  html            | "a block of HTML"          | "use Markdown, or put blank lines between the tags and the text"
+  footnote        | "a footnote"               | "move it into the story, and leave a blank line before the footnote"
+  quotation       | "a quotation that runs on" | "close the quotation in each paragraph"
 }
 
 // The part of one block that's fragile.
@@ -69,12 +71,37 @@ fn add_footnotes(all: [Block], plain: [Plain], edit found: [List<Span>]) {
   }
 }
 
+// A quotation runs on past a heading, a rule, a table, a footnote, or what a reader doesn't see.
+fn is_paragraph(block: Block, seen: [Text], found: [Span]) -> Bool {
+  block.frame.kind is :paragraph | :item
+    and block.frame.ending.is_empty()
+    and seen.any(word => not word.is_empty())
+    and not found.any(span => span.kind is :footnote and span.first_word == 0)
+}
+
+fn add_quotations(all: [Block], plain: [Plain], edit found: [List<Span>]) {
+  var previous: Int? = none
+  for at, block in all {
+    if not is_paragraph(block, plain[at].words, found[at]) { continue }
+    before = replace(edit previous, at) else continue
+    resumed = quotations.leading(plain[at].words) else continue
+    open = quotations.left_open(plain[before].words, resumed) else continue
+    found[before].push(rest_of(all[before], open.first_word, :quotation))
+    found[at].push(Span {
+      kind: :quotation,
+      first_word: resumed.first_word,
+      last_word: resumed.last_word else block.words.size - 1,
+    })
+  }
+}
+
 // Each block's spans.
 pub fn spans(all: [Block]) -> List<List<Span>> {
   plain = List.filled_by(all.size, at => markup.read(all[at], tag_ending(all, at)))
   var found = List.filled(all.size, List<Span>())
   add_html(all, plain, edit found)
   add_footnotes(all, plain, edit found)
+  add_quotations(all, plain, edit found)
   found
 }
 

@@ -179,17 +179,17 @@ table Spoken  | text: Str {
   possessive  | "The townsA fears grow"
   contraction | "ItAs <b>Rao</b>As turn"
   inches      | `It was a 5" pipe too`
-  decade      | "In the A90s we told Aem so"
+  decade      | "In the A90s it was bad"
   number      | "20 homes were hit"
   inner       | "They call it Othe waveC now"
   hidden      | "It is `C` <!-- C --> bad"
 }
 
-table Dress | before: Str | after: Str {
-  bare      | ""          | ""
-  italic    | "*"         | "*"
-  tagged    | "<i>"       | "</i>"
-  quoted    | "> "        | ""
+table Dress | margin: Str | before: Str | after: Str {
+  bare      | ""          | ""          | ""
+  italic    | ""          | "*"         | "*"
+  tagged    | ""          | "<i>"       | "</i>"
+  quoted    | "> "        | ""          | ""
 }
 
 // None of these is the next paragraph.
@@ -213,8 +213,9 @@ fn check_speech(speech: [(Spoken, Interlude)], quotes: Quotes, dress: Dress, run
       .replace("C", quotes.close)
       .replace("M", if runs_on and speech.size > 1 { "%" } else { "@" })
     lead = if at == 0 { "It @. Rao said: " } else { "" }
-    ending = if is_last or not runs_on { ".{quotes.close} It @." } else { "." }
-    text.add("{dress.before}{lead}{quotes.open}{said}{ending}{dress.after}\n\n{interlude.text}")
+    (close, tail) = if is_last or not runs_on { (quotes.close, " It @.") } else { ("", "") }
+    quotation = "{dress.before}{quotes.open}{said}.{close}{dress.after}"
+    text.add("{dress.margin}{lead}{quotation}{tail}\n\n{interlude.text}")
   }
 
   check_marks("{text}{quotes.open}It @,{quotes.close} she added.")
@@ -241,6 +242,8 @@ test "a sentence that holds any part of a long quotation has to stay" {
       "\"Aa.\n\n\"Bb,\" she said. It @. Lee said: \"It %.\n\n\"Cc.\"",
       "Rao said it was \"bad.\n\n“It %.”",
       "Rao said: 'Aa.\r\n\r\n\"It %.\"",
+      "'We told 'em so.\n\n'It %.'",
+      "'Aa.\n\n'The towns' fears grow. It %.",
       "- Rao said: \"Aa.\n\n  \"It %.\"",
       "Rao said, 'The towns' fears grow. It %.\n\n'Aa.'",
       "\"Aa.\n\n\"Bb. It %.\n\nIt @.\n\n\"It @.\"",
@@ -262,6 +265,9 @@ test "a quotation doesn't run on unless it's left open and taken up again" {
       "'We fear thefts' Rao said.\n\n'It @.'",
       "Rao said: 'We fear thefts'\n\n'It @.'",
       "'Safer Streets' is the plan.\n\n\"It @.\"",
+      "\"We told 'em.\"\n\n\"It @.\"",
+      "\"We told 'im so.\"\n\n\"It @.\"",
+      "'We told 'em so.'\n\n'It @.'",
       "'Tis the season.\n\n\"It @.\"",
       "Aa `\"a` <!-- \"b -->.\n\n\"It @.\"",
       "~~~\nsay \"it\n~~~\n\n\"It @.\"",

@@ -1,14 +1,13 @@
 // Finds a block's quotations. The same marks also serve as apostrophes and inches.
 import unicode
-import ./words { Word }
 
 type Kind = single | double
 
 // One that's never closed, as when it goes on in the next paragraph, has no last word.
 pub type Quotation {
   kind: Kind,
-  first_word: Int,
-  last_word: Int? = none,
+  pub readonly first_word: Int,
+  pub readonly last_word: Int? = none,
   may_go_on: Bool = false,  // what seemed to end it may have been an apostrophe, or inches
 }
 
@@ -66,11 +65,10 @@ fn Matcher.close(edit self, kind: Kind, before: [Char], after: [Char], word: Int
   @all[at].may_go_on = is_doubtful
 }
 
-pub fn find(block: [Word]) -> List<Quotation> {
+pub fn find(block: [Str]) -> List<Quotation> {
   var matcher = Matcher {}
   for index, word in block {
-    if word.is_fenced_code { continue }
-    chars = word.text.char_list()
+    chars = word.char_list()
     for at, char in chars {
       kind = kind_of(char) else continue
       (before, after) = (chars[..at], chars[at + 1..])
@@ -87,4 +85,64 @@ pub fn find(block: [Word]) -> List<Quotation> {
 
 pub fn Quotation.goes_on_after(self, word: Int) -> Bool {
   @first_word <= word and not (@last_word is some(last) and last <= word)
+}
+
+fn letters_of(word: Str) -> Text {
+  word.chars.filter(is_wordlike).map(char => "{char}").join("").lower_ascii()
+}
+
+fn ends_in(text: Str, test: fn(Char) -> Bool) -> Bool {
+  text.chars.last() is some(last) and test(last)
+}
+
+// Takes the apostrophe off 'em or '90s.
+fn unclipped(word: Str) -> Str {
+  bare = letters_of(word)
+  is_decade = bare.strip_suffix("0s") is some(tens) and tens.parse_digits(10) is not none
+  if is_decade or bare is "em" | "til" | "tis" | "twas" {
+    word.trim_prefix("'").trim_prefix("‘")
+  } else {
+    word
+  }
+}
+
+// A paragraph's quotations, without those that are inside another.
+fn outermost(paragraph: [Text]) -> List<Quotation> {
+  var outer = List<Quotation>()
+  for quotation in find(paragraph.map(word => unclipped(word))) {
+    if outer.last() is some(last) and last.goes_on_after(quotation.first_word) { continue }
+    outer.push(quotation)
+  }
+
+  outer
+}
+
+// Whether what seemed to close it was an apostrophe or inches, as in: 'The towns' fears grow. A
+// phrase that's quoted within a sentence, or that's followed by who said it, is taken as closed.
+fn Quotation.only_seems_closed(self, paragraph: [Text]) -> Bool {
+  last = @last_word else return false
+  after = paragraph[last + 1..].filter(word => not word.is_empty())
+  @may_go_on
+    and (@kind is :single or ends_in(letters_of(paragraph[last]), char => char.is_digit()))
+    and not ends_in(paragraph[..@first_word].join(""), is_wordlike)
+    and not after.is_empty()
+    and not after.first_items(2).any(word => letters_of(word) is "said" | "says" | "added")
+}
+
+// The quotation that a paragraph begins with.
+pub fn leading(paragraph: [Text]) -> Quotation? {
+  at = try paragraph.find_where(word => not word.is_empty())
+  first = try paragraph[at].chars.first_where(char => char is not '*' | '_' | '~' | '[')
+  var quotation = try outermost(paragraph).first()
+  if quotation.first_word != at or kind_of(first) != quotation.kind { return none }
+  if quotation.only_seems_closed(paragraph) { quotation.last_word = none }
+  quotation
+}
+
+// The quotation that a paragraph leaves open, given the one that the next paragraph begins with.
+pub fn left_open(paragraph: [Text], next: Quotation) -> Quotation? {
+  outermost(paragraph).first_where(
+    quotation => quotation.last_word is none
+      or (quotation.kind == next.kind and quotation.only_seems_closed(paragraph))
+  )
 }

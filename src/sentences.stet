@@ -49,7 +49,8 @@ fn Nesting.pass(edit self, word: Word, opens_line: Bool) {
 // since half of one would put figures under the wrong headings.
 fn starts_of(block: Block) -> List<Int> {
   if block.frame.kind is :column_headings | :row { return [0] }
-  quoted = quotations.find(block.words)
+  quoted =
+    quotations.find(block.words.map(word => if word.is_fenced_code { "" } else { word.text }))
   var starts: List<Int> = [0], nesting = Nesting {}
   for at, word in block.words[..block.words.size - 1] {
     nesting.pass(word, at == 0 or word.starts_line())
