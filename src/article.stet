@@ -10,7 +10,17 @@ pub const also_mark = `{also}`
 
 pub data Template { sentence: Sentence, needs_previous: Bool, pieces: List<Piece> }
 
-pub data Article { templates: List<Template> }
+pub type Article { pub readonly templates: List<Template> }
+  // A sentence that has to stay leans on no other, and asks nothing of the figures.
+  claim every template in @templates {
+    if template.sentence.holds is not none {
+      not template.needs_previous and only_names(template.pieces)
+    }
+  }
+
+pub spec fn only_names(pieces: [Piece]) -> Bool {
+  every piece in pieces { piece is :text(_) | :mark(_, :town | :year(_)) }
+}
 
 // Fails if a mark that can drop its sentence is in one that has to stay.
 fn refuse_if_fragile(sentence: Sentence, written: Str, line: Int) {
@@ -22,6 +32,10 @@ fn refuse_if_fragile(sentence: Sentence, written: Str, line: Int) {
 }
 
 fn pieces_of(sentence: Sentence) -> List<Piece> {
+  claim if succeeds and sentence.holds is not none {
+    not sentence.text.starts_with(also_mark) and only_names(result)
+  }
+
   if sentence.text.starts_with(also_mark) { refuse_if_fragile(sentence, also_mark, sentence.line) }
   var pieces = List<Piece>(), rest: Str = sentence.text.trim_prefix(also_mark).trim_start()
   loop {

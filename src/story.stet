@@ -171,6 +171,11 @@ pub fn write(source: Article, town: Town, edition: Edition) -> Story {
       and is_whole(filled, template, town, edition)
   }
 
+  // Whatever the figures, no drop takes part of a long quotation, of HTML or of a footnote.
+  claim every sentence in result.sentences {
+    if sentence.sentence.holds is not none { sentence.outcome is :kept(_) }
+  }
+
   // dropped.csv has a row for each reason, so a drop without one would go unreported.
   claim every sentence in result.sentences {
     if sentence.outcome is :dropped(reasons) { reasons.size > 0 }
