@@ -1,27 +1,9 @@
 # Notes
 
 ## Open questions
-- **May a town be ranked while others have no figure?** A missing town might be the real first, so
-  the sentence is dropped unless it also says how many towns were ranked.
-- **What does "the highest in six years" count?** This year and the five before it. When the run
-  ends at a missing year or at the start of the table, and not at a higher figure, the words are
-  "in at least six years".
-- **What is a very small count allowed?** Only its plain numbers, as in "rose from 2 to 5". It gets
-  no percentage, fraction or rank, and a run of them makes no record. Every measure is taken to be a
-  count until the style says otherwise.
-- **What becomes of a table whose first row is dropped?** Its other rows are supported, so they stay,
-  under blank headings. And headings stay when all the rows below them go, as a list's lead-in does.
-- **Does a sentence end at "U.S." or "Why?" when a line ends there?** The line may just have been wrapped,
-  so only if something else shows it, as README.md says. Otherwise two sentences may be dropped and
-  reported as one. The alternative is to cut there, and sometimes print half a sentence unreported.
-- **Should a quotation that runs over several paragraphs be dropped as one?** Each paragraph goes by
-  itself, so dropping the last leaves no closing mark. The alternative loses all of the quotation.
-- **Does the desk write in HTML, or use footnotes or task lists?** They're read as ordinary text, so a
-  drop can take a `<p>` and leave its `</p>`, or take a `[^1]:` and leave the rest of the note in the
-  story. Keeping each in one piece would lose its supported sentences too.
-- **May `--replace` keep the old folder beside the new one?** It deletes it, so a file that somebody saves
-  there between the last check and the swap is lost. That's as long as the disk takes to sync the new
-  stories. Keeping it would close the gap, but the program would have to write outside `--out`.
+- **Should a quotation count as running on if its next paragraph has no opening mark?** By the desk's
+  rule it doesn't, so in `"We are worried.` and then `Thefts {change x}."` the article is accepted, and a
+  drop takes the closing mark. The alternative refuses more articles that have a stray quotation mark.
 
 ## Rules that must always hold
 1. Towns and years are compared on their exact figures. Two that only round alike aren't "joint".
@@ -33,8 +15,16 @@
    It leaves nothing behind, such as an item's number or half of a pair of `**`.
 6. Every phrase in a story has its arithmetic on that story's checking sheet.
 7. A run never leaves stories and sheets from different runs, and never replaces other people's files.
+   It leaves nothing outside `--out`. README.md gives the one limit, the last moment before the swap.
+8. In an article that's accepted, no drop takes part of a quotation, a footnote or fenced code and
+   leaves the rest, or takes a tag of an HTML block.
+9. Whether an article is refused for those reasons doesn't depend on the figures.
 
 ## Other rules
+- "The highest in six years" counts this year and the five before it. When the run ends at a missing
+  year or at the start of the table, and not at a higher figure, it's "in at least six years".
+- A very small count gets only its plain numbers, as in "rose from 2 to 5", and no percentage or
+  fraction. Every measure is taken to be a count until the style says otherwise.
 - Towns that tie share the best of their places, so joint third is followed by fifth.
 - A town with a very small count still counts toward other towns' places.
 - A change with a negative figure gets its plain numbers. A small count is judged without its sign.
@@ -52,9 +42,25 @@
 - A style's lines for a measure that the article doesn't use are ignored, so one style suits many tables.
 - A list that counts 1, 2, 3 closes up around a dropped item, and other numbers stay as written. What
   was indented under a dropped item moves out to its level.
+- When a table's first row is dropped, its other rows stay, under blank headings. Headings stay when all
+  the rows below them go, as a list's lead-in does.
+- Where a line ends at "U.S." or "Why?" and nothing shows that the sentence does, the two are dropped
+  and reported as one.
 - Only `-`, `*`, `+`, `•` and numbers begin an item. Lines that begin with `–` or `a.` are running text.
 - A quotation mark or a bracket that's never closed holds the rest of its paragraph in one piece. An
   apostrophe as in "the towns' total" doesn't close a quotation if a later mark does.
+- A quotation runs on between paragraphs or items, and past any heading, rule, table, footnote, comment
+  or fenced code between them. The next paragraph's opening mark may be of another kind.
+- In `'The towns' fears grow.` the quotation counts as left open if the next paragraph opens with the
+  same kind of mark. It counts as closed if it began mid-sentence, or "said" follows within two words.
+  The apostrophe of `'90s`, `'em`, `'til`, `'tis` or `'twas` doesn't open one that runs on.
+- A footnote's label is the first thing on its line, and the rest of its paragraph is its text. A mark
+  before the label is refused too if its sentence has no stop, and so runs into the footnote.
+- Indenting doesn't make code, so an indented HTML tag counts. `\<p>` isn't a tag.
+- Words that lead in to fenced code, with no stop or blank line, are part of its sentence. So are those
+  after it, if it's within a quotation or brackets. Bold and italic don't reach across it.
+- A fence is closed by the next that's at least as long and alone on its line, or failing that, by one
+  that begins or ends a line. One that's never closed holds the rest of its paragraph in one piece.
 - A lone line that begins like an item, after a line with no stop or colon, is read as part of that
   line's sentence.
 - `{also}` looks past a rule across the page or a comment. Otherwise each of those counts as a sentence.

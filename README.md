@@ -59,8 +59,8 @@ A sentence is dropped if a figure that it needs is missing, or:
 
 A sentence ends at `.`, `?` or `!`, and with its paragraph, heading or list item. A table's row
 counts as one sentence, and a quotation, an aside in brackets, a link, code, an HTML comment or text
-in inline HTML tags stays in one piece. A quotation only does so within a paragraph. The sheet shows
-each sentence as it was cut.
+in inline HTML tags stays in one piece. Code that's fenced by backticks or `~~~` is one sentence,
+which ends at its closing fence. The sheet shows each sentence as it was cut.
 - A stop before a small letter never ends one, and nor do common titles such as "Dr." and "St.".
 - Initials, "U.S.", "Jan." and a `?` or `!` in quotes, brackets or italics may not be the end. They
   only count at the end of a line, if it ends in two spaces or the next begins with `{also}` or a word
@@ -69,9 +69,18 @@ each sentence as it was cut.
   "Yahoo! News", put a no-break space in place of the space after it.
 
 A heading's `#` or underline, an item's bullet or number, a block quote's `>` and bold or italic stay
-for as long as one of their sentences does, and go with the last. Blocks of HTML such as `<p>`, code
-fenced by `~~~`, a footnote's `[^1]:` and a second marker on a line, as in `- [ ]`, are read as ordinary
-text, so they go with the one sentence that they're in.
+for as long as one of their sentences does, and go with the last. A second marker on a line, as in
+`- [ ]`, is read as ordinary text, so it goes with the one sentence that it's in.
+
+Every mark but `{town}`, `{year}` and `{previous year}` can drop its sentence, and that includes
+`{also}`. Whatever the figures are, the article is refused, with the line of the first such mark, if
+one is in:
+- a sentence that holds any part of a **quotation that runs on**. One runs on when a paragraph leaves it
+  open and the next begins with an opening quotation mark. Close it in each paragraph instead.
+- a paragraph, heading, item or row that has a tag of an **HTML block**, such as `<p>`, `</div>` or
+  `<td>`. Use Markdown, or put blank lines between the tags and the text. Inline tags, `<br>`, `<img>`
+  and tags in code or in a comment don't count.
+- a **footnote**, from its `[^label]:` on, with whatever is indented under it. Move it into the story.
 
 ## The desk's style
 [src/house.style](src/house.style) has the built-in thresholds and landmark words, and explains them.
@@ -89,6 +98,8 @@ story's text. [src/support.stet](src/support.stet) and [src/meaning.stet](src/me
   or it has `{also}` and the one before it was dropped. A mark whose figure is missing is unsupported.
 - Any other sentence is the desk's words and its marks' words, in order, and the story contains it. If
   no sentence is kept, the story is empty. That a story has nothing more is only tested.
+- A sentence that was found to hold part of a quotation that runs on, a block of HTML or a footnote is
+  never dropped. Finding those, and that no other article is refused for them, is only tested.
 - Figures are compared exactly. A town's rivals are all the other towns with a figure. Its place is
   one more than the number of them strictly ahead, and is "joint" just when one is exactly level.
 - The years that a record covers all have figures, none of them beats the story's, it beats at least
@@ -114,6 +125,8 @@ The proofs cover runs that finish without a panic. They stop at these, which are
 Whole stories are compared with a plain model on generated tables and styles, which have decimals,
 negative figures and figures that only round alike. Generated Markdown articles test that a story is
 the article as if its dropped sentences had never been written, and generated sentences and quotations
-that none is cut in two, however its lines are wrapped. Simulated kills, power cuts and simultaneous
-runs test that the folder is always all of one run. It's checked for other people's files again once
-the new stories are written, but a file added between then and the swap would be lost.
+that none is cut in two, however its lines are wrapped. Generated fenced code tests that it goes whole
+and by itself, and generated speeches and footnotes that just the marks in them are refused. Simulated
+kills, power cuts and simultaneous runs test that the folder is always all of one run. It's checked for
+other people's files again once the new stories are written, but a file saved there between then and
+the swap is lost, since `--replace` doesn't keep the old folder.
