@@ -1,9 +1,11 @@
 # Notes
 
 ## Open questions
-- **Should a quotation count as running on if its next paragraph has no opening mark?** By the desk's
-  rule it doesn't, so in `"We are worried.` and then `Thefts {change x}."` the article is accepted, and a
-  drop takes the closing mark. The alternative refuses more articles that have a stray quotation mark.
+- **Which `{ranked}` goes with a group's figure for an earlier year?** `{figure x in 2020 across region}`
+  covers the towns that have x in the story's year, so it takes `{ranked x across region}`, as a record
+  does. `{ranked x since 2020 across region}` only goes with a change.
+- **Should a sheet name every town that a group leaves out?** It names ten and counts the rest, as it
+  does for a rank. Naming them all could put thousands of names under each phrase of every sheet.
 
 ## Rules that must always hold
 1. Towns and years are compared on their exact figures. Two that only round alike aren't "joint".
@@ -19,16 +21,26 @@
 8. In an article that's accepted, no drop takes part of a quotation, a footnote or fenced code and
    leaves the rest, or takes a tag of an HTML block.
 9. Whether an article is refused for those reasons doesn't depend on the figures.
+10. A group's figure never takes a missing figure for zero. Within one phrase, its counts, bases and
+    years all cover the same towns.
+11. A rate never gets a percentage, landmark or rank that its count is too small for.
+12. An article, table and style that use no rate, region or group give the stories and sheets that they
+    gave before there were any.
 
 ## Other rules
 - "The highest in six years" counts this year and the five before it. When the run ends at a missing
   year or at the start of the table, and not at a higher figure, it's "in at least six years".
 - A very small count gets only its plain numbers, as in "rose from 2 to 5", and no percentage or
-  fraction. Every measure is taken to be a count until the style says otherwise.
+  fraction. Every column is taken to be a count until the style says otherwise.
 - Towns that tie share the best of their places, so joint third is followed by fifth.
 - A town with a very small count still counts toward other towns' places.
 - A change with a negative figure gets its plain numbers. A small count is judged without its sign.
-- A change since a year that isn't before the story's drops its sentence.
+- A change or a `{ranked}` since a year that isn't before the story's drops its sentence.
+- `since previous year` and the same year in digits are the same years. `across region` and `across all`
+  are different groups, even in a table with one region. A rate and its count are different measures.
+- `{compare}` has to name its group. Comparing a name that's no rate is the article's mistake.
+- A rate's count and base are columns, and never other rates. A rate with a column's name is reported at
+  its line of the style, with the table's heading line too.
 - Of two landmarks in range the closer wins, and of two as close, the one listed first.
 - Halves round away from zero. A percentage is whole, unless that would make it 0% or 100%.
 - A figure is printed to the table's places or the desk's, with more where it would round to zero, or
@@ -36,10 +48,13 @@
   rounding would change whether the part is all of the whole.
 - Places, numbers of years and numbers of towns are words up to ten. Figures are always digits.
 - A phrase that opens a sentence gets a capital, within a quotation too, and so does one that opens a
-  quotation after a colon. A town's name is never changed.
+  quotation after a colon. A town's or a region's name is never changed.
 - Two rows for one town and year are refused, and so are two names that differ only in case or
   punctuation. Columns that the article doesn't use aren't read.
 - A style's lines for a measure that the article doesn't use are ignored, so one style suits many tables.
+  A line that can't be read is still refused.
+- A region of nothing but punctuation is blank, and one that can't be printed is refused. Spaces count
+  as punctuation there, so "North East" and "Northeast" can't both be regions.
 - A list that counts 1, 2, 3 closes up around a dropped item, and other numbers stay as written. What
   was indented under a dropped item moves out to its level.
 - When a table's first row is dropped, its other rows stay, under blank headings. Headings stay when all
@@ -51,6 +66,7 @@
   apostrophe as in "the towns' total" doesn't close a quotation if a later mark does.
 - A quotation runs on between paragraphs or items, and past any heading, rule, table, footnote, comment
   or fenced code between them. The next paragraph's opening mark may be of another kind.
+  Without one, it doesn't run on.
 - In `'The towns' fears grow.` the quotation counts as left open if the next paragraph opens with the
   same kind of mark. It counts as closed if it began mid-sentence, or "said" follows within two words.
   The apostrophe of `'90s`, `'em`, `'til`, `'tis` or `'twas` doesn't open one that runs on.
@@ -65,7 +81,7 @@
   line's sentence.
 - `{also}` looks past a rule across the page or a comment. Otherwise each of those counts as a sentence.
 - A town whose sentences are all dropped gets an empty story, and a sheet that says why.
-- A sheet names at most ten of the towns that are level, or that have no figure.
+- A sheet names at most ten of the towns that are level, that have no figure, or that a group leaves out.
 - An earlier run's files are known by their content: a sheet by a heading for the town that it's named
   after, a story by its sheet, and `dropped.csv` by there being such a pair. Anything else is somebody's
   own, and that includes a renamed copy.
