@@ -77,6 +77,8 @@ Every mark but `{town}`, `{year}` and `{previous year}` can drop its sentence, a
 one is in:
 - a sentence that holds any part of a **quotation that runs on**. One runs on when a paragraph leaves it
   open and the next begins with an opening quotation mark. Close it in each paragraph instead.
+  Without that new opening mark, a quotation doesn't run on. So `"We are worried.` and then a paragraph
+  `Thefts {change x}."` is accepted, and a drop there takes the closing mark with it.
 - a paragraph, heading, item or row that has a tag of an **HTML block**, such as `<p>`, `</div>` or
   `<td>`. Use Markdown, or put blank lines between the tags and the text. Inline tags, `<br>`, `<img>`
   and tags in code or in a comment don't count.
