@@ -9,7 +9,7 @@ pub fn first_story(text: Str, table_text: Str, style_text: Str = "") -> Story {
   source = article.read(text)
   edition = Edition {
     table: figures.read(table_text, source.measures()),
-    style: style.read(style_text),
+    style: style.read(style_text, source.measures()),
     year: 2025,
   }
 

@@ -118,7 +118,7 @@ fn publish(out: cli.File, replace: Bool, source: article.Article, edition: Editi
 fn run(options: Options) {
   source = read_input(options.article, text => article.read(text))
   desk = if options.style is some(file) {
-    read_input(file, text => style.read(text))
+    read_input(file, text => style.read(text, source.measures()))
   } else {
     style.house()
   }

@@ -4,11 +4,13 @@ import ./exact { Exact }
 import ./landmarks { Landmark, Margins }
 import ./mistake { Mistake }
 import ./names
+import ./rates { Rate }
 
 pub data Style {
   small_count: Exact = exact.whole(0),
   small_counts: Map<Text, Exact> = Map(),  // for measures that have their own
   places: Map<Text, u8> = Map(),
+  rates: Map<Text, Rate> = Map(),  // just those that the article uses
   steady: Exact = exact.whole(0),
   change_margins: Margins = Margins { nearly: exact.whole(0), more_than: exact.whole(0) },
   rises: List<Landmark> = [],
@@ -91,18 +93,32 @@ fn add_landmark(edit known: List<Landmark>, position: Str, words: Str) {
   known.push(Landmark { at, words })
 }
 
+fn read_rate(text: Str, line: Int) -> Rate {
+  [count, "per", number, base] =
+    text.words().list() else fail expected("a rate such as thefts per 1,000 population", text)
+  if not number.has('.') and exact.read(number) is some(per) and per.is_positive() {
+    return Rate { count: names.column_key(count), base: names.column_key(base), per, line }
+  }
+
+  fail expected("a whole number above zero", number)
+}
+
 // The words of a setting's name, with any measure spelled as a mark would have it.
 fn read_setting(text: Str) -> List<Text> {
   var setting = text.words().map(word => Text(word))
-  if setting is [.., "of", name] { setting[setting.size - 1] = names.column_key(name) }
+  if setting is [.., "of", name] | ["rate", name] {
+    setting[setting.size - 1] = names.column_key(name)
+  }
+
   setting
 }
 
-fn Style.set(edit self, setting: [Text], value: Str) {
+fn Style.set(edit self, setting: [Text], value: Str, line: Int) {
   match setting {
     ["small", "count"] => @small_count = read_count(value)
     ["small", "count", "of", name] => @small_counts[name] = read_count(value)
     ["places", "of", name] => @places[name] = read_places(value)
+    ["rate", name] => @rates[name] = read_rate(value, line)
     ["record", "years"] => @record_years = read_years(value)
     ["steady"] => @steady = read_proportion(value)
     ["change", "nearly"] => @change_margins.nearly = read_proportion(value)
@@ -117,17 +133,30 @@ fn Style.set(edit self, setting: [Text], value: Str) {
 }
 
 // If `text` has landmarks of one kind, they take the place of all of that kind in `base`.
-fn read_over(base: Style, text: Str) -> Style {
-  var style = Style { ..base, rises: [], falls: [], shares: [] }, seen = Set<Text>()
+fn read_over(base: Style, text: Str, measures: [Text]) -> Style {
+  var style = Style { ..base, rises: [], falls: [], shares: [] }, lines = Map<Text, Int>()
   for index, raw in text.lines() {
     line = index + 1
     if raw.is_blank() or raw.trim().starts_with("#") { continue }
     (left, some(value)) = raw.cut('=')
       else fail Mistake { line, message: "expected SETTING = VALUE" }
     setting = read_setting(left)
-    style.set(setting, value.trim()) catch e { fail Mistake { line, message: e.message } }
-    if not seen.add(setting.join(" ")) {
+    style.set(setting, value.trim(), line) catch e { fail Mistake { line, message: e.message } }
+    if setting is ["rate", name] and not measures.has(name) { continue }
+    key = setting.join(" ")
+    if lines.has(key) {
       fail Mistake { line, message: "\"{left.trim()}\" is set twice" }
+    }
+
+    lines[key] = line
+  }
+
+  style.rates.retain((name, _) => measures.has(name))
+  for name, rate in style.rates {
+    line = lines.get("small count of {name}") else continue
+    fail Mistake {
+      line,
+      message: "{name} is a rate, so it's very small when {rate.count} is: set that small count",
     }
   }
 
@@ -138,7 +167,8 @@ fn read_over(base: Style, text: Str) -> Style {
 }
 
 pub fn house() -> Style {
-  read_over(Style {}, house_text.utf8_lossy()) catch _ { panic("house.style has a mistake") }
+  read_over(Style {}, house_text.utf8_lossy(), []) catch _ { panic("house.style has a mistake") }
 }
 
-pub fn read(text: Str) -> Style { read_over(house(), text) }
+// Keeps only the rates in `measures`, so that one style suits many articles and tables.
+pub fn read(text: Str, measures: [Text] = []) -> Style { read_over(house(), text, measures) }

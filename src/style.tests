@@ -1,5 +1,5 @@
 fn complaint(text: Str) -> Text {
-  _ = read(text) catch e { return "{e.line}: {e.message}" }
+  _ = read(text, ["r"]) catch e { return "{e.line}: {e.message}" }
   "none"
 }
 
@@ -55,4 +55,30 @@ test "no line of a style overrides another, so their order doesn't matter" {
   (first, second) = ("{each(settings)} = 2", "{each(settings)} = 3")
   expect accepted([first]) is not none
   expect accepted([first, second]) == accepted([second, first])
+}
+
+test "a rate is one column per so many of another" {
+  rate = read("\nrate Theft-Rate = Car_Thefts per 1,000 Homes", ["theft_rate"]).rates["theft_rate"]
+  expect rate == Rate { count: "car_thefts", base: "homes", per: exact.whole(1000), line: 2 }
+}
+
+test "a rate that can't be read is a mistake, even if the article doesn't use it" {
+  name = each("r", "unused")
+  expect complaint("rate {name} = a per b")
+    == `1: expected a rate such as thefts per 1,000 population, but found "a per b"`
+  number = each("0", "-5", "2.5", "1,00", "ten")
+  expect complaint("rate {name} = a per {number} b")
+    == "1: expected a whole number above zero, but found \"{number}\""
+}
+
+test "a rate that the article uses has one definition, and no small count of its own" {
+  expect complaint("rate r = a per 1 b\nrate R = a per 1 b") == `2: "rate R" is set twice`
+  remedy = "r is a rate, so it's very small when a is: set that small count"
+  expect complaint("rate r = a per 1 b\nsmall count of R = 0") == "2: {remedy}"
+  expect complaint("small count of r = 0\nrate r = a per 1 b") == "1: {remedy}"
+}
+
+test "any other rate is ignored" {
+  expect read("rate s = a per 1 b\nrate s = a per 2 b\nsmall count of s = 0", ["r"]).rates
+    .is_empty()
 }
