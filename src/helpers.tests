@@ -1,6 +1,6 @@
 import ./article
+import ./editions { Edition }
 import ./figures
-import ./phrases { Edition }
 import ./story { Story }
 import ./style
 

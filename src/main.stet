@@ -4,11 +4,11 @@ import error
 import io
 import system
 import ./article
+import ./editions { Edition }
 import ./figures { Year }
 import ./folder
 import ./mistake { Mistake }
 import ./names
-import ./phrases { Edition }
 import ./reports
 import ./story
 import ./style

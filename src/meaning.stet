@@ -1,10 +1,11 @@
 // What a supported mark's words have to be, given the table. These terms are only for claims. They
 // leave digits and a landmark's own words to the code that writes them.
 import ./changes
+import ./editions { Edition }
 import ./exact { Exact, same }
 import ./figures { Town }
 import ./marks { Mark, Noun }
-import ./phrases { Edition }
+import ./phrases
 import ./ranks { End, is_ahead }
 import ./shares
 import ./support { figure_of, is_record, is_unbeaten, rival_figure, year_of }

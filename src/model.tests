@@ -1,8 +1,8 @@
 // A plain model, written from README.md's words. It counts in hundredths, and uses none of the
 // program's arithmetic.
 import ./article
+import ./editions { Edition }
 import ./figures
-import ./phrases { Edition }
 import ./reports
 import ./story
 import ./style

@@ -1,5 +1,6 @@
 // Puts each mark into words for one town, and writes down the arithmetic behind them.
 import ./changes
+import ./editions { Edition }
 import ./exact { Exact }
 import ./figures { Figure, Table, Town, Year }
 import ./marks { Mark, Noun }
@@ -10,9 +11,6 @@ import ./shares
 import ./style { Style }
 import ./support { figure_of }
 import ./wording
-
-// What all of a run's stories are made from.
-pub data Edition { table: Table, style: Style, year: Year }
 
 pub type Verdict = words(Text) | unsupported(reason: Text)
 

@@ -1,9 +1,10 @@
 // One town's version of the article.
 import ./article { Article, Piece, Template }
+import ./editions { Edition }
 import ./figures { Town }
 import ./layout
 import ./marks { Mark }
-import ./phrases { Edition, Finding, Verdict }
+import ./phrases { Finding, Verdict }
 import ./sentences { Sentence }
 import ./support { is_supported }
 import ./wording

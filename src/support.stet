@@ -1,9 +1,9 @@
 // When the figures support a mark, as README.md says it. These terms are only for claims, and call
 // none of the code that they judge.
+import ./editions { Edition }
 import ./exact { Exact, same }
 import ./figures { Figure, Town }
 import ./marks { Mark, When }
-import ./phrases { Edition }
 import ./ranks { End, is_ahead }
 import ./style { Style, is_small_count }
 
