@@ -25,14 +25,13 @@ fn scale_of(size: Exact, direction: Direction, desk: Style) -> Scale {
   :landmark(landmarks.closest(size, candidates, desk.change_margins) else return :percentage)
 }
 
-pub fn judge(before: Exact, after: Exact, measure: Str, desk: Style) -> Change {
-  spec limit = desk.small_count_of(measure)
-  spec is_small = less(before, limit) or less(after, limit)
+// `is_small` says whether the count behind either figure is very small.
+pub fn judge(before: Exact, after: Exact, is_small: Bool, desk: Style) -> Change {
+  // A change from zero, with a negative figure or with a very small count never gets a percentage
+  // or a landmark.
+  claim if before.top() <= 0 or after.top() < 0 or is_small { result is not :measured(_, _, _) }
 
-  // A change from zero, or with a very small count, never gets a percentage or a landmark.
-  claim if before.top() == 0 or is_small { result is not :measured(_, _, _) }
-
-  // Any other change does, unless a figure is negative.
+  // Any other change does.
   claim if before.top() > 0 and after.top() >= 0 and not is_small { result is not :plain(_, _) }
 
   claim (result is :unchanged) == same(before, after)
@@ -64,9 +63,6 @@ pub fn judge(before: Exact, after: Exact, measure: Str, desk: Style) -> Change {
   direction: Direction = if before.is_below(after) { :rose } else { :fell }
   if before.is_negative() or after.is_negative() { return :plain(direction, :negative) }
   size = after.minus(before).abs().over(before) else return :plain(direction, :from_zero)
-  if desk.is_small(measure, before) or desk.is_small(measure, after) {
-    return :plain(direction, :small_count)
-  }
-
+  if is_small { return :plain(direction, :small_count) }
   :measured(direction, size, scale_of(size, direction, desk))
 }

@@ -7,12 +7,8 @@ import ./style
 // The first town's story for 2025.
 pub fn first_story(text: Str, table_text: Str, style_text: Str = "") -> Story {
   source = article.read(text)
-  edition = Edition {
-    table: figures.read(table_text, source.measures()),
-    style: style.read(style_text, source.measures()),
-    year: 2025,
-  }
-
+  desk = style.read(style_text, source.measures())
+  edition = Edition(figures.read(table_text, desk.columns_for(source.measures())), desk, 2025)
   story.write(source, edition.table.towns[0], edition)
 }
 

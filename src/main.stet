@@ -123,8 +123,9 @@ fn run(options: Options) {
     style.house()
   }
 
-  table = read_input(options.figures, text => figures.read(text, source.measures()))
-  edition = Edition { year: story_year(options.year, table.years), table, style: desk }
+  table =
+    read_input(options.figures, text => figures.read(text, desk.columns_for(source.measures())))
+  edition = Edition(table, desk, story_year(options.year, table.years))
   if options.town is some(name) { preview(name, source, edition) }
   if options.out is some(out) { publish(out, options.replace, source, edition) }
 }

@@ -31,7 +31,8 @@ pub spec fn says_change(text: Str, measure: Str, since: Int, town: Town, edition
   before = figure_of(town, measure, since) else return false
   after = figure_of(town, measure, edition.year) else return false
   verb = if exact.less(before.value, after.value) { "rose" } else { "fell" }
-  match changes.judge(before.value, after.value, measure, edition.style) {
+  is_small = support.has_small_end(measure, since, town, edition)
+  match changes.judge(before.value, after.value, is_small, edition.style) {
     :unchanged => text == "stayed the same"
     :plain(_, _) => {
       from =

@@ -286,11 +286,11 @@ fn check_against_model(rows: [Row], desk: Desk?) {
     for back, cell in row.x { table.add("T{at},{2025 - back},{cell.text},{row.y.text}\n") }
   }
 
-  edition = Edition {
-    table: figures.read(table, ["x", "y"]),
-    style: desk.map(own => style.read(style_text(own))) else style.house(),
-    year: 2025,
-  }
+  edition = Edition(
+    figures.read(table, ["x", "y"]),
+    desk.map(own => style.read(style_text(own))) else style.house(),
+    2025,
+  )
 
   for at, row in rows {
     expected = phrases_for(row, rows, desk else Desk {})

@@ -6,6 +6,7 @@ import ./figures { Figure, Table, Town, Year }
 import ./marks { Mark, Noun }
 import ./meaning
 import ./ranks { End }
+import ./rates { Rate }
 import ./records
 import ./shares
 import ./style { Style }
@@ -24,20 +25,44 @@ type Checker { edition: read Edition, town: read Town, sentence: [Mark], working
 
 fn Checker.note(edit self, step: Str) { @working.push(step) }
 
+fn Checker.note_column(edit self, column: Str, year: Int) {
+  figure = @town.series_of(column).get(year) else return
+  @note("{column} in {year} = {figure.value.to_fixed(figure.places)} (table line {figure.line})")
+}
+
+// Shows how a rate was worked out, or why it couldn't be.
+fn Checker.note_division(edit self, measure: Str, rate: Rate, year: Int) {
+  @note_column(rate.count, year)
+  @note_column(rate.base, year)
+  count =
+    @town.series_of(rate.count).get(year) else return @note("{rate.count} in {year} is missing")
+  base = @town.series_of(rate.base).get(year) else return @note("{rate.base} in {year} is missing")
+  figure =
+    @town.series_of(measure).get(year) else return @note("a rate's base has to be above zero")
+  division = "{count.value.to_fixed(count.places)} ÷ {base.value.to_fixed(base.places)}"
+  @note("{measure} in {year} = {division} × {rate.per.working()} = {figure.value.working()}")
+}
+
 fn Checker.look_up(edit self, measure: Str, year: Int) -> Figure {
   claim succeeds == (figure_of(@town, measure, year) is not none)
   claim if succeeds { figure_of(@town, measure, year) == result }
 
-  figure = copy @town.series_of(measure).get(year)
+  if @edition.style.rates.get(measure) is some(rate) {
+    @note_division(measure, rate, year)
+  } else {
+    @note_column(measure, year)
+  }
+
+  copy @town.series_of(measure).get(year)
     else fail Unsupported { reason: "there's no figure for {measure} in {year}" }
-  @note("{measure} in {year} = {figure.value.to_fixed(figure.places)} (table line {figure.line})")
-  figure
 }
 
-// How many places a figure is written to: the table's, or the desk's. It adds places where rounding
-// would turn something into nothing, or make two of the figures in `shown` look the same.
+// How many places a figure is written to: the table's, or a rate's or the desk's. It adds places
+// where rounding would turn something into nothing, or make two of the figures in `shown` look the
+// same.
 pub fn places_for(figure: Figure, shown: [Figure], measure: Str, desk: Style) -> Size {
-  wanted = desk.places.get(measure) else return figure.places
+  if not desk.places.has(measure) and not desk.rates.has(measure) { return figure.places }
+  wanted = desk.places.get(measure) else figure.places
   wording.places_to_tell_apart(shown.map(other => other.value) + [exact.whole(0)], wanted)
 }
 
@@ -64,10 +89,23 @@ fn Checker.figure(edit self, measure: Str, year: Int, noun: Noun?) -> Text {
   "{number} {if number == "1" { forms.one } else { forms.many }}"
 }
 
-fn Checker.note_if_small(edit self, measure: Str, figure: Figure) {
-  if not @edition.style.is_small(measure, figure.value) { return }
-  limit = @edition.style.small_count_of(measure)
-  @note("{figure.value.working()} is a very small count, since it's under {limit.working()}")
+// The count behind a figure that the town has: a rate's count, or else the figure itself.
+fn count_behind(town: Town, measure: Str, year: Int, desk: Style) -> read Figure {
+  town.series_of(desk.count_column(measure)).get(year) else panic("a figure has a count")
+}
+
+fn is_small(town: Town, measure: Str, year: Int, desk: Style) -> Bool {
+  claim result == support.is_small(town, measure, year, desk)
+
+  desk.is_small(desk.count_column(measure), count_behind(town, measure, year, desk).value)
+}
+
+fn Checker.note_if_small(edit self, measure: Str, year: Int) {
+  desk = @edition.style
+  if not is_small(@town, measure, year, desk) { return }
+  count = count_behind(@town, measure, year, desk)
+  limit = desk.small_count_of(desk.count_column(measure))
+  @note("{count.value.working()} is a very small count, since it's under {limit.working()}")
 }
 
 fn Checker.percentage(edit self, proportion: Exact) -> Text {
@@ -81,8 +119,10 @@ fn Checker.change(edit self, measure: Str, since: Int) -> Text {
   claim if succeeds { meaning.says_change(result, measure, since, @town, @edition) }
 
   // Whatever the desk's thresholds, a reader is given nothing but the numbers for a change from
-  // zero.
-  claim if succeeds and figure_of(@town, measure, since) is some(base) and base.value.top() == 0 {
+  // zero, or for one with a very small count behind it.
+  claim if succeeds
+      and figure_of(@town, measure, since) is some(base)
+      and (base.value.top() == 0 or support.has_small_end(measure, since, @town, @edition)) {
     result == "stayed the same"
       or result.starts_with("rose from ")
       or result.starts_with("fell from ")
@@ -94,14 +134,16 @@ fn Checker.change(edit self, measure: Str, since: Int) -> Text {
   after = @look_up(measure, year)
   desk = @edition.style
   (from, to) = (before.value.working(), after.value.working())
-  match changes.judge(before.value, after.value, measure, desk) {
+  has_small_end = is_small(@town, measure, since, desk) or is_small(@town, measure, year, desk)
+  match changes.judge(before.value, after.value, has_small_end, desk) {
     :unchanged => {
       @note("the two are exactly equal")
       "stayed the same"
     }
     :plain(direction, caution) => {
       if caution is :small_count {
-        for figure in [before, after] { @note_if_small(measure, figure) }
+        @note_if_small(measure, since)
+        @note_if_small(measure, year)
       }
 
       @note(caution.explanation)
@@ -181,8 +223,8 @@ fn Checker.rank(edit self, measure: Str, named_end: End?) -> Text {
   }
 
   own = @look_up(measure, @edition.year)
-  if @edition.style.is_small(measure, own.value) {
-    @note_if_small(measure, own)
+  if is_small(@town, measure, @edition.year, @edition.style) {
+    @note_if_small(measure, @edition.year)
     fail Unsupported { reason: "a very small count isn't ranked" }
   }
 
@@ -233,16 +275,17 @@ fn Checker.record(edit self, measure: Str, named_end: End?) -> Text {
   }
 
   year = @edition.year
-  own = @look_up(measure, year)
+  _ = @look_up(measure, year)
   series = @town.series_of(measure)
   end = named_end else records.likely_end(series, year)
   run = records.run_back(series, year, end)
-  var covered: List<Figure> = [own]
+  var is_all_small = is_small(@town, measure, year, @edition.style)
   for past in reverse run.first..year {
-    invariant covered.size == year - past + 1
-    invariant every back, figure in covered { figure_of(@town, measure, year - back) == figure }
+    invariant is_all_small
+      == every later in past..=year { support.is_small(@town, measure, later, @edition.style) }
 
-    covered.push(@look_up(measure, past))
+    _ = @look_up(measure, past)
+    is_all_small = is_all_small and is_small(@town, measure, past, @edition.style)
   }
 
   if run.is_bounded { _ = @look_up(measure, run.first - 1) }
@@ -262,7 +305,7 @@ fn Checker.record(edit self, measure: Str, named_end: End?) -> Text {
     fail Unsupported { reason: "the figure was the same in all those years" }
   }
 
-  if covered.all(figure => @edition.style.is_small(measure, figure.value)) {
+  if is_all_small {
     fail Unsupported { reason: "a run of very small counts makes no record" }
   }
 
@@ -302,8 +345,8 @@ fn Checker.share(edit self, part_measure: Str, whole_measure: Str) -> Text {
     :impossible => fail Unsupported { reason: "{top} can't be a share of {bottom}" }
     :nothing => "none"
     :plain => {
-      @note_if_small(part_measure, part)
-      @note_if_small(whole_measure, whole)
+      @note_if_small(part_measure, @edition.year)
+      @note_if_small(whole_measure, @edition.year)
       @note("a very small count gets no fraction")
       places = places_out_of(part, whole, (part_measure, whole_measure), desk)
       "{@number(part, places.0)} out of {@number(whole, places.1)}"

@@ -26,6 +26,20 @@ pub fn Style.small_count_of(self, measure: Str) -> Exact {
   @small_counts.get(measure) else @small_count
 }
 
+// The column whose figure decides whether this measure's is very small.
+pub fn Style.count_column(self, measure: Str) -> Str { @rates.get(measure)?.count[..] else measure }
+
+// The columns that these measures are made from, once each.
+pub fn Style.columns_for(self, measures: [Text]) -> List<Text> {
+  var columns = List<Text>()
+  for measure in measures {
+    columns.push_unique(@count_column(measure))
+    if @rates.get(measure) is some(rate) { columns.push_unique(rate.base) }
+  }
+
+  columns
+}
+
 // |value| < limit, with the denominators multiplied out.
 pub spec fn is_small_count(value: Exact, limit: Exact) -> Bool {
   max(value.top(), -value.top()) * limit.bottom() < limit.top() * value.bottom()

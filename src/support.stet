@@ -19,8 +19,11 @@ pub spec fn year_of(when: When, story_year: Int) -> Int {
   }
 }
 
-pub spec fn is_small(value: Exact, measure: Str, desk: Style) -> Bool {
-  is_small_count(value, desk.small_counts.get(measure) else desk.small_count)
+// A rate is very small just when its count is, whatever its own size.
+pub spec fn is_small(town: Town, measure: Str, year: Int, desk: Style) -> Bool {
+  column = if desk.rates.get(measure) is some(rate) { rate.count[..] } else { measure }
+  figure_of(town, column, year) is some(count)
+    and is_small_count(count.value, desk.small_counts.get(column) else desk.small_count)
 }
 
 // The figure that `other` is ranked by against `town`. A town isn't its own rival.
@@ -38,7 +41,7 @@ pub spec fn ranked_count(measure: Str, edition: Edition) -> Int {
 
 pub spec fn has_rank(measure: Str, sentence: [Mark], town: Town, edition: Edition) -> Bool {
   own = figure_of(town, measure, edition.year) else return false
-  not is_small(own.value, measure, edition.style)
+  not is_small(town, measure, edition.year, edition.style)
     and (ranked_count(measure, edition) == edition.table.towns.size
       or sentence.has(:ranked(measure)))
     and any other in edition.table.towns {
@@ -63,10 +66,7 @@ pub spec fn is_record(first: Int, end: End, measure: Str, town: Town, edition: E
     and (any past in first..year {
       figure_of(town, measure, past) is some(earlier) and is_ahead(end, own.value, earlier.value)
     })
-    and any past in first..=year {
-      figure_of(town, measure, past) is some(figure)
-        and not is_small(figure.value, measure, edition.style)
-    }
+    and any past in first..=year { not is_small(town, measure, past, edition.style) }
 }
 
 pub spec fn has_record(measure: Str, named_end: End?, town: Town, edition: Edition) -> Bool {
@@ -80,6 +80,11 @@ pub spec fn has_change(measure: Str, since: Int, town: Town, year: Int) -> Bool 
   since < year
     and figure_of(town, measure, since) is not none
     and figure_of(town, measure, year) is not none
+}
+
+pub spec fn has_small_end(measure: Str, since: Int, town: Town, edition: Edition) -> Bool {
+  is_small(town, measure, since, edition.style)
+    or is_small(town, measure, edition.year, edition.style)
 }
 
 pub spec fn has_share(part_measure: Str, whole_measure: Str, town: Town, year: Int) -> Bool {
