@@ -2,8 +2,9 @@
 import ./marks { Mark }
 import ./mistake { Mistake }
 import ./sentences { Sentence }
+import ./style { Style }
 
-pub type Piece = text(Text) | mark(written: Text, mark: Mark)
+pub type Piece = text(Text) | mark(written: Text, mark: Mark, line: Int)
 
 // Opens a sentence that makes no sense without the one before it, such as "That was a record."
 pub const also_mark = `{also}`
@@ -19,7 +20,7 @@ pub type Article { pub readonly templates: List<Template> }
   }
 
 pub spec fn only_names(pieces: [Piece]) -> Bool {
-  every piece in pieces { piece is :text(_) | :mark(_, :town | :year(_)) }
+  every piece in pieces { piece is :text(_) | :mark(_, :town | :year(_), _) }
 }
 
 // Fails if a mark that can drop its sentence is in one that has to stay.
@@ -48,7 +49,7 @@ fn pieces_of(sentence: Sentence) -> List<Piece> {
     mark = marks.read(request)
       else fail Mistake { line, message: "can't read {written}: {marks.advice(request)}" }
     if mark.can_drop() { refuse_if_fragile(sentence, written, line) }
-    pieces.push(:mark(written, mark))
+    pieces.push(:mark(written, mark, line))
     rest = after
   }
 }
@@ -71,13 +72,24 @@ pub fn read(text: Str) -> Article {
 
 pub fn Template.marks(self) -> List<Mark> {
   claim every mark: Mark {
-    result.has(mark) == any piece in @pieces { piece is :mark(_, other) and other == mark }
+    result.has(mark) == any piece in @pieces { piece is :mark(_, other, _) and other == mark }
   }
 
-  @pieces.filter_map(piece => if piece is :mark(_, mark) { some(mark) } else { none })
+  @pieces.filter_map(piece => if piece is :mark(_, mark, _) { some(mark) } else { none })
 }
 
 // Every measure that the article names, once each.
 pub fn Article.measures(self) -> List<Text> {
   Set.of(@templates.flat_map(template => template.marks()).flat_map(mark => mark.measures())).keys()
+}
+
+// Fails at the first mark that's given the wrong kind of measure, which only the style can tell.
+pub fn Article.check_measures(self, desk: Style) {
+  for template in @templates {
+    for piece in template.pieces {
+      if piece is :mark(written, mark, line) and mark.misuse(desk) is some(problem) {
+        fail Mistake { line, message: "can't use {written}: {problem}" }
+      }
+    }
+  }
 }

@@ -9,11 +9,12 @@ test "a sentence is text and marks" {
   ).templates[0].pieces
     == [
       :text("In "),
-      :mark(`{town}`, :town),
+      :mark(`{town}`, :town, 1),
       :text(": "),
       :mark(
         `{figure Car_Thefts in 2019 | car theft | car thefts}`,
         :figure("car_thefts", :year(2019), marks.Noun { one: "car theft", many: "car thefts" }),
+        1,
       ),
       :text("."),
     ]

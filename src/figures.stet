@@ -16,7 +16,10 @@ pub type Series = Map<Int, Figure>
 
 pub data Town { name: Text, key: Text, series: Map<Text, Series> }
 
-pub data Table { towns: List<Town>, years: Set<Year> }
+// `columns` names all that the table has, whether or not they were read.
+pub data Header { columns: List<Text>, line: Int }
+
+pub data Table { header: Header, towns: List<Town>, years: Set<Year> }
 
 // How statistics offices mark a figure that's unknown or withheld. None of them is read as zero.
 const missing_markers: List<Text> = ["", "-", "..", ":", "*", "x", "na", "n/a", "[x]", "[c]", "[z]"]
@@ -33,8 +36,8 @@ fn is_missing(cell: Str) -> Bool {
     or (cell.strip_prefix("<") is some(limit) and exact.read(limit.trim()) is not none)
 }
 
-fn find_column(header: [Text], key: Str, line: Int) -> Size {
-  keys = header.map(name => names.column_key(name))
+fn Header.find(self, key: Str) -> Size {
+  (keys, line) = (@columns[..], @line)
   if keys.count(other => other == key) > 1 {
     fail Mistake { line, message: "more than one column is named {key}" }
   }
@@ -94,18 +97,18 @@ fn Builder.add_cell(edit self, key: Str, measure: Str, year: Year, cell: Str, li
 pub fn read(text: Str, measures: [Text]) -> Table {
   var reader = csv.reader(text, ',')
   if not next_row(edit reader) { fail Mistake { line: 1, message: "the table is empty" } }
-  header = copy reader.row
-  town_column = find_column(header, "town", reader.line)
-  year_column = find_column(header, "year", reader.line)
-  columns = measures.map(measure => find_column(header, measure, reader.line))
+  header = Header { columns: reader.row.map(name => names.column_key(name)), line: reader.line }
+  town_column = header.find("town")
+  year_column = header.find("year")
+  columns = measures.map(measure => header.find(measure))
 
   var builder = Builder {}
   while next_row(edit reader) {
     line = reader.line
     cells = reader.row.map(cell => unicode.trim(cell))
     if cells.all(cell => cell.is_empty()) { continue }
-    if cells.size != header.size {
-      fail Mistake { line, message: "expected {header.size} cells, but found {cells.size}" }
+    if cells.size != header.columns.size {
+      fail Mistake { line, message: "expected {header.columns.size} cells, but found {cells.size}" }
     }
 
     year = read_year(cells[year_column])
@@ -117,5 +120,5 @@ pub fn read(text: Str, measures: [Text]) -> Table {
   }
 
   if builder.towns.is_empty() { fail Mistake { line: 1, message: "the table has no towns" } }
-  Table { towns: builder.towns.values(), years: builder.years }
+  Table { header, towns: builder.towns.values(), years: builder.years }
 }

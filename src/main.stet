@@ -44,10 +44,25 @@ const mistake_in_input: u8 = 1
 const cannot_start: u8 = 2
 const cannot_write: u8 = 3
 
+fn mistake_in(file: cli.File, mistake: Mistake) -> Stop {
+  Stop { code: mistake_in_input, message: "{file.text()}:{mistake.line}: {mistake.message}" }
+}
+
 fn read_input<T: Owned>(file: cli.File, parse: fn(Str) -> T fails Mistake) -> T {
   text = io.read_text(file.path()) catch e { fail Stop { code: cannot_start, message: "{e}" } }
-  parse(text.trim_prefix("\u{feff}")) catch e {
-    fail Stop { code: mistake_in_input, message: "{file.text()}:{e.line}: {e.message}" }
+  parse(text.trim_prefix("\u{feff}")) catch e { fail mistake_in(file, e) }
+}
+
+// A mark couldn't tell a rate from a column of the same name. Either file may be the one to mend.
+fn refuse_shared_names(options: Options, desk: style.Style, header: figures.Header) {
+  style_file = options.style else return
+  for name, rate in desk.rates {
+    if not header.columns.has(name) { continue }
+    column = "{options.figures.text()}:{header.line}"
+    fail mistake_in(style_file, Mistake {
+      line: rate.line,
+      message: "{name} is a rate here, and a column at {column}: rename one of them",
+    })
   }
 }
 
@@ -123,8 +138,10 @@ fn run(options: Options) {
     style.house()
   }
 
+  source.check_measures(desk) catch e { fail mistake_in(options.article, e) }
   table =
     read_input(options.figures, text => figures.read(text, desk.columns_for(source.measures())))
+  refuse_shared_names(options, desk, table.header)
   edition = Edition(table, desk, story_year(options.year, table.years))
   if options.town is some(name) { preview(name, source, edition) }
   if options.out is some(out) { publish(out, options.replace, source, edition) }

@@ -2,6 +2,7 @@
 import ./figures { Year }
 import ./names
 import ./ranks { End }
+import ./style { Style }
 
 pub type When = this_year | previous_year | year(Year)
 
@@ -52,6 +53,13 @@ pub fn Mark.measures(self) -> List<Text> {
 
 // Whether some table could leave it unsupported.
 pub fn Mark.can_drop(self) -> Bool { self is not :town | :year(_) }
+
+// Why this mark can't take its measure, or none if it can.
+pub fn Mark.misuse(self, desk: Style) -> Text? {
+  if self is not :share(_, _) { return none }
+  rate = try @measures().first_where(measure => desk.rates.has(measure))
+  "{rate} is a rate, and a share is of two columns"
+}
 
 fn read_when(words: [Str]) -> When? {
   match words {

@@ -53,7 +53,7 @@ fn outcome_of(parts: [Part]) -> Outcome {
 
 spec fn has_unsupported_mark(template: Template, town: Town, edition: Edition) -> Bool {
   any piece in template.pieces {
-    piece is :mark(_, mark) and not is_supported(mark, template.marks(), town, edition)
+    piece is :mark(_, mark, _) and not is_supported(mark, template.marks(), town, edition)
   }
 }
 
@@ -69,7 +69,7 @@ spec fn is_filled(
   opaque
   match piece {
     :text(text) => part == :text(text)
-    :mark(_, mark) => {
+    :mark(_, mark, _) => {
       found = phrases.check(mark, sentence, town, edition)
       part is :mark(_, finding)
         and finding.working == found.working
@@ -95,11 +95,11 @@ spec fn is_whole(filled: Filled, template: Template, town: Town, edition: Editio
 fn fill_piece(piece: Piece, before: Str, sentence: [Mark], town: Town, edition: Edition) -> Part {
   claim is_filled(result, piece, sentence, town, edition)
   claim is_unsupported(result)
-    == (piece is :mark(_, mark) and not is_supported(mark, sentence, town, edition))
+    == (piece is :mark(_, mark, _) and not is_supported(mark, sentence, town, edition))
 
   match piece {
     :text(text) => :text(text)
-    :mark(written, mark) => {
+    :mark(written, mark, _) => {
       var finding = phrases.check(mark, sentence, town, edition)
 
       // A town's name stays as the table spells it, as with 's-Hertogenbosch.
@@ -129,7 +129,7 @@ fn fill(template: Template, follows_drop: Bool, town: Town, edition: Edition) ->
 
     invariant every done in 0..at {
       is_unsupported(parts[done])
-        == (template.pieces[done] is :mark(_, mark)
+        == (template.pieces[done] is :mark(_, mark, _)
           and not is_supported(mark, sentence, town, edition))
     }
 
