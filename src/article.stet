@@ -20,7 +20,7 @@ pub type Article { pub readonly templates: List<Template> }
   }
 
 pub spec fn only_names(pieces: [Piece]) -> Bool {
-  every piece in pieces { piece is :text(_) | :mark(_, :town | :year(_), _) }
+  every piece in pieces { piece is :text(_) | :mark(_, :town | :region | :year(_), _) }
 }
 
 // Fails if a mark that can drop its sentence is in one that has to stay.
@@ -78,10 +78,14 @@ pub fn Template.marks(self) -> List<Mark> {
   @pieces.filter_map(piece => if piece is :mark(_, mark, _) { some(mark) } else { none })
 }
 
+pub fn Article.marks(self) -> List<Mark> { @templates.flat_map(template => template.marks()) }
+
 // Every measure that the article names, once each.
 pub fn Article.measures(self) -> List<Text> {
-  Set.of(@templates.flat_map(template => template.marks()).flat_map(mark => mark.measures())).keys()
+  Set.of(@marks().flat_map(mark => mark.measures())).keys()
 }
+
+pub fn Article.needs_regions(self) -> Bool { @marks().any(mark => mark.needs_region()) }
 
 // Fails at the first mark that's given the wrong kind of measure, which only the style can tell.
 pub fn Article.check_measures(self, desk: Style) {

@@ -14,7 +14,8 @@ pub data Figure { value: Exact, places: Size, line: Int }
 // One town's figures for one measure, by year. A missing year has no entry.
 pub type Series = Map<Int, Figure>
 
-pub data Town { name: Text, key: Text, series: Map<Text, Series> }
+// `region` is none if the article has no need of that column.
+pub data Town { name: Text, key: Text, region: Text? = none, series: Map<Text, Series> }
 
 // `columns` names all that the table has, whether or not they were read.
 pub data Header { columns: List<Text>, line: Int }
@@ -28,6 +29,10 @@ pub fn read_year(text: Str) -> Year? { Year.of(try text.parse_digits(10)) }
 
 pub fn Town.series_of(self, measure: Str) -> read Series {
   @series.get(measure) else panic("the table was read with every measure of the article")
+}
+
+pub fn Town.region_name(self) -> Str {
+  @region else panic("the table was read with regions if the article needs them")
 }
 
 // A count that's withheld for being small, such as <5, is missing too.
@@ -50,11 +55,12 @@ fn next_row(edit reader: csv.Reader) -> Bool {
   reader.next() catch e { fail Mistake { line: e.line, message: "{e.kind.message()}" } }
 }
 
-// A table as it's being read, with what's needed to notice a repeated town or row.
+// A table as it's being read, with what's needed to notice a repeated town, row or region.
 type Builder {
   towns: Map<Text, Town> = Map(),
   row_lines: Map<(Text, Year), Int> = Map(),
   years: Set<Year> = Set(),
+  regions: Map<Text, Text> = Map(),  // each one's spelling, by its key
 }
 
 // Returns the key of the row's town.
@@ -84,6 +90,26 @@ fn Builder.add_row(edit self, name: Str, year: Year, measures: [Text], line: Int
   key
 }
 
+fn Builder.add_region(edit self, key: Str, region: Str, line: Int) {
+  region_key = names.region_key(region)
+  if region_key.is_empty() or region.chars.any(char => char.is_unsafe_to_print()) {
+    fail Mistake { line, message: "the region is blank or can't be printed" }
+  }
+
+  // Two spellings would split one region's towns in two.
+  known = @regions.get_or_insert(region_key, region)
+  if known != region {
+    fail Mistake { line, message: "\"{region}\" is too like \"{known}\" to be another region" }
+  }
+
+  edit town = @towns.get(key) else panic("the row's town was added")
+  if town.region is some(first) and first != region {
+    fail Mistake { line, message: "{town.name} can't be in {region}, since it's in {first}" }
+  }
+
+  town.region = region
+}
+
 fn Builder.add_cell(edit self, key: Str, measure: Str, year: Year, cell: Str, line: Int) {
   if is_missing(cell) { return }
   value = exact.read(cell)
@@ -93,13 +119,15 @@ fn Builder.add_cell(edit self, key: Str, measure: Str, year: Year, cell: Str, li
   series[year] = Figure { value, places: (cell.cut('.').1 else "").size, line }
 }
 
-// Reads only the columns in `measures`, so the others may hold anything, such as area codes.
-pub fn read(text: Str, measures: [Text]) -> Table {
+// Reads only the columns in `measures`, and the regions if they're asked for, so the others may
+// hold anything, such as area codes.
+pub fn read(text: Str, measures: [Text], with_regions: Bool = false) -> Table {
   var reader = csv.reader(text, ',')
   if not next_row(edit reader) { fail Mistake { line: 1, message: "the table is empty" } }
   header = Header { columns: reader.row.map(name => names.column_key(name)), line: reader.line }
   town_column = header.find("town")
   year_column = header.find("year")
+  region_column = if with_regions { some(header.find("region")) } else { none }
   columns = measures.map(measure => header.find(measure))
 
   var builder = Builder {}
@@ -114,6 +142,7 @@ pub fn read(text: Str, measures: [Text]) -> Table {
     year = read_year(cells[year_column])
       else fail Mistake { line, message: "\"{cells[year_column]}\" isn't a year such as 2025" }
     key = builder.add_row(cells[town_column], year, measures, line)
+    if region_column is some(column) { builder.add_region(key, cells[column], line) }
     for at, measure in measures {
       builder.add_cell(key, measure, year, cells[columns[at]], line)
     }

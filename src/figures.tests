@@ -3,8 +3,8 @@ fn thefts(table: Table, town: Size, year: Year) -> Text? {
   series.get(year).map(figure => "{figure.value.working()} on line {figure.line}")
 }
 
-fn complaint(text: Str) -> Text {
-  _ = read(text, ["thefts"]) catch e { return "{e.line}: {e.message}" }
+fn complaint(text: Str, with_regions: Bool = false) -> Text {
+  _ = read(text, ["thefts"], with_regions) catch e { return "{e.line}: {e.message}" }
   "none"
 }
 
@@ -45,4 +45,24 @@ test "a row's mistakes" {
   expect complaint(start + "St. Ives,2024,1")
     == "3: \"St. Ives\" is too like \"St Ives\" to be another town"
   expect complaint(start + "\"Ash,2025,1").starts_with("3: ")
+}
+
+test "a region's mistakes only count if regions are read" {
+  (row, message) = each(
+    ("Bray,,2025,1", "the region is blank or can't be printed"),
+    ("Bray, - ,2025,1", "the region is blank or can't be printed"),
+    ("Bray,\"A\nB\",2025,1", "the region is blank or can't be printed"),
+    ("Ash,,2024,1", "the region is blank or can't be printed"),
+    ("Ash,South,2024,1", "Ash can't be in South, since it's in N.E."),
+    ("Bray,n.e.,2025,1", `"n.e." is too like "N.E." to be another region`),
+    ("Bray,NE,2025,1", `"NE" is too like "N.E." to be another region`),
+  )
+  text = "town,Region,year,thefts\nAsh,N.E.,2025,1\n{row}"
+  expect complaint(text, with_regions: true) == "3: {message}"
+  expect complaint(text) == "none"
+}
+
+test "regions need their column" {
+  expect complaint("town,year,thefts\nAsh,2025,1", with_regions: true)
+    == "1: no column is named region, only town, year, thefts"
 }

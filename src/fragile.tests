@@ -24,7 +24,7 @@ fn check_marks(text: Str) {
     expect refused_line(text.replace("@", mark).replace("%", mark)) == line
   }
 
-  for mark in [`{town}`, `{year}`, `{previous year}`] {
+  for mark in [`{town}`, `{region}`, `{year}`, `{previous year}`] {
     expect refused_line(text.replace("@", `{change x}`).replace("%", mark)) is none
   }
 }

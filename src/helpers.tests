@@ -8,7 +8,8 @@ import ./style
 pub fn first_story(text: Str, table_text: Str, style_text: Str = "") -> Story {
   source = article.read(text)
   desk = style.read(style_text, source.measures())
-  edition = Edition(figures.read(table_text, desk.columns_for(source.measures())), desk, 2025)
+  table = figures.read(table_text, desk.columns_for(source.measures()), source.needs_regions())
+  edition = Edition(table, desk, 2025)
   story.write(source, edition.table.towns[0], edition)
 }
 

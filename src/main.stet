@@ -139,8 +139,8 @@ fn run(options: Options) {
   }
 
   source.check_measures(desk) catch e { fail mistake_in(options.article, e) }
-  table =
-    read_input(options.figures, text => figures.read(text, desk.columns_for(source.measures())))
+  columns = desk.columns_for(source.measures())
+  table = read_input(options.figures, text => figures.read(text, columns, source.needs_regions()))
   refuse_shared_names(options, desk, table.header)
   edition = Edition(table, desk, story_year(options.year, table.years))
   if options.town is some(name) { preview(name, source, edition) }

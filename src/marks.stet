@@ -10,6 +10,7 @@ pub data Noun { one: Text, many: Text }
 
 pub type Mark =
   | town
+  | region
   | year(When)
   | figure(measure: Text, when: When, noun: Noun?)
   | change(measure: Text, since: When)
@@ -21,6 +22,7 @@ pub type Mark =
 // How each kind of mark is written, for the message about one that can't be read.
 const forms: List<Text> = [
   "town",
+  "region",
   "year",
   "previous year",
   "figure MEASURE [in YEAR] [| SINGULAR | PLURAL]",
@@ -41,7 +43,7 @@ pub fn When.in_story_of(self, story_year: Year) -> Int {
 
 pub fn Mark.measures(self) -> List<Text> {
   match self {
-    :town | :year(_) => []
+    :town | :region | :year(_) => []
     :figure(measure, _, _)
       | :change(measure, _)
       | :rank(measure, _)
@@ -51,8 +53,10 @@ pub fn Mark.measures(self) -> List<Text> {
   }
 }
 
+pub fn Mark.needs_region(self) -> Bool { self is :region }
+
 // Whether some table could leave it unsupported.
-pub fn Mark.can_drop(self) -> Bool { self is not :town | :year(_) }
+pub fn Mark.can_drop(self) -> Bool { self is not :town | :region | :year(_) }
 
 // Why this mark can't take its measure, or none if it can.
 pub fn Mark.misuse(self, desk: Style) -> Text? {
@@ -87,6 +91,7 @@ pub fn read(text: Str) -> Mark? {
 
   match words {
     ["town"] => :town
+    ["region"] => :region
     ["year"] => :year(:this_year)
     ["previous", "year"] => :year(:previous_year)
     ["figure", name] => :figure(names.column_key(name), :this_year, noun)

@@ -167,6 +167,7 @@ pub spec fn says(text: Str, mark: Mark, town: Town, edition: Edition) -> Bool {
   year = edition.year
   match mark {
     :town => text == town.name
+    :region => town.region is some(name) and text == name
     :year(when) => text == signed_decimal(year_of(when, year))
     :figure(measure, when, noun) =>
       says_figure(text, measure, year_of(when, year), noun, town, edition)

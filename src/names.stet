@@ -16,7 +16,11 @@ pub fn column_key(name: Str) -> Text { words(name).join("_") }
 // The name of a town's files: "St. Ives" is st-ives.
 pub fn town_key(name: Str) -> Text { words(name).join("-") }
 
+// What's left of a region's name without its case, punctuation and spaces.
+pub fn region_key(name: Str) -> Text { words(name).join("") }
+
 expect column_key(" Cycle thefts (%) ") == "cycle_thefts"
 expect column_key("cycle_thefts") == "cycle_thefts"
 expect town_key("St. Ives") == "st-ives"
 expect town_key("../Ynys Mo\u{302}n") == "ynys-môn"
+expect region_key("N.E. Coast") == region_key("ne coast")

@@ -363,11 +363,12 @@ fn Checker.share(edit self, part_measure: Str, whole_measure: Str) -> Text {
 fn Checker.words_for(edit self, mark: Mark) -> Text {
   claim succeeds == support.is_supported(mark, @sentence, @town, @edition)
   claim if succeeds { meaning.says(result, mark, @town, @edition) }
-  claim if succeeds and mark is not :town | :year(_) { @working.size > 0 }
+  claim if succeeds and mark is not :town | :region | :year(_) { @working.size > 0 }
 
   year = @edition.year
   match mark {
     :town => @town.name
+    :region => @town.region_name()
     :year(when) => "{when.in_story_of(year)}"
     :figure(measure, when, noun) => @figure(measure, when.in_story_of(year), noun)
     :change(measure, since) => @change(measure, since.in_story_of(year))
@@ -384,7 +385,9 @@ pub fn check(mark: Mark, sentence: [Mark], town: Town, edition: Edition) -> Find
   claim if result.verdict is :words(text) { meaning.says(text, mark, town, edition) }
 
   // Words that come from the figures are never without their working.
-  claim if result.verdict is :words(_) and mark is not :town | :year(_) { result.working.size > 0 }
+  claim if result.verdict is :words(_) and mark is not :town | :region | :year(_) {
+    result.working.size > 0
+  }
 
   var checker = Checker { edition, town, sentence }
   verdict = Verdict.words(checker.words_for(mark)) catch e { Verdict.unsupported(e.reason) }

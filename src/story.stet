@@ -102,8 +102,10 @@ fn fill_piece(piece: Piece, before: Str, sentence: [Mark], town: Town, edition: 
     :mark(written, mark, _) => {
       var finding = phrases.check(mark, sentence, town, edition)
 
-      // A town's name stays as the table spells it, as with 's-Hertogenbosch.
-      if mark is not :town and leads_to_sentence(before) and finding.verdict is :words(words) {
+      // A place's name stays as the table spells it, as with 's-Hertogenbosch.
+      if mark is not :town | :region
+          and leads_to_sentence(before)
+          and finding.verdict is :words(words) {
         finding.verdict = :words(wording.capitalized(words))
       }
 

@@ -121,3 +121,8 @@ test "a rule or a comment doesn't part a sentence from the one that it leans on"
   expect first_story(text, history("10 20")).text()
     == "Thefts doubled.\n\n{between}\n\nThat's odd.\n"
 }
+
+test "a region is spelled as the table has it, and needs no figures" {
+  table = "town,region,year,x\nAsh, de Peel ,2024,-\nBray,North,2025,1"
+  expect first_story(`{region} has {town}.`, table).text() == "de Peel has Ash.\n"
+}

@@ -98,7 +98,7 @@ pub spec fn is_supported(mark: Mark, sentence: [Mark], town: Town, edition: Edit
   opaque
   year = edition.year
   match mark {
-    :town | :year(_) => true
+    :town | :region | :year(_) => true
     :figure(measure, when, _) => figure_of(town, measure, year_of(when, year)) is not none
     :change(measure, since) => has_change(measure, year_of(since, year), town, year)
     :rank(measure, _) => has_rank(measure, sentence, town, edition)
