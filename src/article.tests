@@ -42,3 +42,21 @@ test "\{also} has to open a sentence that follows another" {
   expect complaint(`One. Two {also}.`)
     == `1: can't read {also}: write {also}, and only at the start of a sentence`
 }
+
+test "only some marks take a group, and only at the end" {
+  mark = each(
+    `{town across all}`,
+    `{share a of b across region}`,
+    `{rank a across county}`,
+    `{rank a across region highest}`,
+    `{rank a across all across all}`,
+    `{ranked across all}`,
+  )
+  expect complaint(mark).starts_with("1: can't read")
+}
+
+test "a column may still be named across, region or all" {
+  article = read(`{figure across} {rank region} {rank across highest} {share across of all}`)
+  expect article.measures() == ["across", "region", "all"]
+  expect not article.needs_regions()
+}

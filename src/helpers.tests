@@ -9,7 +9,7 @@ pub fn first_story(text: Str, table_text: Str, style_text: Str = "") -> Story {
   source = article.read(text)
   desk = style.read(style_text, source.measures())
   table = figures.read(table_text, desk.columns_for(source.measures()), source.needs_regions())
-  edition = Edition(table, desk, 2025)
+  edition = Edition(table, desk, 2025, source.marks())
   story.write(source, edition.table.towns[0], edition)
 }
 

@@ -142,7 +142,7 @@ fn run(options: Options) {
   columns = desk.columns_for(source.measures())
   table = read_input(options.figures, text => figures.read(text, columns, source.needs_regions()))
   refuse_shared_names(options, desk, table.header)
-  edition = Edition(table, desk, story_year(options.year, table.years))
+  edition = Edition(table, desk, story_year(options.year, table.years), source.marks())
   if options.town is some(name) { preview(name, source, edition) }
   if options.out is some(out) { publish(out, options.replace, source, edition) }
 }

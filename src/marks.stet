@@ -1,5 +1,6 @@
 // What's written between braces in an article, such as {figure burglaries in 2019}.
-import ./figures { Year }
+import ./figures { Town, Year }
+import ./groups { Across, Scope }
 import ./names
 import ./ranks { End }
 import ./style { Style }
@@ -14,8 +15,8 @@ pub type Mark =
   | year(When)
   | figure(measure: Text, when: When, noun: Noun?)
   | change(measure: Text, since: When)
-  | rank(measure: Text, end: End?)
-  | ranked(measure: Text)  // how many towns have a figure
+  | rank(measure: Text, end: End?, across: Across)
+  | ranked(measure: Text, since: When?, across: Across)  // how many towns have a figure
   | record(measure: Text, end: End?)
   | share(part: Text, whole: Text)
 
@@ -27,8 +28,8 @@ const forms: List<Text> = [
   "previous year",
   "figure MEASURE [in YEAR] [| SINGULAR | PLURAL]",
   "change MEASURE [since YEAR]",
-  "rank MEASURE [highest or lowest]",
-  "ranked MEASURE",
+  "rank MEASURE [highest or lowest] [across region or all]",
+  "ranked MEASURE [since YEAR] [across region or all]",
   "record MEASURE [highest or lowest]",
   "share PART of WHOLE",
 ]
@@ -46,14 +47,29 @@ pub fn Mark.measures(self) -> List<Text> {
     :town | :region | :year(_) => []
     :figure(measure, _, _)
       | :change(measure, _)
-      | :rank(measure, _)
-      | :ranked(measure)
+      | :rank(measure, _, _)
+      | :ranked(measure, _, _)
       | :record(measure, _) => [measure]
     :share(part, whole) => [part, whole]
   }
 }
 
-pub fn Mark.needs_region(self) -> Bool { self is :region }
+// The group that it speaks of, if any.
+fn Mark.across(self) -> Across? {
+  match self {
+    :rank(_, _, across) | :ranked(_, _, across) => across
+    else => none
+  }
+}
+
+pub fn Mark.needs_region(self) -> Bool { self is :region or @across() == :region }
+
+// The towns that it covers in this town's story, if it speaks of a group.
+pub fn Mark.scope(self, town: Town, year: Year) -> Scope? {
+  across = try @across()
+  since = if self is :ranked(_, some(when), _) { some(when.in_story_of(year)) } else { none }
+  Scope(@measures()[0], across, since, town)
+}
 
 // Whether some table could leave it unsupported.
 pub fn Mark.can_drop(self) -> Bool { self is not :town | :region | :year(_) }
@@ -79,17 +95,27 @@ fn read_noun(text: Str) -> Noun? {
   if one.is_empty() or many.is_empty() { none } else { Noun { one, many } }
 }
 
+// Takes "across region" or "across all" off the end of a mark's words.
+fn cut_across(words: [Str]) -> ([Str], Across?) {
+  if words is [.., "across", name] and Across.from_name(name) is some(across) {
+    return (words[..words.size - 2], across)
+  }
+
+  (words, none)
+}
+
 // Reads a mark without its braces.
 pub fn read(text: Str) -> Mark? {
   (request, after_bar) = text.cut('|')
-  words = request.words().list()
+  all_words = request.words().list()
+  (words, across) = cut_across(all_words)
   var noun: Noun? = none
   if after_bar is some(nouns) {
     if words is not ["figure", ..] { return none }
     noun = try read_noun(nouns)
   }
 
-  match words {
+  mark: Mark = match words {
     ["town"] => :town
     ["region"] => :region
     ["year"] => :year(:this_year)
@@ -98,14 +124,18 @@ pub fn read(text: Str) -> Mark? {
     ["figure", name, "in", ..] => :figure(names.column_key(name), try read_when(words[3..]), noun)
     ["change", name] => :change(names.column_key(name), :previous_year)
     ["change", name, "since", ..] => :change(names.column_key(name), try read_when(words[3..]))
-    ["rank", name] => :rank(names.column_key(name), none)
-    ["rank", name, end] => :rank(names.column_key(name), try End.from_name(end))
-    ["ranked", name] => :ranked(names.column_key(name))
+    ["rank", name] => :rank(names.column_key(name), none, across else :all)
+    ["rank", name, end] => :rank(names.column_key(name), try End.from_name(end), across else :all)
+    ["ranked", name] => :ranked(names.column_key(name), none, across else :all)
+    ["ranked", name, "since", ..] =>
+      :ranked(names.column_key(name), try read_when(words[3..]), across else :all)
     ["share", part, "of", whole] => :share(names.column_key(part), names.column_key(whole))
     ["record", name] => :record(names.column_key(name), none)
     ["record", name, end] => :record(names.column_key(name), try End.from_name(end))
-    else => none
+    else => return none
   }
+
+  if across is not none and mark.across() is none { none } else { mark }
 }
 
 // Says what could have been meant by a mark that can't be read.

@@ -4,11 +4,12 @@ import ./changes
 import ./editions { Edition }
 import ./exact { Exact, same }
 import ./figures { Town }
+import ./groups { Scope }
 import ./marks { Mark, Noun }
 import ./phrases
 import ./ranks { End, is_ahead }
 import ./shares
-import ./support { figure_of, is_record, is_unbeaten, rival_figure, year_of }
+import ./support { figure_of, is_record, is_unbeaten, rival_figure, scope_of, year_of }
 import ./wording
 
 pub spec fn says_figure(
@@ -69,9 +70,9 @@ pub spec fn says_share(
   }
 }
 
-pub spec fn rivals_ahead(own: Exact, end: End, measure: Str, town: Town, edition: Edition) -> Int {
+pub spec fn rivals_ahead(own: Exact, end: End, scope: Scope, town: Town, edition: Edition) -> Int {
   edition.table.towns.count(
-    other => rival_figure(other, town, measure, edition.year) is some(rival)
+    other => rival_figure(other, town, scope, edition.year) is some(rival)
       and is_ahead(end, rival.value, own)
   )
 }
@@ -80,39 +81,39 @@ pub proof fn counts_rivals(
   towns: [Town],
   own: Exact,
   end: End,
-  measure: Str,
+  scope: Scope,
   town: Town,
   year: Int,
 ) {
-  claim support.rival_values(towns, town, measure, year).count(value => is_ahead(end, value, own))
+  claim support.rival_values(towns, town, scope, year).count(value => is_ahead(end, value, own))
     == towns.count(
-      other => rival_figure(other, town, measure, year) is some(rival)
+      other => rival_figure(other, town, scope, year) is some(rival)
         and is_ahead(end, rival.value, own)
     )
 
   if towns.size > 0 {
-    counts_rivals(towns[..towns.size - 1], own, end, measure, town, year)
+    counts_rivals(towns[..towns.size - 1], own, end, scope, town, year)
   }
 }
 
-pub spec fn has_level_rival(own: Exact, measure: Str, town: Town, edition: Edition) -> Bool {
+pub spec fn has_level_rival(own: Exact, scope: Scope, town: Town, edition: Edition) -> Bool {
   any other in edition.table.towns {
-    rival_figure(other, town, measure, edition.year) is some(rival) and same(rival.value, own)
+    rival_figure(other, town, scope, edition.year) is some(rival) and same(rival.value, own)
   }
 }
 
 pub spec fn says_rank(
   text: Str,
-  measure: Str,
+  scope: Scope,
   named_end: End?,
   town: Town,
   edition: Edition,
 ) -> Bool {
   opaque
-  own = figure_of(town, measure, edition.year) else return false
+  own = figure_of(town, scope.measure, edition.year) else return false
   end = named_end else :highest
-  ahead = rivals_ahead(own.value, end, measure, town, edition)
-  is_level = has_level_rival(own.value, measure, town, edition)
+  ahead = rivals_ahead(own.value, end, scope, town, edition)
+  is_level = has_level_rival(own.value, scope, town, edition)
   joint = if is_level { "joint " } else { "" }
   side = if end is :highest { "highest" } else { "lowest" }
   place = wording.ordinal(ahead + 1)
@@ -172,8 +173,12 @@ pub spec fn says(text: Str, mark: Mark, town: Town, edition: Edition) -> Bool {
     :figure(measure, when, noun) =>
       says_figure(text, measure, year_of(when, year), noun, town, edition)
     :change(measure, since) => says_change(text, measure, year_of(since, year), town, edition)
-    :rank(measure, end) => says_rank(text, measure, end, town, edition)
-    :ranked(measure) => text == wording.cardinal(support.ranked_count(measure, edition))
+    :rank(measure, end, across) =>
+      says_rank(text, scope_of(measure, across, none, town, year), end, town, edition)
+    :ranked(measure, since, across) => {
+      scope = scope_of(measure, across, since, town, year)
+      text == wording.cardinal(support.covered_count(scope, edition))
+    }
     :record(measure, end) => says_record(text, measure, end, town, edition)
     :share(part, whole) => says_share(text, part, whole, town, edition)
   }

@@ -286,15 +286,18 @@ fn check_against_model(rows: [Row], desk: Desk?) {
     for back, cell in row.x { table.add("T{at},{2025 - back},{cell.text},{row.y.text}\n") }
   }
 
+  sentences =
+    phrases_for(rows[0], rows, desk else Desk {}).map(((marks, _)) => " It's {marks} here.")
+  source = article.read("Start." + sentences.join(""))
   edition = Edition(
     figures.read(table, ["x", "y"]),
     desk.map(own => style.read(style_text(own))) else style.house(),
     2025,
+    source.marks(),
   )
 
   for at, row in rows {
     expected = phrases_for(row, rows, desk else Desk {})
-    source = article.read("Start." + expected.map(((marks, _)) => " It's {marks} here.").join(""))
     kept = expected.filter_map(((_, words)) => words.map(found => "It's {found} here."))
     local = story.write(source, edition.table.towns[at], edition)
     expect local.text() == "Start.{kept.map(sentence => " {sentence}").join("")}\n"

@@ -3,6 +3,7 @@ import ./changes
 import ./editions { Edition }
 import ./exact { Exact }
 import ./figures { Figure, Table, Town, Year }
+import ./groups { Scope }
 import ./marks { Mark, Noun }
 import ./meaning
 import ./ranks { End }
@@ -114,6 +115,10 @@ fn Checker.percentage(edit self, proportion: Exact) -> Text {
   words
 }
 
+fn refuse_unless_before(since: Int, year: Int) {
+  if since >= year { fail Unsupported { reason: "{since} isn't before {year}" } }
+}
+
 fn Checker.change(edit self, measure: Str, since: Int) -> Text {
   claim succeeds == support.has_change(measure, since, @town, @edition.year)
   claim if succeeds { meaning.says_change(result, measure, since, @town, @edition) }
@@ -129,7 +134,7 @@ fn Checker.change(edit self, measure: Str, since: Int) -> Text {
   }
 
   year = @edition.year
-  if since >= year { fail Unsupported { reason: "{since} isn't before {year}" } }
+  refuse_unless_before(since, year)
   before = @look_up(measure, since)
   after = @look_up(measure, year)
   desk = @edition.style
@@ -172,30 +177,54 @@ fn Checker.change(edit self, measure: Str, since: Int) -> Text {
 // A town's figure for the story's year.
 type Entry { town: Str, value: read Exact }
 
-// Notes which towns have no figure for the story's year, and returns how many have one.
-fn Checker.count_ranked(edit self, measure: Str) -> Int {
-  claim result == support.ranked_count(measure, @edition)
+// Notes which of a group's towns a mark covers, and returns how many. Fails if there are none.
+fn Checker.count_covered(edit self, scope: Scope) -> Int {
+  claim succeeds == support.has_count(scope, @edition)
+  claim if succeeds { result == support.covered_count(scope, @edition) }
 
-  (towns, year) = (@edition.table.towns[..], @edition.year)
-  absent = towns.filter_map(town => if town.series_of(measure).has(year) {
-    none
-  } else {
-    some(town.name[..])
-  })
+  year = @edition.year
+  if scope.since is some(since) { refuse_unless_before(since, year) }
+  group = @edition.group(scope)
+  place = if scope.region is some(region) { " in {region}" } else { "" }
+  years = if scope.since is some(since) { "both {since} and {year}" } else { "{year}" }
+  size = group.covered + group.left_out.size
+  @note("{group.covered} of {size} towns{place} have a figure for {scope.measure} in {years}")
+  if not group.left_out.is_empty() { @note("without one: {wording.short_list(group.left_out)}") }
+  if group.covered == 0 {
+    when = if scope.since is none { "" } else { " in {years}" }
+    fail Unsupported { reason: "no town{place} has a figure for {scope.measure}{when}" }
+  }
 
-  @note("{towns.size - absent.size} of {towns.size} towns have a figure for {measure} in {year}")
-  if not absent.is_empty() { @note("without one: {wording.short_list(absent)}") }
-  towns.size - absent.size
+  group.covered
 }
 
-// All the other towns that have a figure, each once.
-fn rivals_of(own: Town, edition: Edition, measure: Str) -> List<Entry> {
+// The same, and a mark that leaves some towns out also needs its sentence to say how many it
+// covers.
+fn Checker.cover(edit self, scope: Scope) {
+  claim succeeds == support.has_cover(scope, @sentence, @town, @edition)
+
+  _ = @count_covered(scope)
+  if @edition.group(scope).left_out.is_empty() { return }
+  if @sentence.any(mark => mark is :ranked(_, _, _) and mark.scope(@town, @edition.year) == scope) {
+    return
+  }
+
+  since = if scope.since is some(year) { " since {year}" } else { "" }
+  across = if scope.region is none { "" } else { " across region" }
+  needed = "\{ranked {scope.measure}{since}{across}}"
+  fail Unsupported { reason: "some towns have no figure, so the sentence has to give {needed}" }
+}
+
+// All the group's other towns that have a figure, each once.
+fn rivals_of(own: Town, edition: Edition, scope: Scope) -> List<Entry> {
   claim result.map(rival => copy rival.value)
-    == support.rival_values(edition.table.towns, own, measure, edition.year)
+    == support.rival_values(edition.table.towns, own, scope, edition.year)
 
   var rivals = List<Entry>()
   for town in edition.table.towns {
-    if town.key != own.key and town.series_of(measure).get(edition.year) is some(figure) {
+    if town.key != own.key
+        and scope.has_member(town)
+        and town.series_of(scope.measure).get(edition.year) is some(figure) {
       rivals.push(Entry { town: town.name, value: figure.value })
     }
   }
@@ -216,34 +245,28 @@ fn Checker.note_side(edit self, own: Exact, rivals: [Entry], end: End) {
   )
 }
 
-fn Checker.rank(edit self, measure: Str, named_end: End?) -> Text {
-  claim succeeds == support.has_rank(measure, @sentence, @town, @edition)
-  claim if succeeds {
-    meaning.says_rank(result, measure, named_end, @town, @edition)
-  }
+fn Checker.rank(edit self, scope: Scope, named_end: End?) -> Text {
+  claim succeeds == support.has_rank(scope, @sentence, @town, @edition)
+  claim if succeeds { meaning.says_rank(result, scope, named_end, @town, @edition) }
 
+  measure = scope.measure
   own = @look_up(measure, @edition.year)
   if is_small(@town, measure, @edition.year, @edition.style) {
     @note_if_small(measure, @edition.year)
     fail Unsupported { reason: "a very small count isn't ranked" }
   }
 
-  if @count_ranked(measure) < @edition.table.towns.size and not @sentence.has(:ranked(measure)) {
-    fail Unsupported {
-      reason: "some towns have no figure, so the sentence has to give \{ranked {measure}}",
-    }
-  }
-
-  rivals = rivals_of(@town, @edition, measure)
-  level = rivals.filter(rival => rival.value.equals(own.value)).map(rival => rival.town)
+  @cover(scope)
+  rivals = rivals_of(@town, @edition, scope)
+  level = rivals.filter(rival => rival.value.equals(own.value)).map(rival => Text(rival.town))
   if rivals.all(rival => rival.value.equals(own.value)) {
     fail Unsupported { reason: "no town has a different figure" }
   }
 
   end = named_end else :highest
   standing = ranks.standing(own.value, rivals.map(rival => copy rival.value), end)
-  prove standing.place == 1 + meaning.rivals_ahead(own.value, end, measure, @town, @edition) by {
-    meaning.counts_rivals(@edition.table.towns, own.value, end, measure, @town, @edition.year)
+  prove standing.place == 1 + meaning.rivals_ahead(own.value, end, scope, @town, @edition) by {
+    meaning.counts_rivals(@edition.table.towns, own.value, end, scope, @town, @edition.year)
   }
 
   @note_side(own.value, rivals, :highest)
@@ -255,17 +278,6 @@ fn Checker.rank(edit self, measure: Str, named_end: End?) -> Text {
   place = wording.ordinal(standing.place)
   if named_end is none { return "{joint}{place}" }
   if standing.place == 1 { "{joint}{end.name}" } else { "{joint}{place} {end.name}" }
-}
-
-fn Checker.ranked(edit self, measure: Str) -> Text {
-  claim succeeds == (support.ranked_count(measure, @edition) > 0)
-
-  count = @count_ranked(measure)
-  if count == 0 {
-    fail Unsupported { reason: "no town has a figure for {measure}" }
-  }
-
-  wording.cardinal(count)
 }
 
 fn Checker.record(edit self, measure: Str, named_end: End?) -> Text {
@@ -372,8 +384,11 @@ fn Checker.words_for(edit self, mark: Mark) -> Text {
     :year(when) => "{when.in_story_of(year)}"
     :figure(measure, when, noun) => @figure(measure, when.in_story_of(year), noun)
     :change(measure, since) => @change(measure, since.in_story_of(year))
-    :rank(measure, end) => @rank(measure, end)
-    :ranked(measure) => @ranked(measure)
+    :rank(measure, end, across) => @rank(Scope(measure, across, none, @town), end)
+    :ranked(measure, since, across) => {
+      scope = Scope(measure, across, since.map(when => when.in_story_of(year)), @town)
+      wording.cardinal(@count_covered(scope))
+    }
     :record(measure, end) => @record(measure, end)
     :share(part, whole) => @share(part, whole)
   }

@@ -2,7 +2,8 @@
 // none of the code that they judge.
 import ./editions { Edition }
 import ./exact { Exact, same }
-import ./figures { Figure, Town }
+import ./figures { Figure, Town, Year }
+import ./groups { Across, Scope }
 import ./marks { Mark, When }
 import ./ranks { End, is_ahead }
 import ./style { Style, is_small_count }
@@ -26,26 +27,65 @@ pub spec fn is_small(town: Town, measure: Str, year: Int, desk: Style) -> Bool {
     and is_small_count(count.value, desk.small_counts.get(column) else desk.small_count)
 }
 
+pub spec fn scope_of(measure: Str, across: Across, since: When?, town: Town, year: Year) -> Scope {
+  Scope {
+    measure,
+    region: if across is :region { town.region } else { none },
+    since: if since is some(when) { year_of(when, year) } else { none },
+  }
+}
+
+pub spec fn is_member(town: Town, scope: Scope) -> Bool {
+  scope.region is none or town.region == scope.region
+}
+
+pub spec fn is_covered(town: Town, scope: Scope, year: Int) -> Bool {
+  is_member(town, scope)
+    and figure_of(town, scope.measure, year) is not none
+    and if scope.since is some(since) { figure_of(town, scope.measure, since) is not none }
+}
+
+pub spec fn covered_count(scope: Scope, edition: Edition) -> Int {
+  edition.table.towns.count(town => is_covered(town, scope, edition.year))
+}
+
+pub spec fn has_count(scope: Scope, edition: Edition) -> Bool {
+  covered_count(scope, edition) > 0 and if scope.since is some(since) { since < edition.year }
+}
+
+// Some town is covered, and either all the group's are, or the sentence says how many.
+pub spec fn has_cover(scope: Scope, sentence: [Mark], town: Town, edition: Edition) -> Bool {
+  is_whole_group = every other in edition.table.towns {
+    if is_member(other, scope) { is_covered(other, scope, edition.year) }
+  }
+
+  gives_count = any mark in sentence {
+    mark is :ranked(measure, since, across)
+      and scope_of(measure, across, since, town, edition.year) == scope
+  }
+
+  has_count(scope, edition) and (is_whole_group or gives_count)
+}
+
 // The figure that `other` is ranked by against `town`. A town isn't its own rival.
-pub spec fn rival_figure(other: Town, town: Town, measure: Str, year: Int) -> Figure? {
-  if other.key == town.key { none } else { figure_of(other, measure, year) }
+pub spec fn rival_figure(other: Town, town: Town, scope: Scope, year: Int) -> Figure? {
+  if other.key == town.key or not is_member(other, scope) {
+    none
+  } else {
+    figure_of(other, scope.measure, year)
+  }
 }
 
-pub spec fn rival_values(towns: [Town], town: Town, measure: Str, year: Int) -> [Exact] {
-  towns.filter_map(other => rival_figure(other, town, measure, year).map(figure => figure.value))
+pub spec fn rival_values(towns: [Town], town: Town, scope: Scope, year: Int) -> [Exact] {
+  towns.filter_map(other => rival_figure(other, town, scope, year).map(figure => figure.value))
 }
 
-pub spec fn ranked_count(measure: Str, edition: Edition) -> Int {
-  edition.table.towns.count(other => figure_of(other, measure, edition.year) is not none)
-}
-
-pub spec fn has_rank(measure: Str, sentence: [Mark], town: Town, edition: Edition) -> Bool {
-  own = figure_of(town, measure, edition.year) else return false
-  not is_small(town, measure, edition.year, edition.style)
-    and (ranked_count(measure, edition) == edition.table.towns.size
-      or sentence.has(:ranked(measure)))
+pub spec fn has_rank(scope: Scope, sentence: [Mark], town: Town, edition: Edition) -> Bool {
+  own = figure_of(town, scope.measure, edition.year) else return false
+  not is_small(town, scope.measure, edition.year, edition.style)
+    and has_cover(scope, sentence, town, edition)
     and any other in edition.table.towns {
-      rival_figure(other, town, measure, edition.year) is some(rival)
+      rival_figure(other, town, scope, edition.year) is some(rival)
         and not same(rival.value, own.value)
     }
 }
@@ -101,8 +141,10 @@ pub spec fn is_supported(mark: Mark, sentence: [Mark], town: Town, edition: Edit
     :town | :region | :year(_) => true
     :figure(measure, when, _) => figure_of(town, measure, year_of(when, year)) is not none
     :change(measure, since) => has_change(measure, year_of(since, year), town, year)
-    :rank(measure, _) => has_rank(measure, sentence, town, edition)
-    :ranked(measure) => ranked_count(measure, edition) > 0
+    :rank(measure, _, across) =>
+      has_rank(scope_of(measure, across, none, town, year), sentence, town, edition)
+    :ranked(measure, since, across) =>
+      has_count(scope_of(measure, across, since, town, year), edition)
     :record(measure, end) => has_record(measure, end, town, edition)
     :share(part, whole) => has_share(part, whole, town, year)
   }

@@ -53,7 +53,7 @@ pub fn cardinal(count: Int) -> Text { cardinals.get(count - 1) else count.with_c
 const longest_list = 10
 
 // Lists towns on a checking sheet. Hundreds of names would bury the arithmetic.
-pub fn short_list(names: [Str]) -> Text {
+pub fn short_list(names: [Text]) -> Text {
   listed = names.first_items(longest_list).join(", ")
   if names.size > longest_list { "{listed} and {names.size - longest_list} more" } else { listed }
 }
