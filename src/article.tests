@@ -13,7 +13,12 @@ test "a sentence is text and marks" {
       :text(": "),
       :mark(
         `{figure Car_Thefts in 2019 | car theft | car thefts}`,
-        :figure("car_thefts", :year(2019), marks.Noun { one: "car theft", many: "car thefts" }),
+        :figure(
+          "car_thefts",
+          :year(2019),
+          marks.Noun { one: "car theft", many: "car thefts" },
+          none,
+        ),
         1,
       ),
       :text("."),
@@ -27,7 +32,7 @@ test "lists the measures that it needs" {
 
 test "a mark that can't be read is a mistake, with its line" {
   expect complaint("One.\nTwo\n\{figure a in 19}.")
-    == `3: can't read {figure a in 19}: write {figure MEASURE [in YEAR] [| SINGULAR | PLURAL]}`
+    == `3: can't read {figure a in 19}: write {figure MEASURE [in YEAR] [across region or all] [| SINGULAR | PLURAL]}`
   expect complaint(`{twon}`).starts_with(`1: can't read {twon}: a mark begins with one of: town, `)
   expect complaint(
     each(`{}`, `{town | a | b}`, `{figure a | b}`, `{figure a | | b}`, `{change a since}`)

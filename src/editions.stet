@@ -21,7 +21,7 @@ pub fn Edition.new(take table: Table, take desk: Style, year: Year, all_marks: [
   for mark in Set.of(all_marks) {
     for town in table.towns {
       if mark.scope(town, year) is some(scope) and not gathered.has(scope) {
-        gathered[scope] = groups.gather(scope, table.towns, year)
+        gathered[scope] = groups.gather(scope, table, desk, year)
       }
     }
   }

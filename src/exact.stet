@@ -58,6 +58,32 @@ pub fn Exact.minus(self, other: Exact) -> Exact {
   }
 }
 
+// Keeps this one's denominator if the other's divides it. Otherwise a sum of thousands of decimals
+// would have a denominator of thousands of digits.
+fn Exact.plus(take self, other: Exact) -> Exact {
+  claim result.top() * (@bottom() * other.bottom())
+    == (@top() * other.bottom() + other.top() * @bottom()) * result.bottom()
+
+  if @denominator.div_rem_floor(other.denominator) is some(scale) and scale.remainder.is_zero() {
+    return Exact {
+      numerator: @numerator.add(other.numerator.mul(scale.quotient)),
+      denominator: @denominator,
+    }
+  }
+
+  Exact {
+    numerator: @numerator.mul(other.denominator).add(other.numerator.mul(@denominator)),
+    denominator: @denominator.mul(other.denominator),
+  }
+}
+
+pub fn sum(values: [Exact]) -> Exact {
+  var total = whole(0)
+  for value in values { total = total.plus(value) }
+
+  total
+}
+
 pub fn Exact.times(self, other: Exact) -> Exact {
   claim result.top() == @top() * other.top() and result.bottom() == @bottom() * other.bottom()
 

@@ -40,3 +40,11 @@ test "what's written reads back the same" (thousandths: Int) {
   value = ratio(thousandths, 1000)
   expect number(value.to_fixed(3)).equals(value)
 }
+
+test "a sum is exact, and its denominator stays short" {
+  expect sum([]).equals(whole(0))
+  expect sum([ratio(1, 3), number("-0.25"), whole(2), ratio(1, 6)]).equals(number("2.25"))
+  total = sum(List.filled_by(3000, at => number(["1", "0.1", "0.01"][at % 3])))
+  expect total.equals(whole(1110))
+  expect total.denominator.decimal() == "1000"
+}

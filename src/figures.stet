@@ -8,8 +8,11 @@ import ./names
 
 pub type Year = Int where 1000 <= it <= 9999
 
-// A figure, with how many decimal places it was written to, and on which line of the table.
-pub data Figure { value: Exact, places: Size, line: Int }
+// A figure comes from one line of the table, or from the figures of so many towns.
+pub type Source = line(Int) | sum(towns: Size)
+
+// A figure, with how many decimal places it was written to.
+pub data Figure { value: Exact, places: Size, source: Source }
 
 // One town's figures for one measure, by year. A missing year has no entry.
 pub type Series = Map<Int, Figure>
@@ -116,7 +119,7 @@ fn Builder.add_cell(edit self, key: Str, measure: Str, year: Year, cell: Str, li
     else fail Mistake { line, message: "\"{cell}\" under {measure} isn't a number" }
   edit town = @towns.get(key) else panic("the row's town was added")
   edit series = town.series.get(measure) else panic("a town has a series for each measure")
-  series[year] = Figure { value, places: (cell.cut('.').1 else "").size, line }
+  series[year] = Figure { value, places: (cell.cut('.').1 else "").size, source: :line(line) }
 }
 
 // Reads only the columns in `measures`, and the regions if they're asked for, so the others may

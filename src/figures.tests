@@ -1,6 +1,8 @@
 fn thefts(table: Table, town: Size, year: Year) -> Text? {
   series = try table.towns[town].series.get("thefts")
-  series.get(year).map(figure => "{figure.value.working()} on line {figure.line}")
+  figure = try series.get(year)
+  :line(line) = figure.source else return none
+  "{figure.value.working()} on line {line}"
 }
 
 fn complaint(text: Str, with_regions: Bool = false) -> Text {

@@ -1,5 +1,7 @@
 // The towns of one region, or all of them, taken together.
-import ./figures { Town, Year }
+import ./exact
+import ./figures { Figure, Table, Town, Year }
+import ./style { Style }
 
 pub type Across = region | all
 
@@ -19,15 +21,56 @@ fn Scope.has_figures(self, town: Town, year: Year) -> Bool {
   series.has(year) and series.has(@since else year)
 }
 
-// How many of a group's towns a scope covers, and the names of the others.
-pub data Group { covered: Size, left_out: List<Text> }
+pub data Group {
+  covered: Size,
+  left_out: List<Text>,
+  total: Town,                 // the covered towns, added up as if they were one
+  gaps: Map<Int, List<Text>>,  // for each year that `total` lacks, the covered towns that do
+}
 
-pub fn gather(scope: Scope, towns: [Town], year: Year) -> Group {
-  var group = Group { covered: 0, left_out: [] }
-  for town in towns {
-    if not scope.has_member(town) { continue }
-    if scope.has_figures(town, year) { group.covered += 1 } else { group.left_out.push(town.name) }
+fn sum_of(covered: [read Town], column: Str, year: Int) -> Figure {
+  parts = covered.map(
+    town => copy town.series_of(column).get(year) else panic("a measure has its columns")
+  )
+  Figure {
+    value: exact.sum(parts.map(part => part.value)),
+    places: parts.map(part => part.places).max() else panic("a sum covers some town"),
+    source: :sum(parts.size),
+  }
+}
+
+// Every covered town has the measure in each of `years`.
+fn total_of(covered: [read Town], measure: Str, years: [Year], desk: Style) -> Town {
+  var total = Town { name: "", key: "", series: Map() }
+  for column in desk.columns_for([measure]) {
+    total.series[column] = Map.of(years, year => (Int(year), sum_of(covered, column, year)))
   }
 
-  group
+  if desk.rates.get(measure) is some(rate) { total.series[measure] = rate.series_for(total) }
+  total
+}
+
+pub fn gather(scope: Scope, table: Table, desk: Style, story_year: Year) -> Group {
+  var covered = List<read Town>(), left_out = List<Text>()
+  for town in table.towns {
+    if not scope.has_member(town) { continue }
+    if scope.has_figures(town, story_year) { covered.push(town) } else { left_out.push(town.name) }
+  }
+
+  var whole_years = List<Year>(), gaps = Map<Int, List<Text>>()
+  for year in table.years {
+    lacking = covered.filter(town => not town.series_of(scope.measure).has(year))
+    if not lacking.is_empty() {
+      gaps[year] = lacking.map(town => town.name)
+    } else if not covered.is_empty() {
+      whole_years.push(year)
+    }
+  }
+
+  Group {
+    covered: covered.size,
+    left_out,
+    total: total_of(covered, scope.measure, whole_years, desk),
+    gaps,
+  }
 }

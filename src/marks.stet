@@ -13,11 +13,11 @@ pub type Mark =
   | town
   | region
   | year(When)
-  | figure(measure: Text, when: When, noun: Noun?)
-  | change(measure: Text, since: When)
+  | figure(measure: Text, when: When, noun: Noun?, across: Across?)
+  | change(measure: Text, since: When, across: Across?)
   | rank(measure: Text, end: End?, across: Across)
   | ranked(measure: Text, since: When?, across: Across)  // how many towns have a figure
-  | record(measure: Text, end: End?)
+  | record(measure: Text, end: End?, across: Across?)
   | share(part: Text, whole: Text)
 
 // How each kind of mark is written, for the message about one that can't be read.
@@ -26,11 +26,11 @@ const forms: List<Text> = [
   "region",
   "year",
   "previous year",
-  "figure MEASURE [in YEAR] [| SINGULAR | PLURAL]",
-  "change MEASURE [since YEAR]",
+  "figure MEASURE [in YEAR] [across region or all] [| SINGULAR | PLURAL]",
+  "change MEASURE [since YEAR] [across region or all]",
   "rank MEASURE [highest or lowest] [across region or all]",
   "ranked MEASURE [since YEAR] [across region or all]",
-  "record MEASURE [highest or lowest]",
+  "record MEASURE [highest or lowest] [across region or all]",
   "share PART of WHOLE",
 ]
 
@@ -45,11 +45,11 @@ pub fn When.in_story_of(self, story_year: Year) -> Int {
 pub fn Mark.measures(self) -> List<Text> {
   match self {
     :town | :region | :year(_) => []
-    :figure(measure, _, _)
-      | :change(measure, _)
+    :figure(measure, _, _, _)
+      | :change(measure, _, _)
       | :rank(measure, _, _)
       | :ranked(measure, _, _)
-      | :record(measure, _) => [measure]
+      | :record(measure, _, _) => [measure]
     :share(part, whole) => [part, whole]
   }
 }
@@ -57,6 +57,7 @@ pub fn Mark.measures(self) -> List<Text> {
 // The group that it speaks of, if any.
 fn Mark.across(self) -> Across? {
   match self {
+    :figure(_, _, _, across) | :change(_, _, across) | :record(_, _, across) => across
     :rank(_, _, across) | :ranked(_, _, across) => across
     else => none
   }
@@ -67,7 +68,11 @@ pub fn Mark.needs_region(self) -> Bool { self is :region or @across() == :region
 // The towns that it covers in this town's story, if it speaks of a group.
 pub fn Mark.scope(self, town: Town, year: Year) -> Scope? {
   across = try @across()
-  since = if self is :ranked(_, some(when), _) { some(when.in_story_of(year)) } else { none }
+  since: Int? = match self {
+    :change(_, when, _) | :ranked(_, some(when), _) => when.in_story_of(year)
+    else => none
+  }
+
   Scope(@measures()[0], across, since, town)
 }
 
@@ -120,18 +125,20 @@ pub fn read(text: Str) -> Mark? {
     ["region"] => :region
     ["year"] => :year(:this_year)
     ["previous", "year"] => :year(:previous_year)
-    ["figure", name] => :figure(names.column_key(name), :this_year, noun)
-    ["figure", name, "in", ..] => :figure(names.column_key(name), try read_when(words[3..]), noun)
-    ["change", name] => :change(names.column_key(name), :previous_year)
-    ["change", name, "since", ..] => :change(names.column_key(name), try read_when(words[3..]))
+    ["figure", name] => :figure(names.column_key(name), :this_year, noun, across)
+    ["figure", name, "in", ..] =>
+      :figure(names.column_key(name), try read_when(words[3..]), noun, across)
+    ["change", name] => :change(names.column_key(name), :previous_year, across)
+    ["change", name, "since", ..] =>
+      :change(names.column_key(name), try read_when(words[3..]), across)
     ["rank", name] => :rank(names.column_key(name), none, across else :all)
     ["rank", name, end] => :rank(names.column_key(name), try End.from_name(end), across else :all)
     ["ranked", name] => :ranked(names.column_key(name), none, across else :all)
     ["ranked", name, "since", ..] =>
       :ranked(names.column_key(name), try read_when(words[3..]), across else :all)
     ["share", part, "of", whole] => :share(names.column_key(part), names.column_key(whole))
-    ["record", name] => :record(names.column_key(name), none)
-    ["record", name, end] => :record(names.column_key(name), try End.from_name(end))
+    ["record", name] => :record(names.column_key(name), none, across)
+    ["record", name, end] => :record(names.column_key(name), try End.from_name(end), across)
     else => return none
   }
 

@@ -9,7 +9,7 @@ import ./marks { Mark, Noun }
 import ./phrases
 import ./ranks { End, is_ahead }
 import ./shares
-import ./support { figure_of, is_record, is_unbeaten, rival_figure, scope_of, year_of }
+import ./support { figure_of, is_record, is_unbeaten, rival_figure, scope_of, subject_of, year_of }
 import ./wording
 
 pub spec fn says_figure(
@@ -170,16 +170,21 @@ pub spec fn says(text: Str, mark: Mark, town: Town, edition: Edition) -> Bool {
     :town => text == town.name
     :region => town.region is some(name) and text == name
     :year(when) => text == signed_decimal(year_of(when, year))
-    :figure(measure, when, noun) =>
-      says_figure(text, measure, year_of(when, year), noun, town, edition)
-    :change(measure, since) => says_change(text, measure, year_of(since, year), town, edition)
+    :figure(measure, when, noun, across) => subject_of(measure, across, none, town, edition)
+        is some(subject)
+      and says_figure(text, measure, year_of(when, year), noun, subject, edition)
+    :change(measure, since, across) => subject_of(measure, across, since, town, edition)
+        is some(subject)
+      and says_change(text, measure, year_of(since, year), subject, edition)
     :rank(measure, end, across) =>
       says_rank(text, scope_of(measure, across, none, town, year), end, town, edition)
     :ranked(measure, since, across) => {
       scope = scope_of(measure, across, since, town, year)
       text == wording.cardinal(support.covered_count(scope, edition))
     }
-    :record(measure, end) => says_record(text, measure, end, town, edition)
+    :record(measure, end, across) => subject_of(measure, across, none, town, edition)
+        is some(subject)
+      and says_record(text, measure, end, subject, edition)
     :share(part, whole) => says_share(text, part, whole, town, edition)
   }
 }

@@ -3,7 +3,7 @@ import ./changes
 import ./editions { Edition }
 import ./exact { Exact }
 import ./figures { Figure, Table, Town, Year }
-import ./groups { Scope }
+import ./groups { Across, Group, Scope }
 import ./marks { Mark, Noun }
 import ./meaning
 import ./ranks { End }
@@ -21,40 +21,48 @@ pub data Finding { verdict: Verdict, working: List<Text> }
 
 type Unsupported { reason: Text }
 
-// Works on one mark. Each method adds its steps to `working`, and fails with Unsupported.
+// Works on one mark. Each method adds its steps to `working`, and fails with Unsupported. A
+// `subject` is the story's town, or a group's total.
 type Checker { edition: read Edition, town: read Town, sentence: [Mark], working: List<Text> = [] }
 
 fn Checker.note(edit self, step: Str) { @working.push(step) }
 
-fn Checker.note_column(edit self, column: Str, year: Int) {
-  figure = @town.series_of(column).get(year) else return
-  @note("{column} in {year} = {figure.value.to_fixed(figure.places)} (table line {figure.line})")
+fn Checker.note_column(edit self, subject: Town, column: Str, year: Int) {
+  figure = subject.series_of(column).get(year) else return
+  source = match figure.source {
+    :line(line) => "table line {line}"
+    :sum(towns) => "sum of {towns.with_noun("town", "towns")}"
+  }
+
+  @note("{column} in {year} = {figure.value.to_fixed(figure.places)} ({source})")
 }
 
 // Shows how a rate was worked out, or why it couldn't be.
-fn Checker.note_division(edit self, measure: Str, rate: Rate, year: Int) {
-  @note_column(rate.count, year)
-  @note_column(rate.base, year)
-  count =
-    @town.series_of(rate.count).get(year) else return @note("{rate.count} in {year} is missing")
-  base = @town.series_of(rate.base).get(year) else return @note("{rate.base} in {year} is missing")
+fn Checker.note_division(edit self, subject: Town, measure: Str, rate: Rate, year: Int) {
+  @note_column(subject, rate.count, year)
+  @note_column(subject, rate.base, year)
+  counts = subject.series_of(rate.count)
+  bases = subject.series_of(rate.base)
+  if not counts.has(year) and not bases.has(year) { return }
+  count = counts.get(year) else return @note("{rate.count} in {year} is missing")
+  base = bases.get(year) else return @note("{rate.base} in {year} is missing")
   figure =
-    @town.series_of(measure).get(year) else return @note("a rate's base has to be above zero")
+    subject.series_of(measure).get(year) else return @note("a rate's base has to be above zero")
   division = "{count.value.to_fixed(count.places)} ÷ {base.value.to_fixed(base.places)}"
   @note("{measure} in {year} = {division} × {rate.per.working()} = {figure.value.working()}")
 }
 
-fn Checker.look_up(edit self, measure: Str, year: Int) -> Figure {
-  claim succeeds == (figure_of(@town, measure, year) is not none)
-  claim if succeeds { figure_of(@town, measure, year) == result }
+fn Checker.look_up(edit self, subject: Town, measure: Str, year: Int) -> Figure {
+  claim succeeds == (figure_of(subject, measure, year) is not none)
+  claim if succeeds { figure_of(subject, measure, year) == result }
 
   if @edition.style.rates.get(measure) is some(rate) {
-    @note_division(measure, rate, year)
+    @note_division(subject, measure, rate, year)
   } else {
-    @note_column(measure, year)
+    @note_column(subject, measure, year)
   }
 
-  copy @town.series_of(measure).get(year)
+  copy subject.series_of(measure).get(year)
     else fail Unsupported { reason: "there's no figure for {measure} in {year}" }
 }
 
@@ -78,13 +86,13 @@ fn Checker.number(edit self, figure: Figure, places: Size) -> Text {
   text
 }
 
-fn Checker.figure(edit self, measure: Str, year: Int, noun: Noun?) -> Text {
-  claim succeeds == (figure_of(@town, measure, year) is not none)
+fn Checker.figure(edit self, subject: Town, measure: Str, year: Int, noun: Noun?) -> Text {
+  claim succeeds == (figure_of(subject, measure, year) is not none)
   claim if succeeds {
-    meaning.says_figure(result, measure, year, noun, @town, @edition)
+    meaning.says_figure(result, measure, year, noun, subject, @edition)
   }
 
-  figure = @look_up(measure, year)
+  figure = @look_up(subject, measure, year)
   number = @number(figure, places_for(figure, [figure], measure, @edition.style))
   forms = noun else return number
   "{number} {if number == "1" { forms.one } else { forms.many }}"
@@ -101,10 +109,10 @@ fn is_small(town: Town, measure: Str, year: Int, desk: Style) -> Bool {
   desk.is_small(desk.count_column(measure), count_behind(town, measure, year, desk).value)
 }
 
-fn Checker.note_if_small(edit self, measure: Str, year: Int) {
+fn Checker.note_if_small(edit self, subject: Town, measure: Str, year: Int) {
   desk = @edition.style
-  if not is_small(@town, measure, year, desk) { return }
-  count = count_behind(@town, measure, year, desk)
+  if not is_small(subject, measure, year, desk) { return }
+  count = count_behind(subject, measure, year, desk)
   limit = desk.small_count_of(desk.count_column(measure))
   @note("{count.value.working()} is a very small count, since it's under {limit.working()}")
 }
@@ -119,15 +127,17 @@ fn refuse_unless_before(since: Int, year: Int) {
   if since >= year { fail Unsupported { reason: "{since} isn't before {year}" } }
 }
 
-fn Checker.change(edit self, measure: Str, since: Int) -> Text {
-  claim succeeds == support.has_change(measure, since, @town, @edition.year)
-  claim if succeeds { meaning.says_change(result, measure, since, @town, @edition) }
+fn Checker.change(edit self, subject: Town, measure: Str, since: Int) -> Text {
+  claim succeeds == support.has_change(measure, since, subject, @edition.year)
+  claim if succeeds {
+    meaning.says_change(result, measure, since, subject, @edition)
+  }
 
   // Whatever the desk's thresholds, a reader is given nothing but the numbers for a change from
   // zero, or for one with a very small count behind it.
   claim if succeeds
-      and figure_of(@town, measure, since) is some(base)
-      and (base.value.top() == 0 or support.has_small_end(measure, since, @town, @edition)) {
+      and figure_of(subject, measure, since) is some(base)
+      and (base.value.top() == 0 or support.has_small_end(measure, since, subject, @edition)) {
     result == "stayed the same"
       or result.starts_with("rose from ")
       or result.starts_with("fell from ")
@@ -135,11 +145,11 @@ fn Checker.change(edit self, measure: Str, since: Int) -> Text {
 
   year = @edition.year
   refuse_unless_before(since, year)
-  before = @look_up(measure, since)
-  after = @look_up(measure, year)
+  before = @look_up(subject, measure, since)
+  after = @look_up(subject, measure, year)
   desk = @edition.style
   (from, to) = (before.value.working(), after.value.working())
-  has_small_end = is_small(@town, measure, since, desk) or is_small(@town, measure, year, desk)
+  has_small_end = is_small(subject, measure, since, desk) or is_small(subject, measure, year, desk)
   match changes.judge(before.value, after.value, has_small_end, desk) {
     :unchanged => {
       @note("the two are exactly equal")
@@ -147,8 +157,8 @@ fn Checker.change(edit self, measure: Str, since: Int) -> Text {
     }
     :plain(direction, caution) => {
       if caution is :small_count {
-        @note_if_small(measure, since)
-        @note_if_small(measure, year)
+        @note_if_small(subject, measure, since)
+        @note_if_small(subject, measure, year)
       }
 
       @note(caution.explanation)
@@ -250,9 +260,9 @@ fn Checker.rank(edit self, scope: Scope, named_end: End?) -> Text {
   claim if succeeds { meaning.says_rank(result, scope, named_end, @town, @edition) }
 
   measure = scope.measure
-  own = @look_up(measure, @edition.year)
+  own = @look_up(@town, measure, @edition.year)
   if is_small(@town, measure, @edition.year, @edition.style) {
-    @note_if_small(measure, @edition.year)
+    @note_if_small(@town, measure, @edition.year)
     fail Unsupported { reason: "a very small count isn't ranked" }
   }
 
@@ -280,27 +290,27 @@ fn Checker.rank(edit self, scope: Scope, named_end: End?) -> Text {
   if standing.place == 1 { "{joint}{end.name}" } else { "{joint}{place} {end.name}" }
 }
 
-fn Checker.record(edit self, measure: Str, named_end: End?) -> Text {
-  claim succeeds == support.has_record(measure, named_end, @town, @edition)
+fn Checker.record(edit self, subject: Town, measure: Str, named_end: End?) -> Text {
+  claim succeeds == support.has_record(measure, named_end, subject, @edition)
   claim if succeeds {
-    meaning.says_record(result, measure, named_end, @town, @edition)
+    meaning.says_record(result, measure, named_end, subject, @edition)
   }
 
   year = @edition.year
-  _ = @look_up(measure, year)
-  series = @town.series_of(measure)
+  _ = @look_up(subject, measure, year)
+  series = subject.series_of(measure)
   end = named_end else records.likely_end(series, year)
   run = records.run_back(series, year, end)
-  var is_all_small = is_small(@town, measure, year, @edition.style)
+  var is_all_small = is_small(subject, measure, year, @edition.style)
   for past in reverse run.first..year {
     invariant is_all_small
-      == every later in past..=year { support.is_small(@town, measure, later, @edition.style) }
+      == every later in past..=year { support.is_small(subject, measure, later, @edition.style) }
 
-    _ = @look_up(measure, past)
-    is_all_small = is_all_small and is_small(@town, measure, past, @edition.style)
+    _ = @look_up(subject, measure, past)
+    is_all_small = is_all_small and is_small(subject, measure, past, @edition.style)
   }
 
-  if run.is_bounded { _ = @look_up(measure, run.first - 1) }
+  if run.is_bounded { _ = @look_up(subject, measure, run.first - 1) }
   stop = if run.is_bounded {
     "{run.first - 1} was {end.comparative}"
   } else {
@@ -321,11 +331,40 @@ fn Checker.record(edit self, measure: Str, named_end: End?) -> Text {
     fail Unsupported { reason: "a run of very small counts makes no record" }
   }
 
-  prove support.is_record(run.first, end, measure, @town, @edition)
+  prove support.is_record(run.first, end, measure, subject, @edition)
   if run.is_joint { @note("an earlier year in the run is exactly level") }
   joint = if run.is_joint { "joint " } else { "" }
   at_least = if run.is_bounded { "" } else { "at least " }
   "the {joint}{end.name} in {at_least}{wording.cardinal(years)} years"
+}
+
+// Notes why a group has no figure for this year, if it hasn't.
+fn Checker.note_gap(edit self, group: Group, year: Int) {
+  lacking = group.gaps.get(year) else return
+  @note("there's no sum for {year}, since it would lack {wording.short_list(lacking)}")
+}
+
+fn Checker.group_figure(edit self, scope: Scope, year: Int, noun: Noun?) -> Text {
+  @cover(scope)
+  group = @edition.group(scope)
+  @note_gap(group, year)
+  @figure(group.total, scope.measure, year, noun)
+}
+
+fn Checker.group_change(edit self, measure: Str, across: Across, since: Int) -> Text {
+  scope = Scope(measure, across, since, @town)
+  @cover(scope)
+  @change(@edition.group(scope).total, measure, since)
+}
+
+fn Checker.group_record(edit self, scope: Scope, named_end: End?) -> Text {
+  @cover(scope)
+  group = @edition.group(scope)
+  if group.gaps.keys().filter(year => year < @edition.year).max() is some(latest) {
+    @note_gap(group, latest)
+  }
+
+  @record(group.total, scope.measure, named_end)
 }
 
 // The two measures may be rounded differently. Where that would make some look like all, or all
@@ -349,16 +388,16 @@ fn Checker.share(edit self, part_measure: Str, whole_measure: Str) -> Text {
     meaning.says_share(result, part_measure, whole_measure, @town, @edition)
   }
 
-  part = @look_up(part_measure, @edition.year)
-  whole = @look_up(whole_measure, @edition.year)
+  part = @look_up(@town, part_measure, @edition.year)
+  whole = @look_up(@town, whole_measure, @edition.year)
   desk = @edition.style
   (top, bottom) = (part.value.working(), whole.value.working())
   match shares.judge(part.value, whole.value, (part_measure, whole_measure), desk) {
     :impossible => fail Unsupported { reason: "{top} can't be a share of {bottom}" }
     :nothing => "none"
     :plain => {
-      @note_if_small(part_measure, @edition.year)
-      @note_if_small(whole_measure, @edition.year)
+      @note_if_small(@town, part_measure, @edition.year)
+      @note_if_small(@town, whole_measure, @edition.year)
       @note("a very small count gets no fraction")
       places = places_out_of(part, whole, (part_measure, whole_measure), desk)
       "{@number(part, places.0)} out of {@number(whole, places.1)}"
@@ -382,14 +421,18 @@ fn Checker.words_for(edit self, mark: Mark) -> Text {
     :town => @town.name
     :region => @town.region_name()
     :year(when) => "{when.in_story_of(year)}"
-    :figure(measure, when, noun) => @figure(measure, when.in_story_of(year), noun)
-    :change(measure, since) => @change(measure, since.in_story_of(year))
+    :figure(measure, when, noun, none) => @figure(@town, measure, when.in_story_of(year), noun)
+    :figure(measure, when, noun, some(across)) =>
+      @group_figure(Scope(measure, across, none, @town), when.in_story_of(year), noun)
+    :change(measure, since, none) => @change(@town, measure, since.in_story_of(year))
+    :change(measure, since, some(across)) => @group_change(measure, across, since.in_story_of(year))
     :rank(measure, end, across) => @rank(Scope(measure, across, none, @town), end)
     :ranked(measure, since, across) => {
       scope = Scope(measure, across, since.map(when => when.in_story_of(year)), @town)
       wording.cardinal(@count_covered(scope))
     }
-    :record(measure, end) => @record(measure, end)
+    :record(measure, end, none) => @record(@town, measure, end)
+    :record(measure, end, some(across)) => @group_record(Scope(measure, across, none, @town), end)
     :share(part, whole) => @share(part, whole)
   }
 }

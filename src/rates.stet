@@ -9,12 +9,12 @@ pub data Rate { count: Text, base: Text, per: Exact, line: Int }
 const default_places = 1
 
 // Has no figure for a year when the count or the base is missing, or the base isn't above zero.
-fn Rate.series_for(self, town: Town) -> Series {
+pub fn Rate.series_for(self, town: Town) -> Series {
   var series = Series()
   for year, count in town.series_of(@count) {
     base = town.series_of(@base).get(year) else continue
     value = count.value.times(@per).over(base.value) else continue
-    series[year] = Figure { value, places: default_places, line: count.line }
+    series[year] = Figure { value, places: default_places, source: count.source }
   }
 
   series

@@ -67,6 +67,30 @@ pub spec fn has_cover(scope: Scope, sentence: [Mark], town: Town, edition: Editi
   has_count(scope, edition) and (is_whole_group or gives_count)
 }
 
+// Whose figures a mark gives: the town's, or its group's total.
+pub spec fn subject_of(
+  measure: Str,
+  across: Across?,
+  since: When?,
+  town: Town,
+  edition: Edition,
+) -> Town? {
+  group = across else return town
+  (try edition.groups.get(scope_of(measure, group, since, town, edition.year))).total
+}
+
+pub spec fn may_speak_of(
+  measure: Str,
+  across: Across?,
+  since: When?,
+  sentence: [Mark],
+  town: Town,
+  edition: Edition,
+) -> Bool {
+  group = across else return true
+  has_cover(scope_of(measure, group, since, town, edition.year), sentence, town, edition)
+}
+
 // The figure that `other` is ranked by against `town`. A town isn't its own rival.
 pub spec fn rival_figure(other: Town, town: Town, scope: Scope, year: Int) -> Figure? {
   if other.key == town.key or not is_member(other, scope) {
@@ -139,13 +163,22 @@ pub spec fn is_supported(mark: Mark, sentence: [Mark], town: Town, edition: Edit
   year = edition.year
   match mark {
     :town | :region | :year(_) => true
-    :figure(measure, when, _) => figure_of(town, measure, year_of(when, year)) is not none
-    :change(measure, since) => has_change(measure, year_of(since, year), town, year)
+    :figure(measure, when, _, across) => subject_of(measure, across, none, town, edition)
+        is some(subject)
+      and may_speak_of(measure, across, none, sentence, town, edition)
+      and figure_of(subject, measure, year_of(when, year)) is not none
+    :change(measure, since, across) => subject_of(measure, across, since, town, edition)
+        is some(subject)
+      and may_speak_of(measure, across, since, sentence, town, edition)
+      and has_change(measure, year_of(since, year), subject, year)
     :rank(measure, _, across) =>
       has_rank(scope_of(measure, across, none, town, year), sentence, town, edition)
     :ranked(measure, since, across) =>
       has_count(scope_of(measure, across, since, town, year), edition)
-    :record(measure, end) => has_record(measure, end, town, edition)
+    :record(measure, end, across) => subject_of(measure, across, none, town, edition)
+        is some(subject)
+      and may_speak_of(measure, across, none, sentence, town, edition)
+      and has_record(measure, end, subject, edition)
     :share(part, whole) => has_share(part, whole, town, year)
   }
 }
