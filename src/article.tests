@@ -56,6 +56,7 @@ test "only some marks take a group, and only at the end" {
     `{rank a across region highest}`,
     `{rank a across all across all}`,
     `{ranked across all}`,
+    `{compare a}`,
   )
   expect complaint(mark).starts_with("1: can't read")
 }

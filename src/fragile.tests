@@ -10,6 +10,7 @@ const dropping_marks: List<Text> = [
   `{ranked x}`,
   `{record x}`,
   `{share x of x}`,
+  `{compare x across region}`,
 ]
 
 fn refused_line(text: Str) -> Int? {

@@ -6,11 +6,12 @@ small count = 10
 # The fewest years, counting the story's, that make a record.
 record years = 3
 
-# A change under this has "barely changed".
+# A change under this has "barely changed", and a gap under it is "about the same".
 steady = 1%
 
 # How far short of a landmark is "nearly", and how far past it is "more than". Each is a proportion
-# of the landmark, so with 10%, a rise of 90% has nearly doubled.
+# of the landmark, so with 10%, a rise of 90% has nearly doubled. Those for a change are also for a
+# rate that's above its group's.
 change nearly = 10%
 change more than = 20%
 share nearly = 5%
@@ -29,6 +30,10 @@ fall 1/3 = fell by {} a third
 fall 1/2 = {} halved
 fall 2/3 = fell by {} two thirds
 fall 3/4 = fell by {} three quarters
+
+above 100% = {} double
+above 200% = {} three times
+above 300% = {} four times
 
 share 1/10 = {} one in ten
 share 1/5 = {} a fifth

@@ -100,6 +100,11 @@ test "a rate's mistakes give their file and line, if the article uses the rate" 
     write_file("a.txt", `It's {figure s} or {figure t}.`)
     expect run_command(command)
       == stops(1, "f.csv:1: no column is named s, only town, year, thefts, homes, r")
+    write_file("a.txt", "Fine.\nIt's \{compare thefts across all}.")
+    expect run_command(command) == stops(
+      1,
+      `a.txt:2: can't use {compare thefts across all}: only a rate can be compared, and the style has none named thefts`,
+    )
     for mark in [`{share s of homes}`, `{share thefts of s}`] {
       write_file("a.txt", "Fine. It's\n{mark}.")
       expect run_command(command)

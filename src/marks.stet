@@ -19,6 +19,7 @@ pub type Mark =
   | ranked(measure: Text, since: When?, across: Across)  // how many towns have a figure
   | record(measure: Text, end: End?, across: Across?)
   | share(part: Text, whole: Text)
+  | compare(rate: Text, across: Across)
 
 // How each kind of mark is written, for the message about one that can't be read.
 const forms: List<Text> = [
@@ -32,6 +33,7 @@ const forms: List<Text> = [
   "ranked MEASURE [since YEAR] [across region or all]",
   "record MEASURE [highest or lowest] [across region or all]",
   "share PART of WHOLE",
+  "compare RATE across region or all",
 ]
 
 pub fn When.in_story_of(self, story_year: Year) -> Int {
@@ -49,7 +51,8 @@ pub fn Mark.measures(self) -> List<Text> {
       | :change(measure, _, _)
       | :rank(measure, _, _)
       | :ranked(measure, _, _)
-      | :record(measure, _, _) => [measure]
+      | :record(measure, _, _)
+      | :compare(measure, _) => [measure]
     :share(part, whole) => [part, whole]
   }
 }
@@ -58,7 +61,7 @@ pub fn Mark.measures(self) -> List<Text> {
 fn Mark.across(self) -> Across? {
   match self {
     :figure(_, _, _, across) | :change(_, _, across) | :record(_, _, across) => across
-    :rank(_, _, across) | :ranked(_, _, across) => across
+    :rank(_, _, across) | :ranked(_, _, across) | :compare(_, across) => across
     else => none
   }
 }
@@ -81,9 +84,15 @@ pub fn Mark.can_drop(self) -> Bool { self is not :town | :region | :year(_) }
 
 // Why this mark can't take its measure, or none if it can.
 pub fn Mark.misuse(self, desk: Style) -> Text? {
-  if self is not :share(_, _) { return none }
-  rate = try @measures().first_where(measure => desk.rates.has(measure))
-  "{rate} is a rate, and a share is of two columns"
+  match self {
+    :share(_, _) => {
+      rate = try @measures().first_where(measure => desk.rates.has(measure))
+      "{rate} is a rate, and a share is of two columns"
+    }
+    :compare(name, _) if not desk.rates.has(name) =>
+      "only a rate can be compared, and the style has none named {name}"
+    else => none
+  }
 }
 
 fn read_when(words: [Str]) -> When? {
@@ -139,6 +148,7 @@ pub fn read(text: Str) -> Mark? {
     ["share", part, "of", whole] => :share(names.column_key(part), names.column_key(whole))
     ["record", name] => :record(names.column_key(name), none, across)
     ["record", name, end] => :record(names.column_key(name), try End.from_name(end), across)
+    ["compare", name] => :compare(names.column_key(name), try across)
     else => return none
   }
 

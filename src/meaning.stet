@@ -1,6 +1,7 @@
 // What a supported mark's words have to be, given the table. These terms are only for claims. They
 // leave digits and a landmark's own words to the code that writes them.
 import ./changes
+import ./comparisons
 import ./editions { Edition }
 import ./exact { Exact, same }
 import ./figures { Town }
@@ -67,6 +68,21 @@ pub spec fn says_share(
     }
     :measured(_, some(found)) => text == found.words()
     :measured(size, none) => text == wording.percentage(size)
+  }
+}
+
+pub spec fn says_comparison(text: Str, scope: Scope, town: Town, edition: Edition) -> Bool {
+  opaque
+  group = edition.groups.get(scope) else return false
+  own = figure_of(town, scope.measure, edition.year) else return false
+  overall = figure_of(group.total, scope.measure, edition.year) else return false
+  match comparisons.judge(own.value, overall.value, edition.style) {
+    :impossible => false
+    :equal => text == "the same as"
+    :close(_) => text == "about the same as"
+    :above(_, some(found)) => text == found.words()
+    :above(gap, none) => text == "{wording.percentage(gap)} above"
+    :below(gap) => text == "{wording.percentage(gap)} below"
   }
 }
 
@@ -186,5 +202,7 @@ pub spec fn says(text: Str, mark: Mark, town: Town, edition: Edition) -> Bool {
         is some(subject)
       and says_record(text, measure, end, subject, edition)
     :share(part, whole) => says_share(text, part, whole, town, edition)
+    :compare(rate, across) =>
+      says_comparison(text, scope_of(rate, across, none, town, year), town, edition)
   }
 }

@@ -1,5 +1,6 @@
 // Puts each mark into words for one town, and writes down the arithmetic behind them.
 import ./changes
+import ./comparisons
 import ./editions { Edition }
 import ./exact { Exact }
 import ./figures { Figure, Table, Town, Year }
@@ -123,6 +124,12 @@ fn Checker.percentage(edit self, proportion: Exact) -> Text {
   words
 }
 
+fn Checker.note_steady(edit self, size: Exact) {
+  @note(
+    "{size.percent_working()} is under the {@edition.style.steady.percent_working()} for steady"
+  )
+}
+
 fn refuse_unless_before(since: Int, year: Int) {
   if since >= year { fail Unsupported { reason: "{since} isn't before {year}" } }
 }
@@ -171,7 +178,7 @@ fn Checker.change(edit self, subject: Town, measure: Str, since: Int) -> Text {
       @note("({to} - {from}) ÷ {from} = {sign}{size.percent_working()}")
       match scale {
         :steady => {
-          @note("{size.percent_working()} is under the {desk.steady.percent_working()} for steady")
+          @note_steady(size)
           "barely changed"
         }
         :landmark(found) => {
@@ -367,6 +374,54 @@ fn Checker.group_record(edit self, scope: Scope, named_end: End?) -> Text {
   @record(group.total, scope.measure, named_end)
 }
 
+// A rate in the story's year, unless its count is too small to compare.
+fn Checker.comparable(edit self, subject: Town, measure: Str) -> Exact {
+  figure = @look_up(subject, measure, @edition.year)
+  if is_small(subject, measure, @edition.year, @edition.style) {
+    @note_if_small(subject, measure, @edition.year)
+    fail Unsupported { reason: "a very small count isn't compared" }
+  }
+
+  figure.value
+}
+
+fn Checker.compare(edit self, scope: Scope) -> Text {
+  claim succeeds == support.has_comparison(scope, @sentence, @town, @edition)
+  claim if succeeds { meaning.says_comparison(result, scope, @town, @edition) }
+
+  own = @comparable(@town, scope.measure)
+  @cover(scope)
+  group = @edition.group(scope)
+  if group.covered == 1 {
+    fail Unsupported { reason: "no other town in the group has a figure" }
+  }
+
+  overall = @comparable(group.total, scope.measure)
+  arithmetic = "({own.working()} - {overall.working()}) ÷ {overall.working()}"
+  match comparisons.judge(own, overall, @edition.style) {
+    :impossible => fail Unsupported { reason: "a rate that isn't above zero isn't compared" }
+    :equal => {
+      @note("the two are exactly equal")
+      "the same as"
+    }
+    :close(gap) => {
+      @note("{arithmetic} = {if own.is_below(overall) { "-" } else { "+" }}{gap.percent_working()}")
+      @note_steady(gap)
+      "about the same as"
+    }
+    :above(gap, landmark) => {
+      @note("{arithmetic} = +{gap.percent_working()}")
+      found = landmark else return "{@percentage(gap)} above"
+      @note(found.working(gap, @edition.style.change_margins))
+      found.words()
+    }
+    :below(gap) => {
+      @note("{arithmetic} = -{gap.percent_working()}")
+      "{@percentage(gap)} below"
+    }
+  }
+}
+
 // The two measures may be rounded differently. Where that would make some look like all, or all
 // look like more or less, they're written as the table has them.
 pub fn places_out_of(
@@ -434,6 +489,7 @@ fn Checker.words_for(edit self, mark: Mark) -> Text {
     :record(measure, end, none) => @record(@town, measure, end)
     :record(measure, end, some(across)) => @group_record(Scope(measure, across, none, @town), end)
     :share(part, whole) => @share(part, whole)
+    :compare(rate, across) => @compare(Scope(rate, across, none, @town))
   }
 }
 

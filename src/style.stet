@@ -15,6 +15,7 @@ pub data Style {
   change_margins: Margins = Margins { nearly: exact.whole(0), more_than: exact.whole(0) },
   rises: List<Landmark> = [],
   falls: List<Landmark> = [],
+  aboves: List<Landmark> = [],
   share_margins: Margins = Margins { nearly: exact.whole(0), more_than: exact.whole(0) },
   shares: List<Landmark> = [],
   record_years: Int = 2,
@@ -142,13 +143,15 @@ fn Style.set(edit self, setting: [Text], value: Str, line: Int) {
     ["share", at] => add_landmark(edit @shares, at, value)
     ["rise", at] => add_landmark(edit @rises, at, value)
     ["fall", at] => add_landmark(edit @falls, at, value)
+    ["above", at] => add_landmark(edit @aboves, at, value)
     else => fail BadSetting { message: "there's no setting named \"{setting.join(" ")}\"" }
   }
 }
 
 // If `text` has landmarks of one kind, they take the place of all of that kind in `base`.
 fn read_over(base: Style, text: Str, measures: [Text]) -> Style {
-  var style = Style { ..base, rises: [], falls: [], shares: [] }, lines = Map<Text, Int>()
+  var style = Style { ..base, rises: [], falls: [], aboves: [], shares: [] }
+  var lines = Map<Text, Int>()
   for index, raw in text.lines() {
     line = index + 1
     if raw.is_blank() or raw.trim().starts_with("#") { continue }
@@ -176,6 +179,7 @@ fn read_over(base: Style, text: Str, measures: [Text]) -> Style {
 
   if style.rises.is_empty() { style.rises = base.rises }
   if style.falls.is_empty() { style.falls = base.falls }
+  if style.aboves.is_empty() { style.aboves = base.aboves }
   if style.shares.is_empty() { style.shares = base.shares }
   style
 }

@@ -157,6 +157,21 @@ pub spec fn has_share(part_measure: Str, whole_measure: Str, town: Town, year: I
   whole.value.top() > 0 and part.value.top() >= 0 and not exact.less(whole.value, part.value)
 }
 
+pub spec fn is_comparable(subject: Town, measure: Str, edition: Edition) -> Bool {
+  figure_of(subject, measure, edition.year) is some(rate)
+    and rate.value.top() > 0
+    and not is_small(subject, measure, edition.year, edition.style)
+}
+
+// The group's figure includes the town, so it has to cover one more.
+pub spec fn has_comparison(scope: Scope, sentence: [Mark], town: Town, edition: Edition) -> Bool {
+  group = edition.groups.get(scope) else return false
+  is_comparable(town, scope.measure, edition)
+    and is_comparable(group.total, scope.measure, edition)
+    and has_cover(scope, sentence, town, edition)
+    and covered_count(scope, edition) > 1
+}
+
 // `sentence` has all the marks in this one's sentence.
 pub spec fn is_supported(mark: Mark, sentence: [Mark], town: Town, edition: Edition) -> Bool {
   opaque
@@ -180,5 +195,7 @@ pub spec fn is_supported(mark: Mark, sentence: [Mark], town: Town, edition: Edit
       and may_speak_of(measure, across, none, sentence, town, edition)
       and has_record(measure, end, subject, edition)
     :share(part, whole) => has_share(part, whole, town, year)
+    :compare(rate, across) =>
+      has_comparison(scope_of(rate, across, none, town, year), sentence, town, edition)
   }
 }
