@@ -395,3 +395,158 @@ test "a quotation that's closed in each paragraph is dropped by paragraphs" with
     }
   })
 }
+
+// Makes one paragraph of sentences that are written a line each.
+fn one_line(sentences: Str) -> Text { sentences.replace("\n", " ") + "\n" }
+
+test "writes stories with rates, groups and comparisons" with scenarios {
+  with_tool(() => {
+    write_file("a.txt", one_line("""
+      The rate in \{town} \{change theft_rate}.
+      It is \{figure theft_rate} per 1,000 people.
+      It is \{record theft_rate}.
+      It is \{compare theft_rate across region} the rate in the \{region}.
+      It is \{compare theft_rate across region} the \{figure theft_rate across region} of \{ranked theft_rate across region} towns there.
+      It is the \{rank theft_rate highest across region} there.
+      It is the \{rank theft_rate highest} of \{ranked theft_rate} in all.
+      It is \{compare theft_rate across all} the \{figure theft_rate across all} of those \{ranked theft_rate across all}.
+      The region had \{figure thefts across region | theft | thefts}.
+      Last year it had \{figure thefts in previous year across region}.
+      Its total is \{record thefts across region}.
+      Its total \{change thefts across region}.
+      Its total \{change thefts across region} in \{ranked thefts across region} towns.
+      Its rate \{change theft_rate across region} in the \{ranked theft_rate since previous year across region} with both years.
+      All thefts \{change thefts since 2023 across all}.
+      """))
+    write_file(
+      "f.csv",
+      """
+        town,region,year,thefts,population
+        Ash,North,2023,30,10000
+        Ash,North,2024,40,10000
+        Ash,North,2025,78,10000
+        Bray,North,2023,100,50000
+        Bray,North,2024,150,48000
+        Bray,North,2025,157,49000
+        Cole,North,2023,6,1000
+        Cole,North,2024,12,1000
+        Cole,North,2025,5,1000
+        Dun,South,2023,50,20000
+        Dun,South,2024,60,20000
+        Dun,South,2025,90,20000
+        Elm,South,2023,20,5000
+        Elm,South,2024,[c],5000
+        Elm,South,2025,30,6000
+        Fen,South,2023,70,30000
+        Fen,South,2024,80,30000
+        Fen,South,2025,85,
+        """,
+    )
+    write_file("s.style", "rate theft_rate = thefts per 1,000 population\n")
+    expect run_command("a.txt f.csv --style s.style --out o") == CommandResult {
+      stdout: "Wrote 6 stories for 2025 in o.\nDropped 31 sentences: see dropped.csv there.\n",
+    }
+
+    expect read_file("o/stories/ash.txt") == one_line("""
+      The rate in Ash nearly doubled.
+      It is 7.8 per 1,000 people.
+      It is the highest in at least three years.
+      It is nearly double the rate in the North.
+      It is nearly double the 4.0 of three towns there.
+      It is the highest there.
+      It is the highest of five in all.
+      It is 86% above the 4.2 of those five.
+      The region had 240 thefts.
+      Last year it had 202.
+      Its total is the highest in at least three years.
+      Its total rose by 19%.
+      Its total rose by 19% in three towns.
+      Its rate rose by 17% in the three with both years.
+      All thefts rose by 61%.
+      """)
+    expect read_file("o/stories/cole.txt") == one_line("""
+      The rate in Cole fell from 12.0 to 5.0.
+      It is 5.0 per 1,000 people.
+      It is the lowest in at least three years.
+      The region had 240 thefts.
+      Last year it had 202.
+      Its total is the highest in at least three years.
+      Its total rose by 19%.
+      Its total rose by 19% in three towns.
+      Its rate rose by 17% in the three with both years.
+      All thefts rose by 61%.
+      """)
+    expect read_file("o/stories/dun.txt") == one_line("""
+      The rate in Dun rose by half.
+      It is 4.5 per 1,000 people.
+      It is the highest in at least three years.
+      It is 3% below the 4.6 of two towns there.
+      It is the fourth highest of five in all.
+      It is 8% above the 4.2 of those five.
+      The region had 205 thefts.
+      Its rate rose by half in the one with both years.
+      All thefts rose by 61%.
+      """)
+  })
+}
+
+test "compares in the desk's own words and places" with scenarios {
+  with_tool(() => {
+    write_file("a.txt", one_line("""
+      The rate in \{town} is \{figure r}.
+      It is \{compare r across region} the \{figure r across region} of the \{region}.
+      It is \{rank r across region} there.
+      It is \{rank r} of all.
+      """))
+    write_file(
+      "f.csv",
+      """
+        town,region,year,thefts,homes
+        Ash,North,2025,30,1000
+        Bray,North,2025,10,1000
+        Cole,South,2025,10,300
+        Dun,South,2025,20,600
+        Elm,East,2025,201,10000
+        Fen,East,2025,200,10000
+        Gale,West,2025,50,1000
+        """,
+    )
+    write_file(
+      "s.style",
+      """
+        rate r = thefts per 100 homes
+        places of r = 2
+        above 1/2 = \{} half as much again as
+        """,
+    )
+    expect run_command("a.txt f.csv --style s.style --out o") == CommandResult {
+      stdout: "Wrote 7 stories for 2025 in o.\nDropped 4 sentences: see dropped.csv there.\n",
+    }
+
+    expect read_file("o/stories/ash.txt") == one_line("""
+      The rate in Ash is 3.00.
+      It is half as much again as the 2.00 of the North.
+      It is first there.
+      It is fourth of all.
+      """)
+  })
+}
+
+test "a town's second region is a mistake, and so is comparing a column" with scenarios {
+  with_tool(() => {
+    start = "town,region,year,thefts,population\nAsh,North,2024,40,1000\n"
+    write_file("a.txt", `{town} is in the {region}.`)
+    write_file("f.csv", start + "Ash,South,2025,50,1000\n")
+    expect run_command("a.txt f.csv --town Ash")
+      == stops(1, "f.csv:3: Ash can't be in South, since it's in North")
+    write_file(
+      "a.txt",
+      "Thefts \{change thefts}.\nThey are \{compare thefts across region} the region's.\n",
+    )
+    write_file("f.csv", start + "Ash,North,2025,50,1000\n")
+    expect run_command("a.txt f.csv --town Ash") == stops(
+      1,
+      `a.txt:2: can't use {compare thefts across region}: only a rate can be compared, and the style has none named thefts`,
+    )
+  })
+}
