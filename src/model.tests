@@ -34,13 +34,13 @@ table Cell     | text: Str | hundredths: Int? {
 // A town's figures for x, from 2025 backward, and for y in 2025.
 data Row { x: [Cell; 5], y: Cell }
 
-table Percent | value: Int {
-  nil         | 0
-  one         | 1
-  five        | 5
-  ten         | 10
-  fifth       | 20
-  half        | 50
+pub table Percent | value: Int {
+  nil             | 0
+  one             | 1
+  five            | 5
+  ten             | 10
+  fifth           | 20
+  half            | 50
 }
 
 table Limit | count: Int {
@@ -98,7 +98,7 @@ fn own_landmarks(kind: Str) -> List<(Int, Text)> {
 }
 
 // Landmarks as sixtieths.
-const rises: List<(Int, Text)> = [
+pub const rises: List<(Int, Text)> = [
   (15, "rose by _a quarter"),
   (20, "rose by _a third"),
   (30, "rose by _half"),
@@ -107,7 +107,7 @@ const rises: List<(Int, Text)> = [
   (180, "_quadrupled"),
 ]
 
-const falls: List<(Int, Text)> = [
+pub const falls: List<(Int, Text)> = [
   (15, "fell by _a quarter"),
   (20, "fell by _a third"),
   (30, "_halved"),
@@ -130,7 +130,13 @@ const fractions: List<(Int, Text)> = [
   (60, "_all"),
 ]
 
-fn landmark(top: Int, bottom: Int, known: [(Int, Text)], nearly: Percent, more: Percent) -> Text? {
+pub fn landmark(
+  top: Int,
+  bottom: Int,
+  known: [(Int, Text)],
+  nearly: Percent,
+  more: Percent,
+) -> Text? {
   (low, high) = (100 - nearly.value, 100 + more.value)
   near = known.filter(((at, _)) => low * at * bottom <= 6000 * top <= high * at * bottom)
   (at, words) = try near.min_by(((other, _)) => (60 * top - other * bottom).abs())
@@ -139,17 +145,17 @@ fn landmark(top: Int, bottom: Int, known: [(Int, Text)], nearly: Percent, more: 
 }
 
 // top ÷ bottom, in units of its last decimal place, with halves rounded away from zero.
-fn units(top: Int, bottom: Int, places: Int) -> Int {
+pub fn units(top: Int, bottom: Int, places: Int) -> Int {
   top.sign() * ((2 * top.abs() * 10.pow(places) + bottom) / (2 * bottom))
 }
 
-fn decimal(top: Int, bottom: Int, places: Int) -> Text {
+pub fn decimal(top: Int, bottom: Int, places: Int) -> Text {
   (count, unit) = (units(top, bottom, places), 10.pow(places))
   fraction = if places == 0 { "" } else { ".{(count.abs() % unit).zero_pad(places)}" }
   "{if count < 0 { "-" } else { "" }}{(count.abs() / unit).with_commas()}{fraction}"
 }
 
-fn percent(top: Int, bottom: Int) -> Text {
+pub fn percent(top: Int, bottom: Int) -> Text {
   var places = 0
   while top != bottom and [0, 100 * 10.pow(places)].has(units(100 * top, bottom, places)) {
     places += 1
@@ -225,7 +231,7 @@ fn share(row: Row, desk: Desk) -> Text? {
   landmark(part, whole, known, desk.share_nearly, desk.share_more) else percent(part, whole)
 }
 
-const numbers: List<Text> = ["zero", "one", "two", "three", "four", "five"]
+pub const numbers: List<Text> = ["zero", "one", "two", "three", "four", "five"]
 
 // `end` is empty for a mark that names none.
 fn rank(row: Row, rows: [Row], end: Str, gives_count: Bool, desk: Desk) -> Text? {
