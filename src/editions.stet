@@ -1,4 +1,5 @@
 // What all of a run's stories are made from.
+import ./derived
 import ./figures { Table, Year }
 import ./groups { Group, Scope }
 import ./marks { Mark }
@@ -11,10 +12,18 @@ pub type Edition {
   pub readonly year: Year,
   pub readonly groups: Map<Scope, Group>,
 }
+  // Each group is as the table gives it.
+  claim every scope, group in @groups { derived.is_group(group, scope, @table, @style, @year) }
 
 // `table` has the columns as they were read. The rates, and the groups that `all_marks` speak of,
 // are worked out here, once for all stories.
 pub fn Edition.new(take table: Table, take desk: Style, year: Year, all_marks: [Mark]) -> Edition {
+  claim result.year == year and identical(result.style, desk)
+  claim result.table.towns.size == (old table).towns.size
+  claim every at, town in result.table.towns {
+    derived.has_rates(town, (old table).towns[at], desk.rates)
+  }
+
   for edit town in table.towns { rates.add_to(edit town, desk.rates) }
 
   var gathered = Map<Scope, Group>()

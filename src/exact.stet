@@ -77,9 +77,34 @@ fn Exact.plus(take self, other: Exact) -> Exact {
   }
 }
 
+// The sum of some fractions, over the product of their denominators.
+spec fn sum_bottom(values: [Exact]) -> Int {
+  claim result > 0
+
+  last = values.last() else return 1
+  sum_bottom(values[..values.size - 1]) * last.bottom()
+}
+
+spec fn sum_top(values: [Exact]) -> Int {
+  last = values.last() else return 0
+  before = values[..values.size - 1]
+  sum_top(before) * last.bottom() + last.top() * sum_bottom(before)
+}
+
+pub spec fn adds_up_to(total: Exact, values: [Exact]) -> Bool {
+  opaque
+  total.top() * sum_bottom(values) == sum_top(values) * total.bottom()
+}
+
 pub fn sum(values: [Exact]) -> Exact {
+  claim adds_up_to(result, values)
+
   var total = whole(0)
-  for value in values { total = total.plus(value) }
+  for at, value in values {
+    invariant adds_up_to(total, values[..at])
+
+    total = total.plus(value)
+  }
 
   total
 }

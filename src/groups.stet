@@ -1,7 +1,9 @@
 // The towns of one region, or all of them, taken together.
-import ./exact
-import ./figures { Figure, Table, Town, Year }
+import ./derived
+import ./exact { Exact }
+import ./figures { Figure, Series, Table, Town, Year }
 import ./style { Style }
+import ./support
 
 pub type Across = region | all
 
@@ -28,49 +30,81 @@ pub data Group {
   gaps: Map<Int, List<Text>>,  // for each year that `total` lacks, the covered towns that do
 }
 
-fn sum_of(covered: [read Town], column: Str, year: Int) -> Figure {
-  parts = covered.map(
-    town => copy town.series_of(column).get(year) else panic("a measure has its columns")
-  )
-  Figure {
-    value: exact.sum(parts.map(part => part.value)),
-    places: parts.map(part => part.places).max() else panic("a sum covers some town"),
-    source: :sum(parts.size),
+// Returns none unless every town has the measure that year, so that no gap is taken for zero.
+fn sum_of(towns: [read Town], measure: Str, column: Str, year: Int) -> Figure? {
+  claim derived.is_sum(result, towns, measure, column, year)
+
+  if towns.is_empty() or not towns.all(town => town.series_of(measure).has(year)) { return none }
+  var values = List<Exact>(), places: Size = 0
+  for town in towns {
+    part = town.series_of(column).get(year) else panic("a measure has its columns")
+    values.push(part.value)
+    places = max(places, part.places)
   }
+
+  Figure { value: exact.sum(values), places, source: :sum(towns.size) }
 }
 
-// Every covered town has the measure in each of `years`.
-fn total_of(covered: [read Town], measure: Str, years: [Year], desk: Style) -> Town {
-  var total = Town { name: "", key: "", series: Map() }
-  for column in desk.columns_for([measure]) {
-    total.series[column] = Map.of(years, year => (Int(year), sum_of(covered, column, year)))
-  }
-
-  if desk.rates.get(measure) is some(rate) { total.series[measure] = rate.series_for(total) }
-  total
-}
-
-pub fn gather(scope: Scope, table: Table, desk: Style, story_year: Year) -> Group {
-  var covered = List<read Town>(), left_out = List<Text>()
-  for town in table.towns {
-    if not scope.has_member(town) { continue }
-    if scope.has_figures(town, story_year) { covered.push(town) } else { left_out.push(town.name) }
-  }
-
-  var whole_years = List<Year>(), gaps = Map<Int, List<Text>>()
-  for year in table.years {
-    lacking = covered.filter(town => not town.series_of(scope.measure).has(year))
-    if not lacking.is_empty() {
-      gaps[year] = lacking.map(town => town.name)
-    } else if not covered.is_empty() {
-      whole_years.push(year)
+fn sums_of(towns: [read Town], measure: Str, column: Str, years: [Year]) -> Series {
+  claim every year: Int {
+    if any known in years { known == year } {
+      derived.is_sum(result.get(year), towns, measure, column, year)
+    } else {
+      not result.has(year)
     }
   }
 
+  var sums = Series()
+  for year in years {
+    if sum_of(towns, measure, column, year) is some(sum) { sums[year] = sum }
+  }
+
+  sums
+}
+
+fn total_of(towns: [read Town], measure: Str, years: [Year], desk: Style) -> Town {
+  claim derived.is_total(result, towns, measure, years, desk)
+
+  var total = Town { name: "", key: "", series: Map() }
+  count = desk.count_column(measure)
+  total.series[count] = sums_of(towns, measure, count, years)
+  if desk.rates.get(measure) is some(rate) {
+    total.series[rate.base] = sums_of(towns, measure, rate.base, years)
+    total.series[measure] = rate.series_for(total)
+  }
+
+  total
+}
+
+fn gaps_in(towns: [read Town], measure: Str, years: [Year]) -> Map<Int, List<Text>> {
+  var gaps = Map<Int, List<Text>>()
+  for year in years {
+    lacking = towns.filter(town => not town.series_of(measure).has(year))
+    if not lacking.is_empty() { gaps[year] = lacking.map(town => town.name) }
+  }
+
+  gaps
+}
+
+pub fn gather(scope: Scope, table: Table, desk: Style, year: Year) -> Group {
+  claim derived.is_group(result, scope, table, desk, year)
+
+  var covered = List<read Town>(), left_out = List<Text>()
+  for at, town in table.towns {
+    invariant identical(
+      covered,
+      table.towns[..at].filter(other => support.is_covered(other, scope, year)),
+    )
+
+    if not scope.has_member(town) { continue }
+    if scope.has_figures(town, year) { covered.push(town) } else { left_out.push(town.name) }
+  }
+
+  years = table.years.keys()
   Group {
     covered: covered.size,
     left_out,
-    total: total_of(covered, scope.measure, whole_years, desk),
-    gaps,
+    total: total_of(covered, scope.measure, years, desk),
+    gaps: gaps_in(covered, scope.measure, years),
   }
 }

@@ -44,17 +44,20 @@ fn Checker.note_division(edit self, subject: Town, measure: Str, rate: Rate, yea
   @note_column(subject, rate.base, year)
   counts = subject.series_of(rate.count)
   bases = subject.series_of(rate.base)
-  if not counts.has(year) and not bases.has(year) { return }
-  count = counts.get(year) else return @note("{rate.count} in {year} is missing")
-  base = bases.get(year) else return @note("{rate.base} in {year} is missing")
-  figure =
-    subject.series_of(measure).get(year) else return @note("a rate's base has to be above zero")
-  division = "{count.value.to_fixed(count.places)} ÷ {base.value.to_fixed(base.places)}"
-  @note("{measure} in {year} = {division} × {rate.per.working()} = {figure.value.working()}")
+  if subject.series_of(measure).get(year) is some(figure) {
+    (count, base) = (counts[year], bases[year])
+    division = "{count.value.to_fixed(count.places)} ÷ {base.value.to_fixed(base.places)}"
+    @note("{measure} in {year} = {division} × {rate.per.working()} = {figure.value.working()}")
+  } else if counts.has(year) and bases.has(year) {
+    @note("a rate's base has to be above zero")
+  } else if counts.has(year) or bases.has(year) {
+    @note("{if counts.has(year) { rate.base } else { rate.count }} in {year} is missing")
+  }
 }
 
 fn Checker.look_up(edit self, subject: Town, measure: Str, year: Int) -> Figure {
   claim succeeds == (figure_of(subject, measure, year) is not none)
+  claim if succeeds { @working.size > 0 }
   claim if succeeds { figure_of(subject, measure, year) == result }
 
   if @edition.style.rates.get(measure) is some(rate) {
