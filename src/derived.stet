@@ -8,7 +8,7 @@ import ./style { Style }
 import ./support { figure_of, is_covered, is_member }
 
 // count ÷ base × per, or none if either is missing or the base isn't above zero.
-spec fn is_rate(figure: Figure?, rate: Rate, town: Town, year: Int) -> Bool {
+pub spec fn is_rate(figure: Figure?, rate: Rate, town: Town, year: Int) -> Bool {
   count = figure_of(town, rate.count, year) else return figure is none
   base = figure_of(town, rate.base, year) else return figure is none
   if base.value.top() <= 0 { return figure is none }

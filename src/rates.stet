@@ -14,7 +14,16 @@ pub fn Rate.series_for(self, town: Town) -> Series {
   claim derived.is_rate_series(result, self, town)
 
   var series = Series()
-  for year, count in town.series_of(@count) {
+  counts = town.series_of(@count)
+  for year, count in counts {
+    invariant every other: Int {
+      if _rest.has(other) {
+        not series.has(other)
+      } else {
+        derived.is_rate(series.get(other), self, town, other)
+      }
+    }
+
     base = town.series_of(@base).get(year) else continue
     value = count.value.times(@per).over(base.value) else continue
     series[year] = Figure { value, places: default_places, source: count.source }
