@@ -82,6 +82,7 @@
 - `{also}` looks past a rule across the page or a comment. Otherwise each of those counts as a sentence.
 - A town whose sentences are all dropped gets an empty story, and a sheet that says why.
 - A sheet names at most ten of the towns that are level, that have no figure, or that a group leaves out.
+  Where a group has no sum for a year, it names the first town that lacks that year.
 - An earlier run's files are known by their content: a sheet by a heading for the town that it's named
   after, a story by its sheet, and `dropped.csv` by there being such a pair. Anything else is somebody's
   own, and that includes a renamed copy.

@@ -26,8 +26,8 @@ fn Scope.has_figures(self, town: Town, year: Year) -> Bool {
 pub data Group {
   covered: Size,
   left_out: List<Text>,
-  total: Town,                 // the covered towns, added up as if they were one
-  gaps: Map<Int, List<Text>>,  // for each year that `total` lacks, the covered towns that do
+  total: Town,           // the covered towns, added up as if they were one
+  gaps: Map<Int, Text>,  // for each year that `total` lacks, the first covered town that does
 }
 
 // Returns none unless every town has the measure that year, so that no gap is taken for zero.
@@ -76,11 +76,11 @@ fn total_of(towns: [read Town], measure: Str, years: [Year], desk: Style) -> Tow
   total
 }
 
-fn gaps_in(towns: [read Town], measure: Str, years: [Year]) -> Map<Int, List<Text>> {
-  var gaps = Map<Int, List<Text>>()
+fn gaps_in(towns: [read Town], measure: Str, years: [Year]) -> Map<Int, Text> {
+  var gaps = Map<Int, Text>()
   for year in years {
-    lacking = towns.filter(town => not town.series_of(measure).has(year))
-    if not lacking.is_empty() { gaps[year] = lacking.map(town => town.name) }
+    lacking = towns.first_where(town => not town.series_of(measure).has(year)) else continue
+    gaps[year] = lacking.name
   }
 
   gaps

@@ -351,7 +351,7 @@ fn Checker.record(edit self, subject: Town, measure: Str, named_end: End?) -> Te
 // Notes why a group has no figure for this year, if it hasn't.
 fn Checker.note_gap(edit self, group: Group, year: Int) {
   lacking = group.gaps.get(year) else return
-  @note("there's no sum for {year}, since it would lack {wording.short_list(lacking)}")
+  @note("there's no sum for {year}, since it would lack {lacking}")
 }
 
 fn Checker.group_figure(edit self, scope: Scope, year: Int, noun: Noun?) -> Text {
