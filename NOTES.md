@@ -24,8 +24,7 @@
 10. A group's figure never takes a missing figure for zero. Within one phrase, its counts, bases and
     years all cover the same towns.
 11. A rate never gets a percentage, landmark or rank that its count is too small for.
-12. An article, table and style that use no rate, region or group give the stories and sheets that they
-    gave before there were any.
+12. What was accepted before there were rates and groups gives the same stories and sheets as it did.
 
 ## Other rules
 - "The highest in six years" counts this year and the five before it. When the run ends at a missing

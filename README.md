@@ -35,27 +35,34 @@ thefts" is the measure `cycle_thefts`. Figures are decimals such as `12`, `-0.5`
 figure is missing if it has no row, or its cell is blank or one of `- .. : * x NA N/A [x] [c] [z] <5`.
 Every row counts as a town, so leave out totals.
 
+A `region` column is only read if the article has `{region}` or `across region`. Then every row needs
+a region, a town can have only one, and no two may differ just in case or punctuation.
+
 ## The article
 Ordinary text or Markdown, with marks in braces. YEAR is a year, or `previous year`.
 
 | Mark | Gives |
 |-|-|
-| `{town}`, `{year}`, `{previous year}` | Ashcombe, 2025, 2024 |
+| `{town}`, `{region}`, `{year}`, `{previous year}` | Ashcombe, North, 2025, 2024 |
 | `{figure thefts}`, `{figure thefts in YEAR}` | 1,234 |
 | `{figure thefts \| theft \| thefts}` | 1 theft, 78 thefts |
 | `{change thefts}`, `{change thefts since YEAR}` | nearly doubled, rose by a third, fell by 12%, barely changed, stayed the same, rose from 0 to 5 |
 | `{rank thefts}` | first, joint third, 21st, counting from the highest |
 | `{rank thefts highest}`, or `lowest` | highest, joint third highest, second lowest |
-| `{ranked thefts}` | how many towns have a figure |
+| `{ranked thefts}`, `{ranked thefts since YEAR}` | how many towns have a figure, or have one in both years |
 | `{record thefts}`, which can end in `highest` or `lowest` | the highest in six years, the joint lowest in at least three years |
 | `{share solved of thefts}` | nearly a third, 47%, all, none, 2 out of 5 |
+| `{compare theft_rate across region}`, or `across all` | the same as, about the same as, nearly double, 23% above, 23% below |
 | `{also}`, at the start of a sentence | nothing, but the sentence is dropped if the one before it was |
 
 A sentence is dropped if a figure that it needs is missing, or:
 - a **rank** is for a very small count, no town has a different figure, or some town has no figure
-  and the sentence doesn't give `{ranked …}` for that measure;
+  and the sentence doesn't give `{ranked …}` for that measure and group;
 - a **record** covers too few unbroken years, or only equal figures, or only very small counts;
-- a **share** is of nothing, is negative, or is larger than its whole.
+- a **share** is of nothing, is negative, or is larger than its whole;
+- a **comparison** has a rate that's very small or isn't above zero, or no other town in the group has one;
+- a mark for a **group** covers no town, or leaves some out and the sentence doesn't give the `{ranked …}`
+  for the same measure, group and years.
 
 A sentence ends at `.`, `?` or `!`, and with its paragraph, heading or list item. A table's row
 counts as one sentence, and a quotation, an aside in brackets, a link, code, an HTML comment or text
@@ -72,8 +79,8 @@ A heading's `#` or underline, an item's bullet or number, a block quote's `>` an
 for as long as one of their sentences does, and go with the last. A second marker on a line, as in
 `- [ ]`, is read as ordinary text, so it goes with the one sentence that it's in.
 
-Every mark but `{town}`, `{year}` and `{previous year}` can drop its sentence, and that includes
-`{also}`. Whatever the figures are, the article is refused, with the line of the first such mark, if
+Every mark but `{town}`, `{region}`, `{year}` and `{previous year}` can drop its sentence, and that
+includes `{also}`. Whatever the figures are, the article is refused, with the line of the first such mark, if
 one is in:
 - a sentence that holds any part of a **quotation that runs on**. One runs on when a paragraph leaves it
   open and the next begins with an opening quotation mark. Close it in each paragraph instead.
@@ -84,26 +91,67 @@ one is in:
   and tags in code or in a comment don't count.
 - a **footnote**, from its `[^label]:` on, with whatever is indented under it. Move it into the story.
 
+## Rates and groups
+A line of the style defines a rate: one column (the count) per a whole number of another (the base).
+
+    rate theft_rate = thefts per 1,000 population
+
+A rate is exact, and is missing if either figure is, or the base isn't above zero. It has one decimal
+place unless `places of` says otherwise, and it's very small just when its count is. Every mark with a
+measure takes it but `{share}`, and `{compare}` takes nothing else. A rate that the article uses can't
+have two definitions, a column of the same name or a `small count of` its own.
+
+`{figure}`, `{change}`, `{record}`, `{rank}` and `{ranked}` may end in `across region` or `across all`,
+before any nouns. `{rank}` and `{ranked}` then consider only that group's towns, and without an ending
+they consider all. The others speak of the group's figure, by their usual rules. For a column that's
+the sum, to the most places of any figure in it, and for a rate it's the summed counts over the summed
+bases. The summed count decides what's very small.
+
+| A group's | Covers its towns that have the measure | If that isn't all of them, the sentence needs |
+|-|-|-|
+| change | in both years | `{ranked thefts since YEAR across region}` |
+| figure, record, rank or comparison | in the story's year | `{ranked thefts across region}` |
+
+A group's figure is missing in any year when one of the towns that it covers lacks it.
+
+`{compare}` sets the town's rate against its group's, which includes the town. The gap is a proportion
+of the group's rate, and is "about the same" if it's under `steady`. A town that's higher can get an
+`above` landmark, by the margins for changes.
+
+A sheet shows each rate's table lines and division, and each group's sums, how many towns they cover
+and which are left out. It names ten of those at most, and counts the rest.
+
 ## The desk's style
 [src/house.style](src/house.style) has the built-in thresholds and landmark words, and explains them.
-A `--style` file has the same form, and only needs the lines that differ. If it has any `rise`, `fall`
-or `share` landmarks, they replace all the built-in ones of that kind. It can also treat one measure
-in its own way, which suits a rate:
+A `--style` file has the same form, and only needs the lines that differ. If it has any `rise`, `fall`,
+`above` or `share` landmarks, they replace all the built-in ones of that kind. It can also treat one
+measure in its own way, which suits a column that isn't a count:
 
     small count of jobless_rate = 0
     places of jobless_rate = 1
 
 ## What's proved, and what's tested
 Proved for all figures and thresholds, from the table, article and style as they were read, to the
-story's text. [src/support.stet](src/support.stet) and [src/meaning.stet](src/meaning.stet) have the terms.
+story's text. [src/support.stet](src/support.stet), [src/meaning.stet](src/meaning.stet) and
+[src/derived.stet](src/derived.stet) have the terms.
 - A sentence is dropped, with a reason, just when one of its marks is unsupported by the rules above,
   or it has `{also}` and the one before it was dropped. A mark whose figure is missing is unsupported.
 - Any other sentence is the desk's words and its marks' words, in order, and the story contains it. If
   no sentence is kept, the story is empty. That a story has nothing more is only tested.
 - A sentence that was found to hold part of a quotation that runs on, a block of HTML or a footnote is
   never dropped. Finding those, and that no other article is refused for them, is only tested.
-- Figures are compared exactly. A town's rivals are all the other towns with a figure. Its place is
-  one more than the number of them strictly ahead, and is "joint" just when one is exactly level.
+- Figures are compared exactly. A town's rivals are all its group's other towns with a figure. Its
+  place is one more than the number of them strictly ahead, and is "joint" just when one is exactly level.
+- A rate is exactly its count over its base, times its number. It's missing just when one of them is, or
+  the base isn't above zero. If its count is very small, it's never ranked or compared, and a change
+  to or from it gets no percentage or landmark.
+- A group's figure is the exact sum over just the towns that it covers, and there's none in a year when
+  one of them lacks the measure. A rate's counts and bases are summed over the same towns, in every
+  year, and `{ranked}` is the number of those towns. This leaves out a rate that's named after its own
+  count or base. That such a rate is refused is only tested.
+- A town is "the same as" its group just when the rates are exactly equal, and "about the same" just
+  when any other gap is under `steady`. It's "above", or takes a landmark, only if it's higher, and
+  "below" only if it's lower.
 - The years that a record covers all have figures, none of them beats the story's, it beats at least
   one of them, and they go back as far as that's true. It's "joint" just when one of them is level, and
   "at least" just when the year before them has no figure. `{record x}` takes whichever end makes one.
@@ -118,14 +166,16 @@ story's text. [src/support.stet](src/support.stet) and [src/meaning.stet](src/me
   people's files has passed. That the check finds them is only tested.
 
 The proofs cover runs that finish without a panic. They stop at these, which are only tested:
-- reading the three files, choosing the year, cutting sentences, and finding marks and Markdown;
+- reading the three files and refusing their mistakes, choosing the year, cutting sentences, and finding
+  marks and Markdown;
 - the last step of joining sentences in order, and the Markdown and spaces around them;
 - writing a number: its decimal places, rounding, percentages, and words such as "third" or "six";
 - putting "nearly" or "more than" into a landmark's words, which of two as close wins, and capitals;
 - the rest of a sheet, `dropped.csv`, and which file each story and sheet goes in.
 
 Whole stories are compared with a plain model on generated tables and styles, which have decimals,
-negative figures and figures that only round alike. Generated Markdown articles test that a story is
+negative figures and figures that only round alike. A second model checks rates, groups and comparisons
+in the house style, on tables with gaps and bases of zero, and a script runs 3,000 towns. Generated Markdown articles test that a story is
 the article as if its dropped sentences had never been written, and generated sentences and quotations
 that none is cut in two, however its lines are wrapped. Generated fenced code tests that it goes whole
 and by itself, and generated speeches and footnotes that just the marks in them are refused. Simulated
