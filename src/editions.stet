@@ -19,6 +19,7 @@ pub type Edition {
 // are worked out here, once for all stories.
 pub fn Edition.new(take table: Table, take desk: Style, year: Year, all_marks: [Mark]) -> Edition {
   claim result.year == year and identical(result.style, desk)
+  claim identical(result.table.years, (old table).years)
   claim result.table.towns.size == (old table).towns.size
   claim every at, town in result.table.towns {
     derived.has_rates(town, (old table).towns[at], desk.rates)
