@@ -1,11 +1,10 @@
 # Notes
 
 ## Open questions
-- **Which `{ranked}` goes with a group's figure for an earlier year?** `{figure x in 2020 across region}`
-  covers the towns that have x in the story's year, so it takes `{ranked x across region}`, as a record
-  does. `{ranked x since 2020 across region}` only goes with a change.
-- **Should a sheet name every town that a group leaves out?** It names ten and counts the rest, as it
-  does for a rank. Naming them all could put thousands of names under each phrase of every sheet.
+- **Is `{else}` a mistake when only comments or rules come before it?** It's refused, as in the article's
+  first sentence, since it looks past those and finds nothing to stand in for. `{also}` is accepted there.
+- **May a fallback be in a footnote, a block of HTML or a quotation that runs on?** The ticket doesn't
+  list that among the mistakes. It's refused, as `{also}` is, since leaving it out would break rule 8.
 
 ## Rules that must always hold
 1. Towns and years are compared on their exact figures. Two that only round alike aren't "joint".
@@ -13,18 +12,21 @@
 3. A change from zero, or to or from a very small count, never gets a percentage or a word
    like "doubled".
 4. The words are true: "rose" means it rose, and "nearly" means just short, by the desk's threshold.
-5. A sentence that the figures can't support is dropped whole and reported. No other is dropped.
-   It leaves nothing behind, such as an item's number or half of a pair of `**`.
+5. A sentence that the figures can't support is dropped whole and reported, unless it's an unused
+   fallback. No other is dropped, except by `{also}`. A dropped or unused sentence leaves nothing
+   behind, such as an item's number or half of a pair of `**`.
 6. Every phrase in a story has its arithmetic on that story's checking sheet.
 7. A run never leaves stories and sheets from different runs, and never replaces other people's files.
    It leaves nothing outside `--out`. README.md gives the one limit, the last moment before the swap.
-8. In an article that's accepted, no drop takes part of a quotation, a footnote or fenced code and
-   leaves the rest, or takes a tag of an HTML block.
+8. In an article that's accepted, no drop or unused fallback takes part of a quotation, a footnote or
+   fenced code and leaves the rest, or takes a tag of an HTML block.
 9. Whether an article is refused for those reasons doesn't depend on the figures.
 10. A group's figure never takes a missing figure for zero. Within one phrase, its counts, bases and
     years all cover the same towns.
 11. A rate never gets a percentage, landmark or rank that its count is too small for.
 12. What was accepted before there were rates and groups gives the same stories and sheets as it did.
+13. A story never has two sentences of one set, which is a sentence and its `{else}` fallbacks.
+14. An article without `{else}` gives the same stories, sheets and reports as before there were fallbacks.
 
 ## Other rules
 - "The highest in six years" counts this year and the five before it. When the run ends at a missing
@@ -37,6 +39,7 @@
 - A change or a `{ranked}` since a year that isn't before the story's drops its sentence.
 - `since previous year` and the same year in digits are the same years. `across region` and `across all`
   are different groups, even in a table with one region. A rate and its count are different measures.
+- A group's figure for an earlier year takes the plain `{ranked}`. `{ranked … since}` goes with a change.
 - `{compare}` has to name its group. Comparing a name that's no rate is the article's mistake.
 - A rate's count and base are columns, and never other rates. A rate with a column's name is reported at
   its line of the style, with the table's heading line too.
@@ -78,7 +81,15 @@
   that begins or ends a line. One that's never closed holds the rest of its paragraph in one piece.
 - A lone line that begins like an item, after a line with no stop or colon, is read as part of that
   line's sentence.
-- `{also}` looks past a rule across the page or a comment. Otherwise each of those counts as a sentence.
+- `{also}` and `{else}` look past a rule across the page or a comment. Otherwise each of those counts as a
+  sentence, and it stays whichever of a set is printed.
+- If `{also}` drops a set's first sentence, its fallbacks go even if that sentence lacked a figure too.
+- A fallback's measures need their columns even if no town uses it. A printed fallback that takes nothing
+  from the figures has no entry on the sheet.
+- A list closes up around an unused item too. An item that opens with `{else}` may take the next number,
+  or repeat the one before it, as in 1, 2, 2, 3.
+- What was indented under an unused item goes under the item before it, or moves out if there's none at
+  that level. An unused heading or paragraph adds no blank line, as a dropped one may.
 - A town whose sentences are all dropped gets an empty story, and a sheet that says why.
 - A sheet names at most ten of the towns that are level, that have no figure, or that a group leaves out.
   Where a group has no sum for a year, it names the first town that lacks that year.
