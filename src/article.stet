@@ -9,13 +9,28 @@ pub type Piece = text(Text) | mark(written: Text, mark: Mark, line: Int)
 // Opens a sentence that makes no sense without the one before it, such as "That was a record."
 pub const also_mark = `{also}`
 
-pub data Template { sentence: Sentence, needs_previous: Bool, pieces: List<Piece> }
+// Opens a second choice for the sentence before it. A sentence and its fallbacks are a set.
+pub const else_mark = `{else}`
+
+// How a sentence hangs on the one before it, and the mark that opens it to say so.
+pub table Link | mark: Str {
+  alone        | ""
+  leaning      | also_mark
+  fallback     | else_mark
+}
+
+fn link_of(sentence: Sentence) -> Link {
+  if sentence.text.starts_with(also_mark) { return :leaning }
+  if sentence.text.starts_with(else_mark) { :fallback } else { :alone }
+}
+
+pub data Template { sentence: Sentence, link: Link, pieces: List<Piece> }
 
 pub type Article { pub readonly templates: List<Template> }
   // A sentence that has to stay leans on no other, and asks nothing of the figures.
   claim every template in @templates {
     if template.sentence.holds is not none {
-      not template.needs_previous and only_names(template.pieces)
+      template.link is :alone and only_names(template.pieces)
     }
   }
 
@@ -34,11 +49,12 @@ fn refuse_if_fragile(sentence: Sentence, written: Str, line: Int) {
 
 fn pieces_of(sentence: Sentence) -> List<Piece> {
   claim if succeeds and sentence.holds is not none {
-    not sentence.text.starts_with(also_mark) and only_names(result)
+    link_of(sentence) is :alone and only_names(result)
   }
 
-  if sentence.text.starts_with(also_mark) { refuse_if_fragile(sentence, also_mark, sentence.line) }
-  var pieces = List<Piece>(), rest: Str = sentence.text.trim_prefix(also_mark).trim_start()
+  link = link_of(sentence)
+  if link is not :alone { refuse_if_fragile(sentence, link.mark, sentence.line) }
+  var pieces = List<Piece>(), rest: Str = sentence.text.trim_prefix(link.mark).trim_start()
   loop {
     (before, opened) = rest.cut('{')
     if not before.is_empty() { pieces.push(:text(before)) }
@@ -46,6 +62,10 @@ fn pieces_of(sentence: Sentence) -> List<Piece> {
     (request, some(after)) = inside.cut('}') else panic("a sentence's braces are in pairs")
     written = "\{{request.words().list().join(" ")}}"
     line = sentence.line + sentence.text[..sentence.text.size - inside.size].count("\n")
+    if (link is :leaning and written == else_mark) or (link is :fallback and written == also_mark) {
+      fail Mistake { line, message: "{else_mark} and {also_mark} can't be in one sentence" }
+    }
+
     mark = marks.read(request)
       else fail Mistake { line, message: "can't read {written}: {marks.advice(request)}" }
     if mark.can_drop() { refuse_if_fragile(sentence, written, line) }
@@ -61,10 +81,15 @@ pub fn read(text: Str) -> Article {
     fail Mistake { line: all[0].line, message: "{also_mark} has no sentence before it" }
   }
 
+  if all.first_where(sentence => not sentence.is_silent()) is some(first)
+      and link_of(first) is :fallback {
+    fail Mistake { line: first.line, message: "{else_mark} has no sentence before it" }
+  }
+
   Article {
     templates: all.map(sentence => Template {
       sentence,
-      needs_previous: sentence.text.starts_with(also_mark),
+      link: link_of(sentence),
       pieces: pieces_of(sentence),
     }),
   }

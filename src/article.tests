@@ -66,3 +66,22 @@ test "a column may still be named across, region or all" {
   expect article.measures() == ["across", "region", "all"]
   expect not article.needs_regions()
 }
+
+test "\{else} has to open a sentence that follows another" {
+  expect complaint("\n\{else} One.") == `2: {else} has no sentence before it`
+  expect complaint("<!-- a -->\n\n---\n\n# \{else} One") == `5: {else} has no sentence before it`
+  misplaced = each(
+    "Two\n\{else} three.",
+    "\{else}\n\{else} Two.",
+    "\"Two.\n\{else} Three.\"",
+    "\n**\{else} Two.**",
+    "\n| \{else} a | b |",
+  )
+  expect complaint("One. {misplaced}")
+    == `2: can't read {else}: write {else}, and only at the start of a sentence`
+}
+
+test "\{else} and \{also} can't share a sentence" {
+  both = each(`{else} {also} Two.`, `{also}{else} Two.`, `{else} Two {also}.`)
+  expect complaint("One.\n{both}") == `2: {else} and {also} can't be in one sentence`
+}

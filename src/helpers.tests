@@ -26,6 +26,7 @@ pub fn phrase(mark: Str, table_text: Str, style_text: Str = "") -> Text {
   match first_story("So \{{mark}}", table_text, style_text).sentences[0].outcome {
     :kept(text) => text.trim_prefix("So ")
     :dropped(reasons) => "dropped: {reasons[0].trim_prefix("\{{mark}}: ")}"
+    :unused => panic("the sentence is no fallback")
   }
 }
 

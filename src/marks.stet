@@ -157,7 +157,10 @@ pub fn read(text: Str) -> Mark? {
 
 // Says what could have been meant by a mark that can't be read.
 pub fn advice(text: Str) -> Text {
-  if text.words().first() == "also" { return `write {also}, and only at the start of a sentence` }
+  if text.words().first() is some(word) and word is "also" | "else" {
+    return "write \{{word}}, and only at the start of a sentence"
+  }
+
   form = forms.first_where(form => form.words().first() == text.words().first())
   if form is some(meant) { return "write \{{meant}}" }
   kinds = forms.map(other => other.cut(' ').0)

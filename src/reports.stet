@@ -8,7 +8,7 @@ fn on_one_line(text: Str) -> Text { text.words().list().join(" ") }
 
 // A sentence that's kept and takes nothing from the figures leaves nothing to check.
 fn needs_checking(filled: Filled) -> Bool {
-  filled.outcome is :dropped(_)
+  filled.outcome is not :kept(_)
     or filled.parts.any(part => part is :mark(_, finding) and not finding.working.is_empty())
 }
 
@@ -40,6 +40,7 @@ fn entry(filled: Filled) -> List<Text> {
   lines.push(match filled.outcome {
     :kept(words) => "Printed: {on_one_line(words)}\n"
     :dropped(_) => "DROPPED\n"
+    :unused => "UNUSED\n"
   })
 
   for part in filled.parts {
@@ -70,9 +71,8 @@ pub fn town_of(sheet: Str) -> Str? {
 }
 
 pub fn checking_sheet(local: Story, year: Year) -> Text {
-  dropped = local.drop_count()
   heading = "{sheet_heading} {local.town}, {year}\n"
-    + "Sentences: {local.sentences.size - dropped} printed, {dropped} dropped\n"
+    + "Sentences: {local.print_count()} printed, {local.drop_count()} dropped\n"
   heading + sheet_lines(local).join("")
 }
 

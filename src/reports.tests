@@ -28,3 +28,25 @@ test "a mark that takes nothing from the figures has no entry of its own" {
     "    x in 2025 = 9 (table line 2)",
   ]
 }
+
+test "an unused fallback is on the sheet, and is neither printed nor dropped" {
+  text = "It \{change x}.\n\{else} It was \{figure x}.\n\{else} \{figure x in 2020}.\n\{else} No."
+  local = first_story(text, history("- 9"))
+  sheet = checking_sheet(local, 2025)
+  expect sheet.lines()[1] == "Sentences: 1 printed, 1 dropped"
+  expect sheet.ends_with("""
+    Line 2: \{else} It was \{figure x}.
+    Printed: It was 9.
+      \{figure x} gives "9"
+        x in 2025 = 9 (table line 3)
+
+    Line 3: \{else} \{figure x in 2020}.
+    UNUSED
+
+    Line 4: \{else} No.
+    UNUSED
+
+    """)
+  expect dropped_sentences([local]).lines()[1..]
+    == [`"Ash","1","It {change x}.","{change x}: there's no figure for x in 2024"`]
+}

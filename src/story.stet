@@ -1,5 +1,5 @@
 // One town's version of the article.
-import ./article { Article, Piece, Template }
+import ./article { Article, Link, Piece, Template }
 import ./editions { Edition }
 import ./figures { Town }
 import ./layout
@@ -27,7 +27,10 @@ fn Part.words(self) -> Str {
   }
 }
 
-pub type Outcome = kept(Text) | dropped(reasons: List<Text>)
+pub type Outcome =
+  | kept(Text)
+  | dropped(reasons: List<Text>)
+  | unused  // a fallback that wasn't needed
 
 pub data Filled { sentence: Sentence, parts: List<Part>, outcome: Outcome }
 
@@ -114,12 +117,40 @@ fn fill_piece(piece: Piece, before: Str, sentence: [Mark], town: Town, edition: 
   }
 }
 
-fn fill(template: Template, follows_drop: Bool, town: Town, edition: Edition) -> Filled {
+// What has become of the latest set so far. A sentence with no fallbacks is a set of one.
+type Standing =
+  | no_set
+  | printed
+  | unprinted
+  | cut_off  // {also} dropped its first sentence
+
+// Why a sentence has to go whatever its own figures, or none if it needn't.
+table link_objection(link: Link, standing: Standing) -> Str? {
+  :leaning  | :unprinted or :cut_off => "the sentence before it was dropped"
+  :fallback | :cut_off               => `the sentence that it stands in for was dropped by {also}`
+  _         | _                      => none
+}
+
+fn Standing.after(self, link: Link, outcome: Outcome) -> Standing {
+  if outcome is not :dropped(_) { return :printed }
+  if link_objection(link, self) is none { :unprinted } else { :cut_off }
+}
+
+fn fill(template: Template, standing: Standing, town: Town, edition: Edition) -> Filled {
   claim result.sentence == template.sentence
-  claim (result.outcome is :dropped(_))
-    == ((template.needs_previous and follows_drop) or has_unsupported_mark(template, town, edition))
+  claim (result.outcome is :unused) == (template.link is :fallback and standing is :printed)
+  claim if result.outcome is not :unused {
+    (result.outcome is :dropped(_))
+      == (link_objection(template.link, standing) is not none
+        or has_unsupported_mark(template, town, edition))
+  }
+
   claim is_whole(result, template, town, edition)
   claim if result.outcome is :dropped(reasons) { reasons.size > 0 }
+
+  if template.link is :fallback and standing is :printed {
+    return Filled { sentence: template.sentence, parts: [], outcome: :unused }
+  }
 
   sentence = template.marks()
   var parts = List<Part>(), before = ""
@@ -142,20 +173,44 @@ fn fill(template: Template, follows_drop: Bool, town: Town, edition: Edition) ->
     before.add(if piece is :text(text) { text[..] } else { "word" })
   }
 
-  if template.needs_previous and follows_drop {
-    verdict = Verdict.unsupported("the sentence before it was dropped")
-    parts.insert(0, :mark(article.also_mark, Finding { verdict, working: [] }))
+  if link_objection(template.link, standing) is some(reason) {
+    verdict = Verdict.unsupported(reason)
+    parts.insert(0, :mark(template.link.mark, Finding { verdict, working: [] }))
   }
 
   Filled { sentence: template.sentence, outcome: outcome_of(parts), parts }
 }
 
-// Whether the last of these sentences that says anything was dropped.
-spec fn ends_in_drop(sentences: [Filled]) -> Bool {
-  any at, filled in sentences {
-    not filled.sentence.is_silent()
-      and filled.outcome is :dropped(_)
-      and every later in at + 1..sentences.size { sentences[later].sentence.is_silent() }
+// Whether the sentence at `member` is in the last set before `at`. Silent sentences are in no set.
+spec fn is_in_last_set(member: Int, at: Int, templates: [Template]) -> Bool {
+  0 <= member < at <= templates.size
+    and not templates[member].sentence.is_silent()
+    and every later in member + 1..at {
+      templates[later].sentence.is_silent() or templates[later].link is :fallback
+    }
+}
+
+spec fn follows_printed_set(at: Int, templates: [Template], sentences: [Filled]) -> Bool {
+  any member, filled in sentences {
+    is_in_last_set(member, at, templates) and filled.outcome is :kept(_)
+  }
+}
+
+spec fn follows_set(at: Int, templates: [Template]) -> Bool {
+  any earlier, template in templates { earlier < at and not template.sentence.is_silent() }
+}
+
+// Whether the sentence at `at` has {also}, and none of the set before it was printed.
+spec fn leans_on_drop(at: Int, templates: [Template], sentences: [Filled]) -> Bool {
+  templates.get(at) is some(template)
+    and template.link is :leaning
+    and follows_set(at, templates)
+    and not follows_printed_set(at, templates, sentences)
+}
+
+spec fn follows_cut_off_set(at: Int, templates: [Template], sentences: [Filled]) -> Bool {
+  any first in 0..at {
+    is_in_last_set(first, at, templates) and leans_on_drop(first, templates, sentences)
   }
 }
 
@@ -163,14 +218,24 @@ pub fn write(source: Article, town: Town, edition: Edition) -> Story {
   claim result.town == town.name and result.key == town.key
   claim result.sentences.size == source.templates.size
 
-  // A sentence is dropped just when the table can't support one of its marks, or it leans on a
-  // sentence that was dropped. Any other is printed whole.
+  // A sentence is unused just when it's a fallback, and an earlier one of its set was printed.
+  claim every at, template in source.templates {
+    (result.sentences[at].outcome is :unused)
+      == (template.link is :fallback
+        and follows_printed_set(at, source.templates, result.sentences))
+  }
+
+  // Any other is dropped just when the table can't support one of its marks, or {also} drops it or
+  // the first of its set. The rest are printed whole.
   claim every at, template in source.templates {
     filled = result.sentences[at]
-    leans_on_drop = template.needs_previous and ends_in_drop(result.sentences[..at])
+    is_cut_off = leans_on_drop(at, source.templates, result.sentences)
+      or (template.link is :fallback
+        and follows_cut_off_set(at, source.templates, result.sentences))
     filled.sentence == template.sentence
-      and (filled.outcome is :dropped(_))
-        == (leans_on_drop or has_unsupported_mark(template, town, edition))
+      and (filled.outcome is :unused
+        or (filled.outcome is :dropped(_))
+          == (is_cut_off or has_unsupported_mark(template, town, edition)))
       and is_whole(filled, template, town, edition)
   }
 
@@ -184,12 +249,10 @@ pub fn write(source: Article, town: Town, edition: Edition) -> Story {
     if sentence.outcome is :dropped(reasons) { reasons.size > 0 }
   }
 
-  var filled = List<Filled>(), follows_drop = false
+  var filled = List<Filled>(), standing = Standing.no_set
   for template in source.templates {
-    invariant follows_drop == ends_in_drop(filled)
-
-    next = fill(template, follows_drop, town, edition)
-    if not next.sentence.is_silent() { follows_drop = next.outcome is :dropped(_) }
+    next = fill(template, standing, town, edition)
+    if not next.sentence.is_silent() { standing = standing.after(template.link, next.outcome) }
     filled.push(next)
   }
 
@@ -201,7 +264,7 @@ pub fn Story.text(self) -> Text {
     if filled.outcome is :kept(words) { result.contains(words) }
   }
 
-  claim if @sentences.all(filled => filled.outcome is :dropped(_)) { result == "" }
+  claim if @sentences.all(filled => filled.outcome is not :kept(_)) { result == "" }
 
   layout.join(
     @sentences.map(filled => filled.sentence.place),
@@ -209,4 +272,5 @@ pub fn Story.text(self) -> Text {
   )
 }
 
+pub fn Story.print_count(self) -> Int { @sentences.count(filled => filled.outcome is :kept(_)) }
 pub fn Story.drop_count(self) -> Int { @sentences.count(filled => filled.outcome is :dropped(_)) }

@@ -126,3 +126,39 @@ test "a region is spelled as the table has it, and needs no figures" {
   table = "town,region,year,x\nAsh, de Peel ,2024,-\nBray,North,2025,1"
   expect first_story(`{region} has {town}.`, table).text() == "de Peel has Ash.\n"
 }
+
+test "a story gets the first sentence of a set that the figures support" {
+  text = `It {change x}. {else} {figure x} it was. {else} It was {figure x in 2024}. The end.`
+  expect first_story(text, history("10 20")).text() == "It doubled. The end.\n"
+  expect first_story(text, history("- 20")).text() == "20 it was. The end.\n"
+  expect first_story(text, history("10 -")).text() == "It was 10. The end.\n"
+  expect first_story(text, history("- -")).text() == "The end.\n"
+}
+
+test "a fallback's first phrase gets a capital" {
+  expect first_story(`It was {figure x in 2020}. {else} {change x}.`, history("10 20")).text()
+    == "Doubled.\n"
+}
+
+test "a sentence that leans on a set goes just when all of the set does" {
+  text = `It {change x}. {else} It was {figure x}. {also} That's odd.`
+  expect first_story(text, history("10 20")).text() == "It doubled. That's odd.\n"
+  expect first_story(text, history("- 20")).text() == "It was 20. That's odd.\n"
+  expect first_story(text, history("10 -")).text() == ""
+}
+
+test "when \{also} drops a set's first sentence, its fallbacks go too" {
+  text = `It was {figure x}. {also} It {change x}. {else} Who knows? {else} Not us. {also} So. End.`
+  expect first_story(text, history("- 20")).text() == "It was 20. Who knows? So. End.\n"
+  local = first_story(text, history("10 -"))
+  expect local.text() == "End.\n"
+  expect local.sentences[each(2, 3)].outcome
+    == :dropped([`{else}: the sentence that it stands in for was dropped by {also}`])
+}
+
+test "a rule or a comment doesn't part a fallback from its set" {
+  between = each("---", "<!-- page two -->", "<!-- page two -->\n\n---")
+  text = "Thefts \{change x}.\n\n{between}\n\n\{else} Who knows?"
+  expect first_story(text, history("- 20")).text() == "{between}\n\nWho knows?\n"
+  expect first_story(text, history("10 20")).text() == "Thefts doubled.\n\n{between}\n"
+}
