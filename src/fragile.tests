@@ -106,6 +106,19 @@ test "\{also} can drop its sentence too" {
   expect refused_line("Aa.\n\n<p>Bb.\n\{also} Cc.\nIt \{figure x}.</p>") == 4
 }
 
+test "a fallback may be unused, so it's refused wherever a drop would break something" {
+  text = each(
+    "It \{change x}.\n\n\{else} <p>Aa.</p>",
+    "Aa.\n\n<p>Bb. \{else} Cc.</p>",
+    "It \{change x}.[^1]\n\n\{else} [^1]: Aa. Bb.",
+    "[^1]: Aa.\n\n    \{else} Bb.",
+    "\"Aa.\n\n\{else} \"Bb.\"",
+    "\"Aa.\n\n\{else}\"Bb.\"",
+    "It \{change x}.\n\n\{else} Rao said: \"Aa.\n\n\"Bb.\"",
+  )
+  expect refused_line(text) == 3
+}
+
 // What may follow a footnote's first line, with M for a mark, and whether it's always part of it.
 table NotePart | text: Str                     | is_under: Bool {
   same_line    | " Aa. It M."                  | true

@@ -1,7 +1,7 @@
 // Tells a block's own words from its code, its comments and its HTML tags.
 import scan
 import unicode
-import ./article { also_mark }
+import ./article { also_mark, else_mark }
 import ./blocks { Block }
 
 type Kind = literal | code | tag(name: Text) | unseen
@@ -51,6 +51,7 @@ fn tag_at(text: Str) -> Markup? {
 fn markup_at(text: Str) -> Markup {
   if text.first_bytes(2) is "\\\\" | "\\<" | "\\`" { return Markup { kind: :literal, size: 2 } }
   if text.starts_with(also_mark) { return Markup { kind: :unseen, size: also_mark.size } }
+  if text.starts_with(else_mark) { return Markup { kind: :unseen, size: else_mark.size } }
   if text.starts_with("`") { return code_at(text) }
   if text.starts_with("<!--") and text.cut_text("-->") is (comment, some(_)) {
     return Markup { kind: :unseen, size: comment.size + "-->".size }

@@ -102,6 +102,7 @@ test "a sentence is one sentence, at any width" (phrases: [Phrase; 3]) {
 test "an abbreviation ends a sentence if the next line plainly opens one" {
   expect cut("It led the U.S.\nThen it fell.") == "It led the U.S.|Then it fell."
   expect cut("It led the U.S.\n\{also} Odd.") == `It led the U.S.|{also} Odd.`
+  expect cut("It led the U.S.\n\{else} Odd.") == `It led the U.S.|{else} Odd.`
   expect cut("It led the U.S.  \nThefts fell.") == "It led the U.S.|Thefts fell."
   expect cut("It led the U.S.\n\nThefts fell.") == "It led the U.S.|Thefts fell."
   expect cut("It led the U.S.\n1. Ash\n2. Bray") == "It led the U.S.|Ash|Bray"

@@ -162,3 +162,15 @@ test "a rule or a comment doesn't part a fallback from its set" {
   expect first_story(text, history("- 20")).text() == "{between}\n\nWho knows?\n"
   expect first_story(text, history("10 20")).text() == "Thefts doubled.\n\n{between}\n"
 }
+
+test "\{else} hides no quotation, emphasis or code, even with no space after it" {
+  (fallback, rest) = each(
+    (`"Aa. Bb."`, ""),
+    ("'Aa. Bb.'", ""),
+    ("**Aa. Bb.**", " **Bb.**"),
+    ("~~~\nAa.\n\nBb.\n~~~", ""),
+  )
+  text = "It \{change x}. \{else}{each("", " ")}{fallback}"
+  expect first_story(text, history("10 20")).text() == "It doubled.{rest}\n"
+  expect first_story(text, history("- 20")).text() == "{fallback}\n"
+}

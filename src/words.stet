@@ -1,12 +1,12 @@
 // Cuts an article into words, and tells which of them can end a sentence.
 import scan
 import unicode
-import ./article { also_mark }
+import ./article { also_mark, else_mark }
 import ./fences
 import ./mistake { Mistake }
 
 // A run of text without whitespace, apart from no-break spaces and any inside a mark, a comment or
-// fenced code.
+// fenced code. {else} is a word by itself, so that it can't hide what opens right after it.
 pub data Word { space: Str, text: Str, line: Int, is_fenced_code: Bool = false }
 
 const mark_stops = ascii_set("\{}")
@@ -67,6 +67,7 @@ pub fn split(article: Str) -> List<Word> {
       if scanner.eat("\{") {
         _ = scanner.eat_until_one_of(mark_stops)
         if not scanner.eat("}") { fail Mistake { line: here, message: "a \{ isn't closed" } }
+        if scanner.text_since(start) == else_mark { break }
         continue
       }
 
@@ -158,6 +159,7 @@ fn is_plainly_first(word: Word) -> Bool {
   word.starts_line()
     and (word.space.starts_with("  ")
       or word.text.starts_with(also_mark)
+      or word.text == else_mark
       or first_words.words().has(word.text.trim_suffix(",")))
 }
 
