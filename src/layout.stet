@@ -9,6 +9,13 @@ fn Place.emphasis(self) -> List<Text> {
   if self is :follows(_, open) { open } else { [] }
 }
 
+// What becomes of a sentence. An unused one leaves the page as if it had never been written.
+pub type Fate = kept(Text) | dropped | unused
+
+fn Fate.words(self) -> Text? {
+  if self is :kept(words) { words } else { none }
+}
+
 // What's printed on each side of a sentence that's kept.
 data Surround { before: Text = "", after: Text = "" }
 
@@ -30,7 +37,8 @@ data Count { number: Int, dropped: Int }
 type Page {
   last_margin: Text? = none,  // of the last block printed
   skipped_gap: Text? = none,
-  owed_headings: Text = "",  // for a table whose first row was dropped
+  follows_drop: Bool = false,  // some block since the last one printed was dropped
+  owed_headings: Text = "",    // for a table whose first row was dropped
   parents: List<Parent> = [],
   counts: Map<Size, Count> = Map(),  // by depth
 }
@@ -52,12 +60,19 @@ fn Page.margin_for(edit self, frame: Frame, is_kept: Bool) -> Text {
   margin
 }
 
+// Whether it's an item that comes straight after another of the same list.
+fn Page.has_item_above(self, frame: Frame) -> Bool {
+  frame.kind is :item and @parents.get(frame.depth) is some(above) and above.margin == frame.margin
+}
+
 // A list that counts from 1 closes up. Any other numbers may mean something, such as years, and
-// stay.
-fn Page.marker_for(edit self, frame: Frame, is_kept: Bool) -> Text {
+// stay. A fallback may repeat a number, as in 1, 2, 2, 3, and the two items then count as one.
+fn Page.marker_for(edit self, frame: Frame, is_kept: Bool, may_repeat: Bool) -> Text {
   number = blocks.item_number(frame.marker) else return frame.marker
   previous = @counts.swap_remove(frame.depth)
   dropped = match previous {
+    some(count) if may_repeat and count.number == number and (count.dropped > 0 or not is_kept) =>
+      count.dropped - 1
     _ if number == 1 => 0
     some(count) if count.number + 1 == number => count.dropped
     else => return frame.marker
@@ -74,14 +89,20 @@ fn blank_headings(frame: Frame) -> Text {
 }
 
 // Returns what goes before a block's first sentence that's kept, if it has one.
-fn Page.open(edit self, frame: Frame, is_kept: Bool) -> Text? {
-  var opening = @margin_for(frame, is_kept) + @marker_for(frame, is_kept)
+fn Page.open(edit self, frame: Frame, fates: [Fate]) -> Text? {
+  (is_kept, is_unused) = (fates.any(fate => fate is :kept(_)), fates.all(fate => fate is :unused))
+  is_next_choice = frame.is_fallback and @has_item_above(frame)
+  marker = @marker_for(frame, is_kept, may_repeat: is_next_choice)
+
+  // The item above stays open, to take what's indented under this one.
+  var opening = if is_unused and is_next_choice { "" } else { @margin_for(frame, is_kept) + marker }
   if frame.kind is not :row { @owed_headings = "" }
   skipped = @skipped_gap.take()
   var gap = wider(skipped else "", frame.gap)
   if not is_kept {
     if frame.kind is :column_headings { @owed_headings = opening + blank_headings(frame) }
     @skipped_gap = gap
+    if not is_unused { @follows_drop = true }
     return none
   }
 
@@ -89,7 +110,8 @@ fn Page.open(edit self, frame: Frame, is_kept: Bool) -> Text? {
   if not headings.is_empty() { opening = headings + frame.gap + opening }
 
   // A dropped block may have been all that kept this one apart from the one before.
-  if skipped is not none and frame.kind is not :item | :row and gap.count("\n") == 1 {
+  follows_drop = replace(edit @follows_drop, false)
+  if follows_drop and frame.kind is not :item | :row and gap.count("\n") == 1 {
     gap = gap.repeat(2)
   }
 
@@ -113,10 +135,11 @@ fn bridge(places: [Place]) -> Text {
   closing(from[common..]) + space + to[common..].join("")
 }
 
-fn Page.add_block(edit self, places: [Place], is_kept: [Bool]) -> List<Surround> {
+fn Page.add_block(edit self, places: [Place], fates: [Fate]) -> List<Surround> {
   :opens(frame) = places[0] else panic("a block's first sentence opens it")
   var around = List.filled(places.size, Surround {})
-  opening = @open(frame, is_kept.has(true))
+  opening = @open(frame, fates)
+  is_kept = fates.map(fate => fate is :kept(_))
   (some(first), some(before)) = (is_kept.find(true), opening) else return around
   around[first].before = before + places[first].emphasis().join("")
   var last = first
@@ -130,12 +153,12 @@ fn Page.add_block(edit self, places: [Place], is_kept: [Bool]) -> List<Surround>
   around
 }
 
-fn surrounds(places: [Place], is_kept: [Bool]) -> List<Surround> {
+fn surrounds(places: [Place], fates: [Fate]) -> List<Surround> {
   var page = Page {}, around = List<Surround>()
   for end in 1..=places.size {
     if end == places.size or places[end] is :opens(_) {
       start = around.size
-      around.append(page.add_block(places[start..end], is_kept[start..end]))
+      around.append(page.add_block(places[start..end], fates[start..end]))
     }
   }
 
@@ -145,17 +168,16 @@ fn surrounds(places: [Place], is_kept: [Bool]) -> List<Surround> {
 // A kept sentence, with all that's printed on its account.
 pub data Printed { before: Text, words: Text, after: Text }
 
-// `texts` has what's to be printed for each sentence, or none if it's dropped.
-pub fn arrange(places: [Place], texts: [Text?]) -> List<Printed> {
-  require texts.size == places.size
+pub fn arrange(places: [Place], fates: [Fate]) -> List<Printed> {
+  require fates.size == places.size
 
   // Each kept sentence is printed once, unchanged and in order, and nothing is printed without one.
-  claim result.map(printed => printed.words) == texts.filter_map(text => text)
+  claim result.map(printed => printed.words) == fates.filter_map(fate => fate.words())
 
-  around = surrounds(places, texts.map(text => text is not none))
+  around = surrounds(places, fates)
   var all = List<Printed>()
-  for at, text in texts {
-    if text is some(words) {
+  for at, fate in fates {
+    if fate is :kept(words) {
       all.push(Printed { before: around[at].before, words, after: around[at].after })
     }
   }
@@ -163,15 +185,15 @@ pub fn arrange(places: [Place], texts: [Text?]) -> List<Printed> {
   all
 }
 
-pub fn join(places: [Place], texts: [Text?]) -> Text {
-  require texts.size == places.size
+pub fn join(places: [Place], fates: [Fate]) -> Text {
+  require fates.size == places.size
 
-  claim if texts.all(text => text is none) { result == "" }
-  claim every text in texts {
-    if text is some(words) { result.contains(words) }
+  claim if fates.all(fate => fate is not :kept(_)) { result == "" }
+  claim every fate in fates {
+    if fate is :kept(words) { result.contains(words) }
   }
 
-  all = arrange(places, texts)
+  all = arrange(places, fates)
   var story = ""
   for at, printed in all {
     invariant every done in all[..at] { story.contains(done.words) }

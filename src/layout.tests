@@ -1,12 +1,14 @@
 import ./sentences
 
-// Drops each sentence that has an X.
+// Drops each sentence that has an X, and leaves one that has Uu unused.
+fn fate_of(text: Str) -> Fate {
+  if text.has('X') { return :dropped }
+  if text.contains("Uu") { :unused } else { :kept(text.trim_prefix(`{else} `)) }
+}
+
 fn without_x(article: Str) -> Text {
   all = sentences.split(article)
-  join(
-    all.map(sentence => sentence.place),
-    all.map(sentence => if sentence.text.has('X') { none } else { some(sentence.text) }),
-  )
+  join(all.map(sentence => sentence.place), all.map(sentence => fate_of(sentence.text)))
 }
 
 test "a drop leaves the layout around it as it was" {
@@ -174,6 +176,37 @@ test "a block quote keeps its > for as long as it has a sentence" {
 test "a > that's a sign goes with its sentence" {
   expect without_x(">50% xX. Aa.") == "Aa.\n"
   expect without_x("Xx was\n> half. Aa.") == "Aa.\n"
+}
+
+// The same, with ? for {else}.
+fn with_fallbacks(article: Str) -> Text { without_x(article.replace("?", `{else}`)) }
+
+test "an unused heading or paragraph leaves no blank line of its own" {
+  expect with_fallbacks("# Aa\n# ? Uu\n# ? Uu\nBb.") == "# Aa\nBb.\n"
+  expect with_fallbacks("# Aa\n# ? Uu\n\nBb.") == "# Aa\n\nBb.\n"
+  expect with_fallbacks("Aa.\n\n? Uu.\n# Bb") == "Aa.\n\n# Bb\n"
+  expect with_fallbacks("Aa.\n\n? Uu. Bb.") == "Aa.\n\nBb.\n"
+  expect with_fallbacks("> Aa.\n>\n> ? Uu.\n>\n> Bb.") == "> Aa.\n>\n> Bb.\n"
+  expect with_fallbacks("Aa.\n# ? Uu\n# Xx\nBb.\n# Cc") == "Aa.\n\nBb.\n# Cc\n"
+}
+
+test "a list closes up whether a fallback takes the next number or repeats one" {
+  (second, third) = each((3, 4), (2, 3))
+  expect with_fallbacks("1. Aa\n2. Bb\n{second}. ? Uu\n{third}. Cc") == "1. Aa\n2. Bb\n3. Cc\n"
+  expect with_fallbacks("1. Xx\n2. Bb\n{second}. ? Uu\n{third}. Cc") == "1. Bb\n2. Cc\n"
+  expect with_fallbacks("1. Xx\n2. Xx\n{second}. ? Bb\n{third}. Cc") == "1. Bb\n2. Cc\n"
+  expect with_fallbacks("1. Aa\n2. Xx\n{second}. ? Xx\n{third}. Cc") == "1. Aa\n2. Cc\n"
+  expect with_fallbacks("1. Aa\n1. ? Uu\n2. Bb") == "1. Aa\n2. Bb\n"
+  expect with_fallbacks("1. Aa. Xx.\n1. ? Bb\n1. ? Uu\n1. Cc") == "1. Aa.\n1. Bb\n1. Cc\n"
+  expect with_fallbacks("1. Aa\n\nBb.\n\n1. ? Uu\n2. Cc") == "1. Aa\n\nBb.\n\n1. Cc\n"
+  expect with_fallbacks("2023. Aa\n2023. ? Uu\n2024. Bb") == "2023. Aa\n2024. Bb\n"
+}
+
+test "what's under a set of items is under the one that's printed" {
+  expect with_fallbacks("- aa\n- ? Uu\n  - bb\n    - cc\n- dd") == "- aa\n  - bb\n    - cc\n- dd\n"
+  expect with_fallbacks("- Xx\n- ? aa\n- ? Uu\n\n  Bb") == "- aa\n\n  Bb\n"
+  expect with_fallbacks("- aa\n- Xx\n- ? Xx\n  - bb") == "- aa\n- bb\n"
+  expect with_fallbacks("Aa.\n\n- ? Uu\n\n    Bb.") == "Aa.\n\nBb.\n"
 }
 
 table Token | text: Str {

@@ -2,7 +2,7 @@
 import ./article { Article, Link, Piece, Template }
 import ./editions { Edition }
 import ./figures { Town }
-import ./layout
+import ./layout { Fate }
 import ./marks { Mark }
 import ./phrases { Finding, Verdict }
 import ./sentences { Sentence }
@@ -31,6 +31,14 @@ pub type Outcome =
   | kept(Text)
   | dropped(reasons: List<Text>)
   | unused  // a fallback that wasn't needed
+
+fn Outcome.fate(self) -> Fate {
+  match self {
+    :kept(text) => :kept(text)
+    :dropped(_) => :dropped
+    :unused => :unused
+  }
+}
 
 pub data Filled { sentence: Sentence, parts: List<Part>, outcome: Outcome }
 
@@ -268,7 +276,7 @@ pub fn Story.text(self) -> Text {
 
   layout.join(
     @sentences.map(filled => filled.sentence.place),
-    @sentences.map(filled => if filled.outcome is :kept(text) { some(text) } else { none }),
+    @sentences.map(filled => filled.outcome.fate()),
   )
 }
 
