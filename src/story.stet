@@ -247,6 +247,17 @@ pub fn write(source: Article, town: Town, edition: Edition) -> Story {
       and is_whole(filled, template, town, edition)
   }
 
+  // Whatever the figures, a reader never gets two sentences of one set.
+  claim every at, template in source.templates {
+    if template.link is :fallback and result.sentences[at].outcome is :kept(_) {
+      every member in 0..at {
+        if is_in_last_set(member, at, source.templates) {
+          result.sentences[member].outcome is :dropped(_)
+        }
+      }
+    }
+  }
+
   // Whatever the figures, no drop takes part of a long quotation, of HTML or of a footnote.
   claim every sentence in result.sentences {
     if sentence.sentence.holds is not none { sentence.outcome is :kept(_) }
@@ -258,7 +269,12 @@ pub fn write(source: Article, town: Town, edition: Edition) -> Story {
   }
 
   var filled = List<Filled>(), standing = Standing.no_set
-  for template in source.templates {
+  for at, template in source.templates {
+    invariant filled.size == at
+    invariant (standing is :no_set) == not follows_set(at, source.templates)
+    invariant (standing is :printed) == follows_printed_set(at, source.templates, filled)
+    invariant (standing is :cut_off) == follows_cut_off_set(at, source.templates, filled)
+
     next = fill(template, standing, town, edition)
     if not next.sentence.is_silent() { standing = standing.after(template.link, next.outcome) }
     filled.push(next)
