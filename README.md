@@ -54,6 +54,7 @@ Ordinary text or Markdown, with marks in braces. YEAR is a year, or `previous ye
 | `{share solved of thefts}` | nearly a third, 47%, all, none, 2 out of 5 |
 | `{compare theft_rate across region}`, or `across all` | the same as, about the same as, nearly double, 23% above, 23% below |
 | `{also}`, at the start of a sentence | nothing, but the sentence is dropped if the one before it was |
+| `{else}`, at the start of a sentence | nothing, but the sentence is a [fallback](#fallbacks) for the one before it |
 
 A sentence is dropped if a figure that it needs is missing, or:
 - a **rank** is for a very small count, no town has a different figure, or some town has no figure
@@ -70,8 +71,8 @@ in inline HTML tags stays in one piece. Code that's fenced by backticks or `~~~`
 which ends at its closing fence. The sheet shows each sentence as it was cut.
 - A stop before a small letter never ends one, and nor do common titles such as "Dr." and "St.".
 - Initials, "U.S.", "Jan." and a `?` or `!` in quotes, brackets or italics may not be the end. They
-  only count at the end of a line, if it ends in two spaces or the next begins with `{also}` or a word
-  such as "The", "It" or "But".
+  only count at the end of a line, if it ends in two spaces or the next begins with `{also}`, `{else}`
+  or a word such as "The", "It" or "But".
 - Any other stop before a capital, a number or a mark does end one. To prevent that, as in "Fig. 3" or
   "Yahoo! News", put a no-break space in place of the space after it.
 
@@ -80,8 +81,8 @@ for as long as one of their sentences does, and go with the last. A second marke
 `- [ ]`, is read as ordinary text, so it goes with the one sentence that it's in.
 
 Every mark but `{town}`, `{region}`, `{year}` and `{previous year}` can drop its sentence, and that
-includes `{also}`. Whatever the figures are, the article is refused, with the line of the first such mark, if
-one is in:
+includes `{also}` and `{else}`. Whatever the figures are, the article is refused, with the line of the
+first such mark, if one is in:
 - a sentence that holds any part of a **quotation that runs on**. One runs on when a paragraph leaves it
   open and the next begins with an opening quotation mark. Close it in each paragraph instead.
   Without that new opening mark, a quotation doesn't run on. So `"We are worried.` and then a paragraph
@@ -90,6 +91,21 @@ one is in:
   `<td>`. Use Markdown, or put blank lines between the tags and the text. Inline tags, `<br>`, `<img>`
   and tags in code or in a comment don't count.
 - a **footnote**, from its `[^label]:` on, with whatever is indented under it. Move it into the story.
+
+## Fallbacks
+    # Thefts in {town} {change thefts}
+    # {else} Police recorded {figure thefts} thefts in {town}
+
+A sentence and the fallbacks that follow it in a row are a set. A story gets the first of them that the
+figures support.
+- Those before it are dropped and reported. If none is supported, they all are.
+- Those after it are unused, and the story reads as if they had never been written. The sheet marks each
+  as `UNUSED`. They aren't in `dropped.csv`, and count as neither printed nor dropped.
+- For `{also}`, a set is one sentence, so an `{also}` after it drops its sentence just when none of the
+  set was printed. If an `{also}` drops a set's first sentence, its fallbacks are dropped and reported too.
+
+It's a mistake to have `{else}` with no sentence before it, anywhere but at a sentence's start, or in
+one sentence with `{also}`.
 
 ## Rates and groups
 A line of the style defines a rate: one column (the count) per a whole number of another (the base).
@@ -134,12 +150,15 @@ measure in its own way, which suits a column that isn't a count:
 Proved for all figures and thresholds, from the table, article and style as they were read, to the
 story's text. [src/support.stet](src/support.stet), [src/meaning.stet](src/meaning.stet) and
 [src/derived.stet](src/derived.stet) have the terms.
-- A sentence is dropped, with a reason, just when one of its marks is unsupported by the rules above,
-  or it has `{also}` and the one before it was dropped. A mark whose figure is missing is unsupported.
-- Any other sentence is the desk's words and its marks' words, in order, and the story contains it. If
+- A sentence is unused just when it's a fallback and an earlier one of its set is kept. No two sentences
+  of one set are kept.
+- Any other is dropped, with a reason, just when one of its marks is unsupported by the rules above, or
+  it or the first of its set has `{also}` and none of the set before was kept. A mark whose figure is
+  missing is unsupported.
+- A sentence that's kept is the desk's words and its marks' words, in order, and the story contains it. If
   no sentence is kept, the story is empty. That a story has nothing more is only tested.
 - A sentence that was found to hold part of a quotation that runs on, a block of HTML or a footnote is
-  never dropped. Finding those, and that no other article is refused for them, is only tested.
+  never dropped or unused. Finding those, and that no other article is refused for them, is only tested.
 - Figures are compared exactly. A town's rivals are all its group's other towns with a figure. Its
   place is one more than the number of them strictly ahead, and is "joint" just when one is exactly level.
 - A rate is exactly its count over its base, times its number. It's missing just when one of them is, or
@@ -175,9 +194,10 @@ The proofs cover runs that finish without a panic. They stop at these, which are
 
 Whole stories are compared with a plain model on generated tables and styles, which have decimals,
 negative figures and figures that only round alike. A second model checks rates, groups and comparisons
-in the house style, on tables with gaps and bases of zero, and a script runs 3,000 towns. Generated Markdown articles test that a story is
-the article as if its dropped sentences had never been written, and generated sentences and quotations
-that none is cut in two, however its lines are wrapped. Generated fenced code tests that it goes whole
+in the house style, on tables with gaps and bases of zero, and a script runs 3,000 towns. A third checks the
+stories, sheets and reports of articles with fallbacks. Generated Markdown articles test that a story is
+the article as if its dropped and unused sentences had never been written, and generated sentences and
+quotations that none is cut in two, however its lines are wrapped. Generated fenced code tests that it goes whole
 and by itself, and generated speeches and footnotes that just the marks in them are refused. Simulated
 kills, power cuts and simultaneous runs test that the folder is always all of one run. It's checked for
 other people's files again once the new stories are written, but a file saved there between then and
