@@ -57,6 +57,7 @@ Ordinary text or Markdown, with marks in braces. YEAR is a year, or `previous ye
 | `{else}`, at the start of a sentence | nothing, but the sentence is a [fallback](#fallbacks) for the one before it |
 
 A sentence is dropped if a figure that it needs is missing, or:
+- a **change** or a `{ranked}` is since a year that isn't before the story's;
 - a **rank** is for a very small count, no town has a different figure, or some town has no figure
   and the sentence doesn't give `{ranked …}` for that measure and group;
 - a **record** covers too few unbroken years, or only equal figures, or only very small counts;
@@ -150,13 +151,14 @@ measure in its own way, which suits a column that isn't a count:
 Proved for all figures and thresholds, from the table, article and style as they were read, to the
 story's text. [src/support.stet](src/support.stet), [src/meaning.stet](src/meaning.stet) and
 [src/derived.stet](src/derived.stet) have the terms.
-- A sentence is unused just when it's a fallback and an earlier one of its set is kept. No two sentences
-  of one set are kept.
-- Any other is dropped, with a reason, just when one of its marks is unsupported by the rules above, or
-  it or the first of its set has `{also}` and none of the set before was kept. A mark whose figure is
-  missing is unsupported.
+- Each sentence is kept, dropped or unused. It's unused just when it's a fallback and an earlier one of its
+  set is kept, so no two of one set are kept.
+- Any other is dropped, with a reason, just when a figure is missing or another rule above rules out one
+  of its marks, or when `{also}` drops it or the first of its set. `{also}` does that just when none of the
+  set before was kept.
 - A sentence that's kept is the desk's words and its marks' words, in order, and the story contains it. If
-  no sentence is kept, the story is empty. That a story has nothing more is only tested.
+  no sentence is kept, the story is empty. That a story has nothing more, such as the words of a dropped or
+  unused sentence, is only tested.
 - A sentence that was found to hold part of a quotation that runs on, a block of HTML or a footnote is
   never dropped or unused. Finding those, and that no other article is refused for them, is only tested.
 - Figures are compared exactly. A town's rivals are all its group's other towns with a figure. Its
@@ -179,15 +181,18 @@ story's text. [src/support.stet](src/support.stet), [src/meaning.stet](src/meani
 - A landmark is chosen as exact, "nearly" or "more than" only if the true proportion is on it, short
   of it or past it, within the desk's margin. A landmark in range is never passed over for a percentage,
   or for one that's further off.
-- Every phrase that comes from the figures has some working, and every step of it is among its sheet's
-  lines. That the steps show the right arithmetic is only tested.
+- Every phrase that comes from the figures has some working, and a line is made on its sheet for every
+  step. That the steps show the right arithmetic is only tested.
 - The program writes no files except by saving the `--out` folder, and only after its check for other
   people's files has passed. That the check finds them is only tested.
 
 The proofs cover runs that finish without a panic. They stop at these, which are only tested:
 - reading the three files and refusing their mistakes, choosing the year, cutting sentences, and finding
   marks and Markdown;
-- the last step of joining sentences in order, and the Markdown and spaces around them;
+- finding the sentence that an `{else}` or an `{also}` belongs to, and the one that it looks back to past
+  comments and rules. If that goes wrong, a story can get both choices or neither, or keep a sentence that
+  `{also}` should drop. [REVIEWS.md](REVIEWS.md) has articles where it does;
+- the last step of joining a story's sentences or a sheet's lines, and the Markdown and spaces around them;
 - writing a number: its decimal places, rounding, percentages, and words such as "third" or "six";
 - putting "nearly" or "more than" into a landmark's words, which of two as close wins, and capitals;
 - the rest of a sheet, `dropped.csv`, and which file each story and sheet goes in.
