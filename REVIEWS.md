@@ -86,3 +86,100 @@ These follow README.md or NOTES.md, or neither speaks of them, but each could hu
 - **A "Total" row is ranked and summed as a town**, with no warning.
 - **Ranking is slow far past the ticket's 3,000 towns.** One `{rank}` for 19,500 towns took 47 s, where one
   `{change}` took under 1 s. A longer article took 3.5 s for 3,000 towns, and 73 s for 10,000.
+
+## 2027-01-09, a second look (18452fe)
+The program is the same as above, and nothing above is repeated here. Tried, on the built program:
+- about 200 hand-written articles, with apostrophes, HTML, comments, no-break spaces and nested blocks;
+- 30,000 random jumbles of punctuation, markup and marks. None panicked. With nothing to drop and no `{also}`
+  or `{else}`, each that was accepted came back as written, apart from blank or `>` lines at its ends;
+- 3,600 sheets from 150 random tables, against separate exact arithmetic: table lines, divisions, rounding,
+  percentages, nearest rivals, and agreement with the story and `dropped.csv`. All matched;
+- odd cells, headings, names and style lines, pipes, a full disk, nested `--out` folders and interrupted runs;
+- for 320 towns, 2,000 sentences, 200 years and an embedded picture of 500 KB. Each took under 3 s.
+
+### Bugs, worst first
+They're run as above, with the same table, and for Bray unless it says otherwise. ⍽ is a no-break space.
+
+1. **An invisible character splits a region or a town in two, and gives a false rank or sum.** Here `<ZWSP>`
+   is a zero-width space (U+200B), as comes with text that's pasted from a web page:
+
+       town,region,year,x
+       Ash,North,2025,78
+       Bray,North,2025,80
+       Cole,North<ZWSP>,2025,200
+
+   `{town} was {rank x highest across region} in the {region}, which had {figure x across region}.` should
+   give "second highest" and 358, or the table should be refused, as it is for a stray full stop or a region
+   that can't be printed. It gives `Bray was highest in the North, which had 158.`, and the sheet says
+   "2 of 2 towns in North". A soft hyphen, U+2060 and U+FEFF do the same. Likewise, adding the row
+   `Ash<ZWSP>,2025,78` to the usual table isn't refused as a repeat, and `{figure x across all}` gives 236 for 158.
+
+2. **A mark in a comment counts as part of the sentence that a reader sees.**
+   - Add the row `Cole,2025,:`. Then `{town} had the {rank x highest} count<!-- of {ranked x} towns -->.` should
+     be dropped, since Cole has no figure and the reader isn't told. It's printed, and reads "Bray had the
+     highest count." Without the comment it's dropped.
+   - `<!-- Thefts {change x}. -->⏎There were {figure x}.` should keep `There were 80.`, by rule 5. The story is
+     empty: the sentence that was commented out drops the one after it.
+
+3. **A listed title or initials cut their sentence after a no-break space, a slash, a digit or a tag**, so
+   half of a dropped sentence is printed. README.md says that "Dr." and "St." never end one, and that initials
+   only do at a line's end. Each of these should give an empty story.
+   - `Thefts {change x}, said Det.⍽Insp. Rao.` gives `Rao.` So do `said⍽Dr. Rao.` and `said <b>Dr.</b> Rao.`
+   - `Thefts in Ash/St. Ives {change x}.` gives `Thefts in Ash/St.`
+   - `Thefts after 5⍽p.m. {change x} last year.` gives `Thefts after 5⍽p.m.` Ash gets a stray capital:
+     `Thefts after 5⍽p.m. Nearly doubled last year.` The same goes for `5p.m.`
+
+4. **A drop can take half of a quotation within one paragraph**, against rule 8. Each should go whole.
+   - After an apostrophe or inches with punctuation or a mark beside it.
+     `'The fault is the owners', not ours. Thefts {change x},' said Rao.` gives `'The fault is the owners', not ours.`,
+     with curly marks too. It's right without the comma after `owners'`. These are also cut:
+     `'The {figure x | victim | victims}' families are upset. Thefts {change x},' said Rao.`,
+     `'Thefts in John o' Groats {change x}. Lock up,' said Rao.` and `"He is 5'10". Thefts {change x}," said Rao.`
+   - When it opens just after a tag or `&nbsp;`. `Rao said:<br>"Lock up. Thefts {change x}."` gives
+     `Rao said:<br>"Lock up.`, and `<b>"Lock up.</b> Thefts {change x}," said Rao.` gives `<b>"Lock up.</b>`
+
+5. **An HTML link whose address ends in `/` makes one sentence of the rest of its paragraph.**
+   `See <a href="https://example.org/">our map</a>. Thefts {change x}. Lock up.` should lose only its second
+   sentence, as it does without that last slash. All three are dropped, against rule 5. An `{else}` later in
+   the paragraph gets the article refused.
+
+6. **A mark that's wrapped in a block quote takes in the next line's `>`.**
+   `> There were {figure x | theft |⏎> thefts} in all.` should give "80 thefts". It gives
+   `> There were 80 > thefts in all.` Wrapped as `{figure⏎> x}`, the article is refused with 1.
+
+7. **Code or a table under a dropped item moves out only in part**, which breaks it. NOTES.md says that what
+   was indented moves out to the item's level. Here each `→` is four spaces.
+   - `- Thefts {change x}.¶→~~~⏎→code⏎→~~~¶Lock up.` gives `~~~⏎→code⏎→~~~¶Lock up.` Markdown doesn't close a
+     fence that far in, so the rest of the story becomes code.
+   - `- Thefts {change x}.¶→| a | b |⏎→|-|-|⏎→| 1 | 2 |` gives `| a | b |⏎→|-|-|⏎| 1 | 2 |`, which is no table.
+
+8. **Text in `<font>` or `<label>` isn't kept in one piece**, as README.md says of inline tags.
+   `<font color="red">Lock up. Thefts {change x}.</font>` should go whole. It gives `<font color="red">Lock up.`
+
+9. **An interrupted run leaves its stories outside `--out`**, against rule 7. Ctrl-C while `--out run` was
+   writing 20,000 towns left a hidden `.partial-tree-of-run` beside it, with over 10,000 files. So did `kill`.
+   The next run to the same folder removes it.
+
+10. **A style is refused for lines about a measure that the article doesn't use.** NOTES.md says that those
+    are ignored if they can be read, and two definitions of an unused rate are. With `--style` holding
+    `places of z = 1⏎places of z = 2`, the article `{figure x}` should give 80. It exits with 1: "set twice".
+
+### For the owner to decide
+- **A column of percentages is summed without a word.** With 4.5 and 6.1 under `jobless_rate`,
+  `{figure jobless_rate across all}%` gives `10.6%`, even where the style treats it as no count.
+- **A heading's symbols are ignored.** With the columns "Thefts (000s)" and "Thefts (%)", `{figure thefts}` takes
+  the percentage, and the sheet calls it `thefts`. With "Thefts" and "Thefts (%)", the table is refused.
+- **"N/A" is a region.** Towns with that for their region are ranked together, as "highest in N/A".
+- **A rate with a very small count can be a record.** Counts of 10, 1 and 2, on bases of 10,000, 1,000 and
+  1,000, give "the highest in at least three years", though that rate couldn't be ranked or compared.
+- **One blank row for next year moves the whole run to that year.** With `Ash,2026,` added, every sentence
+  with a figure is dropped.
+- **A block quote is edited like the desk's own words.** `> Lock up. Thefts {change x}. We are worried.` loses
+  its middle sentence, where a quotation in marks would go whole.
+- **More pairs can be left open:** `&ldquo;…&rdquo;`, and brackets or `<em>` that run over two paragraphs.
+- **A stop isn't seen before `<br>`, `<sup>1</sup>`, `¹` or a line-ending `\`**, so a drop takes the next sentence
+  too. And `Lock 'em up.`, or a comment with `:(` in it, makes one piece of the rest of its paragraph.
+- **A footnote outlives its sentence.** `Thefts {change x}.[^1] Lock up.¶[^1]: Police data.` keeps the note.
+- **A comment after a landmark is printed.** `rise 100% = {} doubled  # ask Sam` puts `# ask Sam` in stories.
+- **A shared folder stops being shared.** An empty `--out` with mode 2775 had 755 after the run, so colleagues
+  couldn't add or replace files there. One with 700 kept it.
