@@ -1,3 +1,5 @@
+import unicode
+
 fn thefts(table: Table, town: Size, year: Year) -> Text? {
   series = try table.towns[town].series.get("thefts")
   figure = try series.get(year)
@@ -67,4 +69,61 @@ test "a region's mistakes only count if regions are read" {
 test "regions need their column" {
   expect complaint("town,year,thefts\nAsh,2025,1", with_regions: true)
     == "1: no column is named region, only town, year, thefts"
+}
+
+// Both ends of each run of characters that Unicode draws as nothing, or that only steer layout.
+// Those that change the direction of text are left out, since no name may have one.
+fn invisible_chars() -> List<Char> {
+  ["Default_Ignorable_Code_Point", "Cf"]
+    .flat_map(property => unicode.property_ranges(property) else panic("Unicode has the property"))
+    .filter_map(code => Char.of(u32(code)))
+    .filter(char => not char.is_unsafe_to_print())
+}
+
+table Name | text: Str {
+  plain    | "Ash"
+  spaced   | "St. Ives"
+  dashed   | "Stoke-on-Trent"
+  accented | "Ynys Mo\u{302}n"
+}
+
+fn with_char(name: Str, at: Int, char: Char) -> Text {
+  var chars = name.char_list()
+  chars.insert(at % (chars.size + 1), char)
+  chars.map(other => "{other}").join("")
+}
+
+// The two spellings are refused together, in either order, and each is accepted by itself.
+fn check_twins(one: Str, other: Str) {
+  for (first, second) in [(one, other), (other, one)] {
+    start = "town,region,year,thefts\n{first},{first},2025,1\nCole,South,2025,1\n"
+    for row in ["{second},South,2025,1", "{second},{first},2024,1", "Bray,{second},2025,1"] {
+      message = complaint(start + row, with_regions: true)
+      expect message.starts_with("4: ") and message.contains("is too like")
+    }
+
+    table = read(start + "Bray,{first},2025,1\n{first},{first},2024,1", ["thefts"], true)
+    expect table.towns.map(town => (town.name[..], town.region_name()))
+      == [(first, first), ("Cole", "South"), ("Bray", first)]
+  }
+}
+
+test "no invisible character tells two names apart, wherever it is" {
+  name = each(Name.all).text
+  for char in invisible_chars() {
+    for at in 0..=name.char_count() { check_twins(name, with_char(name, at, char)) }
+  }
+}
+
+type Insertions = List<(u8, u8, Bool)> where it.size <= 4
+
+test "nor do several, in either name" (name: Name, insertions: Insertions) {
+  chars = invisible_chars()
+  var spellings = [Text(name.text), Text(name.text)]
+  for (at, pick, is_first) in insertions {
+    edit spelling = spellings[Int(is_first)]
+    spelling = with_char(spelling, at, chars[Int(pick) % chars.size])
+  }
+
+  if spellings[0] != spellings[1] { check_twins(spellings[0], spellings[1]) }
 }
