@@ -1,10 +1,8 @@
 # Notes
 
 ## Open questions
-- **Is `{else}` a mistake when only comments or rules come before it?** It's refused, as in the article's
-  first sentence, since it looks past those and finds nothing to stand in for. `{also}` is accepted there.
-- **May a fallback be in a footnote, a block of HTML or a quotation that runs on?** The ticket doesn't
-  list that among the mistakes. It's refused, as `{also}` is, since leaving it out would break rule 8.
+- **Is a name of nothing but invisible characters blank?** It's accepted, like any such name with no twin,
+  though a name of nothing but punctuation is refused.
 
 ## Rules that must always hold
 1. Towns and years are compared on their exact figures. Two that only round alike aren't "joint".
@@ -24,9 +22,12 @@
 10. A group's figure never takes a missing figure for zero. Within one phrase, its counts, bases and
     years all cover the same towns.
 11. A rate never gets a percentage, landmark or rank that its count is too small for.
-12. What was accepted before there were rates and groups gives the same stories and sheets as it did.
+12. What was accepted before there were rates and groups gives the same stories and sheets as it did,
+    unless another of these rules forbids that.
 13. A story never has two sentences of one set, which is a sentence and its `{else}` fallbacks.
-14. An article without `{else}` gives the same stories, sheets and reports as before there were fallbacks.
+14. An article without `{else}` gives the same stories, sheets and reports as before there were fallbacks,
+    unless another of these rules forbids that.
+15. No invisible character splits a town or a region in two.
 
 ## Other rules
 - "The highest in six years" counts this year and the five before it. When the run ends at a missing
@@ -51,8 +52,9 @@
 - Places, numbers of years and numbers of towns are words up to ten. Figures are always digits.
 - A phrase that opens a sentence gets a capital, within a quotation too, and so does one that opens a
   quotation after a colon. A town's or a region's name is never changed.
-- Two rows for one town and year are refused, and so are two names that differ only in case or
-  punctuation. Columns that the article doesn't use aren't read.
+- Two rows for one town and year are refused. Columns that the article doesn't use aren't read.
+- Of two names that are too alike, the later line is reported, with invisible characters spelled out, as in
+  `North<U+200B>`. A name with no twin keeps them, in its story, in its files' names and for `--town`.
 - A style's lines for a measure that the article doesn't use are ignored, so one style suits many tables.
   A line that can't be read is still refused.
 - A region of nothing but punctuation is blank, and one that can't be printed is refused. Spaces count
@@ -83,6 +85,7 @@
   line's sentence.
 - `{also}` and `{else}` look past a rule across the page or a comment. Otherwise each of those counts as a
   sentence, and it stays whichever of a set is printed.
+- `{else}` is a mistake when only comments or rules come before it. `{also}` is accepted there.
 - If `{also}` drops a set's first sentence, its fallbacks go even if that sentence lacked a figure too.
 - A fallback's measures need their columns even if no town uses it. A printed fallback that takes nothing
   from the figures has no entry on the sheet.

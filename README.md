@@ -33,10 +33,11 @@ file that can't be read, and 3 if it couldn't write.
 A UTF-8 CSV with the columns `town` and `year`, and one for each measure. A column headed "Cycle
 thefts" is the measure `cycle_thefts`. Figures are decimals such as `12`, `-0.5` or `"1,234"`. A
 figure is missing if it has no row, or its cell is blank or one of `- .. : * x NA N/A [x] [c] [z] <5`.
-Every row counts as a town, so leave out totals.
+Every row counts as a town, so leave out totals. No two towns may differ just in case, punctuation or
+invisible characters, such as a zero-width space or a soft hyphen.
 
 A `region` column is only read if the article has `{region}` or `across region`. Then every row needs
-a region, a town can have only one, and no two may differ just in case or punctuation.
+a region, a town can have only one, and no two may differ just in those ways.
 
 ## The article
 Ordinary text or Markdown, with marks in braces. YEAR is a year, or `previous year`.

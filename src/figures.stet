@@ -58,54 +58,55 @@ fn next_row(edit reader: csv.Reader) -> Bool {
   reader.next() catch e { fail Mistake { line: e.line, message: "{e.kind.message()}" } }
 }
 
-// A table as it's being read, with what's needed to notice a repeated town, row or region.
+// A table as it's being read, with what's needed to notice a repeated town, row or region. Towns
+// and regions are known here by their likeness, which is their key without invisible characters.
 type Builder {
   towns: Map<Text, Town> = Map(),
   row_lines: Map<(Text, Year), Int> = Map(),
   years: Set<Year> = Set(),
-  regions: Map<Text, Text> = Map(),  // each one's spelling, by its key
+  regions: Map<Text, Text> = Map(),  // each one's spelling
 }
 
-// Returns the key of the row's town.
+fn too_like(name: Str, known: Str, kind: Str, line: Int) -> Mistake {
+  (later, earlier) = (names.spelled_out(name), names.spelled_out(known))
+  Mistake { line, message: "\"{later}\" is too like \"{earlier}\" to be another {kind}" }
+}
+
+// Returns the likeness of the row's town.
 fn Builder.add_row(edit self, name: Str, year: Year, measures: [Text], line: Int) -> Text {
   key = names.town_key(name)
   if key.is_empty() or name.chars.any(char => char.is_unsafe_to_print()) {
     fail Mistake { line, message: "the town's name is blank or can't be printed" }
   }
 
-  // Two spellings would split one town's years in two, and give the halves the same file.
-  known = @towns.get_or_insert_by(key, () => Town {
+  // Two spellings would split one town's years in two, and could give the halves the same file.
+  likeness = names.town_key(names.without_invisible(key))
+  known = @towns.get_or_insert_by(likeness, () => Town {
     name,
     key,
     series: Map.of(measures, measure => (measure, Series())),
   }).name
 
-  if known != name {
-    fail Mistake { line, message: "\"{name}\" is too like \"{known}\" to be another town" }
-  }
-
-  if @row_lines.get((key, year)) is some(first) {
+  if known != name { fail too_like(name, known, "town", line) }
+  if @row_lines.get((likeness, year)) is some(first) {
     fail Mistake { line, message: "{name} already has a row for {year}, on line {first}" }
   }
 
-  @row_lines[(key, year)] = line
+  @row_lines[(likeness, year)] = line
   @years.add(year)
-  key
+  likeness
 }
 
-fn Builder.add_region(edit self, key: Str, region: Str, line: Int) {
+fn Builder.add_region(edit self, likeness: Str, region: Str, line: Int) {
   region_key = names.region_key(region)
   if region_key.is_empty() or region.chars.any(char => char.is_unsafe_to_print()) {
     fail Mistake { line, message: "the region is blank or can't be printed" }
   }
 
   // Two spellings would split one region's towns in two.
-  known = @regions.get_or_insert(region_key, region)
-  if known != region {
-    fail Mistake { line, message: "\"{region}\" is too like \"{known}\" to be another region" }
-  }
-
-  edit town = @towns.get(key) else panic("the row's town was added")
+  known = @regions.get_or_insert(names.region_key(names.without_invisible(region_key)), region)
+  if known != region { fail too_like(region, known, "region", line) }
+  edit town = @towns.get(likeness) else panic("the row's town was added")
   if town.region is some(first) and first != region {
     fail Mistake { line, message: "{town.name} can't be in {region}, since it's in {first}" }
   }
@@ -113,11 +114,11 @@ fn Builder.add_region(edit self, key: Str, region: Str, line: Int) {
   town.region = region
 }
 
-fn Builder.add_cell(edit self, key: Str, measure: Str, year: Year, cell: Str, line: Int) {
+fn Builder.add_cell(edit self, likeness: Str, measure: Str, year: Year, cell: Str, line: Int) {
   if is_missing(cell) { return }
   value = exact.read(cell)
     else fail Mistake { line, message: "\"{cell}\" under {measure} isn't a number" }
-  edit town = @towns.get(key) else panic("the row's town was added")
+  edit town = @towns.get(likeness) else panic("the row's town was added")
   edit series = town.series.get(measure) else panic("a town has a series for each measure")
   series[year] = Figure { value, places: (cell.cut('.').1 else "").size, source: :line(line) }
 }
@@ -144,10 +145,10 @@ pub fn read(text: Str, measures: [Text], with_regions: Bool = false) -> Table {
 
     year = read_year(cells[year_column])
       else fail Mistake { line, message: "\"{cells[year_column]}\" isn't a year such as 2025" }
-    key = builder.add_row(cells[town_column], year, measures, line)
-    if region_column is some(column) { builder.add_region(key, cells[column], line) }
+    likeness = builder.add_row(cells[town_column], year, measures, line)
+    if region_column is some(column) { builder.add_region(likeness, cells[column], line) }
     for at, measure in measures {
-      builder.add_cell(key, measure, year, cells[columns[at]], line)
+      builder.add_cell(likeness, measure, year, cells[columns[at]], line)
     }
   }
 

@@ -19,6 +19,20 @@ pub fn town_key(name: Str) -> Text { words(name).join("-") }
 // What's left of a region's name without its case, punctuation and spaces.
 pub fn region_key(name: Str) -> Text { words(name).join("") }
 
+// Such as a zero-width space or a soft hyphen, which come with text that's pasted from a web page.
+fn is_invisible(char: Char) -> Bool {
+  unicode.is_default_ignorable(char) or unicode.category(char) is :format
+}
+
+pub fn without_invisible(name: Str) -> Text { unicode.split_where(name, is_invisible).join("") }
+
+// A name for a message, with each invisible character spelled out, as in North<U+200B>.
+pub fn spelled_out(name: Str) -> Text {
+  name.chars
+    .map(char => if is_invisible(char) { "<U+{Int(char).hex(4).upper_ascii()}>" } else { "{char}" })
+    .join("")
+}
+
 expect column_key(" Cycle thefts (%) ") == "cycle_thefts"
 expect column_key("cycle_thefts") == "cycle_thefts"
 expect town_key("St. Ives") == "st-ives"
