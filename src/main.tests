@@ -709,3 +709,15 @@ test "a name with an invisible character and no twin keeps its spelling and its 
     expect read_file("o/stories/a\u{ad}sh.txt") == "A\u{ad}sh is in the North\u{200b}.\n"
   })
 }
+
+test "a mark that can drop is refused in a comment" with scenarios {
+  (text, line) = each(
+    ("\{town} had the \{rank x highest} count<!-- of \{ranked x} towns -->.\n", 1),
+    ("<!-- Thefts \{change x}. -->\nThere were \{figure x}.\n", 1),
+    (
+      "There were \{figure x}.\n\n\{town} had the \{rank x highest} count<!-- of\n\{ranked x} towns -->.\n",
+      4,
+    ),
+  )
+  check_refused(text, line, "is in an HTML comment")
+}
