@@ -1,0 +1,1 @@
+// Finds the marks that stand where they can't work.
