@@ -28,6 +28,7 @@
 14. An article without `{else}` gives the same stories, sheets and reports as before there were fallbacks,
     unless another of these rules forbids that.
 15. No invisible character splits a town or a region in two.
+16. No comment lets a claim through. A mark in one never supports or drops a sentence.
 
 ## Other rules
 - "The highest in six years" counts this year and the five before it. When the run ends at a missing
@@ -76,6 +77,8 @@
   The apostrophe of `'90s`, `'em`, `'til`, `'tis` or `'twas` doesn't open one that runs on.
 - A footnote's label is the first thing on its line, and the rest of its paragraph is its text. A mark
   before the label is refused too if its sentence has no stop, and so runs into the footnote.
+- A `<!--` that's never closed, is in code or in a tag, or follows a `\`, opens no comment, so any mark
+  may follow it.
 - Indenting doesn't make code, so an indented HTML tag counts. `\<p>` isn't a tag.
 - Words that lead in to fenced code, with no stop or blank line, are part of its sentence. So are those
   after it, if it's within a quotation or brackets. Bold and italic don't reach across it.

@@ -93,6 +93,7 @@ first such mark, if one is in:
   `<td>`. Use Markdown, or put blank lines between the tags and the text. Inline tags, `<br>`, `<img>`
   and tags in code or in a comment don't count.
 - a **footnote**, from its `[^label]:` on, with whatever is indented under it. Move it into the story.
+- an **HTML comment**, from `<!--` to `-->`. Move it out, or remove its braces.
 
 ## Fallbacks
     # Thefts in {town} {change thefts}

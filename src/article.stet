@@ -47,6 +47,12 @@ fn refuse_if_fragile(sentence: Sentence, written: Str, line: Int) {
   }
 }
 
+// Fails if the mark at this offset in the sentence stands where it can't work.
+fn refuse_if_stray(sentence: Sentence, offset: Int, written: Str, line: Int) {
+  stray = sentence.strays.get(offset) else return
+  fail Mistake { line, message: "{written} {stray.problem}" }
+}
+
 fn pieces_of(sentence: Sentence) -> List<Piece> {
   claim if succeeds and sentence.holds is not none {
     link_of(sentence) is :alone and only_names(result)
@@ -61,14 +67,23 @@ fn pieces_of(sentence: Sentence) -> List<Piece> {
     inside = opened else return pieces
     (request, some(after)) = inside.cut('}') else panic("a sentence's braces are in pairs")
     written = "\{{request.words().list().join(" ")}}"
-    line = sentence.line + sentence.text[..sentence.text.size - inside.size].count("\n")
+    offset = sentence.text.size - inside.size - 1
+    line = sentence.line + sentence.text[..offset].count("\n")
+    if written == also_mark or written == else_mark {
+      refuse_if_stray(sentence, offset, written, line)
+    }
+
     if (link is :leaning and written == else_mark) or (link is :fallback and written == also_mark) {
       fail Mistake { line, message: "{else_mark} and {also_mark} can't be in one sentence" }
     }
 
     mark = marks.read(request)
       else fail Mistake { line, message: "can't read {written}: {marks.advice(request)}" }
-    if mark.can_drop() { refuse_if_fragile(sentence, written, line) }
+    if mark.can_drop() {
+      refuse_if_stray(sentence, offset, written, line)
+      refuse_if_fragile(sentence, written, line)
+    }
+
     pieces.push(:mark(written, mark, line))
     rest = after
   }

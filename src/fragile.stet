@@ -23,16 +23,11 @@ fn rest_of(block: Block, first_word: Int, kind: Fragile) -> Span {
   Span { kind, first_word, last_word: block.words.size - 1 }
 }
 
-// A tag may end with a > on a line of its own, which is laid out with the next block.
-fn tag_ending(all: [Block], at: Int) -> Str {
-  if all[at].frame.margin.has('>') { "" } else { all.get(at + 1)?.frame.gap[..] else "" }
-}
-
 fn add_html(all: [Block], plain: [Plain], edit found: [List<Span>]) {
   for at, block in all {
     if not plain[at].tags.any(name => html_blocks.words().has(name)) { continue }
     found[at].push(rest_of(block, 0, :html))
-    if tag_ending(all, at).has('>') { found[at + 1].push(rest_of(all[at + 1], 0, :html)) }
+    if markup.tag_ending(all, at).has('>') { found[at + 1].push(rest_of(all[at + 1], 0, :html)) }
   }
 }
 
@@ -96,8 +91,7 @@ fn add_quotations(all: [Block], plain: [Plain], edit found: [List<Span>]) {
 }
 
 // Each block's spans.
-pub fn spans(all: [Block]) -> List<List<Span>> {
-  plain = List.filled_by(all.size, at => markup.read(all[at], tag_ending(all, at)))
+pub fn spans(all: [Block], plain: [Plain]) -> List<List<Span>> {
   var found = List.filled(all.size, List<Span>())
   add_html(all, plain, edit found)
   add_footnotes(all, plain, edit found)

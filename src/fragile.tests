@@ -209,7 +209,7 @@ table Dress | margin: Str | before: Str | after: Str {
 // None of these is the next paragraph.
 table Interlude | text: Str {
   nothing       | ""
-  comment       | "<!-- @ -->\n\n"
+  comment       | "<!-- \{town} -->\n\n"
   rule          | "---\n\n"
   heading       | "## It @\n\n"
   footnote      | "[^1]: Aa.\n\n"

@@ -4,7 +4,7 @@ import unicode
 import ./article { also_mark, else_mark }
 import ./blocks { Block }
 
-type Kind = literal | code | tag(name: Text) | unseen
+type Kind = literal | code | tag(name: Text) | comment | link
 
 data Markup { kind: Kind, size: Int }
 
@@ -50,11 +50,11 @@ fn tag_at(text: Str) -> Markup? {
 
 fn markup_at(text: Str) -> Markup {
   if text.first_bytes(2) is "\\\\" | "\\<" | "\\`" { return Markup { kind: :literal, size: 2 } }
-  if text.starts_with(also_mark) { return Markup { kind: :unseen, size: also_mark.size } }
-  if text.starts_with(else_mark) { return Markup { kind: :unseen, size: else_mark.size } }
+  if text.starts_with(also_mark) { return Markup { kind: :link, size: also_mark.size } }
+  if text.starts_with(else_mark) { return Markup { kind: :link, size: else_mark.size } }
   if text.starts_with("`") { return code_at(text) }
   if text.starts_with("<!--") and text.cut_text("-->") is (comment, some(_)) {
-    return Markup { kind: :unseen, size: comment.size + "-->".size }
+    return Markup { kind: :comment, size: comment.size + "-->".size }
   }
 
   first = text.chars.first() else panic("there's text left")
@@ -63,11 +63,21 @@ fn markup_at(text: Str) -> Markup {
 
 pub data Plain {
   words: List<Text>,  // what a reader sees of each of the block's words, which may be nothing
-  tags: List<Text>,   // the names of its opening and closing tags, in small letters
+  tags: List<Text>,  // the names of its opening and closing tags, in small letters
+  uncommented: List<List<u8>>,  // each word as written, with a space for each byte of a comment
+}
+
+// A tag may end with a > on a line of its own, which is laid out with the next block.
+pub fn tag_ending(all: [Block], at: Int) -> Str {
+  if all[at].frame.margin.has('>') { "" } else { all.get(at + 1)?.frame.gap[..] else "" }
+}
+
+pub fn read(all: [Block]) -> List<Plain> {
+  List.filled_by(all.size, at => read_block(all[at], tag_ending(all, at)))
 }
 
 // The block's last tag may end in `after`.
-pub fn read(block: Block, after: Str) -> Plain {
+fn read_block(block: Block, after: Str) -> Plain {
   var text = "", extents = List<(Int, Int)>()
   for word in block.words {
     text.add(word.space.replace("\n{block.frame.margin}", "\n"))
@@ -77,8 +87,9 @@ pub fn read(block: Block, after: Str) -> Plain {
   }
 
   text.add(after)
-  var plain = Plain { words: [], tags: [] }, read_to = 0
-  for (start, end) in extents {
+  var plain = Plain { words: [], tags: [], uncommented: [] }, read_to = 0
+  var uncommented = copy text.bytes
+  for at, (start, end) in extents {
     var seen = ""
     read_to = max(read_to, start)
     while read_to < end {
@@ -87,13 +98,18 @@ pub fn read(block: Block, after: Str) -> Plain {
         :literal => seen.add(text[read_to..read_to + found.size])
         :code => seen.add("code")  // It counts as a word, whatever is in it.
         :tag(name) => plain.tags.push(name)
-        :unseen => {}
+        :comment => uncommented[read_to..read_to + found.size].fill(' ')
+        :link => {}
       }
 
       read_to += found.size
     }
 
     plain.words.push(seen)
+    word = block.words[at]
+    plain.uncommented.push(
+      if word.is_fenced_code { word.text.bytes } else { uncommented[start..end] }
+    )
   }
 
   plain

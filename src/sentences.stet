@@ -5,14 +5,17 @@ import ./emphasis
 import ./fences
 import ./fragile { Fragile }
 import ./layout { Place }
+import ./markup
 import ./quotations
+import ./strays { Stray }
 import ./words { Word, is_sentence_end }
 
 pub data Sentence {
   place: Place,
   text: Text,
   line: Int,
-  holds: Fragile?,  // what dropping it would break
+  holds: Fragile?,          // what dropping it would break
+  strays: Map<Int, Stray>,  // by where each mark begins in the text
 }
 
 // An aside, a link, code or text in HTML tags is kept in one piece, as a quotation is, so that a
@@ -72,21 +75,28 @@ fn text_of(run: [Word]) -> Text {
 
 pub fn split(article: Str) -> List<Sentence> {
   all = blocks.split(words.split(article))
-  fragile_spans = fragile.spans(all)
+  plain = markup.read(all)
+  fragile_spans = fragile.spans(all, plain)
   var sentences = List<Sentence>()
   for index, block in all {
     starts = starts_of(block)
     spans = emphasis.spans(block.words)
     for at, start in starts {
-      run = block.words[start..(starts.get(at + 1) else block.words.size)]
+      end = starts.get(at + 1) else block.words.size
+      run = block.words[start..end]
       place: Place = if at == 0 {
         :opens(block.frame)
       } else {
         :follows(run[0].space, emphasis.open_at(spans, start))
       }
 
-      holds = fragile.within(fragile_spans[index], start, start + run.size - 1)
-      sentences.push(Sentence { place, text: text_of(run), line: run[0].line, holds })
+      sentences.push(Sentence {
+        place,
+        text: text_of(run),
+        line: run[0].line,
+        holds: fragile.within(fragile_spans[index], start, end - 1),
+        strays: strays.find(block, plain[index], start, end),
+      })
     }
   }
 

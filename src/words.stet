@@ -23,16 +23,24 @@ fn eat_joining_space(edit scanner: scan.Scanner) -> Bool {
     and scanner.eat(run)
 }
 
+fn after_last(text: Str, separator: Str) -> Str {
+  parts = text.split_text(separator)
+  parts[parts.size - 1]
+}
+
+// Comments don't nest, so the first --> after one opens is its end.
+fn opens_comment(text: Str) -> Bool { after_last(text, "-->").contains("<!--") }
+
 // Whether a word so far has opened an HTML comment, or code in running text, which the rest of the
 // article closes. Backticks that begin a line are a fence, and don't close that code.
 fn is_unfinished(text: Str, rest: Str) -> Bool {
   fence = unicode.split_prefix_where(text, char => char == '`').0
-  if fence.size >= 3 {
-    (code, some(_)) = rest.cut_text(fence) else return false
-    return text.count(fence) == 1 and not fences.ends_in_margin(code)
+  if fence.size < 3 { return opens_comment(text) and rest.contains("-->") }
+  if text.count(fence) > 1 {
+    return opens_comment(after_last(text, fence)) and rest.contains("-->")
   }
 
-  text.count("<!--") > text.count("-->") and rest.contains("-->")
+  rest.cut_text(fence) is (code, some(_)) and not fences.ends_in_margin(code)
 }
 
 // The > that quotes a line is part of its margin, unless it's a sign, as in >50%.
