@@ -174,3 +174,9 @@ test "\{else} hides no quotation, emphasis or code, even with no space after it"
   expect first_story(text, history("10 20")).text() == "It doubled.{rest}\n"
   expect first_story(text, history("- 20")).text() == "{fallback}\n"
 }
+
+test "two comments in a row don't let a sentence outlive the one that it leans on" {
+  between = "<!-- a -->\n<!-- b -->"
+  text = "Thefts \{change x}.\n\n{between}\n\n\{also} That is bad."
+  expect first_story(text, history("- 20")).text() == "{between}\n"
+}
