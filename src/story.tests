@@ -180,3 +180,22 @@ test "two comments in a row don't let a sentence outlive the one that it leans o
   text = "Thefts \{change x}.\n\n{between}\n\n\{also} That is bad."
   expect first_story(text, history("- 20")).text() == "{between}\n"
 }
+
+// What a reader doesn't take for a sentence, with the whitespace after it.
+table Aside | text: Str {
+  joined    | "<!-- Aa. -->"
+  spaced    | "<!-- Aa --> "
+  line      | "<!-- Aa.\n\nBb. -->\n"
+  paragraph | "<!-- Aa -->\n\n"
+  rule      | "\n\n---\n\n"
+}
+
+type Asides = List<Aside> where it.size <= 4
+
+test "no run of comments and rules changes what becomes of a sentence" (asides: Asides) {
+  (link, table) = (each(`{also}`, `{else}`), history(each("- 20", "10 20")))
+  stories = [asides.map(aside => aside.text).join(""), ""].map(
+    between => first_story("Thefts \{change x}.\n\n{between}\n\n{link} So.", table).text()
+  )
+  expect stories[0].contains("So.") == stories[1].contains("So.")
+}
