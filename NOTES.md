@@ -86,7 +86,7 @@
   that begins or ends a line. One that's never closed holds the rest of its paragraph in one piece.
 - A lone line that begins like an item, after a line with no stop or colon, is read as part of that
   line's sentence.
-- `{also}` and `{else}` look past a rule across the page or a comment. Otherwise each of those counts as a
+- `{also}` and `{else}` look past any rules across the page and comments. Otherwise each of those counts as a
   sentence, and it stays whichever of a set is printed.
 - `{else}` is a mistake when only comments or rules come before it. `{also}` is accepted there.
 - If `{also}` drops a set's first sentence, its fallbacks go even if that sentence lacked a figure too.

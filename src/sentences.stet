@@ -16,6 +16,7 @@ pub data Sentence {
   line: Int,
   holds: Fragile?,          // what dropping it would break
   strays: Map<Int, Stray>,  // by where each mark begins in the text
+  is_commented: Bool,       // it's nothing but comments
 }
 
 // An aside, a link, code or text in HTML tags is kept in one piece, as a quotation is, so that a
@@ -96,6 +97,7 @@ pub fn split(article: Str) -> List<Sentence> {
         line: run[0].line,
         holds: fragile.within(fragile_spans[index], start, end - 1),
         strays: strays.find(block, plain[index], start, end),
+        is_commented: plain[index].uncommented[start..end].all(word => word.trim().is_empty()),
       })
     }
   }
@@ -105,6 +107,5 @@ pub fn split(article: Str) -> List<Sentence> {
 
 // A rule across the page or a hidden comment is laid out as a sentence is, but says nothing.
 pub fn Sentence.is_silent(self) -> Bool {
-  (@place is :opens(frame) and frame.kind is :rule)
-    or (@text.starts_with("<!--") and @text.cut_text("-->").1 == "")
+  (@place is :opens(frame) and frame.kind is :rule) or @is_commented
 }
