@@ -199,3 +199,14 @@ test "no run of comments and rules changes what becomes of a sentence" (asides: 
   )
   expect stories[0].contains("So.") == stories[1].contains("So.")
 }
+
+test "\{also} hides no quotation, emphasis or code, even with no space after it" {
+  (leaning, rest) = each(
+    (`"That is bad. Lock up," said Rao.`, ""),
+    ("**It is bad. We are worried.**", "**We are worried.**\n"),
+    ("~~~\nAa.\n\nBb.\n~~~", ""),
+  )
+  text = "It \{change x}. \{also}{leaning}"
+  expect first_story(text, history("- 20")).text() == rest
+  expect first_story(text, history("10 20")).text() == "It doubled. {leaning}\n"
+}
