@@ -164,3 +164,36 @@ test "a stray brace is a mistake" {
   expect split("```\nFine.\n\nA \{town\n```") fails Mistake { line: 4, .. }
   expect split("A town}.") fails Mistake { line: 1, .. }
 }
+
+// Ways to open a paragraph that only work at the start of a word or a line.
+table Opening | text: Str {
+  plain       | "Aa. Bb."
+  title       | "Dr. Rao spoke."
+  initial     | "J. Rao spoke."
+  double      | `"Aa. Bb."`
+  single      | "'Aa. Bb.'"
+  curly       | "‘Aa. Bb.’"
+  bold        | "**Aa. Bb.**"
+  italic      | "_Aa. Bb._"
+  comment     | "<!-- Aa.\n\nBb. --> Cc."
+  long_code   | "```Aa.\n\nBb.``` Cc."
+  backticks   | "```\nAa.\n\nBb.\n```"
+  tildes      | "~~~\nAa.\n\nBb.\n~~~"
+  titled      | "~~~ a b\nAa.\n\nBb.\n~~~"
+  untidy      | "~~~\nAa.\n\nBb.~~~"
+  unclosed    | "~~~\nAa. Bb."
+  row         | "| Aa. Bb | Cc |\n|-|-|"
+}
+
+// Each sentence's words, and whether it begins within emphasis.
+fn cut_after(opener: Str, body: Str) -> List<(Text, Bool)> {
+  split("Before.\n\n{opener}{body}")
+    .map(sentence => (sentence.text.trim_prefix(opener), sentence.place is :follows(_, [_, ..])))
+}
+
+test "what follows \{also} or \{else} is cut as it is without the mark" (rest: [Opening; 2]) {
+  body = "{each(Opening.all).text}\n{rest[0].text} {rest[1].text}"
+  for opener in [`{also}`, `{also} `, `{else}`, `{else} `] {
+    expect cut_after(opener, body) == cut_after("", body)
+  }
+}
