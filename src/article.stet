@@ -3,6 +3,7 @@ import ./marks { Mark }
 import ./mistake { Mistake }
 import ./sentences { Sentence }
 import ./style { Style }
+import ./words
 
 pub type Piece = text(Text) | mark(written: Text, mark: Mark, line: Int)
 
@@ -69,10 +70,7 @@ fn pieces_of(sentence: Sentence) -> List<Piece> {
     written = "\{{request.words().list().join(" ")}}"
     offset = sentence.text.size - inside.size - 1
     line = sentence.line + sentence.text[..offset].count("\n")
-    if written == also_mark or written == else_mark {
-      refuse_if_stray(sentence, offset, written, line)
-    }
-
+    if words.is_link(written) { refuse_if_stray(sentence, offset, written, line) }
     if (link is :leaning and written == else_mark) or (link is :fallback and written == also_mark) {
       fail Mistake { line, message: "{else_mark} and {also_mark} can't be in one sentence" }
     }

@@ -55,9 +55,11 @@ fn starts_of(block: Block) -> List<Int> {
   if block.frame.kind is :column_headings | :row { return [0] }
   quoted =
     quotations.find(block.words.map(word => if word.is_fenced_code { "" } else { word.text }))
-  var starts: List<Int> = [0], nesting = Nesting {}
+  var starts: List<Int> = [0], nesting = Nesting {}, opens_line = true
   for at, word in block.words[..block.words.size - 1] {
-    nesting.pass(word, at == 0 or word.starts_line())
+    if word.starts_line() { opens_line = true }
+    nesting.pass(word, opens_line)
+    if not words.is_link(word.text) { opens_line = false }
     if nesting != Nesting {} or quoted.any(quotation => quotation.goes_on_after(at)) { continue }
     is_item_number = starts.last() == at and word.text.trim_suffix(".").parse_digits(10) is not none
 

@@ -6,8 +6,11 @@ import ./fences
 import ./mistake { Mistake }
 
 // A run of text without whitespace, apart from no-break spaces and any inside a mark, a comment or
-// fenced code. {else} is a word by itself, so that it can't hide what opens right after it.
+// fenced code. {also} or {else} is a word by itself, so that it can't hide what opens right after
+// it.
 pub data Word { space: Str, text: Str, line: Int, is_fenced_code: Bool = false }
+
+pub fn is_link(text: Str) -> Bool { text == also_mark or text == else_mark }
 
 const mark_stops = ascii_set("\{}")
 
@@ -63,7 +66,14 @@ pub fn split(article: Str) -> List<Word> {
     if scanner.is_at_end() { return found }
     line += space.count("\n")
     start = scanner.offset()
-    code_size = fences.code_size(article[..start], scanner.rest)
+
+    // {also} and {else} aren't printed, so they aren't words that lead in to a fence.
+    link_size = match found.last() {
+      some(last) if is_link(last.text) and not space.has('\n') => last.text.size + space.size
+      else => 0
+    }
+
+    code_size = fences.code_size(article[..start - link_size], scanner.rest)
     loop {
       _ = scanner.eat_chars_while(char => not char.is_space() and char is not '{' | '}')
       if eat_joining_space(edit scanner) { continue }
@@ -75,7 +85,7 @@ pub fn split(article: Str) -> List<Word> {
       if scanner.eat("\{") {
         _ = scanner.eat_until_one_of(mark_stops)
         if not scanner.eat("}") { fail Mistake { line: here, message: "a \{ isn't closed" } }
-        if scanner.text_since(start) == else_mark { break }
+        if is_link(scanner.text_since(start)) { break }
         continue
       }
 
@@ -166,8 +176,7 @@ fn up_to_stop(word: Str) -> (Str, Bool) {
 fn is_plainly_first(word: Word) -> Bool {
   word.starts_line()
     and (word.space.starts_with("  ")
-      or word.text.starts_with(also_mark)
-      or word.text == else_mark
+      or is_link(word.text)
       or first_words.words().has(word.text.trim_suffix(",")))
 }
 
