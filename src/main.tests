@@ -721,3 +721,24 @@ test "a mark that can drop is refused in a comment" with scenarios {
   )
   check_refused(text, line, "is in an HTML comment")
 }
+
+test "\{else} or \{also} is refused before a line's number, # or >" with scenarios {
+  text = each(
+    "1. Thefts \{change x}.\nM 2. There were \{figure x}.\n3. Lock up.\n",
+    "# Thefts \{change x}\nM # There were \{figure x}\nLock up.\n",
+    "> Thefts \{change x}.\nM > There were \{figure x}.\n",
+  )
+  check_refused(
+    text.replace("M", each(`{else}`, `{also}`)),
+    2,
+    "put it after the #, number, bullet or >",
+  )
+}
+
+test "\{else} or \{also} is refused with no words after it" with scenarios {
+  (text, line) = each(
+    ("# Thefts \{change x}\nM\n# There were \{figure x}\n", 2),
+    ("# Thefts \{change x}\n\nM\n\n# There were \{figure x}\n", 3),
+  )
+  check_refused(text.replace("M", each(`{else}`, `{also}`)), line, "has no words after it")
+}
