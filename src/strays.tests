@@ -1,6 +1,7 @@
 // A mark is refused just when it stands where it can't work. Each case is built from its structure,
 // so what's expected owes nothing to how the program finds that.
 import ./article
+import ./helpers { first_story, history }
 
 fn complaint(text: Str) -> Text {
   _ = article.read(text) catch e { return "{e.line}: {e.message}" }
@@ -69,4 +70,131 @@ test "a mark that can drop is refused in a comment, and nowhere that only looks 
 test "so it is for every pair of passages" {
   first = each(Passage.all)
   for second in Passage.all { check_comments([first, second]) }
+}
+
+// How two choices in a row begin.
+table Form   | first: Str | second: Str {
+  paragraph  | ""         | ""
+  heading    | "# "       | "# "
+  subheading | "### "     | "###\t"
+  dash       | "- "       | "- "
+  star       | "* "       | "* "
+  plus       | "+ "       | "+ "
+  bullet     | "• "       | "• "
+  number     | "1. "      | "2. "
+  bracket    | "1) "      | "2) "
+}
+
+type Slot = before_margin | before_marker | before_words
+
+// What comes between the mark and the rest of its choice.
+type Gap = nothing | space | line | blank_line
+
+// Where the mark is put in the second choice. `filler` follows it if its line has nothing more.
+data Placing { margin: Text, form: Form, slot: Slot, gap: Gap, filler: Text }
+
+// Why it's refused, in the words of README.md, or none if it's accepted.
+fn Placing.problem(self) -> Str? {
+  is_before_marker = @slot is not :before_words and @form is not :paragraph
+  is_before_quote = @slot is :before_margin and not @margin.is_empty()
+  is_early = is_before_marker or is_before_quote
+  is_wordless = match @gap {
+    :nothing | :space => return if is_early { "comes before a heading" } else { none }
+    :line => is_early or @form is :heading | :subheading
+    :blank_line => true
+  }
+
+  if is_wordless { "has no words after it" } else { none }
+}
+
+fn Placing.second_choice(self, mark: Str) -> Text {
+  (before, after) = match @slot {
+    :before_margin => ("", @margin + @form.second)
+    :before_marker => (@margin, Text(@form.second))
+    :before_words => (@margin + @form.second, "")
+  }
+
+  margin = if @slot is :before_margin { "" } else { @margin[..] }
+  gap = match @gap {
+    :nothing => ""
+    :space => " "
+    :line => "{@filler}\n{margin}"
+    :blank_line => "{@filler}\n{margin}\n{margin}"
+  }
+
+  "{before}{mark}{gap}{after}There were \{figure x}."
+}
+
+fn check_placing(placing: Placing, mark: Str, newline: Str) {
+  start = placing.margin + placing.form.first
+  text = "{start}Thefts \{change x}.\n{placing.second_choice(mark)}".replace("\n", newline)
+  if placing.problem() is some(problem) {
+    expect complaint(text).starts_with("2: {mark} {problem}")
+    return
+  }
+
+  expect complaint(text) == "none"
+  if not placing.filler.is_empty() { return }
+
+  // A fallback stands in for the first choice, and a sentence that leans on it goes with it.
+  (first, second) =
+    ("{start}Thefts doubled.", "{placing.margin}{placing.form.second}There were 80.")
+  stories = ["40 80", "- 80"].map(values => first_story(text, history(values)).text())
+  if mark == `{else}` {
+    expect stories == ["{first}\n", "{second.replace("2", "1")}\n"]
+  } else {
+    expect stories == ["{first}{newline}{second}\n", ""]
+  }
+}
+
+test "wherever \{else} or \{also} is put, it works or it's refused" {
+  (mark, newline, margin) = (each(`{else}`, `{also}`), each("\n", "\r\n"), each("", "> ", ">"))
+  for form in Form.all {
+    for slot in Slot.all {
+      for gap in Gap.all {
+        for filler in ["", " <!-- Aa -->", ":", "<br>"] {
+          check_placing(Placing { margin, form, slot, gap, filler }, mark, newline)
+        }
+      }
+    }
+  }
+}
+
+test "it's refused in mid-line too, and where the sentence before has no stop" {
+  mark = each(`{else}`, `{also}`)
+  for lead in ["Aa.\nBb. ", "Aa\n", "# Aa\n# ", "- Aa\n- "] {
+    for rest in ["2. Cc.", "- Cc.", "# Cc", "> Cc.", "> | c | d |"] {
+      expect complaint("{lead}{mark} {rest}").starts_with("2: {mark} comes before a heading")
+    }
+
+    for rest in ["", " ---", "\n===", "\n| c | d |\n|-|-|", "\n\n~~~\nCc.\n~~~", "\n2. Cc."] {
+      expect complaint("{lead}{mark}{rest}").starts_with("2: {mark} has no words after it")
+    }
+  }
+}
+
+test "it may stand before a row, code, a picture, or what only looks like a marker" {
+  (first, second) = each(
+    ("| a | b |\n|-|-|\n| c | @ |", each("| d | e |", "| - | - |", "- | e", "# | e", "1. | e")),
+    (
+      "It @.",
+      each(
+        "~~~\n# Aa.\n\n- Bb.\n~~~",
+        "```\n```",
+        "![](a.png)",
+        `<img src="a.png">`,
+        "<!-- Aa -->\nBb.",
+        "#1 is Ash.",
+        ">50% were.",
+        "-5 it was.",
+        "2.5 it was.",
+        "*Aa* bb.",
+        "0.",
+      ),
+    ),
+  )
+  text = "{first.replace("@", `{change x}`)}\n\{else}{each("", " ")}{second}"
+  expect first_story(text, history("10 20")).text() == "{first.replace("@", "doubled")}\n"
+  expect first_story(text, history("- 20")).text()
+    == "{first[..first.find_last('\n').map(at => at + 1) else 0]}{second}\n"
 }
