@@ -66,6 +66,7 @@
   the rows below them go, as a list's lead-in does.
 - Where a line ends at "U.S." or "Why?" and nothing shows that the sentence does, the two are dropped
   and reported as one.
+- A `>` before a digit is a sign, as in `>50%`, unless an item's number follows it, as in `>1.`
 - Only `-`, `*`, `+`, `•` and numbers begin an item. Lines that begin with `–` or `a.` are running text.
 - A quotation mark or a bracket that's never closed holds the rest of its paragraph in one piece. An
   apostrophe as in "the towns' total" doesn't close a quotation if a later mark does.
@@ -85,10 +86,13 @@
 - A fence is closed by the next that's at least as long and alone on its line, or failing that, by one
   that begins or ends a line. One that's never closed holds the rest of its paragraph in one piece.
 - A lone line that begins like an item, after a line with no stop or colon, is read as part of that
-  line's sentence.
+  line's sentence, unless it comes straight after `{also}` or `{else}`, which is then refused.
 - `{also}` and `{else}` look past any rules across the page and comments. Otherwise each of those counts as a
   sentence, and it stays whichever of a set is printed.
 - `{else}` is a mistake when only comments or rules come before it. `{also}` is accepted there.
+- `{also}` or `{else}` before a `#`, number, bullet or `>` is refused in mid-line too, as in
+  `## {else} 1. Thefts`. In a table's row, only a `>` is.
+- A comment, a `<br>` or bare punctuation isn't words after `{also}` or `{else}`. A picture is.
 - If `{also}` drops a set's first sentence, its fallbacks go even if that sentence lacked a figure too.
 - A fallback's measures need their columns even if no town uses it. A printed fallback that takes nothing
   from the figures has no entry on the sheet.

@@ -110,6 +110,35 @@ figures support.
 It's a mistake to have `{else}` with no sentence before it, anywhere but at a sentence's start, or in
 one sentence with `{also}`.
 
+### Where `{else}` and `{also}` go
+Put either just before its sentence's first word, with or without a space. That's after any `#`, number,
+bullet or `>`, but before a row's first `|` or an opening fence. Within a paragraph, it may have its own line.
+
+    1. Thefts {change thefts}.
+    2. {else} There were {figure thefts}.
+
+    > Thefts {change thefts}.
+    > {also} Police want help.
+
+    Thefts {change thefts}.
+    {else}
+    There were {figure thefts}.
+
+    | Town | Thefts |
+    |-|-|
+    | {town} | {change thefts} |
+    {else} | {town} | {figure thefts} |
+
+    {also} ~~~
+    Total: {figure thefts}
+    ~~~
+
+The article is refused, with the mark's line, if:
+- what follows the mark on its line would begin a heading, an item or a block quote, as in
+  `{else} 2. There were…` or `{else} # There were…`;
+- no words follow it in its own paragraph, heading or item, as when it's alone on the line above a heading,
+  an item or a row.
+
 ## Rates and groups
 A line of the style defines a rate: one column (the count) per a whole number of another (the base).
 

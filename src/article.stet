@@ -60,8 +60,15 @@ fn pieces_of(sentence: Sentence) -> List<Piece> {
   }
 
   link = link_of(sentence)
-  if link is not :alone { refuse_if_fragile(sentence, link.mark, sentence.line) }
   var pieces = List<Piece>(), rest: Str = sentence.text.trim_prefix(link.mark).trim_start()
+  if link is not :alone {
+    refuse_if_stray(sentence, 0, link.mark, sentence.line)
+    refuse_if_fragile(sentence, link.mark, sentence.line)
+
+    // The words may begin on the next line of a block quote, whose > the layout has already.
+    while words.begins_quote(rest) { rest = rest[1..].trim_start() }
+  }
+
   loop {
     (before, opened) = rest.cut('{')
     if not before.is_empty() { pieces.push(:text(before)) }

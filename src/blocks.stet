@@ -30,6 +30,8 @@ pub fn item_number(marker: Str) -> Int? {
 
 pub data Block { frame: Frame, words: List<Word> }
 
+pub fn Block.is_row(self) -> Bool { @frame.kind is :column_headings | :row }
+
 // A line that isn't blank.
 type Line { gap: Str, margin: Str, words: List<Word> }
 
@@ -80,14 +82,19 @@ fn Line.is_divider(self) -> Bool {
   not @starts_paragraph() and @only(divider_chars) is some(text) and text.has('|') and text.has('-')
 }
 
+// What this word begins, if it's the first of several on a line.
+pub fn kind_marked_by(word: Word) -> Kind? {
+  if is_hashes(word) { return :heading }
+  is_bullet = word.text is "-" | "*" | "+" | "•"
+  if is_bullet or item_number(word.text) is not none { :item } else { none }
+}
+
 // What the line is by its own look, if it's the first of a block.
 fn Line.kind(self) -> Kind {
   if @is_rule() { return :rule }
   if @words[0].text.starts_with("|") { return :row }
   [first, _, ..] = @words else return :paragraph
-  if is_hashes(first) { return :heading }
-  is_bullet = first.text is "-" | "*" | "+" | "•"
-  if is_bullet or item_number(first.text) is not none { :item } else { :paragraph }
+  kind_marked_by(first) else :paragraph
 }
 
 fn Line.number(self) -> Int? { item_number(@words[0].text) }

@@ -52,7 +52,7 @@ fn Nesting.pass(edit self, word: Word, opens_line: Bool) {
 // Where each of a block's sentences begins, among its words. A table's row stays in one piece,
 // since half of one would put figures under the wrong headings.
 fn starts_of(block: Block) -> List<Int> {
-  if block.frame.kind is :column_headings | :row { return [0] }
+  if block.is_row() { return [0] }
   quoted =
     quotations.find(block.words.map(word => if word.is_fenced_code { "" } else { word.text }))
   var starts: List<Int> = [0], nesting = Nesting {}, opens_line = true

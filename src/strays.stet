@@ -1,10 +1,60 @@
 // Finds the marks that stand where they can't work. Those that can't drop a sentence work anywhere,
 // and it's left to the caller to pass them.
+import unicode
 import ./blocks { Block }
 import ./markup { Plain }
+import ./words { Word }
 
 pub table Stray | problem: Str {
   commented     | "is in an HTML comment, which readers don't see: move it out, or remove its braces"
+  early         | "comes before a heading, an item or a block quote: put it after the #, number, bullet or >"
+  wordless      | "has no words after it in its own paragraph, heading or item: put it just before its sentence"
+}
+
+// Whether these words would make a heading or an item of a line that they began.
+fn has_marker(rest: [Word]) -> Bool {
+  rest is [first, second, ..]
+    and blocks.kind_marked_by(first) is not none
+    and not second.starts_line()
+}
+
+// How many block quotes this word's line is in.
+fn quote_depth(block: Block, at: Int) -> Int {
+  first = block.words[1..at + 1].last_where(word => word.starts_line())
+  (first?.space else block.frame.margin).count(">")
+}
+
+// A picture counts as words, by the letters of its tag or address, but a line break doesn't.
+fn is_wordy(uncommented: [u8]) -> Bool {
+  text = uncommented.utf8() else panic("a comment is blanked out whole")
+  text.lower_ascii()
+    .replace("<br", "").chars
+    .any(char => unicode.is_letter(char) or char.is_digit())
+}
+
+// Whether any words follow the mark at `link` in its own paragraph, heading or item. A block may
+// carry on into an item or a quote, since the mark has no stop, but those words aren't its own.
+fn has_words_after(block: Block, plain: Plain, link: Int) -> Bool {
+  for at in link + 1..block.words.size {
+    word = block.words[at]
+    if word.starts_line()
+        and (has_marker(block.words[at..]) or quote_depth(block, at) > quote_depth(block, link)) {
+      return false
+    }
+
+    if block.is_row() or word.is_fenced_code or is_wordy(plain.uncommented[at]) { return true }
+  }
+
+  false
+}
+
+// Whether what follows the mark at `link` on its line would begin a block. A row's first cell may
+// look like a marker.
+fn is_early(block: Block, link: Int) -> Bool {
+  rest = block.words[link + 1..]
+  rest.first() is some(next)
+    and not next.starts_line()
+    and (words.begins_quote(next.text) or (has_marker(rest) and not block.is_row()))
 }
 
 // The stray marks of the sentence that's made of words `start..end`, by their offsets in its text.
@@ -13,6 +63,14 @@ pub fn find(block: Block, plain: Plain, start: Int, end: Int) -> Map<Int, Stray>
   for at in start..end {
     word = block.words[at]
     if at > start { offset += word.space.size }
+    if words.is_link(word.text) {
+      if is_early(block, at) {
+        found[offset] = :early
+      } else if at == start and not has_words_after(block, plain, at) {
+        found[offset] = :wordless
+      }
+    }
+
     for within, byte in word.text.bytes {
       if byte == '{' and plain.uncommented[at][within] != byte {
         found[offset + within] = :commented

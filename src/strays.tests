@@ -167,8 +167,18 @@ test "it's refused in mid-line too, and where the sentence before has no stop" {
       expect complaint("{lead}{mark} {rest}").starts_with("2: {mark} comes before a heading")
     }
 
-    for rest in ["", " ---", "\n===", "\n| c | d |\n|-|-|", "\n\n~~~\nCc.\n~~~", "\n2. Cc."] {
-      expect complaint("{lead}{mark}{rest}").starts_with("2: {mark} has no words after it")
+    // A mark that opens no sentence keeps the message that says so.
+    problem = if lead == "Aa\n" { "can't read {mark}" } else { "{mark} has no words after it" }
+    for rest in [
+      "",
+      " ---",
+      "\n===",
+      "\n| c | d |\n|-|-|",
+      "\n\n~~~\nCc.\n~~~",
+      "\n2. Cc.",
+      "\n<!-- Cc -->\n2. Cc.",
+    ] {
+      expect complaint("{lead}{mark}{rest}").starts_with("2: {problem}")
     }
   }
 }

@@ -2,6 +2,7 @@
 import scan
 import unicode
 import ./article { also_mark, else_mark }
+import ./blocks
 import ./fences
 import ./mistake { Mistake }
 
@@ -46,13 +47,19 @@ fn is_unfinished(text: Str, rest: Str) -> Bool {
   rest.cut_text(fence) is (code, some(_)) and not fences.ends_in_margin(code)
 }
 
-// The > that quotes a line is part of its margin, unless it's a sign, as in >50%.
+// A > quotes the line that it begins, unless it's a sign, as in >50%. In >1. it quotes an item.
+pub fn begins_quote(text: Str) -> Bool {
+  after = text.strip_prefix(">") else return false
+  not (after.get(0) is some(next) and next.is_digit())
+    or blocks.item_number(unicode.split_prefix_where(after, char => not char.is_space()).0)
+      is not none
+}
+
+// The > that quotes a line is part of its margin.
 fn eat_space(edit scanner: scan.Scanner) -> Str {
   start = scanner.offset()
   is_margin = scanner.eat_chars_while(is_space).has('\n') or start == 0
-  while is_margin
-      and not (scanner.rest.get(1) is some(next) and next.is_digit())
-      and scanner.eat(">") {
+  while is_margin and begins_quote(scanner.rest) and scanner.eat(">") {
     _ = scanner.eat_chars_while(is_space)
   }
 
