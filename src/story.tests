@@ -210,3 +210,16 @@ test "\{also} hides no quotation, emphasis or code, even with no space after it"
   expect first_story(text, history("- 20")).text() == rest
   expect first_story(text, history("10 20")).text() == "It doubled. {leaning}\n"
 }
+
+test "a title or initials don't cut their sentence after a no-break space, a tag, a slash or a digit" {
+  sentence = each(
+    "Thefts \{change x}, said Det.\u{a0}Insp. Rao.",
+    `Thefts {change x}, said <b>Dr.</b> Rao.`,
+    `Thefts in Ash/St. Ives {change x}.`,
+    "Thefts after 5\u{a0}p.m. \{change x} last year.",
+    `Thefts after 5p.m. {change x} last year.`,
+  )
+  expect first_story(sentence, history("- 20")).text() == ""
+  expect first_story(sentence, history("10 20")).text()
+    == "{sentence.replace(`{change x}`, "doubled")}\n"
+}
