@@ -64,6 +64,8 @@
   was indented under a dropped item moves out to its level.
 - When a table's first row is dropped, its other rows stay, under blank headings. Headings stay when all
   the rows below them go, as a list's lead-in does.
+- Before a title or initials, `&nbsp;` counts as a no-break space, and any `>` as the end of a tag.
+  A small letter straight after a closing tag, as in `£<b>5</b>m.`, is no initial.
 - Where a line ends at "U.S." or "Why?" and nothing shows that the sentence does, the two are dropped
   and reported as one.
 - A `>` before a digit is a sign, as in `>50%`, unless an item's number follows it, as in `>1.`

@@ -75,6 +75,8 @@ which ends at its closing fence. The sheet shows each sentence as it was cut.
 - Initials, "U.S.", "Jan." and a `?` or `!` in quotes, brackets or italics may not be the end. They
   only count at the end of a line, if it ends in two spaces or the next begins with `{also}`, `{else}`
   or a word such as "The", "It" or "But".
+- Those are read the same after a no-break space or a tag as after an ordinary space. So are titles after a
+  slash, as in "Ash/St. Ives", and "a.m." and "p.m." after a digit. "£5m.", "21st." and "N/A." end a sentence.
 - Any other stop before a capital, a number or a mark does end one. To prevent that, as in "Fig. 3" or
   "Yahoo! News", put a no-break space in place of the space after it.
 

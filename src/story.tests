@@ -272,6 +272,11 @@ test "after a slash only a title carries on, and after a digit only a.m. or p.m.
   }
 }
 
+test "a word's last letter is no initial, even if a tag closes before it" {
+  check_stop(each(" £<b>5</b>m.", " <b>Rao</b>'s.", " <i>theft</i>s.", " m<sup>a</sup>."), true)
+  check_stop(each(" <b>5</b>p.m.", " <i>v.</i>", " <b>Aa</b>J."), false)
+}
+
 test "initials that are set off still end a line that plainly ends their sentence" {
   word = each(" 5p.m.", " 5\u{a0}p.m.", " <b>U.S.</b>")
   expect first_story("It was{word}\nThen it \{change x}.", history("- 20")).text()

@@ -144,6 +144,34 @@ fn is_initials(stem: Str) -> Bool {
   stem.split('.').all(part => part.char_count() == 1 and part.chars.all(unicode.is_letter))
 }
 
+// Whether it's like 5p.m, without its last full stop.
+fn is_time(stem: Str) -> Bool {
+  lower = stem.lower_ascii()
+  (lower.strip_suffix("a.m") else lower.strip_suffix("p.m")) is some(hour)
+    and hour.chars.last() is some(last)
+    and last.is_digit()
+}
+
+// What follows a word's last dash, no-break space or tag. A tag may have opened in an earlier word,
+// so any > is taken for the end of one.
+fn last_part(word: Str) -> Str {
+  unicode.split_suffix_where(
+    after_last(word, "&nbsp;"),
+    char => not (is_dash(char) or is_no_break(char) or char == '>'),
+  ).1
+}
+
+// Whether what follows a < closes a tag just before a word's last letter, as in £<b>5</b>m. or
+// <b>Rao</b>'s. That letter is no initial.
+fn is_word_ending(part: Str) -> Bool {
+  (tag, some(after)) = part.cut('>') else return false
+  tag.starts_with("/")
+    and after.trim_end().trim_prefix("'").char_list() is [letter, '.']
+    and unicode.is_lower(letter)
+}
+
+fn without_openers(text: Str) -> Str { unicode.split_prefix_where(text, is_opener).1 }
+
 // These may hold a title or someone's words, as a quotation does.
 const enclosing_tags = "</a> </cite> </em> </i> </q>"
 
@@ -195,18 +223,30 @@ pub fn is_sentence_end(word: Word, next: Word) -> Bool {
   // A quoted question is often followed by who asked it.
   if bare.ends_with("?") or bare.ends_with("!") { return not is_enclosed or is_plainly_first(next) }
 
-  last = unicode.split_suffix_where(bare, char => not is_dash(char)).1
-  stem = unicode.split_prefix_where(last, is_opener).1.strip_suffix(".") else return false
-  if titles.words().has(stem) { return false }
-  is_plainly_first(next) or not (abbreviations.words().has(stem) or is_initials(stem))
+  if bare.cut_last('<').1 is some(part) and is_word_ending(part) { return true }
+  stem = without_openers(last_part(bare)).strip_suffix(".") else return false
+
+  // Only a title counts after a slash, since N/A doesn't end in an initial.
+  if titles.words().has(without_openers(after_last(stem, "/"))) { return false }
+  is_plainly_first(next)
+    or not (abbreviations.words().has(stem) or is_initials(stem) or is_time(stem))
 }
 
+// A no-break space takes the place of a tag that sets a word off, as in said<br>Dr.
 fn without_tags(text: Str) -> Text {
   parts = text.split('<').list()
-  parts[0]
-    + parts[1..]
-      .map(part => if part.cut('>').1 is some(after) { Text(after) } else { "<{part}" })
-      .join("")
+  var plain = Text(parts[0])
+  for part in parts[1..] {
+    if part.cut('>').1 is some(after) {
+      is_word = without_openers(after).chars.first() is some(first) and unicode.is_letter(first)
+      if is_word and not is_word_ending(part) { plain.push_char('\u{a0}') }
+      plain.add(after)
+    } else {
+      plain.add("<{part}")
+    }
+  }
+
+  plain
 }
 
 // Whether a word after this text would open a sentence. That may be one within a quotation or an
