@@ -282,3 +282,9 @@ test "initials that are set off still end a line that plainly ends their sentenc
   expect first_story("It was{word}\nThen it \{change x}.", history("- 20")).text()
     == "It was{word}\n"
 }
+
+test "a quotation in «…» goes whole, and by itself" {
+  (open, close) = each(("«", "»"), ("« ", " »"), ("«\u{a0}", "\u{a0}»"))
+  text = "Police agree. Rao said: {open}Thefts \{change x}. Lock up.{close} The end."
+  expect first_story(text, history("- 20")).text() == "Police agree. The end.\n"
+}
