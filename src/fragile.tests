@@ -184,6 +184,8 @@ table Quotes   | open: Str | close: Str | apostrophe: Str {
   curly        | "“"       | "”"        | "’"
   single       | "'"       | "'"        | "'"
   curly_single | "‘"       | "’"        | "’"
+  angled       | "«"       | "»"        | "’"
+  spaced       | "« "      | " »"       | "'"
 }
 
 // What's said, with M for a mark. A is an apostrophe, and O and C are quotation marks.

@@ -108,11 +108,16 @@ test "an abbreviation ends a sentence if the next line plainly opens one" {
   expect cut("It led the U.S.\n1. Ash\n2. Bray") == "It led the U.S.|Ash|Bray"
 }
 
-table Quotes   | open: Str | close: Str {
-  straight     | `"`       | `"`
-  curly        | "“"       | "”"
-  single       | "'"       | "'"
-  curly_single | "‘"       | "’"
+table Quotes   | open: Str   | close: Str {
+  straight     | `"`         | `"`
+  curly        | "“"         | "”"
+  single       | "'"         | "'"
+  curly_single | "‘"         | "’"
+  angled       | "«"         | "»"
+  spaced       | "« "        | " »"
+  no_break     | "«\u{a0}"   | "\u{a0}»"
+  narrow       | "«\u{202f}" | "\u{202f}»"
+  wrapped      | "«\n"       | "\n»"
 }
 
 type Spoken = word | stop | possessive | contraction | inches | decade | number | inner(Quotes)
@@ -144,6 +149,34 @@ test "a quotation is one piece, whatever is in it" (
         == "Before.|{quotation}|After.|The towns' end."
     }
   }
+}
+
+test "a sentence ends after any closing mark just where it does after a straight one" {
+  quotes = each(Quotes.all)
+  for text in [
+    "Aa. OBb.C Ee.",
+    "Aa. OBb?C Rao asked. Ee.",
+    "Aa. OBb?C\nThe end.",
+    "Aa. OBbC. Ee.",
+    "Aa. OBb.C said Rao. Ee.",
+    "Aa. OIn the U.S.C Rao said. Ee.",
+    "Aa. **OBb.C** Ee.",
+    "Aa. <b>Rao: OBb.C</b>[1] Ee.",
+    "OAa.C OBb. Ee.C Dd.",
+    "OAa.C\n- Bb",
+    "OAa.C\n> Bb",
+    "OAa. Bb.\n\nEe. Dd.",
+  ] {
+    expect cut(text.replace("O", quotes.open).replace("C", quotes.close))
+        .replace(quotes.open, `"`)
+        .replace(quotes.close, `"`)
+      == cut(text.replace("O", `"`).replace("C", `"`))
+  }
+}
+
+test "a » that closes nothing, or that opens as in German, holds nothing together" {
+  expect cut("Aa. » Bb. Home » News. Cc.") == "Aa.|» Bb.|Home » News.|Cc."
+  expect cut("Rao: »Aa« bb. Cc. Dd.") == "Rao: »Aa« bb.|Cc.|Dd."
 }
 
 test "an open quotation ends with its paragraph, and inches don't open one" {

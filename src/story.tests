@@ -88,6 +88,9 @@ test "a phrase has a capital just where a word written in its place would" {
     ("\"", "\""),
     ("Rao said: “", "”"),
     ("Rao said:\n'", "'"),
+    ("Rao said: «", "»"),
+    ("Rao said: « ", " »"),
+    ("Rao said: «\u{a0}", "\u{a0}»"),
     ("(", ")"),
     ("**", "**"),
     ("<b>", "</b>"),
