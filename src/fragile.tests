@@ -139,14 +139,27 @@ type NoteParts = List<(NotePart, Bool)> where it.size <= 4
 test "a mark is refused from a footnote's label to the end of what's under it" (parts: NoteParts) {
   lead = each("", "It @.[^1]\n\n", "It @.[^1]\n", "[^0]: Aa.\n", "- It @.\n\n", "```\n@\n```\n")
   var text = "{lead}{each("[^1]: Aa.", "[^a-b]:Aa.", "[^a b]: Aa.")}", is_in_note = true
-  for (part, has_mark) in parts {
+  for at, (part, has_mark) in parts {
     if not part.is_under { is_in_note = false }
+
+    // Words after a closing fence would leave it open as far as a later one. The next test has
+    // that.
+    if part is :same_line and text.ends_with("~~~") and parts[at..].any(later => later.0 is :code) {
+      text.add("\n")
+    }
+
     text.add(
       part.text.replace("M", if not has_mark { "80" } else if is_in_note { "%" } else { "@" })
     )
   }
 
   check_marks(text + "\n\nIt @.")
+}
+
+test "a footnote's code may hold what looks like the end of the footnote" {
+  check_marks(
+    "[^1]: Aa.\n\n    ~~~\n    80\n    ~~~ Aa.\n# It %\n\nAa.\n\n    ~~~\n    80\n    ~~~\n\nIt @."
+  )
 }
 
 test "a footnote may be quoted or in a list, or begin in the mark's sentence" {
