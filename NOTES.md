@@ -72,6 +72,8 @@
 - Only `-`, `*`, `+`, `•` and numbers begin an item. Lines that begin with `–` or `a.` are running text.
 - A quotation mark or a bracket that's never closed holds the rest of its paragraph in one piece. An
   apostrophe as in "the towns' total" doesn't close a quotation if a later mark does.
+- A quotation in «…» follows every rule for the others: it gives capitals, can run on, and ends its sentence
+  after the `»`. One in »…« isn't seen.
 - A quotation runs on between paragraphs or items, and past any heading, rule, table, footnote, comment
   or fenced code between them. The next paragraph's opening mark may be of another kind.
   Without one, it doesn't run on.

@@ -71,6 +71,7 @@ A sentence ends at `.`, `?` or `!`, and with its paragraph, heading or list item
 counts as one sentence, and a quotation, an aside in brackets, a link, code, an HTML comment or text
 in inline HTML tags stays in one piece. Code that's fenced by backticks or `~~~` is one sentence,
 which ends at its closing fence. The sheet shows each sentence as it was cut.
+- A quotation is in straight or curly marks, single or double, or in «…», with or without spaces inside.
 - A stop before a small letter never ends one, and nor do common titles such as "Dr." and "St.".
 - Initials, "U.S.", "Jan." and a `?` or `!` in quotes, brackets or italics may not be the end. They
   only count at the end of a line, if it ends in two spaces or the next begins with `{also}`, `{else}`

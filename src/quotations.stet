@@ -1,7 +1,7 @@
 // Finds a block's quotations. The same marks also serve as apostrophes and inches.
 import unicode
 
-type Kind = single | double
+type Kind = single | double | angled
 
 // One that's never closed, as when it goes on in the next paragraph, has no last word.
 pub type Quotation {
@@ -11,12 +11,16 @@ pub type Quotation {
   may_go_on: Bool = false,  // what seemed to end it may have been an apostrophe, or inches
 }
 
-type Matcher { all: List<Quotation> = [] }
+type Matcher {
+  all: List<Quotation> = [],
+  is_reversed: Bool = false,  // a » came first, as in German
+}
 
 fn kind_of(char: Char) -> Kind? {
   match char {
     '\'' | '‘' | '’' => :single
     '"' | '“' | '”' => :double
+    '«' | '»' => :angled
     else => none
   }
 }
@@ -27,11 +31,19 @@ fn Matcher.find_open(self, kind: Kind) -> Size? {
   @all.find_last_where(quotation => quotation.kind == kind and quotation.last_word is none)
 }
 
+// Whether it can come between a space and an opening mark.
+fn may_lead_in(char: Char) -> Bool {
+  char is '*' | '_' | '~' or (kind_of(char) is not none and char != '»')
+}
+
 // `before` and `after` are the rest of the mark's word.
 fn Matcher.is_opening(self, char: Char, kind: Kind, before: [Char], after: [Char]) -> Bool {
-  if char is '“' | '”' | '’' { return char == '“' }
-  previous =
-    before.last_where(other => kind_of(other) is none and other is not '*' | '_' | '~') else ' '
+  if char is '“' | '”' | '’' | '»' { return char == '“' }
+  if char == '«' {
+    return not @is_reversed or before.is_empty() or after.any(is_wordlike)
+  }
+
+  previous = before.last_where(other => not may_lead_in(other)) else ' '
   (previous.is_space() or previous is '(' | '[' | ':' | '=' | '/' | '-' | '–' | '—')
     and (after.any(is_wordlike) or @find_open(kind) is none)
 }
@@ -52,7 +64,8 @@ fn Matcher.close(edit self, kind: Kind, before: [Char], after: [Char], word: Int
   if kind is :single and after.first() is some(next) and is_wordlike(next) { return }
 
   // As in the towns' total, or a 5" pipe.
-  is_doubtful = after.is_empty()
+  is_doubtful = kind is not :angled
+    and after.is_empty()
     and before.last() is some(previous)
     and (previous is 's' | 'S' | 'n' or previous.is_digit())
   var found = @find_open(kind)
@@ -60,12 +73,13 @@ fn Matcher.close(edit self, kind: Kind, before: [Char], after: [Char], word: Int
     found = @all.find_where(quotation => quotation.kind == kind and quotation.may_go_on)
   }
 
+  if found is none and kind is :angled { @is_reversed = after.any(is_wordlike) }
   at = found else return
   @all[at].last_word = word
   @all[at].may_go_on = is_doubtful
 }
 
-pub fn find(block: [Str]) -> List<Quotation> {
+fn find(block: [Str]) -> List<Quotation> {
   var matcher = Matcher {}
   for index, word in block {
     chars = word.char_list()
@@ -81,6 +95,13 @@ pub fn find(block: [Str]) -> List<Quotation> {
   }
 
   matcher.all
+}
+
+// The quotations that no cut may part. Other marks count even within a tag, where they hold an
+// attribute's value together, but « and » only count where a reader sees them.
+pub fn unbreakable(written: [Str], seen: [Text]) -> List<Quotation> {
+  find(written).filter(quotation => quotation.kind is not :angled)
+    + find(seen.map(word => word[..])).filter(quotation => quotation.kind is :angled)
 }
 
 pub fn Quotation.goes_on_after(self, word: Int) -> Bool {

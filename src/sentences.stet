@@ -51,10 +51,10 @@ fn Nesting.pass(edit self, word: Word, opens_line: Bool) {
 
 // Where each of a block's sentences begins, among its words. A table's row stays in one piece,
 // since half of one would put figures under the wrong headings.
-fn starts_of(block: Block) -> List<Int> {
+fn starts_of(block: Block, seen: [Text]) -> List<Int> {
   if block.is_row() { return [0] }
-  quoted =
-    quotations.find(block.words.map(word => if word.is_fenced_code { "" } else { word.text }))
+  written = block.words.map(word => if word.is_fenced_code { "" } else { word.text })
+  quoted = quotations.unbreakable(written, seen)
   var starts: List<Int> = [0], nesting = Nesting {}, opens_line = true
   for at, word in block.words[..block.words.size - 1] {
     if word.starts_line() { opens_line = true }
@@ -65,7 +65,10 @@ fn starts_of(block: Block) -> List<Int> {
 
     // This may be a list's only item, or a wrapped sentence's end. Cutting could leave it bare.
     may_be_item = word.starts_line() and word.text == "1."
-    if is_item_number or may_be_item { continue }
+
+    // A » that opens a sentence closes nothing.
+    is_ornament = starts.last() == at and not word.closes.is_empty()
+    if is_item_number or may_be_item or is_ornament { continue }
     if is_sentence_end(word, block.words[at + 1]) { starts.push(at + 1) }
   }
 
@@ -82,7 +85,7 @@ pub fn split(article: Str) -> List<Sentence> {
   fragile_spans = fragile.spans(all, plain)
   var sentences = List<Sentence>()
   for index, block in all {
-    starts = starts_of(block)
+    starts = starts_of(block, plain[index].words)
     spans = emphasis.spans(block.words)
     for at, start in starts {
       end = starts.get(at + 1) else block.words.size

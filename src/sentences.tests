@@ -177,6 +177,13 @@ test "a sentence ends after any closing mark just where it does after a straight
 test "a » that closes nothing, or that opens as in German, holds nothing together" {
   expect cut("Aa. » Bb. Home » News. Cc.") == "Aa.|» Bb.|Home » News.|Cc."
   expect cut("Rao: »Aa« bb. Cc. Dd.") == "Rao: »Aa« bb.|Cc.|Dd."
+  expect cut("See « Aa »'s map. Bb. Cc.") == "See « Aa »'s map.|Bb.|Cc."
+}
+
+test "« and » don't count in code, a comment or a tag" {
+  (open, close) = each(("`", "`"), ("<!-- ", " -->"), (`<img alt="`, `">`))
+  expect cut("Aa {open}«{close} aa. Bb.") == "Aa {open}«{close} aa.|Bb."
+  expect cut("«Aa {open}»{close} aa. Bb.» Cc.") == "«Aa {open}»{close} aa. Bb.»|Cc."
 }
 
 test "an open quotation ends with its paragraph, and inches don't open one" {

@@ -9,7 +9,13 @@ import ./mistake { Mistake }
 // A run of text without whitespace, apart from no-break spaces and any inside a mark, a comment or
 // fenced code. {also} or {else} is a word by itself, so that it can't hide what opens right after
 // it.
-pub data Word { space: Str, text: Str, line: Int, is_fenced_code: Bool = false }
+pub data Word {
+  space: Str,
+  text: Str,
+  line: Int,
+  is_fenced_code: Bool = false,
+  closes: Str = "",  // for a » that's set off by a space, the last word of its quotation
+}
 
 pub fn is_link(text: Str) -> Bool { text == also_mark or text == else_mark }
 
@@ -66,6 +72,16 @@ fn eat_space(edit scanner: scan.Scanner) -> Str {
   scanner.text[start..scanner.offset()]
 }
 
+// The word that `text` closes, if it's a » with nothing but markup, later in the same paragraph.
+fn closed_by(text: Str, space: Str, earlier: [Word]) -> Str {
+  if not (text.starts_with("»") and up_to_stop(text).0.is_empty() and space.count("\n") < 2) {
+    return ""
+  }
+
+  last = earlier.last() else return ""
+  if last.closes.is_empty() { last.text } else { last.closes }
+}
+
 pub fn split(article: Str) -> List<Word> {
   var scanner = scan.new(article), found = List<Word>(), line = 1
   loop {
@@ -108,7 +124,8 @@ pub fn split(article: Str) -> List<Word> {
     }
 
     text = scanner.text_since(start)
-    found.push(Word { space, text, line, is_fenced_code: code_size is not none })
+    closes = closed_by(text, space, found)
+    found.push(Word { space, text, line, is_fenced_code: code_size is not none, closes })
     line += text.count("\n")
   }
 }
@@ -130,14 +147,17 @@ const first_words = """
   In On At By For Of If When While However Meanwhile
   """
 
-fn is_opening_quote(char: Char) -> Bool { char is '"' | '\'' | '“' | '‘' }
+fn is_opening_quote(char: Char) -> Bool { char is '"' | '\'' | '“' | '‘' | '«' }
 
 fn is_opener(char: Char) -> Bool {
   is_opening_quote(char) or char is '(' | '[' | '*' | '_' | '~'
 }
 
 fn is_dash(char: Char) -> Bool { char is '-' | '–' | '—' }
-fn is_closer(char: Char) -> Bool { char is '"' | '\'' | '”' | '’' | ')' | ']' | '*' | '_' | '~' }
+
+fn is_closer(char: Char) -> Bool {
+  char is '"' | '\'' | '”' | '’' | '»' | ')' | ']' | '*' | '_' | '~'
+}
 
 // Whether it's like J or U.S, without its last full stop.
 fn is_initials(stem: Str) -> Bool {
@@ -171,6 +191,21 @@ fn is_word_ending(part: Str) -> Bool {
 }
 
 fn without_openers(text: Str) -> Str { unicode.split_prefix_where(text, is_opener).1 }
+
+// Takes out the spaces just inside « and », so that they're read as other quotation marks are.
+fn closed_up(text: Str) -> Text {
+  if not (text.contains("«") or text.contains("»")) { return text }
+  var tight = ""
+  for char in text.chars {
+    if char == '»' {
+      tight.truncate(unicode.split_suffix_where(tight, is_space).0.size)
+    }
+
+    if not (char.is_space() and tight.ends_with("«")) { tight.push_char(char) }
+  }
+
+  tight
+}
 
 // These may hold a title or someone's words, as a quotation does.
 const enclosing_tags = "</a> </cite> </em> </i> </q>"
@@ -218,7 +253,8 @@ fn is_plainly_first(word: Word) -> Bool {
 pub fn is_sentence_end(word: Word, next: Word) -> Bool {
   if word.is_fenced_code { return true }
   if next.text.chars.first() is some(first) and unicode.is_lower(first) { return false }
-  (bare, is_enclosed) = up_to_stop(word.text)
+  text = closed_up(word.closes + word.text)
+  (bare, is_enclosed) = up_to_stop(text)
 
   // A quoted question is often followed by who asked it.
   if bare.ends_with("?") or bare.ends_with("!") { return not is_enclosed or is_plainly_first(next) }
@@ -252,7 +288,7 @@ fn without_tags(text: Str) -> Text {
 // Whether a word after this text would open a sentence. That may be one within a quotation or an
 // aside, where the article isn't cut.
 pub fn leads_to_sentence(before: Str) -> Bool {
-  plain = without_tags(before)
+  plain = closed_up(without_tags(before))
   if not plain.chars.any(char => unicode.is_letter(char) or char.is_digit()) { return true }
   (spaced, openers) = unicode.split_suffix_where(plain, is_opener)
   (earlier, space) = unicode.split_suffix_where(spaced, is_space)
