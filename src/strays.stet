@@ -11,11 +11,12 @@ pub table Stray | problem: Str {
   wordless      | "has no words after it in its own paragraph, heading or item: put it just before its sentence"
 }
 
-// Whether these words would make a heading or an item of a line that they began.
+// Whether these words would make a heading or an item of a line that they began. An item's words
+// may begin on the next line, if that's indented.
 fn has_marker(rest: [Word]) -> Bool {
   rest is [first, second, ..]
     and blocks.kind_marked_by(first) is not none
-    and not second.starts_line()
+    and (not second.starts_line() or second.space.ends_with("  ") or second.space.ends_with("\t"))
 }
 
 // How many block quotes this word's line is in.

@@ -183,6 +183,12 @@ test "it's refused in mid-line too, and where the sentence before has no stop" {
   }
 }
 
+test "a number that's alone on its line begins an item only if the next line is indented" {
+  text = "1. It \{change x}.\n\{else} 2.\n"
+  expect complaint("{text}{each("   ", "\t")}Aa.").starts_with(`2: {else} comes before a heading`)
+  expect complaint("{text}Aa.") == "none"
+}
+
 test "it may stand before a row, code, a picture, or what only looks like a marker" {
   (first, second) = each(
     ("| a | b |\n|-|-|\n| c | @ |", each("| d | e |", "| - | - |", "- | e", "# | e", "1. | e")),
