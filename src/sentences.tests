@@ -151,6 +151,19 @@ test "a quotation is one piece, whatever is in it" (
   }
 }
 
+test "no tag, code or comment hides where a quotation opens or closes" {
+  quotes = each(Quotes.all)
+  for text in [
+    "Rao:<br>OAa. Bb.C",
+    "<b>OAa.</b> Bb.C",
+    "<!-- a -->OAa. Bb.C",
+    "OAa `C` <!-- C --> aa. Bb.C",
+  ] {
+    quotation = text.replace("O", quotes.open).replace("C", quotes.close)
+    expect cut("Before. {quotation}") == "Before.|{quotation}"
+  }
+}
+
 test "a sentence ends after any closing mark just where it does after a straight one" {
   quotes = each(Quotes.all)
   for text in [
