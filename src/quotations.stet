@@ -97,11 +97,11 @@ fn find(block: [Str]) -> List<Quotation> {
   matcher.all
 }
 
-// The quotations that no cut may part. Other marks count even within a tag, where they hold an
-// attribute's value together, but « and » only count where a reader sees them.
+// The quotations that no cut may part: those that a reader sees, and those in the text as it's
+// written, which hold an attribute's value together. « and » never do that.
 pub fn unbreakable(written: [Str], seen: [Text]) -> List<Quotation> {
   find(written).filter(quotation => quotation.kind is not :angled)
-    + find(seen.map(word => word[..])).filter(quotation => quotation.kind is :angled)
+    + find(seen.map(word => word[..]))
 }
 
 pub fn Quotation.goes_on_after(self, word: Int) -> Bool {
