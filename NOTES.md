@@ -3,6 +3,8 @@
 ## Open questions
 - **Is a name of nothing but invisible characters blank?** It's accepted, like any such name with no twin,
   though a name of nothing but punctuation is refused.
+- **May `{else}` or `{also}` be alone on the line above a table's row?** It's refused, as having no words in
+  its own paragraph, since there it gave both choices. It works on the row's own line.
 
 ## Rules that must always hold
 1. Towns and years are compared on their exact figures. Two that only round alike aren't "joint".

@@ -81,6 +81,10 @@ which ends at its closing fence. The sheet shows each sentence as it was cut.
 - Any other stop before a capital, a number or a mark does end one. To prevent that, as in "Fig. 3" or
   "Yahoo! News", put a no-break space in place of the space after it.
 
+A drop can still take half of these, so keep marks that can drop out of them: text in `<font>` or `<label>`,
+a quotation in other marks such as „…“, and one that seems to close early, at an apostrophe or inches with
+punctuation or a mark beside it, as in `'It is the owners', not ours. …'`
+
 A heading's `#` or underline, an item's bullet or number, a block quote's `>` and bold or italic stay
 for as long as one of their sentences does, and go with the last. A second marker on a line, as in
 `- [ ]`, is read as ordinary text, so it goes with the one sentence that it's in.
@@ -221,11 +225,13 @@ story's text. [src/support.stet](src/support.stet), [src/meaning.stet](src/meani
   people's files has passed. That the check finds them is only tested.
 
 The proofs cover runs that finish without a panic. They stop at these, which are only tested:
-- reading the three files and refusing their mistakes, choosing the year, cutting sentences, and finding
-  marks and Markdown;
+- reading the three files and refusing their mistakes, which include names that are too alike, marks in
+  comments and a misplaced `{else}` or `{also}`;
+- choosing the year, cutting sentences, and finding marks and Markdown;
 - finding the sentence that an `{else}` or an `{also}` belongs to, and the one that it looks back to past
   comments and rules. If that goes wrong, a story can get both choices or neither, or keep a sentence that
-  `{also}` should drop. [REVIEWS.md](REVIEWS.md) has articles where it does;
+  `{also}` should drop. It does when a link's definition or a footnote comes between the two, as
+  [REVIEWS.md](REVIEWS.md) shows;
 - the last step of joining a story's sentences or a sheet's lines, and the Markdown and spaces around them;
 - writing a number: its decimal places, rounding, percentages, and words such as "third" or "six";
 - putting "nearly" or "more than" into a landmark's words, which of two as close wins, and capitals;
@@ -237,7 +243,9 @@ in the house style, on tables with gaps and bases of zero, and a script runs 3,0
 stories, sheets and reports of articles with fallbacks. Generated Markdown articles test that a story is
 the article as if its dropped and unused sentences had never been written, and generated sentences and
 quotations that none is cut in two, however its lines are wrapped. Generated fenced code tests that it goes whole
-and by itself, and generated speeches and footnotes that just the marks in them are refused. Simulated
+and by itself, and generated speeches and footnotes that just the marks in them are refused. Names are
+tried with each kind of invisible character, marks in generated comments, `{else}` and `{also}` on each side of a
+line's margin and marker, and titles after each kind of no-break space and tag. Simulated
 kills, power cuts and simultaneous runs test that the folder is always all of one run. It's checked for
 other people's files again once the new stories are written, but a file saved there between then and
 the swap is lost, since `--replace` doesn't keep the old folder.

@@ -1,5 +1,8 @@
 # Reviews
 
+Since mended: bugs 1 to 3 of the first review, bugs 1 to 3 of the second, the part of its bug 4 about a tag,
+and quotations in `«…»`. The rest are still open.
+
 ## 2027-01-09, after fallbacks (f416136)
 Tried, on the built program:
 - about 150 hand-written articles, with `{else}` and `{also}` against headings, lists, tables, quotations,
