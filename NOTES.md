@@ -1,16 +1,10 @@
 # Notes
 
-## Open questions
-- **Is a name of nothing but invisible characters blank?** It's accepted, like any such name with no twin,
-  though a name of nothing but punctuation is refused.
-- **May `{else}` or `{also}` be alone on the line above a table's row?** It's refused, as having no words in
-  its own paragraph, since there it gave both choices. It works on the row's own line.
-
 ## Rules that must always hold
 1. Towns and years are compared on their exact figures. Two that only round alike aren't "joint".
 2. A record never reaches across a missing year, and no year that it covers beats it.
-3. A change from zero, or to or from a very small count, never gets a percentage or a word
-   like "doubled".
+3. A change from zero never gets a percentage or a word like "doubled". A very small count never gets
+   one either, or a rank, and nor does a rate whose count is very small.
 4. The words are true: "rose" means it rose, and "nearly" means just short, by the desk's threshold.
 5. A sentence that the figures can't support is dropped whole and reported, unless it's an unused
    fallback. No other is dropped, except by `{also}`. A dropped or unused sentence leaves nothing
@@ -18,33 +12,23 @@
 6. Every phrase in a story has its arithmetic on that story's checking sheet.
 7. A run never leaves stories and sheets from different runs, and never replaces other people's files.
    It leaves nothing outside `--out`. README.md gives the one limit, the last moment before the swap.
-8. In an article that's accepted, no drop or unused fallback takes part of a quotation, a footnote or
-   fenced code and leaves the rest, or takes a tag of an HTML block.
-9. Whether an article is refused for those reasons doesn't depend on the figures.
-10. A group's figure never takes a missing figure for zero. Within one phrase, its counts, bases and
-    years all cover the same towns.
-11. A rate never gets a percentage, landmark or rank that its count is too small for.
-12. What was accepted before there were rates and groups gives the same stories and sheets as it did,
-    unless another of these rules forbids that.
-13. A story never has two sentences of one set, which is a sentence and its `{else}` fallbacks.
-14. An article without `{else}` gives the same stories, sheets and reports as before there were fallbacks,
-    unless another of these rules forbids that.
-15. No invisible character splits a town or a region in two.
-16. No comment lets a claim through. A mark in one never supports or drops a sentence.
+8. No drop or unused fallback takes part of a quotation, a footnote or fenced code and leaves the rest,
+   or takes a tag of an HTML block. An article where one could is refused, whatever the figures are.
+9. A group's figure never takes a missing figure for zero. Within one phrase, its counts, bases and
+   years all cover the same towns.
+10. A story never has two sentences of one set, which is a sentence and its `{else}` fallbacks.
+11. No invisible character splits a town or a region in two.
+12. No comment lets a claim through. A mark in one never supports or drops a sentence.
 
 ## Other rules
-- "The highest in six years" counts this year and the five before it. When the run ends at a missing
-  year or at the start of the table, and not at a higher figure, it's "in at least six years".
+- "The highest in six years" counts this year and the five before it.
 - A very small count gets only its plain numbers, as in "rose from 2 to 5", and no percentage or
   fraction. Every column is taken to be a count until the style says otherwise.
-- Towns that tie share the best of their places, so joint third is followed by fifth.
 - A town with a very small count still counts toward other towns' places.
 - A change with a negative figure gets its plain numbers. A small count is judged without its sign.
-- A change or a `{ranked}` since a year that isn't before the story's drops its sentence.
 - `since previous year` and the same year in digits are the same years. `across region` and `across all`
   are different groups, even in a table with one region. A rate and its count are different measures.
-- A group's figure for an earlier year takes the plain `{ranked}`. `{ranked … since}` goes with a change.
-- `{compare}` has to name its group. Comparing a name that's no rate is the article's mistake.
+- `{compare}` has to name its group.
 - A rate's count and base are columns, and never other rates. A rate with a column's name is reported at
   its line of the style, with the table's heading line too.
 - Of two landmarks in range the closer wins, and of two as close, the one listed first.
@@ -58,10 +42,11 @@
 - Two rows for one town and year are refused. Columns that the article doesn't use aren't read.
 - Of two names that are too alike, the later line is reported, with invisible characters spelled out, as in
   `North<U+200B>`. A name with no twin keeps them, in its story, in its files' names and for `--town`.
+- A name of nothing but invisible characters is accepted, though one of nothing but punctuation is blank.
 - A style's lines for a measure that the article doesn't use are ignored, so one style suits many tables.
   A line that can't be read is still refused.
-- A region of nothing but punctuation is blank, and one that can't be printed is refused. Spaces count
-  as punctuation there, so "North East" and "Northeast" can't both be regions.
+- A region that can't be printed is refused. Spaces count as punctuation in a region's name,
+  so "North East" and "Northeast" can't both be regions.
 - A list that counts 1, 2, 3 closes up around a dropped item, and other numbers stay as written. What
   was indented under a dropped item moves out to its level.
 - When a table's first row is dropped, its other rows stay, under blank headings. Headings stay when all
@@ -78,7 +63,6 @@
   after the `»`. One in »…« isn't seen.
 - A quotation runs on between paragraphs or items, and past any heading, rule, table, footnote, comment
   or fenced code between them. The next paragraph's opening mark may be of another kind.
-  Without one, it doesn't run on.
 - In `'The towns' fears grow.` the quotation counts as left open if the next paragraph opens with the
   same kind of mark. It counts as closed if it began mid-sentence, or "said" follows within two words.
   The apostrophe of `'90s`, `'em`, `'til`, `'tis` or `'twas` doesn't open one that runs on.
@@ -99,7 +83,6 @@
 - `{also}` or `{else}` before a `#`, number, bullet or `>` is refused in mid-line too, as in
   `## {else} 1. Thefts`. In a table's row, only a `>` is.
 - A comment, a `<br>` or bare punctuation isn't words after `{also}` or `{else}`. A picture is.
-- If `{also}` drops a set's first sentence, its fallbacks go even if that sentence lacked a figure too.
 - A fallback's measures need their columns even if no town uses it. A printed fallback that takes nothing
   from the figures has no entry on the sheet.
 - A list closes up around an unused item too. An item that opens with `{else}` may take the next number,
@@ -107,9 +90,9 @@
 - What was indented under an unused item goes under the item before it, or moves out if there's none at
   that level. An unused heading or paragraph adds no blank line, as a dropped one may.
 - A town whose sentences are all dropped gets an empty story, and a sheet that says why.
-- A sheet names at most ten of the towns that are level, that have no figure, or that a group leaves out.
-  Where a group has no sum for a year, it names the first town that lacks that year.
+- A sheet names at most ten of the towns that are level in a rank. Where a group has no sum for a year,
+  it names the first town that lacks that year.
 - An earlier run's files are known by their content: a sheet by a heading for the town that it's named
   after, a story by its sheet, and `dropped.csv` by there being such a pair. Anything else is somebody's
-  own, and that includes a renamed copy.
+  own.
 - The folder that holds `--out` has to exist. A run that finds another writing there stops with 3.
