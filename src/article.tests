@@ -1,7 +1,4 @@
-fn complaint(text: Str) -> Text {
-  _ = read(text) catch e { return "{e.line}: {e.message}" }
-  "none"
-}
+import ./helpers { article_complaint }
 
 test "a sentence is text and marks" {
   expect read(
@@ -31,20 +28,21 @@ test "lists the measures that it needs" {
 }
 
 test "a mark that can't be read is a mistake, with its line" {
-  expect complaint("One.\nTwo\n\{figure a in 19}.")
+  expect article_complaint("One.\nTwo\n\{figure a in 19}.")
     == `3: can't read {figure a in 19}: write {figure MEASURE [in YEAR] [across region or all] [| SINGULAR | PLURAL]}`
-  expect complaint(`{twon}`).starts_with(`1: can't read {twon}: a mark begins with one of: town, `)
-  expect complaint(
+  expect article_complaint(`{twon}`)
+    .starts_with(`1: can't read {twon}: a mark begins with one of: town, `)
+  expect article_complaint(
     each(`{}`, `{town | a | b}`, `{figure a | b}`, `{figure a | | b}`, `{change a since}`)
   ).starts_with("1: can't read")
-  expect complaint("\n") == "1: the article is empty"
+  expect article_complaint("\n") == "1: the article is empty"
 }
 
-test "any text is read or refused, without a panic" (text: Text) { _ = complaint(text) }
+test "any text is read or refused, without a panic" (text: Text) { _ = article_complaint(text) }
 
 test "\{also} has to open a sentence that follows another" {
-  expect complaint(`{also} One.`) == `1: {also} has no sentence before it`
-  expect complaint(`One. Two {also}.`)
+  expect article_complaint(`{also} One.`) == `1: {also} has no sentence before it`
+  expect article_complaint(`One. Two {also}.`)
     == `1: can't read {also}: write {also}, and only at the start of a sentence`
 }
 
@@ -58,7 +56,7 @@ test "only some marks take a group, and only at the end" {
     `{ranked across all}`,
     `{compare a}`,
   )
-  expect complaint(mark).starts_with("1: can't read")
+  expect article_complaint(mark).starts_with("1: can't read")
 }
 
 test "a column may still be named across, region or all" {
@@ -68,8 +66,9 @@ test "a column may still be named across, region or all" {
 }
 
 test "\{else} has to open a sentence that follows another" {
-  expect complaint("\n\{else} One.") == `2: {else} has no sentence before it`
-  expect complaint("<!-- a -->\n\n---\n\n# \{else} One") == `5: {else} has no sentence before it`
+  expect article_complaint("\n\{else} One.") == `2: {else} has no sentence before it`
+  expect article_complaint("<!-- a -->\n\n---\n\n# \{else} One")
+    == `5: {else} has no sentence before it`
   misplaced = each(
     "Two\n\{else} three.",
     "\{else}\n\{else} Two.",
@@ -77,11 +76,11 @@ test "\{else} has to open a sentence that follows another" {
     "\n**\{else} Two.**",
     "\n| \{else} a | b |",
   )
-  expect complaint("One. {misplaced}")
+  expect article_complaint("One. {misplaced}")
     == `2: can't read {else}: write {else}, and only at the start of a sentence`
 }
 
 test "\{else} and \{also} can't share a sentence" {
   both = each(`{else} {also} Two.`, `{also}{else} Two.`, `{else} Two {also}.`)
-  expect complaint("One.\n{both}") == `2: {else} and {also} can't be in one sentence`
+  expect article_complaint("One.\n{both}") == `2: {else} and {also} can't be in one sentence`
 }

@@ -1,4 +1,5 @@
 import unicode
+import ./helpers { complaint }
 
 fn thefts(table: Table, town: Size, year: Year) -> Text? {
   series = try table.towns[town].series.get("thefts")
@@ -7,9 +8,8 @@ fn thefts(table: Table, town: Size, year: Year) -> Text? {
   "{figure.value.working()} on line {line}"
 }
 
-fn complaint(text: Str, with_regions: Bool = false) -> Text {
-  _ = read(text, ["thefts"], with_regions) catch e { return "{e.line}: {e.message}" }
-  "none"
+fn table_complaint(text: Str, with_regions: Bool = false) -> Text {
+  complaint(() => read(text, ["thefts"], with_regions))
 }
 
 test "reads rows in any order, and only the columns that are wanted" {
@@ -31,24 +31,26 @@ test "an unknown or withheld figure is missing, and not zero" {
 }
 
 test "a header's mistakes" {
-  expect complaint("") == "1: the table is empty"
-  expect complaint("town,year,thefts\n") == "1: the table has no towns"
-  expect complaint("town,year,Car thefts")
+  expect table_complaint("") == "1: the table is empty"
+  expect table_complaint("town,year,thefts\n") == "1: the table has no towns"
+  expect table_complaint("town,year,Car thefts")
     == "1: no column is named thefts, only town, year, car_thefts"
-  expect complaint("town,year,thefts,Thefts") == "1: more than one column is named thefts"
+  expect table_complaint("town,year,thefts,Thefts") == "1: more than one column is named thefts"
 }
 
 test "a row's mistakes" {
   start = "town,year,thefts\nSt Ives,2025,1\n"
-  expect complaint(start + "Ash,2025,1,200") == "3: expected 3 cells, but found 4"
-  expect complaint(start + "Ash,2024/25,1") == "3: \"2024/25\" isn't a year such as 2025"
-  expect complaint(start + "Ash,2025,1O") == "3: \"1O\" under thefts isn't a number"
-  expect complaint(start + "..,2025,1") == "3: the town's name is blank or can't be printed"
-  expect complaint(start + "\"A\nB\",2025,1") == "3: the town's name is blank or can't be printed"
-  expect complaint(start + "St Ives,2025,") == "3: St Ives already has a row for 2025, on line 2"
-  expect complaint(start + "St. Ives,2024,1")
+  expect table_complaint(start + "Ash,2025,1,200") == "3: expected 3 cells, but found 4"
+  expect table_complaint(start + "Ash,2024/25,1") == "3: \"2024/25\" isn't a year such as 2025"
+  expect table_complaint(start + "Ash,2025,1O") == "3: \"1O\" under thefts isn't a number"
+  expect table_complaint(start + "..,2025,1") == "3: the town's name is blank or can't be printed"
+  expect table_complaint(start + "\"A\nB\",2025,1")
+    == "3: the town's name is blank or can't be printed"
+  expect table_complaint(start + "St Ives,2025,")
+    == "3: St Ives already has a row for 2025, on line 2"
+  expect table_complaint(start + "St. Ives,2024,1")
     == "3: \"St. Ives\" is too like \"St Ives\" to be another town"
-  expect complaint(start + "\"Ash,2025,1").starts_with("3: ")
+  expect table_complaint(start + "\"Ash,2025,1").starts_with("3: ")
 }
 
 test "a region's mistakes only count if regions are read" {
@@ -62,12 +64,12 @@ test "a region's mistakes only count if regions are read" {
     ("Bray,NE,2025,1", `"NE" is too like "N.E." to be another region`),
   )
   text = "town,Region,year,thefts\nAsh,N.E.,2025,1\n{row}"
-  expect complaint(text, with_regions: true) == "3: {message}"
-  expect complaint(text) == "none"
+  expect table_complaint(text, with_regions: true) == "3: {message}"
+  expect table_complaint(text) == "none"
 }
 
 test "regions need their column" {
-  expect complaint("town,year,thefts\nAsh,2025,1", with_regions: true)
+  expect table_complaint("town,year,thefts\nAsh,2025,1", with_regions: true)
     == "1: no column is named region, only town, year, thefts"
 }
 
@@ -98,7 +100,7 @@ fn check_twins(one: Str, other: Str) {
   for (first, second) in [(one, other), (other, one)] {
     start = "town,region,year,thefts\n{first},{first},2025,1\nCole,South,2025,1\n"
     for row in ["{second},South,2025,1", "{second},{first},2024,1", "Bray,{second},2025,1"] {
-      message = complaint(start + row, with_regions: true)
+      message = table_complaint(start + row, with_regions: true)
       expect message.starts_with("4: ") and message.contains("is too like")
     }
 

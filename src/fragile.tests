@@ -1,32 +1,18 @@
 // An article is refused just when a drop could break something. Each case is built from its
 // structure, so what's expected owes nothing to how the program finds that.
-import ./article
-import ./helpers { first_story, history }
-
-const dropping_marks: List<Text> = [
-  `{figure x}`,
-  `{change x}`,
-  `{rank x}`,
-  `{ranked x}`,
-  `{record x}`,
-  `{share x of x}`,
-  `{compare x across region}`,
-]
-
-fn refused_line(text: Str) -> Int? {
-  _ = article.read(text) catch e { return e.line }
-  none
+import ./helpers {
+  Quotes, article_complaint, dropping_marks, first_story, history, line_of, naming_marks,
 }
 
 // `text` has @ where a mark may drop its sentence, and % where it may not.
 fn check_marks(text: Str) {
-  line = text.find('%').map(at => text[..at].count("\n") + 1)
+  verdict = line_of(text, '%').map(line => "{line}: ") else "none"
   for mark in dropping_marks {
-    expect refused_line(text.replace("@", mark).replace("%", mark)) == line
+    expect article_complaint(text.replace("@", mark).replace("%", mark)).starts_with(verdict)
   }
 
-  for mark in [`{town}`, `{region}`, `{year}`, `{previous year}`] {
-    expect refused_line(text.replace("@", `{change x}`).replace("%", mark)) is none
+  for mark in naming_marks {
+    expect article_complaint(text.replace("@", `{change x}`).replace("%", mark)) == "none"
   }
 }
 
@@ -103,7 +89,7 @@ test "a paragraph between HTML blocks is dropped by itself" {
 }
 
 test "\{also} can drop its sentence too" {
-  expect refused_line("Aa.\n\n<p>Bb.\n\{also} Cc.\nIt \{figure x}.</p>") == 4
+  expect article_complaint("Aa.\n\n<p>Bb.\n\{also} Cc.\nIt \{figure x}.</p>").starts_with("4: ")
 }
 
 test "a fallback may be unused, so it's refused wherever a drop would break something" {
@@ -116,7 +102,7 @@ test "a fallback may be unused, so it's refused wherever a drop would break some
     "\"Aa.\n\n\{else}\"Bb.\"",
     "It \{change x}.\n\n\{else} Rao said: \"Aa.\n\n\"Bb.\"",
   )
-  expect refused_line(text) == 3
+  expect article_complaint(text).starts_with("3: ")
 }
 
 // What may follow a footnote's first line, with M for a mark, and whether it's always part of it.
@@ -173,7 +159,7 @@ test "a footnote may be quoted or in a list, or begin in the mark's sentence" {
       "<!-- a --> [^1]: Aa. It %.",
     )
   )
-  expect refused_line("Aa.[^1]\n\n\{also} [^1]: Aa. Bb.") == 3
+  expect article_complaint("Aa.[^1]\n\n\{also} [^1]: Aa. Bb.").starts_with("3: ")
 }
 
 test "a reference, a link's address, a task or a label in code isn't a footnote" {
@@ -190,15 +176,6 @@ test "a reference, a link's address, a task or a label in code isn't a footnote"
       "~~~\n[^1]: It @.\n~~~\n\n    It @.",
     )
   )
-}
-
-table Quotes   | open: Str | close: Str | apostrophe: Str {
-  straight     | `"`       | `"`        | "'"
-  curly        | "“"       | "”"        | "’"
-  single       | "'"       | "'"        | "'"
-  curly_single | "‘"       | "’"        | "’"
-  angled       | "«"       | "»"        | "’"
-  spaced       | "« "      | " »"       | "'"
 }
 
 // What's said, with M for a mark. A is an apostrophe, and O and C are quotation marks.
@@ -278,8 +255,8 @@ test "a sentence that holds any part of a long quotation has to stay" {
       "\"Aa.\n\n\"Bb. It %.\n\nIt @.\n\n\"It @.\"",
     )
   )
-  expect refused_line("\"Aa.\n\n\{also} \"Bb.\"") == 3
-  expect refused_line("Aa. \{also} Rao said: \"Aa.\n\n\"Bb.\"") == 1
+  expect article_complaint("\"Aa.\n\n\{also} \"Bb.\"").starts_with("3: ")
+  expect article_complaint("Aa. \{also} Rao said: \"Aa.\n\n\"Bb.\"").starts_with("1: ")
 }
 
 test "a quotation doesn't run on unless it's left open and taken up again" {

@@ -1,5 +1,6 @@
-// A plain model of rates, groups and comparisons in the house style, written from the ticket's
-// words. It adds a group up afresh for every phrase, and uses none of the program's arithmetic.
+// A plain model of rates, groups and comparisons in the house style, written from "Rates and
+// groups" in README.md. It adds a group up afresh for every phrase, and uses none of the program's
+// arithmetic.
 import ./article
 import ./editions { Edition }
 import ./figures

@@ -1,6 +1,7 @@
 import ./article
 import ./editions { Edition }
 import ./figures
+import ./mistake { Mistake }
 import ./story { Story }
 import ./style
 
@@ -35,4 +36,45 @@ pub fn working(mark: Str, table_text: Str, style_text: Str = "") -> List<Text> {
   :mark(_, finding) = first_story("\{{mark}}", table_text, style_text).sentences[0].parts[0]
     else panic("the sentence is a mark")
   finding.working
+}
+
+// The line and the message that a reader refuses its input with, or "none" if it accepts it.
+pub fn complaint<T>(read: fn() -> T fails Mistake) -> Text {
+  _ = read() catch e { return "{e.line}: {e.message}" }
+  "none"
+}
+
+pub fn article_complaint(text: Str) -> Text { complaint(() => article.read(text)) }
+
+// The line that a character first appears on.
+pub fn line_of(text: Str, char: u8) -> Int? {
+  text.find(char).map(at => text[..at].count("\n") + 1)
+}
+
+// One of each kind of mark that asks something of the figures, and so can drop its sentence.
+pub const dropping_marks: List<Text> = [
+  `{figure x}`,
+  `{change x}`,
+  `{rank x}`,
+  `{ranked x}`,
+  `{record x}`,
+  `{share x of x}`,
+  `{compare x across region}`,
+  `{compare x across all}`,
+]
+
+// The marks that never drop a sentence.
+pub const naming_marks: List<Text> = [`{town}`, `{region}`, `{year}`, `{previous year}`]
+
+// Each way to write a quotation, with the apostrophe that's likely to be in it.
+pub table Quotes | open: Str   | close: Str  | apostrophe: Str {
+  straight       | `"`         | `"`         | "'"
+  curly          | "“"         | "”"         | "’"
+  single         | "'"         | "'"         | "'"
+  curly_single   | "‘"         | "’"         | "’"
+  angled         | "«"         | "»"         | "’"
+  spaced         | "« "        | " »"        | "'"
+  no_break       | "«\u{a0}"   | "\u{a0}»"   | "’"
+  narrow         | "«\u{202f}" | "\u{202f}»" | "’"
+  wrapped        | "«\n"       | "\n»"       | "'"
 }

@@ -3,7 +3,7 @@ import ./helpers { phrase, working }
 const desk = "rate r = x per 1,000 people\n"
 
 // A table for Ash alone, up to 2025. Each year is written as count/base.
-fn history(years: Str) -> Text {
+fn counts_and_bases(years: Str) -> Text {
   var text = "town,year,x,people\n"
   all = years.words().list()
   for at, pair in all {
@@ -14,12 +14,12 @@ fn history(years: Str) -> Text {
 }
 
 test "a rate has one decimal place, unless the desk says otherwise or it would look like nothing" {
-  expect phrase("figure r", history("78/10000"), desk) == "7.8"
-  expect phrase("figure r", history("40/10000"), desk) == "4.0"
-  expect phrase("figure r", history("0/10000"), desk) == "0.0"
-  expect phrase("figure r", history("1/100000"), desk) == "0.01"
-  expect phrase("figure r", history("10/3000"), desk + "places of r = 3") == "3.333"
-  expect phrase("figure r", history("10/3000"), desk + "places of x = 3") == "3.3"
+  expect phrase("figure r", counts_and_bases("78/10000"), desk) == "7.8"
+  expect phrase("figure r", counts_and_bases("40/10000"), desk) == "4.0"
+  expect phrase("figure r", counts_and_bases("0/10000"), desk) == "0.0"
+  expect phrase("figure r", counts_and_bases("1/100000"), desk) == "0.01"
+  expect phrase("figure r", counts_and_bases("10/3000"), desk + "places of r = 3") == "3.333"
+  expect phrase("figure r", counts_and_bases("10/3000"), desk + "places of x = 3") == "3.3"
 }
 
 test "a rate is missing if either figure is, or its base isn't above zero" {
@@ -29,42 +29,43 @@ test "a rate is missing if either figure is, or its base isn't above zero" {
     ("20/0", "a rate's base has to be above zero"),
     ("-20/-100", "a rate's base has to be above zero"),
   )
-  expect phrase("figure r", history(pair), desk) == "dropped: there's no figure for r in 2025"
-  expect working("figure r", history(pair), desk).last() == why
+  expect phrase("figure r", counts_and_bases(pair), desk)
+    == "dropped: there's no figure for r in 2025"
+  expect working("figure r", counts_and_bases(pair), desk).last() == why
 }
 
 test "a rate is very small just when its count is" {
-  expect phrase("change r", history("10/100 5/101"), desk) == "fell from 100.0 to 49.5"
-  expect phrase("change r", history("10/100 5/101"), desk + "small count of x = 5")
+  expect phrase("change r", counts_and_bases("10/100 5/101"), desk) == "fell from 100.0 to 49.5"
+  expect phrase("change r", counts_and_bases("10/100 5/101"), desk + "small count of x = 5")
     == "more than halved"
-  expect phrase("change r", history("20/100000 40/100000"), desk) == "doubled"
-  expect phrase("change r", history("20/5 40/5"), desk) == "doubled"
-  expect phrase("record r", history("1/10 2/10 3/10"), desk)
+  expect phrase("change r", counts_and_bases("20/100000 40/100000"), desk) == "doubled"
+  expect phrase("change r", counts_and_bases("20/5 40/5"), desk) == "doubled"
+  expect phrase("record r", counts_and_bases("1/10 2/10 3/10"), desk)
     == "dropped: a run of very small counts makes no record"
-  expect phrase("record r", history("10/90000 2/10000 3/10000"), desk)
+  expect phrase("record r", counts_and_bases("10/90000 2/10000 3/10000"), desk)
     == "the highest in at least three years"
-  expect phrase("rank r", history("9/10") + "Bray,2025,50,1000", desk)
+  expect phrase("rank r", counts_and_bases("9/10") + "Bray,2025,50,1000", desk)
     == "dropped: a very small count isn't ranked"
-  expect phrase("rank r", history("10/100000") + "Bray,2025,9,10", desk) == "second"
+  expect phrase("rank r", counts_and_bases("10/100000") + "Bray,2025,9,10", desk) == "second"
 }
 
 test "rates are compared exactly" {
-  expect phrase("change r", history("10/3000 20/6000"), desk) == "stayed the same"
-  expect phrase("change r", history("5/3000 5/3001"), desk) == "fell from 1.667 to 1.666"
+  expect phrase("change r", counts_and_bases("10/3000 20/6000"), desk) == "stayed the same"
+  expect phrase("change r", counts_and_bases("5/3000 5/3001"), desk) == "fell from 1.667 to 1.666"
   expect phrase(
     "rank r",
-    history("10/3000") + "Bray,2025,30,9000\nCole,2025,3333334,1000000000",
+    counts_and_bases("10/3000") + "Bray,2025,30,9000\nCole,2025,3333334,1000000000",
     desk,
   ) == "joint second"
 }
 
 test "a rate's record stops at a year with no base" {
-  expect phrase("record r", history("10/100 10/0 20/100 30/100 40/100"), desk)
+  expect phrase("record r", counts_and_bases("10/100 10/0 20/100 30/100 40/100"), desk)
     == "the highest in at least three years"
 }
 
 test "the sheet shows a rate's table lines and its division" {
-  expect working("change r", history("12/1000 5/3000"), desk) == [
+  expect working("change r", counts_and_bases("12/1000 5/3000"), desk) == [
     "x in 2024 = 12 (table line 2)",
     "people in 2024 = 1,000 (table line 2)",
     "r in 2024 = 12 ÷ 1,000 × 1,000 = 12",
@@ -78,5 +79,6 @@ test "the sheet shows a rate's table lines and its division" {
 }
 
 test "a count is its column, even if a rate that isn't used has its name" {
-  expect phrase("figure r", history("20/1000"), desk + "rate x = people per 1 people") == "20.0"
+  expect phrase("figure r", counts_and_bases("20/1000"), desk + "rate x = people per 1 people")
+    == "20.0"
 }

@@ -1,4 +1,5 @@
 import unicode/wrapping
+import ./helpers { Quotes }
 import ./mistake { Mistake }
 
 fn cut(article: Str) -> Text { split(article).map(sentence => sentence.text).join("|") }
@@ -106,18 +107,6 @@ test "an abbreviation ends a sentence if the next line plainly opens one" {
   expect cut("It led the U.S.  \nThefts fell.") == "It led the U.S.|Thefts fell."
   expect cut("It led the U.S.\n\nThefts fell.") == "It led the U.S.|Thefts fell."
   expect cut("It led the U.S.\n1. Ash\n2. Bray") == "It led the U.S.|Ash|Bray"
-}
-
-table Quotes   | open: Str   | close: Str {
-  straight     | `"`         | `"`
-  curly        | "“"         | "”"
-  single       | "'"         | "'"
-  curly_single | "‘"         | "’"
-  angled       | "«"         | "»"
-  spaced       | "« "        | " »"
-  no_break     | "«\u{a0}"   | "\u{a0}»"
-  narrow       | "«\u{202f}" | "\u{202f}»"
-  wrapped      | "«\n"       | "\n»"
 }
 
 type Spoken = word | stop | possessive | contraction | inches | decade | number | inner(Quotes)

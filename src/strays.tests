@@ -1,14 +1,6 @@
 // A mark is refused just when it stands where it can't work. Each case is built from its structure,
 // so what's expected owes nothing to how the program finds that.
-import ./article
-import ./helpers { first_story, history }
-
-fn complaint(text: Str) -> Text {
-  _ = article.read(text) catch e { return "{e.line}: {e.message}" }
-  "none"
-}
-
-fn line_of(text: Str, char: u8) -> Int? { text.find(char).map(at => text[..at].count("\n") + 1) }
+import ./helpers { article_complaint, dropping_marks, first_story, history, line_of, naming_marks }
 
 // Text with @ where a reader would see a mark's words, and % where a comment would hide them.
 table Passage | text: Str {
@@ -41,24 +33,12 @@ type Passages = List<Passage> where it.size <= 5
 fn check_comments(passages: [Passage]) {
   text = "It @.{passages.map(passage => passage.text).join("")} End."
   seen = text.replace("@", `{change x}`)
-  for mark in [
-    `{figure x}`,
-    `{change x}`,
-    `{rank x}`,
-    `{ranked x}`,
-    `{record x}`,
-    `{share x of x}`,
-    `{compare x across all}`,
-    `{also}`,
-    `{else}`,
-  ] {
-    expect complaint(seen.replace("%", mark)).cut(',').0
+  for mark in dropping_marks + [`{also}`, `{else}`] {
+    expect article_complaint(seen.replace("%", mark)).cut(',').0
       == (line_of(text, '%').map(line => "{line}: {mark} is in an HTML comment") else "none")
   }
 
-  for mark in [`{town}`, `{region}`, `{year}`, `{previous year}`] {
-    expect complaint(seen.replace("%", mark)) == "none"
-  }
+  for mark in naming_marks { expect article_complaint(seen.replace("%", mark)) == "none" }
 }
 
 test "a mark that can drop is refused in a comment, and nowhere that only looks like one" (
@@ -129,11 +109,11 @@ fn check_placing(placing: Placing, mark: Str, newline: Str) {
   start = placing.margin + placing.form.first
   text = "{start}Thefts \{change x}.\n{placing.second_choice(mark)}".replace("\n", newline)
   if placing.problem() is some(problem) {
-    expect complaint(text).starts_with("2: {mark} {problem}")
+    expect article_complaint(text).starts_with("2: {mark} {problem}")
     return
   }
 
-  expect complaint(text) == "none"
+  expect article_complaint(text) == "none"
   if not placing.filler.is_empty() { return }
 
   // A fallback stands in for the first choice, and a sentence that leans on it goes with it.
@@ -164,7 +144,8 @@ test "it's refused in mid-line too, and where the sentence before has no stop" {
   mark = each(`{else}`, `{also}`)
   for lead in ["Aa.\nBb. ", "Aa\n", "# Aa\n# ", "- Aa\n- "] {
     for rest in ["2. Cc.", "- Cc.", "# Cc", "> Cc.", "> | c | d |"] {
-      expect complaint("{lead}{mark} {rest}").starts_with("2: {mark} comes before a heading")
+      expect article_complaint("{lead}{mark} {rest}")
+        .starts_with("2: {mark} comes before a heading")
     }
 
     // A mark that opens no sentence keeps the message that says so.
@@ -178,15 +159,16 @@ test "it's refused in mid-line too, and where the sentence before has no stop" {
       "\n2. Cc.",
       "\n<!-- Cc -->\n2. Cc.",
     ] {
-      expect complaint("{lead}{mark}{rest}").starts_with("2: {problem}")
+      expect article_complaint("{lead}{mark}{rest}").starts_with("2: {problem}")
     }
   }
 }
 
 test "a number that's alone on its line begins an item only if the next line is indented" {
   text = "1. It \{change x}.\n\{else} 2.\n"
-  expect complaint("{text}{each("   ", "\t")}Aa.").starts_with(`2: {else} comes before a heading`)
-  expect complaint("{text}Aa.") == "none"
+  expect article_complaint("{text}{each("   ", "\t")}Aa.")
+    .starts_with(`2: {else} comes before a heading`)
+  expect article_complaint("{text}Aa.") == "none"
 }
 
 test "it may stand before a row, code, a picture, or what only looks like a marker" {

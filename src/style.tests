@@ -1,7 +1,6 @@
-fn complaint(text: Str) -> Text {
-  _ = read(text, ["r"]) catch e { return "{e.line}: {e.message}" }
-  "none"
-}
+import ./helpers { complaint }
+
+fn style_complaint(text: Str) -> Text { complaint(() => read(text, ["r"])) }
 
 test "a style file changes only what it names" {
   style =
@@ -14,23 +13,29 @@ test "a style file changes only what it names" {
 }
 
 test "a style file's mistakes" {
-  expect complaint("\nsteady") == "2: expected SETTING = VALUE"
-  expect complaint("stedy = 1%") == `1: there's no setting named "stedy"`
-  expect complaint("steady = 5") == `1: expected a proportion such as 5% or 1/3, but found "5"`
-  expect complaint("steady = {each("-5%", "1/0", "")}").starts_with("1: expected a proportion")
-  expect complaint("steady = 1%\nsteady = 2%") == `2: "steady" is set twice`
-  expect complaint("small count = -1") == `1: expected a number that isn't negative, but found "-1"`
-  expect complaint("small count = few") == `1: expected a number, but found "few"`
-  expect complaint("record years = 1") == `1: expected a number of years from 2 up, but found "1"`
-  expect complaint("places of x = 1.5") == `1: expected a number of decimal places, but found "1.5"`
-  expect complaint(`rise 0% = {} flat`) == `1: expected a landmark above zero, but found "0%"`
-  expect complaint("fall 1/2 = \{} a\nfall 50% = \{} b") == "2: there's already a landmark at 50%"
-  expect complaint("rise 100% = doubled")
+  expect style_complaint("\nsteady") == "2: expected SETTING = VALUE"
+  expect style_complaint("stedy = 1%") == `1: there's no setting named "stedy"`
+  expect style_complaint("steady = 5")
+    == `1: expected a proportion such as 5% or 1/3, but found "5"`
+  expect style_complaint("steady = {each("-5%", "1/0", "")}")
+    .starts_with("1: expected a proportion")
+  expect style_complaint("steady = 1%\nsteady = 2%") == `2: "steady" is set twice`
+  expect style_complaint("small count = -1")
+    == `1: expected a number that isn't negative, but found "-1"`
+  expect style_complaint("small count = few") == `1: expected a number, but found "few"`
+  expect style_complaint("record years = 1")
+    == `1: expected a number of years from 2 up, but found "1"`
+  expect style_complaint("places of x = 1.5")
+    == `1: expected a number of decimal places, but found "1.5"`
+  expect style_complaint(`rise 0% = {} flat`) == `1: expected a landmark above zero, but found "0%"`
+  expect style_complaint("fall 1/2 = \{} a\nfall 50% = \{} b")
+    == "2: there's already a landmark at 50%"
+  expect style_complaint("rise 100% = doubled")
     == `1: expected words with one {} where "nearly" can go, but found "doubled"`
 }
 
 test "a measure can't be given two thresholds by spelling it two ways" {
-  expect complaint("small count of Thefts = 20\nsmall count of thefts = 0")
+  expect style_complaint("small count of Thefts = 20\nsmall count of thefts = 0")
     == `2: "small count of thefts" is set twice`
 }
 
@@ -64,18 +69,18 @@ test "a rate is one column per so many of another" {
 
 test "a rate that can't be read is a mistake, even if the article doesn't use it" {
   name = each("r", "unused")
-  expect complaint("rate {name} = a per b")
+  expect style_complaint("rate {name} = a per b")
     == `1: expected a rate such as thefts per 1,000 population, but found "a per b"`
   number = each("0", "-5", "2.5", "1,00", "ten")
-  expect complaint("rate {name} = a per {number} b")
+  expect style_complaint("rate {name} = a per {number} b")
     == "1: expected a whole number above zero, but found \"{number}\""
 }
 
 test "a rate that the article uses has one definition, and no small count of its own" {
-  expect complaint("rate r = a per 1 b\nrate R = a per 1 b") == `2: "rate R" is set twice`
+  expect style_complaint("rate r = a per 1 b\nrate R = a per 1 b") == `2: "rate R" is set twice`
   remedy = "r is a rate, so it's very small when a is: set that small count"
-  expect complaint("rate r = a per 1 b\nsmall count of R = 0") == "2: {remedy}"
-  expect complaint("small count of r = 0\nrate r = a per 1 b") == "1: {remedy}"
+  expect style_complaint("rate r = a per 1 b\nsmall count of R = 0") == "2: {remedy}"
+  expect style_complaint("small count of r = 0\nrate r = a per 1 b") == "1: {remedy}"
 }
 
 test "any other rate is ignored" {
