@@ -1,26 +1,24 @@
 // These tests run the real main on a simulated machine.
-import server/scenarios {
-  CommandResult, check_all_or_nothing, check_concurrent, read_file, run_command, set_disk_fault,
-  start_command, write_file,
-}
+import server/scenarios { CommandResult, read_file, run_command, write_file }
 
-const table_text = """
+const usual_article = "\u{feff}In \{town}. It was \{figure thefts}.\n"
+
+pub const usual_table = """
   town,year,thefts
   St. Ives,2024,40
   St. Ives,2025,78
   Bray,2024,12
   """
 
-fn with_tool(scene: fn()) {
-  scenarios.run(
-    main,
-    autostart: false,
-    files: [("a.txt", "\u{feff}In \{town}. It was \{figure thefts}.\n"), ("f.csv", table_text)],
-    scene,
-  )
+// A has no figure for last year, so it loses each sentence with {change x}. B loses none.
+pub const two_towns = "town,year,x\nA,2025,80\nB,2024,40\nB,2025,50\n"
+
+// The machine starts with the article in a.txt, and the table in f.csv.
+pub fn with_tool(text: Str = usual_article, table: Str = usual_table, scene: fn()) {
+  scenarios.run(main, autostart: false, files: [("a.txt", text), ("f.csv", table)], scene)
 }
 
-fn stops(exit_code: Int, message: Str) -> CommandResult {
+pub fn stops(exit_code: Int, message: Str) -> CommandResult {
   CommandResult { exit_code, stderr: "localstories: {message}\n" }
 }
 
@@ -78,7 +76,7 @@ test "a mistake in a file exits with 1, and gives its line" with scenarios {
   with_tool(() => {
     write_file("bad.txt", "Fine.\nIn \{town.")
     expect run_command("bad.txt f.csv --town Bray") == stops(1, "bad.txt:2: a \{ isn't closed")
-    write_file("bad.csv", table_text + "\nBray,2025,lots")
+    write_file("bad.csv", usual_table + "\nBray,2025,lots")
     expect run_command("a.txt bad.csv --town Bray")
       == stops(1, "bad.csv:5: \"lots\" under thefts isn't a number")
   })
@@ -113,164 +111,11 @@ test "a rate's mistakes give their file and line, if the article uses the rate" 
   })
 }
 
-test "writes every story, every sheet and the report" with scenarios {
-  with_tool(() => {
-    expect run_command("a.txt f.csv --out o") == CommandResult {
-      stdout: "Wrote 2 stories for 2025 in o.\nDropped 1 sentence: see dropped.csv there.\n",
-    }
-
-    expect read_file("o/stories/st-ives.txt") == "In St. Ives. It was 78.\n"
-    expect read_file("o/stories/bray.txt") == "In Bray.\n"
-    expect read_file("o/checks/bray.txt") is some(sheet) and sheet.contains("DROPPED")
-    expect read_file("o/dropped.csv")
-      == "\u{feff}town,line,sentence,reason\r\n"
-        + `"Bray","1","It was {figure thefts}.",`
-        + "\"\{figure thefts}: there's no figure for thefts in 2025\"\r\n"
-  })
-}
-
-test "an earlier run is only replaced on request, and then nothing of it stays" with scenarios {
-  with_tool(() => {
-    expect run_command("a.txt f.csv --out o").exit_code == 0
-    write_file("f.csv", "town,year,thefts\nBray,2025,3")
-    expect run_command("a.txt f.csv --out o") == stops(2, "o holds an earlier run: add --replace")
-    expect read_file("o/stories/bray.txt") == "In Bray.\n"
-    expect run_command("a.txt f.csv --out o --replace")
-      == CommandResult { stdout: "Wrote 1 story for 2025 in o.\n" }
-    expect read_file("o/stories/bray.txt") == "In Bray. It was 3.\n"
-    expect read_file("o/stories/st-ives.txt") is none
-  })
-}
-
-test "other people's files are never replaced" with scenarios {
-  name = each("notes.txt", "stories/bray-edited.txt", "checks/notes.txt")
-  with_tool(() => {
-    expect run_command("a.txt f.csv --out o").exit_code == 0
-    write_file("o/{name}", "mine")
-    expect run_command("a.txt f.csv --out o --replace")
-      == stops(2, "o holds {name}, which no run wrote")
-    expect read_file("o/{name}") == "mine"
-    expect run_command("a.txt f.csv --out f.csv --replace").exit_code == 2
-    expect read_file("f.csv") == table_text
-  })
-}
-
-test "a file isn't taken for a run's just because of its name" with scenarios {
-  files = each(
-    "dropped.csv",
-    "dropped.csv stories/notes.txt",
-    "checks/bray.txt stories/bray.txt",
-    "checks/bray.txt dropped.csv stories/bray.txt",
-  )
-    .words()
-    .list()
-  flag = each("", " --replace")
-  with_tool(() => {
-    for name in files { write_file("o/{name}", "mine") }
-    expect run_command("a.txt f.csv --out o{flag}")
-      == stops(2, "o holds {files[0]}, which no run wrote")
-    for name in files { expect read_file("o/{name}") == "mine" }
-  })
-}
-
-test "somebody's own pair of files isn't replaced along with a run" with scenarios {
-  with_tool(() => {
-    expect run_command("a.txt f.csv --out o").exit_code == 0
-    for name in ["checks", "stories"] { write_file("o/{name}/notes.txt", "mine") }
-    expect run_command("a.txt f.csv --out o --replace")
-      == stops(2, "o holds checks/notes.txt, which no run wrote")
-    expect read_file("o/stories/notes.txt") == "mine"
-  })
-}
-
-test "an editor's copy of a story and its sheet isn't replaced" with scenarios {
-  with_tool(() => {
-    expect run_command("a.txt f.csv --out o").exit_code == 0
-    write_file("o/stories/bray-final.txt", "Rewritten.")
-    write_file("o/checks/bray-final.txt", read_file("o/checks/bray.txt") else "")
-    expect run_command("a.txt f.csv --out o --replace")
-      == stops(2, "o holds checks/bray-final.txt, which no run wrote")
-    expect read_file("o/stories/bray-final.txt") == "Rewritten."
-  })
-}
-
-test "a file that no run wrote is kept, even if it's made from a run's own" with scenarios {
-  name = each("bray-2", "bra", "st", "ives", "St. Ives", "Bray", "bray-2025")
-  source = each("checks/bray.txt", "checks/st-ives.txt", "stories/bray.txt", "dropped.csv")
-  with_tool(() => {
-    expect run_command("a.txt f.csv --out o").exit_code == 0
-    content = read_file("o/{source}") else panic("the run wrote it")
-    for kind in ["checks", "stories"] { write_file("o/{kind}/{name}.txt", content) }
-    expect run_command("a.txt f.csv --out o --replace").exit_code == 2
-    for kind in ["checks", "stories"] { expect read_file("o/{kind}/{name}.txt") == content }
-  })
-}
-
-test "a run knows its own files, whatever a town is called" with scenarios {
-  town = each("Bristol, City of", "Ynys Mo\u{302}n", "'s-Hertogenbosch", "Ward 7, 2025", "東京")
-  with_tool(() => {
-    write_file("f.csv", "town,year,thefts\n\"{town}\",2025,3")
-    expect run_command("a.txt f.csv --out o").exit_code == 0
-    expect run_command("a.txt f.csv --out o --replace").exit_code == 0
-  })
-}
-
-test "a file that's added after the run has begun isn't lost" with scenarios {
-  with_tool(() => {
-    expect run_command("a.txt f.csv --out o").exit_code == 0
-
-    // This holds the run up after it has listed the folder.
-    set_disk_fault(:stalled("o/checks/bray.txt"))
-    second = start_command("a.txt f.csv --out o --replace --year 2024")
-    expect second.wait_for_exit(1s) is none
-    write_file("o/notes.txt", "mine")
-    set_disk_fault(:ok)
-    expect second.wait_for_exit(1s) == 2
-    expect second.stderr() == "localstories: o holds notes.txt, which no run wrote\n"
-    expect read_file("o/notes.txt") == "mine"
-    expect read_file("o/stories/bray.txt") == "In Bray.\n"
-  })
-}
-
-test "a run whose files were edited is still a run" with scenarios {
-  with_tool(() => {
-    expect run_command("a.txt f.csv --out o").exit_code == 0
-    write_file("o/stories/bray.txt", "Rewritten.")
-    write_file("o/checks/bray.txt", "Seen by JB\n{read_file("o/checks/bray.txt") else ""}")
-    write_file("o/dropped.csv", "town;reason")
-    expect run_command("a.txt f.csv --out o --replace").exit_code == 0
-    expect read_file("o/stories/bray.txt") == "In Bray.\n"
-  })
-}
-
-test "whatever fails, the folder is all of the old run or all of the new" with scenarios {
-  with_tool(() => {
-    expect run_command("a.txt f.csv --out o --year 2024").exit_code == 0
-    check_all_or_nothing("a.txt f.csv --out o --replace")
-  })
-}
-
-test "two runs at once don't mix their files" with scenarios {
-  with_tool(
-    () => check_concurrent(
-      "a.txt f.csv --out o --replace",
-      "a.txt f.csv --out o --replace --year 2024",
-      busy: ["it's busy"],
-    )
-  )
-}
-
-// A has no figure for last year, so it loses each sentence with {change x}. B loses none.
-fn with_article(text: Str, scene: fn()) {
-  table = "town,year,x\nA,2025,80\nB,2024,40\nB,2025,50\n"
-  scenarios.run(main, autostart: false, files: [("a.txt", text), ("t.csv", table)], scene)
-}
-
 test "fenced code is dropped whole, and by itself" with scenarios {
   fence = each("~~~", "```")
   text = "Lock up.\n\n{fence}\nThefts \{change x}.\nMore.\n{fence}\nThere were \{figure x}.\n"
-  with_article(text, () => {
-    expect run_command("a.txt t.csv --town A") == CommandResult {
+  with_tool(text, two_towns, () => {
+    expect run_command("a.txt f.csv --town A") == CommandResult {
       stdout: """
         Lock up.
 
@@ -297,8 +142,8 @@ test "fenced code is dropped whole, and by itself" with scenarios {
 // The run names the line, and prints and writes nothing else, whatever the town's figures are.
 fn check_refused(text: Str, line: Int, advice: Str) {
   options = each("--town A", "--town B", "--out o")
-  with_article(text, () => {
-    result = run_command("a.txt t.csv {options}")
+  with_tool(text, two_towns, () => {
+    result = run_command("a.txt f.csv {options}")
     expect (result.exit_code, result.stdout) == (1, "")
     expect result.stderr.starts_with("localstories: a.txt:{line}: ")
     expect result.stderr.contains(advice) and result.stderr.lines().size == 1
@@ -340,8 +185,9 @@ test "a mark that could drop part of a long quotation is refused" with scenarios
 test "a long quotation and HTML are printed as written, if nothing can drop them" with scenarios {
   middle =
     "Rao said: \"We are worried about \{town}.\n\n\"Lock your doors.\"\n\n<div>Map of \{town}</div>"
-  with_article("Thefts \{change x}. {middle}\n\nThere were <b>\{figure x}</b> thefts.\n", () => {
-    expect run_command("a.txt t.csv --town A") == CommandResult {
+  text = "Thefts \{change x}. {middle}\n\nThere were <b>\{figure x}</b> thefts.\n"
+  with_tool(text, two_towns, () => {
+    expect run_command("a.txt f.csv --town A") == CommandResult {
       stdout: """
         Rao said: "We are worried about A.
 
@@ -371,8 +217,8 @@ test "a long quotation and HTML are printed as written, if nothing can drop them
 
 test "a quotation that's closed in each paragraph is dropped by paragraphs" with scenarios {
   text = "Rao said: \"We are worried.\"\n\n\"Thefts \{change x},\" she added.\n\nThere were \{figure x}.\n"
-  with_article(text, () => {
-    expect run_command("a.txt t.csv --town A") == CommandResult {
+  with_tool(text, two_towns, () => {
+    expect run_command("a.txt f.csv --town A") == CommandResult {
       stdout: """
         Rao said: "We are worried."
 
