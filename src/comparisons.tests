@@ -1,4 +1,6 @@
-import ./helpers { first_story, phrase, working }
+import server/scenarios { CommandResult, read_file, run_command, write_file }
+import ./helpers { first_story, one_line, phrase, working }
+import ./main { with_tool }
 
 const desk = "rate r = x per 100 people\n"
 
@@ -74,4 +76,46 @@ test "the sheet shows both rates and the gap" {
     "(3 - 4) ÷ 4 = -25%",
     "no landmark is near enough, and 25% is written as 25%",
   ]
+}
+
+test "compares in the desk's own words and places" with scenarios {
+  with_tool(() => {
+    write_file("a.txt", one_line("""
+      The rate in \{town} is \{figure r}.
+      It is \{compare r across region} the \{figure r across region} of the \{region}.
+      It is \{rank r across region} there.
+      It is \{rank r} of all.
+      """))
+    write_file(
+      "f.csv",
+      """
+        town,region,year,thefts,homes
+        Ash,North,2025,30,1000
+        Bray,North,2025,10,1000
+        Cole,South,2025,10,300
+        Dun,South,2025,20,600
+        Elm,East,2025,201,10000
+        Fen,East,2025,200,10000
+        Gale,West,2025,50,1000
+        """,
+    )
+    write_file(
+      "s.style",
+      """
+        rate r = thefts per 100 homes
+        places of r = 2
+        above 1/2 = \{} half as much again as
+        """,
+    )
+    expect run_command("a.txt f.csv --style s.style --out o") == CommandResult {
+      stdout: "Wrote 7 stories for 2025 in o.\nDropped 4 sentences: see dropped.csv there.\n",
+    }
+
+    expect read_file("o/stories/ash.txt") == one_line("""
+      The rate in Ash is 3.00.
+      It is half as much again as the 2.00 of the North.
+      It is first there.
+      It is fourth of all.
+      """)
+  })
 }

@@ -1,5 +1,7 @@
 // Fenced code is one sentence, whatever is in it, and what follows is kept or dropped by itself.
+import server/scenarios { CommandResult, run_command }
 import ./helpers { first_story, history }
+import ./main { two_towns, with_tool }
 
 fn story_of(article: Str) -> Text { first_story(article, history("- 80")).text() }
 
@@ -106,4 +108,32 @@ test "what only looks like a fence doesn't end a sentence, or take a real one's 
   expect story_of("Use {f}a\nb{f} to see it \{change x}.\nAa.") == "Aa.\n"
   expect story_of("Type ` {f} ` first.\n\n{f}\n\{change x}\n\nAa.\n{f}") == "Type ` {f} ` first.\n"
   expect story_of("Aa ~~~ bb. It \{change x}. Cc ~~~ dd.") == "Aa ~~~ bb. Cc ~~~ dd.\n"
+}
+
+test "fenced code is dropped whole, and by itself" with scenarios {
+  fence = each("~~~", "```")
+  text = "Lock up.\n\n{fence}\nThefts \{change x}.\nMore.\n{fence}\nThere were \{figure x}.\n"
+  with_tool(text, two_towns, () => {
+    expect run_command("a.txt f.csv --town A") == CommandResult {
+      stdout: """
+        Lock up.
+
+        There were 80.
+
+        ----
+        Checking sheet for A, 2025
+        Sentences: 2 printed, 1 dropped
+
+        Line 3: {fence} Thefts \{change x}. More. {fence}
+        DROPPED
+          \{change x} is unsupported: there's no figure for x in 2024
+
+        Line 7: There were \{figure x}.
+        Printed: There were 80.
+          \{figure x} gives "80"
+            x in 2025 = 80 (table line 2)
+
+        """,
+    }
+  })
 }

@@ -1,5 +1,7 @@
 import unicode
+import server/scenarios { read_file, run_command, write_file }
 import ./helpers { complaint }
+import ./main { stops, with_tool }
 
 fn thefts(table: Table, town: Size, year: Year) -> Text? {
   series = try table.towns[town].series.get("thefts")
@@ -128,4 +130,37 @@ test "nor do several, in either name" (name: Name, insertions: Insertions) {
   }
 
   if spellings[0] != spellings[1] { check_twins(spellings[0], spellings[1]) }
+}
+
+test "an invisible character can't make a second town or region" with scenarios {
+  (text, rows, message) = each(
+    (
+      `{town} was {rank x highest across region} in the {region}, which had {figure x across region}.`,
+      "town,region,year,x\nAsh,North,2025,78\nBray,North,2025,80\nCole,North\u{200b},2025,200\n",
+      `f.csv:4: "North<U+200B>" is too like "North" to be another region`,
+    ),
+    (
+      `There were {figure x across all} in all.`,
+      "town,year,x\nAsh,2024,40\nAsh,2025,78\nBray,2025,80\nA\u{ad}sh,2025,78\n",
+      `f.csv:5: "A<U+00AD>sh" is too like "Ash" to be another town`,
+    ),
+  )
+  options = each("--town Bray", "--out o")
+  with_tool(() => {
+    write_file("a.txt", text)
+    write_file("f.csv", rows)
+    expect run_command("a.txt f.csv {options}") == stops(1, message)
+    expect read_file("o/dropped.csv") is none
+  })
+}
+
+test "a name with an invisible character and no twin keeps its spelling and its files"
+    with scenarios {
+  with_tool(() => {
+    write_file("a.txt", `{town} is in the {region}.`)
+    write_file("f.csv", "town,region,year\nA\u{ad}sh,North\u{200b},2025\nBray,North\u{200b},2025\n")
+    expect run_command("a.txt f.csv --out o").exit_code == 0
+    expect run_command("a.txt f.csv --out o --replace").exit_code == 0
+    expect read_file("o/stories/a\u{ad}sh.txt") == "A\u{ad}sh is in the North\u{200b}.\n"
+  })
 }

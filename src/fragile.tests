@@ -1,8 +1,10 @@
 // An article is refused just when a drop could break something. Each case is built from its
 // structure, so what's expected owes nothing to how the program finds that.
+import server/scenarios { CommandResult, run_command }
 import ./helpers {
   Quotes, article_complaint, dropping_marks, first_story, history, line_of, naming_marks,
 }
+import ./main { check_refused, two_towns, with_tool }
 
 // `text` has @ where a mark may drop its sentence, and % where it may not.
 fn check_marks(text: Str) {
@@ -284,4 +286,95 @@ test "a quotation doesn't run on unless it's left open and taken up again" {
 test "the first mark that could break anything is the one that's named" {
   parts = ["<p>It %.</p>", "[^1]: It %.", "\"It %.\n\n\"It %.\""]
   check_marks("It @.\n\n{each(parts)}\n\n{each(parts)}")
+}
+
+test "a mark that could drop an HTML block's tag is refused" with scenarios {
+  (text, line) = each(
+    ("<h2>Thefts \{change x}</h2>\n<p>There were \{figure x}.</p>\n", 1),
+    ("<p>Thefts \{change x}. There were \{figure x}.</p>\n", 1),
+    (
+      "<h2>Thefts in \{town}</h2>\n<P class=\"lead\">Thefts \{change x}. There were \{figure x}.</P>\n",
+      2,
+    ),
+  )
+  check_refused(text, line, "use Markdown")
+}
+
+test "a mark that could drop part of a footnote is refused" with scenarios {
+  text = "There were \{figure x}.[^1]\n\n[^1]: Thefts \{change x}. Police gave the figures.\n"
+  check_refused(text, 3, "move it into the story")
+}
+
+test "a mark that could drop part of a long quotation is refused" with scenarios {
+  (text, line) = each(
+    ("Rao said: \"We are worried.\n\n\"Thefts \{change x}.\"\n", 3),
+    ("Rao said: \"Thefts \{change x}.\n\n\"Lock your doors.\"\n", 1),
+    (
+      "Rao said: \"We are worried.\n\n\"Lock your doors.\n\n\"Thefts \{change x}.\"\n\n"
+        + "There were \{figure x}.\n",
+      5,
+    ),
+    ("There were \{figure x}.\n\nRao said: “Thefts \{change x}.\n\n“Lock your doors.”\n", 3),
+  )
+  check_refused(text, line, "close the quotation in each paragraph")
+}
+
+test "a long quotation and HTML are printed as written, if nothing can drop them" with scenarios {
+  middle =
+    "Rao said: \"We are worried about \{town}.\n\n\"Lock your doors.\"\n\n<div>Map of \{town}</div>"
+  text = "Thefts \{change x}. {middle}\n\nThere were <b>\{figure x}</b> thefts.\n"
+  with_tool(text, two_towns, () => {
+    expect run_command("a.txt f.csv --town A") == CommandResult {
+      stdout: """
+        Rao said: "We are worried about A.
+
+        "Lock your doors."
+
+        <div>Map of A</div>
+
+        There were <b>80</b> thefts.
+
+        ----
+        Checking sheet for A, 2025
+        Sentences: 4 printed, 1 dropped
+
+        Line 1: Thefts \{change x}.
+        DROPPED
+          \{change x} is unsupported: there's no figure for x in 2024
+
+        Line 7: There were <b>\{figure x}</b> thefts.
+        Printed: There were <b>80</b> thefts.
+          \{figure x} gives "80"
+            x in 2025 = 80 (table line 2)
+
+        """,
+    }
+  })
+}
+
+test "a quotation that's closed in each paragraph is dropped by paragraphs" with scenarios {
+  text = "Rao said: \"We are worried.\"\n\n\"Thefts \{change x},\" she added.\n\nThere were \{figure x}.\n"
+  with_tool(text, two_towns, () => {
+    expect run_command("a.txt f.csv --town A") == CommandResult {
+      stdout: """
+        Rao said: "We are worried."
+
+        There were 80.
+
+        ----
+        Checking sheet for A, 2025
+        Sentences: 2 printed, 1 dropped
+
+        Line 3: "Thefts \{change x}," she added.
+        DROPPED
+          \{change x} is unsupported: there's no figure for x in 2024
+
+        Line 5: There were \{figure x}.
+        Printed: There were 80.
+          \{figure x} gives "80"
+            x in 2025 = 80 (table line 2)
+
+        """,
+    }
+  })
 }

@@ -1,4 +1,6 @@
-import ./helpers { first_story, phrase, working }
+import server/scenarios { CommandResult, read_file, run_command, write_file }
+import ./helpers { first_story, one_line, phrase, working }
+import ./main { with_tool }
 
 const desk = "rate r = x per 100 people"
 
@@ -128,4 +130,95 @@ test "the sheet shows a group's sums, how many towns they cover and which are le
     == ["2 of 3 towns have a figure for r in 2025", "without one: Cole"]
   expect working(each("figure r in 2024 across region", "record r across region"), table, desk)[1]
     == "there's no sum for 2024, since it would lack Ash"
+}
+
+test "writes stories with rates, groups and comparisons" with scenarios {
+  with_tool(() => {
+    write_file("a.txt", one_line("""
+      The rate in \{town} \{change theft_rate}.
+      It is \{figure theft_rate} per 1,000 people.
+      It is \{record theft_rate}.
+      It is \{compare theft_rate across region} the rate in the \{region}.
+      It is \{compare theft_rate across region} the \{figure theft_rate across region} of \{ranked theft_rate across region} towns there.
+      It is the \{rank theft_rate highest across region} there.
+      It is the \{rank theft_rate highest} of \{ranked theft_rate} in all.
+      It is \{compare theft_rate across all} the \{figure theft_rate across all} of those \{ranked theft_rate across all}.
+      The region had \{figure thefts across region | theft | thefts}.
+      Last year it had \{figure thefts in previous year across region}.
+      Its total is \{record thefts across region}.
+      Its total \{change thefts across region}.
+      Its total \{change thefts across region} in \{ranked thefts across region} towns.
+      Its rate \{change theft_rate across region} in the \{ranked theft_rate since previous year across region} with both years.
+      All thefts \{change thefts since 2023 across all}.
+      """))
+    write_file(
+      "f.csv",
+      """
+        town,region,year,thefts,population
+        Ash,North,2023,30,10000
+        Ash,North,2024,40,10000
+        Ash,North,2025,78,10000
+        Bray,North,2023,100,50000
+        Bray,North,2024,150,48000
+        Bray,North,2025,157,49000
+        Cole,North,2023,6,1000
+        Cole,North,2024,12,1000
+        Cole,North,2025,5,1000
+        Dun,South,2023,50,20000
+        Dun,South,2024,60,20000
+        Dun,South,2025,90,20000
+        Elm,South,2023,20,5000
+        Elm,South,2024,[c],5000
+        Elm,South,2025,30,6000
+        Fen,South,2023,70,30000
+        Fen,South,2024,80,30000
+        Fen,South,2025,85,
+        """,
+    )
+    write_file("s.style", "rate theft_rate = thefts per 1,000 population\n")
+    expect run_command("a.txt f.csv --style s.style --out o") == CommandResult {
+      stdout: "Wrote 6 stories for 2025 in o.\nDropped 31 sentences: see dropped.csv there.\n",
+    }
+
+    expect read_file("o/stories/ash.txt") == one_line("""
+      The rate in Ash nearly doubled.
+      It is 7.8 per 1,000 people.
+      It is the highest in at least three years.
+      It is nearly double the rate in the North.
+      It is nearly double the 4.0 of three towns there.
+      It is the highest there.
+      It is the highest of five in all.
+      It is 86% above the 4.2 of those five.
+      The region had 240 thefts.
+      Last year it had 202.
+      Its total is the highest in at least three years.
+      Its total rose by 19%.
+      Its total rose by 19% in three towns.
+      Its rate rose by 17% in the three with both years.
+      All thefts rose by 61%.
+      """)
+    expect read_file("o/stories/cole.txt") == one_line("""
+      The rate in Cole fell from 12.0 to 5.0.
+      It is 5.0 per 1,000 people.
+      It is the lowest in at least three years.
+      The region had 240 thefts.
+      Last year it had 202.
+      Its total is the highest in at least three years.
+      Its total rose by 19%.
+      Its total rose by 19% in three towns.
+      Its rate rose by 17% in the three with both years.
+      All thefts rose by 61%.
+      """)
+    expect read_file("o/stories/dun.txt") == one_line("""
+      The rate in Dun rose by half.
+      It is 4.5 per 1,000 people.
+      It is the highest in at least three years.
+      It is 3% below the 4.6 of two towns there.
+      It is the fourth highest of five in all.
+      It is 8% above the 4.2 of those five.
+      The region had 205 thefts.
+      Its rate rose by half in the one with both years.
+      All thefts rose by 61%.
+      """)
+  })
 }

@@ -78,3 +78,6 @@ pub table Quotes | open: Str   | close: Str  | apostrophe: Str {
   narrow         | "«\u{202f}" | "\u{202f}»" | "’"
   wrapped        | "«\n"       | "\n»"       | "'"
 }
+
+// Makes one paragraph of sentences that are written a line each.
+pub fn one_line(sentences: Str) -> Text { sentences.replace("\n", " ") + "\n" }

@@ -1,4 +1,6 @@
+import server/scenarios { run_command, write_file }
 import ./helpers { phrase, working }
+import ./main { stops, with_tool }
 
 const desk = "rate r = x per 1,000 people\n"
 
@@ -81,4 +83,33 @@ test "the sheet shows a rate's table lines and its division" {
 test "a count is its column, even if a rate that isn't used has its name" {
   expect phrase("figure r", counts_and_bases("20/1000"), desk + "rate x = people per 1 people")
     == "20.0"
+}
+
+test "a rate's mistakes give their file and line, if the article uses the rate" with scenarios {
+  with_tool(() => {
+    write_file("f.csv", "town,year,thefts,homes,R\nAsh,2025,30,1000,n/k")
+    write_file(
+      "desk",
+      "rate s = thefts per 100 homes\nrate r = thefts per 100 homes\nrate t = s per 1 homes",
+    )
+    command = "a.txt f.csv --town Ash --style desk"
+    write_file("a.txt", `It's {figure s}.`)
+    expect run_command(command).stdout.starts_with("It's 3.0.\n")
+    write_file("a.txt", `It's {figure r}.`)
+    expect run_command(command)
+      == stops(1, "desk:2: r is a rate here, and a column at f.csv:1: rename one of them")
+    write_file("a.txt", `It's {figure s} or {figure t}.`)
+    expect run_command(command)
+      == stops(1, "f.csv:1: no column is named s, only town, year, thefts, homes, r")
+    write_file("a.txt", "Fine.\nIt's \{compare thefts across all}.")
+    expect run_command(command) == stops(
+      1,
+      `a.txt:2: can't use {compare thefts across all}: only a rate can be compared, and the style has none named thefts`,
+    )
+    for mark in [`{share s of homes}`, `{share thefts of s}`] {
+      write_file("a.txt", "Fine. It's\n{mark}.")
+      expect run_command(command)
+        == stops(1, "a.txt:2: can't use {mark}: s is a rate, and a share is of two columns")
+    }
+  })
 }

@@ -1,5 +1,7 @@
+import server/scenarios { CommandResult, read_file, run_command, write_file }
 import unicode/wrapping
 import ./helpers { Quotes }
+import ./main { with_tool }
 import ./mistake { Mistake }
 
 fn cut(article: Str) -> Text { split(article).map(sentence => sentence.text).join("|") }
@@ -238,4 +240,65 @@ test "what follows \{also} or \{else} is cut as it is without the mark" (rest: [
   for opener in [`{also}`, `{also} `, `{else}`, `{else} `] {
     expect cut_after(opener, body) == cut_after("", body)
   }
+}
+
+test "titles, initials, quotations and comments go whole or stay whole" with scenarios {
+  with_tool(() => {
+    write_file("f.csv", "town,year,x\nAsh,2024,40\nAsh,2025,78\nBray,2025,80\n")
+    write_file(
+      "a.txt",
+      """
+        There were \{figure x}. Thefts \{change x}, said Det.\u{a0}Insp. Rao. Thefts in Ash/St. Ives \{change x}. Thefts after 5\u{a0}p.m. \{change x} last year. Thefts after 5p.m. \{change x} too. Thefts \{change x}, said <b>Dr.</b> Rao.
+
+        It cost £5m. Thefts \{change x}. It came 21st. Thefts \{change x}. The rest is N/A. Thefts \{change x}.
+
+        Thefts \{change x}. \{also}"That is bad. Lock up," said Rao. Thefts \{change x}. \{also}**It is bad. We are worried.**
+
+        Police agree. Rao said: «Thefts \{change x}. Lock up.»
+
+        <!-- Story for \{town} -->
+
+        Thefts \{change x}.
+        \{else}
+        Last year's figure is missing.
+
+        """,
+    )
+    expect run_command("a.txt f.csv --out o") == CommandResult {
+      stdout: "Wrote 2 stories for 2025 in o.\nDropped 14 sentences: see dropped.csv there.\n",
+    }
+
+    expect read_file("o/stories/bray.txt") == """
+      There were 80.
+
+      It cost £5m. It came 21st. The rest is N/A.
+
+      **We are worried.**
+
+      Police agree.
+
+      <!-- Story for Bray -->
+
+      Last year's figure is missing.
+
+      """
+    expect read_file("o/stories/ash.txt") == """
+      There were 78. Thefts nearly doubled, said Det.\u{a0}Insp. Rao. Thefts in Ash/St. Ives nearly doubled. Thefts after 5\u{a0}p.m. nearly doubled last year. Thefts after 5p.m. nearly doubled too. Thefts nearly doubled, said <b>Dr.</b> Rao.
+
+      It cost £5m. Thefts nearly doubled. It came 21st. Thefts nearly doubled. The rest is N/A. Thefts nearly doubled.
+
+      Thefts nearly doubled. "That is bad. Lock up," said Rao. Thefts nearly doubled. **It is bad. We are worried.**
+
+      Police agree. Rao said: «Thefts nearly doubled. Lock up.»
+
+      <!-- Story for Ash -->
+
+      Thefts nearly doubled.
+
+      """
+    for (town, count) in [("bray", 8), ("ash", 21)] {
+      expect run_command("o/stories/{town}.txt f.csv --town {town}").stdout
+        .ends_with("Sentences: {count} printed, 0 dropped\n")
+    }
+  })
 }

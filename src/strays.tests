@@ -1,6 +1,8 @@
 // A mark is refused just when it stands where it can't work. Each case is built from its structure,
 // so what's expected owes nothing to how the program finds that.
+import server/scenarios
 import ./helpers { article_complaint, dropping_marks, first_story, history, line_of, naming_marks }
+import ./main { check_refused }
 
 // Text with @ where a reader would see a mark's words, and % where a comment would hide them.
 table Passage | text: Str {
@@ -195,4 +197,37 @@ test "it may stand before a row, code, a picture, or what only looks like a mark
   expect first_story(text, history("10 20")).text() == "{first.replace("@", "doubled")}\n"
   expect first_story(text, history("- 20")).text()
     == "{first[..first.find_last('\n').map(at => at + 1) else 0]}{second}\n"
+}
+
+test "a mark that can drop is refused in a comment" with scenarios {
+  (text, line) = each(
+    ("\{town} had the \{rank x highest} count<!-- of \{ranked x} towns -->.\n", 1),
+    ("<!-- Thefts \{change x}. -->\nThere were \{figure x}.\n", 1),
+    (
+      "There were \{figure x}.\n\n\{town} had the \{rank x highest} count<!-- of\n\{ranked x} towns -->.\n",
+      4,
+    ),
+  )
+  check_refused(text, line, "is in an HTML comment")
+}
+
+test "\{else} or \{also} is refused before a line's number, # or >" with scenarios {
+  text = each(
+    "1. Thefts \{change x}.\nM 2. There were \{figure x}.\n3. Lock up.\n",
+    "# Thefts \{change x}\nM # There were \{figure x}\nLock up.\n",
+    "> Thefts \{change x}.\nM > There were \{figure x}.\n",
+  )
+  check_refused(
+    text.replace("M", each(`{else}`, `{also}`)),
+    2,
+    "put it after the #, number, bullet or >",
+  )
+}
+
+test "\{else} or \{also} is refused with no words after it" with scenarios {
+  (text, line) = each(
+    ("# Thefts \{change x}\nM\n# There were \{figure x}\n", 2),
+    ("# Thefts \{change x}\n\nM\n\n# There were \{figure x}\n", 3),
+  )
+  check_refused(text.replace("M", each(`{else}`, `{also}`)), line, "has no words after it")
 }
