@@ -1,7 +1,87 @@
 // What {also} and {else} do to a story. fallbacks.tests has a model of them, and strays.tests the
 // places where they're refused.
 import server/scenarios { CommandResult, read_file, run_command, write_file }
+import ./helpers { first_story, history }
 import ./main { stops, with_tool }
+
+test "a sentence that leans on the one before it goes when that one does" {
+  text = `It was {figure x}. {also} That's odd. {also}{change x}, too. The end.`
+  expect first_story(text, history("10 20")).text()
+    == "It was 20. That's odd. Doubled, too. The end.\n"
+  expect first_story(text, history("- 20")).text() == "It was 20. That's odd. The end.\n"
+  local = first_story(text, history("10 -"))
+  expect local.text() == "The end.\n"
+  expect local.sentences[1].outcome == :dropped([`{also}: the sentence before it was dropped`])
+}
+
+test "a story gets the first sentence of a set that the figures support" {
+  text = `It {change x}. {else} {figure x} it was. {else} It was {figure x in 2024}. The end.`
+  expect first_story(text, history("10 20")).text() == "It doubled. The end.\n"
+  expect first_story(text, history("- 20")).text() == "20 it was. The end.\n"
+  expect first_story(text, history("10 -")).text() == "It was 10. The end.\n"
+  expect first_story(text, history("- -")).text() == "The end.\n"
+}
+
+test "a sentence that leans on a set goes just when all of the set does" {
+  text = `It {change x}. {else} It was {figure x}. {also} That's odd.`
+  expect first_story(text, history("10 20")).text() == "It doubled. That's odd.\n"
+  expect first_story(text, history("- 20")).text() == "It was 20. That's odd.\n"
+  expect first_story(text, history("10 -")).text() == ""
+}
+
+test "when \{also} drops a set's first sentence, its fallbacks go too" {
+  text = `It was {figure x}. {also} It {change x}. {else} Who knows? {else} Not us. {also} So. End.`
+  expect first_story(text, history("- 20")).text() == "It was 20. Who knows? So. End.\n"
+  local = first_story(text, history("10 -"))
+  expect local.text() == "End.\n"
+  expect local.sentences[each(2, 3)].outcome
+    == :dropped([`{else}: the sentence that it stands in for was dropped by {also}`])
+}
+
+test "a rule or a comment doesn't part a sentence from the one that it hangs on" {
+  between =
+    each("---", "* * *", "<!-- page two -->", "<!-- page two -->\n\n---", "<!-- a -->\n<!-- b -->")
+  (mark, after_drop, after_print) = each((`{also}`, "", "\nSo.\n"), (`{else}`, "\nSo.\n", ""))
+  text = "Thefts \{change x}.\n\n{between}\n\n{mark} So."
+  expect first_story(text, history("- 20")).text() == "{between}\n{after_drop}"
+  expect first_story(text, history("10 20")).text() == "Thefts doubled.\n\n{between}\n{after_print}"
+}
+
+// What a reader doesn't take for a sentence, with the whitespace after it.
+table Aside | text: Str {
+  joined    | "<!-- Aa. -->"
+  spaced    | "<!-- Aa --> "
+  line      | "<!-- Aa.\n\nBb. -->\n"
+  paragraph | "<!-- Aa -->\n\n"
+  rule      | "\n\n---\n\n"
+}
+
+type Asides = List<Aside> where it.size <= 4
+
+test "no run of comments and rules changes what becomes of a sentence" (asides: Asides) {
+  (mark, table) = (each(`{also}`, `{else}`), history(each("- 20", "10 20")))
+  stories = [asides.map(aside => aside.text).join(""), ""].map(
+    between => first_story("Thefts \{change x}.\n\n{between}\n\n{mark} So.", table).text()
+  )
+  expect stories[0].contains("So.") == stories[1].contains("So.")
+}
+
+test "neither mark hides a quotation, emphasis or code, even with no space after it" {
+  // `rest` is what's left of `second` without its first sentence.
+  (second, rest) = each(
+    (`"Aa. Bb."`, ""),
+    ("'Aa. Bb.'", ""),
+    (`"That is bad. Lock up," said Rao.`, ""),
+    ("**Aa. Bb.**", "**Bb.**"),
+    ("~~~\nAa.\n\nBb.\n~~~", ""),
+  )
+  (mark, after_drop, after_print) = each((`{also}`, rest, second), (`{else}`, second, rest))
+  text = "It \{change x}. {mark}{each("", " ")}{second}"
+  expect first_story(text, history("- 20")).text()
+    == if after_drop.is_empty() { "" } else { "{after_drop}\n" }
+  expect first_story(text, history("10 20")).text()
+    == if after_print.is_empty() { "It doubled.\n" } else { "It doubled. {after_print}\n" }
+}
 
 const patchy_table = """
   town,year,thefts,charged

@@ -2,6 +2,7 @@ import ./article
 import ./editions { Edition }
 import ./figures
 import ./mistake { Mistake }
+import ./sentences
 import ./story { Story }
 import ./style
 
@@ -81,3 +82,8 @@ pub table Quotes | open: Str   | close: Str  | apostrophe: Str {
 
 // Makes one paragraph of sentences that are written a line each.
 pub fn one_line(sentences: Str) -> Text { sentences.replace("\n", " ") + "\n" }
+
+// An article's sentences, with a bar at each cut.
+pub fn cut(text: Str) -> Text {
+  sentences.split(text).map(sentence => sentence.text).join("|")
+}
