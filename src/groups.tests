@@ -222,3 +222,61 @@ test "writes stories with rates, groups and comparisons" with scenarios {
       """)
   })
 }
+
+test "a sheet says who a group leaves out, and why an earlier year has no sum" with scenarios {
+  text = """
+    It was \{compare r across region} the rate in \{ranked r across region} towns.
+    They had \{figure x in previous year across region} in \{ranked x across region} towns.
+
+    """
+  table = """
+    town,region,year,x,p
+    Ash,North,2023,20,1000
+    Ash,North,2024,30,1000
+    Ash,North,2025,99,1000
+    Bray,North,2024,50,1000
+    Cole,North,2024,[c],1000
+    Dun,South,2024,70,1000
+
+    """
+  with_tool(text, table, () => {
+    write_file("s.style", "rate r = x per 100 p\n")
+    expect run_command("a.txt f.csv --style s.style --year 2024 --town Ash") == CommandResult {
+      stdout: """
+        It was 25% below the rate in two towns.
+
+        ----
+        Checking sheet for Ash, 2024
+        Sentences: 1 printed, 1 dropped
+
+        Line 1: It was \{compare r across region} the rate in \{ranked r across region} towns.
+        Printed: It was 25% below the rate in two towns.
+          \{compare r across region} gives "25% below"
+            x in 2024 = 30 (table line 3)
+            p in 2024 = 1,000 (table line 3)
+            r in 2024 = 30 ÷ 1,000 × 100 = 3
+            2 of 3 towns in North have a figure for r in 2024
+            without one: Cole
+            x in 2024 = 80 (sum of 2 towns)
+            p in 2024 = 2,000 (sum of 2 towns)
+            r in 2024 = 80 ÷ 2,000 × 100 = 4
+            (3 - 4) ÷ 4 = -25%
+            no landmark is near enough, and 25% is written as 25%
+          \{ranked r across region} gives "two"
+            2 of 3 towns in North have a figure for r in 2024
+            without one: Cole
+
+        Line 2: They had \{figure x in previous year across region} in \{ranked x across region} towns.
+        DROPPED
+          \{figure x in previous year across region} is unsupported: there's no figure for x in 2023
+            2 of 3 towns in North have a figure for x in 2024
+            without one: Cole
+            there's no sum for 2023, since it would lack Bray
+          \{ranked x across region} gives "two"
+            2 of 3 towns in North have a figure for x in 2024
+            without one: Cole
+
+        """,
+    }
+  })
+}

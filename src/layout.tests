@@ -1,3 +1,5 @@
+import server/scenarios { CommandResult, run_command }
+import ./main { ash_and_bray, stops, with_tool }
 import ./sentences
 
 // Drops each sentence that has an X, and leaves one that has Uu unused.
@@ -236,4 +238,60 @@ table Token | text: Str {
 test "with nothing dropped, the article is unchanged" (tokens: List<Token>) {
   article = tokens.map(token => token.text).join("").trim()
   expect without_x(article) == if article.is_empty() { "" } else { article + "\n" }
+}
+
+test "a story closes up around its drops, and reads back as an article" with scenarios {
+  text = """
+    1. Thefts \{change x}.
+    2. There were \{figure x}.
+    3. Lock up.
+
+    **Thefts \{change x}. Police want help.**
+
+    | Thefts \{change x} | Count |
+    |-|-|
+    | \{town} | \{figure x} |
+
+    > Thefts \{change x}.
+    > \{else}
+    > Last year's figure is missing.
+
+    Thefts \{change x}.
+
+    <!-- one -->
+    <!-- two -->
+
+    \{also} That is bad.
+
+    """
+  with_tool(text, ash_and_bray, () => {
+    expect run_command("a.txt f.csv --out o") == CommandResult {
+      stdout: "Wrote 2 stories for 2025 in o.\nDropped 6 sentences: see dropped.csv there.\n",
+    }
+
+    expect run_command("o/stories/bray.txt f.csv --town Bray") == CommandResult {
+      stdout: """
+        1. There were 80.
+        2. Lock up.
+
+        **Police want help.**
+
+        | | |
+        |-|-|
+        | Bray | 80 |
+
+        > Last year's figure is missing.
+
+        <!-- one -->
+        <!-- two -->
+
+        ----
+        Checking sheet for Bray, 2025
+        Sentences: 7 printed, 0 dropped
+
+        """,
+    }
+
+    expect run_command("a.txt f.csv --out o") == stops(2, "o holds an earlier run: add --replace")
+  })
 }

@@ -14,6 +14,9 @@ pub const usual_table = """
 // A has no figure for last year, so it loses each sentence with {change x}. B loses none.
 pub const two_towns = "town,year,x\nA,2025,80\nB,2024,40\nB,2025,50\n"
 
+// The same, with names. Bray loses those sentences, and Ash loses none.
+pub const ash_and_bray = "town,year,x\nAsh,2024,40\nAsh,2025,78\nBray,2025,80\n"
+
 // The machine starts with the article in a.txt, and the table in f.csv.
 pub fn with_tool(text: Str = usual_article, table: Str = usual_table, scene: fn()) {
   scenarios.run(main, autostart: false, files: [("a.txt", text), ("f.csv", table)], scene)

@@ -1,7 +1,7 @@
 import server/scenarios { CommandResult, read_file, run_command, write_file }
 import unicode/wrapping
 import ./helpers { cut }
-import ./main { with_tool }
+import ./main { ash_and_bray, with_tool }
 import ./mistake { Mistake }
 
 test "cuts at the end of each sentence" {
@@ -159,7 +159,7 @@ test "what follows \{also} or \{else} is cut as it is without the mark" (rest: [
 
 test "titles, initials, quotations and comments go whole or stay whole" with scenarios {
   with_tool(() => {
-    write_file("f.csv", "town,year,x\nAsh,2024,40\nAsh,2025,78\nBray,2025,80\n")
+    write_file("f.csv", ash_and_bray)
     write_file(
       "a.txt",
       """
@@ -214,6 +214,52 @@ test "titles, initials, quotations and comments go whole or stay whole" with sce
     for (town, count) in [("bray", 8), ("ash", 21)] {
       expect run_command("o/stories/{town}.txt f.csv --town {town}").stdout
         .ends_with("Sentences: {count} printed, 0 dropped\n")
+    }
+  })
+}
+
+test "quotations, links and code go whole, and the story reads back" with scenarios {
+  text = """
+    Police agree. Rao said:<br>"Lock up. Thefts \{change x}."
+
+    Rao said: « Thefts \{change x}. Lock up. » It cost £<b>5</b>m. Thefts \{change x}.
+
+    Thefts \{change x}, as <a title="Fig. One">our map. See it</a> shows. Type `a. B` first.
+
+    Thefts \{change x}, as `<!-- \{figure x} -->` shows. Home » News.
+
+    Thefts \{change x}.
+
+    \{also}~~~ a title
+    One.
+
+    Two.
+    ~~~
+    There were \{figure x}.
+
+    """
+  with_tool(text, ash_and_bray, () => {
+    expect run_command("a.txt f.csv --out o") == CommandResult {
+      stdout: "Wrote 2 stories for 2025 in o.\nDropped 7 sentences: see dropped.csv there.\n",
+    }
+
+    expect run_command("o/stories/bray.txt f.csv --town Bray") == CommandResult {
+      stdout: """
+        Police agree.
+
+        It cost £<b>5</b>m.
+
+        Type `a. B` first.
+
+        Home » News.
+
+        There were 80.
+
+        ----
+        Checking sheet for Bray, 2025
+        Sentences: 5 printed, 0 dropped
+
+        """,
     }
   })
 }

@@ -231,3 +231,8 @@ test "\{else} or \{also} is refused with no words after it" with scenarios {
   )
   check_refused(text.replace("M", each(`{else}`, `{also}`)), line, "has no words after it")
 }
+
+test "\{else} or \{also} is refused alone on the line above a table's row" with scenarios {
+  text = "| Town | Thefts |\n|-|-|\n| \{town} | \{change x} |\nM\n| \{town} | \{figure x} |\n"
+  check_refused(text.replace("M", each(`{else}`, `{also}`)), 4, "has no words after it")
+}
