@@ -1,4 +1,5 @@
 // The desk's article: sentences with marks in them, before any town's figures are filled in.
+import ./connectives { Connective }
 import ./marks { Mark }
 import ./mistake { Mistake }
 import ./sentences { Sentence }
@@ -7,31 +8,13 @@ import ./words
 
 pub type Piece = text(Text) | mark(written: Text, mark: Mark, line: Int)
 
-// Opens a sentence that makes no sense without the one before it, such as "That was a record."
-pub const also_mark = `{also}`
-
-// Opens a second choice for the sentence before it. A sentence and its fallbacks are a set.
-pub const else_mark = `{else}`
-
-// How a sentence hangs on the one before it, and the mark that opens it to say so.
-pub table Link | mark: Str {
-  alone        | ""
-  leaning      | also_mark
-  fallback     | else_mark
-}
-
-fn link_of(sentence: Sentence) -> Link {
-  if sentence.text.starts_with(also_mark) { return :leaning }
-  if sentence.text.starts_with(else_mark) { :fallback } else { :alone }
-}
-
-pub data Template { sentence: Sentence, link: Link, pieces: List<Piece> }
+pub data Template { sentence: Sentence, pieces: List<Piece> }
 
 pub type Article { pub readonly templates: List<Template> }
   // A sentence that has to stay leans on no other, and asks nothing of the figures.
   claim every template in @templates {
     if template.sentence.holds is not none {
-      template.link is :alone and only_names(template.pieces)
+      template.sentence.connective is none and only_names(template.pieces)
     }
   }
 
@@ -56,14 +39,14 @@ fn refuse_if_stray(sentence: Sentence, offset: Int, written: Str, line: Int) {
 
 fn pieces_of(sentence: Sentence) -> List<Piece> {
   claim if succeeds and sentence.holds is not none {
-    link_of(sentence) is :alone and only_names(result)
+    sentence.connective is none and only_names(result)
   }
 
-  link = link_of(sentence)
-  var pieces = List<Piece>(), rest: Str = sentence.text.trim_prefix(link.mark).trim_start()
-  if link is not :alone {
-    refuse_if_stray(sentence, 0, link.mark, sentence.line)
-    refuse_if_fragile(sentence, link.mark, sentence.line)
+  var pieces = List<Piece>(), rest: Str = sentence.text
+  if sentence.connective is some(connective) {
+    refuse_if_stray(sentence, 0, connective.mark, sentence.line)
+    refuse_if_fragile(sentence, connective.mark, sentence.line)
+    rest = rest.trim_prefix(connective.mark).trim_start()
 
     // The words may begin on the next line of a block quote, whose > the layout has already.
     while words.begins_quote(rest) { rest = rest[1..].trim_start() }
@@ -77,9 +60,14 @@ fn pieces_of(sentence: Sentence) -> List<Piece> {
     written = "\{{request.words().list().join(" ")}}"
     offset = sentence.text.size - inside.size - 1
     line = sentence.line + sentence.text[..offset].count("\n")
-    if words.is_link(written) { refuse_if_stray(sentence, offset, written, line) }
-    if (link is :leaning and written == else_mark) or (link is :fallback and written == also_mark) {
-      fail Mistake { line, message: "{else_mark} and {also_mark} can't be in one sentence" }
+    if connectives.opening(written) is some(connective) {
+      refuse_if_stray(sentence, offset, written, line)
+      if sentence.connective is some(first) and first != connective {
+        fail Mistake {
+          line,
+          message: "{Connective.fallback.mark} and {Connective.leaning.mark} can't be in one sentence",
+        }
+      }
     }
 
     mark = marks.read(request)
@@ -94,25 +82,21 @@ fn pieces_of(sentence: Sentence) -> List<Piece> {
   }
 }
 
+// Fails if a sentence with none before it opens with this connective.
+fn refuse_if_first(first: Sentence, connective: Connective) {
+  if first.connective != connective { return }
+  fail Mistake { line: first.line, message: "{connective.mark} has no sentence before it" }
+}
+
 pub fn read(text: Str) -> Article {
   all = sentences.split(text)
   if all.is_empty() { fail Mistake { line: 1, message: "the article is empty" } }
-  if all[0].text.starts_with(also_mark) {
-    fail Mistake { line: all[0].line, message: "{also_mark} has no sentence before it" }
+  refuse_if_first(all[0], :leaning)
+  if all.first_where(sentence => not sentence.is_silent()) is some(first) {
+    refuse_if_first(first, :fallback)
   }
 
-  if all.first_where(sentence => not sentence.is_silent()) is some(first)
-      and link_of(first) is :fallback {
-    fail Mistake { line: first.line, message: "{else_mark} has no sentence before it" }
-  }
-
-  Article {
-    templates: all.map(sentence => Template {
-      sentence,
-      link: link_of(sentence),
-      pieces: pieces_of(sentence),
-    }),
-  }
+  Article { templates: all.map(sentence => Template { sentence, pieces: pieces_of(sentence) }) }
 }
 
 pub fn Template.marks(self) -> List<Mark> {

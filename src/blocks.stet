@@ -1,6 +1,6 @@
 // Groups an article's words into paragraphs, headings, items and rows, and sets each one's Markdown
 // apart from its sentences.
-import ./article { else_mark }
+import ./connectives { Connective }
 import ./words { Word, is_sentence_end }
 
 pub type Kind =
@@ -14,12 +14,12 @@ pub type Kind =
 // All of a block but its sentences. It's printed as long as one of them is.
 pub data Frame {
   kind: Kind,
-  gap: Text,          // the line breaks before it
-  margin: Text,       // the indentation of its first line, with any > that quotes it
-  marker: Text,       // such as "# ", "- " or "2. "
-  ending: Text,       // such as the line under a heading
-  depth: Size,        // how many items it's indented under
-  is_fallback: Bool,  // it opens with {else}
+  gap: Text,                // the line breaks before it
+  margin: Text,             // the indentation of its first line, with any > that quotes it
+  marker: Text,             // such as "# ", "- " or "2. "
+  ending: Text,             // such as the line under a heading
+  depth: Size,              // how many items it's indented under
+  connective: Connective?,  // that its first sentence opens with
 }
 
 // The number in a marker such as 2. or 2). Markdown allows nine digits.
@@ -182,7 +182,7 @@ pub fn split(all: [Word]) -> List<Block> {
       marker,
       ending: "",
       depth: items.size,
-      is_fallback: line.words[Int(has_marker)].text == else_mark,
+      connective: line.words[Int(has_marker)].connective,
     }
 
     if kind is :item { items.push(frame) }

@@ -91,7 +91,7 @@ fn blank_headings(frame: Frame) -> Text {
 // Returns what goes before a block's first sentence that's kept, if it has one.
 fn Page.open(edit self, frame: Frame, fates: [Fate]) -> Text? {
   (is_kept, is_unused) = (fates.any(fate => fate is :kept(_)), fates.all(fate => fate is :unused))
-  is_next_choice = frame.is_fallback and @has_item_above(frame)
+  is_next_choice = frame.connective == :fallback and @has_item_above(frame)
   marker = @marker_for(frame, is_kept, may_repeat: is_next_choice)
 
   // The item above stays open, to take what's indented under this one.

@@ -1,4 +1,5 @@
 // What's written between braces in an article, such as {figure burglaries in 2019}.
+import ./connectives
 import ./figures { Town, Year }
 import ./groups { Across, Scope }
 import ./names
@@ -157,8 +158,8 @@ pub fn read(text: Str) -> Mark? {
 
 // Says what could have been meant by a mark that can't be read.
 pub fn advice(text: Str) -> Text {
-  if text.words().first() is some(word) and word is "also" | "else" {
-    return "write \{{word}}, and only at the start of a sentence"
+  if text.words().first() is some(word) and connectives.opening("\{{word}}") is some(connective) {
+    return "write {connective.mark}, and only at the start of a sentence"
   }
 
   form = forms.first_where(form => form.words().first() == text.words().first())

@@ -1,10 +1,10 @@
 // Tells a block's own words from its code, its comments and its HTML tags.
 import scan
 import unicode
-import ./article { also_mark, else_mark }
 import ./blocks { Block }
+import ./connectives
 
-type Kind = literal | code | tag(name: Text) | comment | link
+type Kind = literal | code | tag(name: Text) | comment | connective
 
 data Markup { kind: Kind, size: Int }
 
@@ -50,8 +50,10 @@ fn tag_at(text: Str) -> Markup? {
 
 fn markup_at(text: Str) -> Markup {
   if text.first_bytes(2) is "\\\\" | "\\<" | "\\`" { return Markup { kind: :literal, size: 2 } }
-  if text.starts_with(also_mark) { return Markup { kind: :link, size: also_mark.size } }
-  if text.starts_with(else_mark) { return Markup { kind: :link, size: else_mark.size } }
+  if connectives.opening(text) is some(connective) {
+    return Markup { kind: :connective, size: connective.mark.size }
+  }
+
   if text.starts_with("`") { return code_at(text) }
   if text.starts_with("<!--") and text.cut_text("-->") is (comment, some(_)) {
     return Markup { kind: :comment, size: comment.size + "-->".size }
@@ -99,7 +101,7 @@ fn read_block(block: Block, after: Str) -> Plain {
         :code => seen.add("code")  // It counts as a word, whatever is in it.
         :tag(name) => plain.tags.push(name)
         :comment => uncommented[read_to..read_to + found.size].fill(' ')
-        :link => {}
+        :connective => {}
       }
 
       read_to += found.size

@@ -1,6 +1,7 @@
 // Cuts an article into sentences. Where it's unclear whether a sentence has ended, it carries on,
 // since dropping two is safer than printing half of one.
 import ./blocks { Block }
+import ./connectives { Connective }
 import ./emphasis
 import ./fences
 import ./fragile { Fragile }
@@ -14,6 +15,7 @@ pub data Sentence {
   place: Place,
   text: Text,
   line: Int,
+  connective: Connective?,  // that it opens with
   holds: Fragile?,          // what dropping it would break
   strays: Map<Int, Stray>,  // by where each mark begins in the text
   is_commented: Bool,       // it's nothing but comments
@@ -59,7 +61,7 @@ fn starts_of(block: Block, seen: [Text]) -> List<Int> {
   for at, word in block.words[..block.words.size - 1] {
     if word.starts_line() { opens_line = true }
     nesting.pass(word, opens_line)
-    if not words.is_link(word.text) { opens_line = false }
+    if word.connective is none { opens_line = false }
     if nesting != Nesting {} or quoted.any(quotation => quotation.goes_on_after(at)) { continue }
     is_item_number = starts.last() == at and word.text.trim_suffix(".").parse_digits(10) is not none
 
@@ -100,6 +102,7 @@ pub fn split(article: Str) -> List<Sentence> {
         place,
         text: text_of(run),
         line: run[0].line,
+        connective: run[0].connective,
         holds: fragile.within(fragile_spans[index], start, end - 1),
         strays: strays.find(block, plain[index], start, end),
         is_commented: plain[index].uncommented[start..end].all(word => word.trim().is_empty()),

@@ -1,5 +1,6 @@
 // One town's version of the article.
-import ./article { Article, Link, Piece, Template }
+import ./article { Article, Piece, Template }
+import ./connectives { Connective }
 import ./editions { Edition }
 import ./figures { Town }
 import ./layout { Fate }
@@ -133,30 +134,34 @@ type Standing =
   | cut_off  // {also} dropped its first sentence
 
 // Why a sentence has to go whatever its own figures, or none if it needn't.
-table link_objection(link: Link, standing: Standing) -> Str? {
+table objection_to(connective: Connective, standing: Standing) -> Str? {
   :leaning  | :unprinted or :cut_off => "the sentence before it was dropped"
   :fallback | :cut_off               => `the sentence that it stands in for was dropped by {also}`
   _         | _                      => none
 }
 
-fn Standing.after(self, link: Link, outcome: Outcome) -> Standing {
-  if outcome is not :dropped(_) { return :printed }
-  if link_objection(link, self) is none { :unprinted } else { :cut_off }
+fn Standing.cuts_off(self, sentence: Sentence) -> Bool {
+  sentence.connective is some(connective) and objection_to(connective, self) is not none
+}
+
+fn Standing.after(self, filled: Filled) -> Standing {
+  if filled.outcome is not :dropped(_) { return :printed }
+  if @cuts_off(filled.sentence) { :cut_off } else { :unprinted }
 }
 
 fn fill(template: Template, standing: Standing, town: Town, edition: Edition) -> Filled {
   claim result.sentence == template.sentence
-  claim (result.outcome is :unused) == (template.link is :fallback and standing is :printed)
+  claim (result.outcome is :unused)
+    == (template.sentence.connective == :fallback and standing is :printed)
   claim if result.outcome is not :unused {
     (result.outcome is :dropped(_))
-      == (link_objection(template.link, standing) is not none
-        or has_unsupported_mark(template, town, edition))
+      == (standing.cuts_off(template.sentence) or has_unsupported_mark(template, town, edition))
   }
 
   claim is_whole(result, template, town, edition)
   claim if result.outcome is :dropped(reasons) { reasons.size > 0 }
 
-  if template.link is :fallback and standing is :printed {
+  if template.sentence.connective == :fallback and standing is :printed {
     return Filled { sentence: template.sentence, parts: [], outcome: :unused }
   }
 
@@ -181,9 +186,10 @@ fn fill(template: Template, standing: Standing, town: Town, edition: Edition) ->
     before.add(if piece is :text(text) { text[..] } else { "word" })
   }
 
-  if link_objection(template.link, standing) is some(reason) {
+  if template.sentence.connective is some(connective)
+      and objection_to(connective, standing) is some(reason) {
     verdict = Verdict.unsupported(reason)
-    parts.insert(0, :mark(template.link.mark, Finding { verdict, working: [] }))
+    parts.insert(0, :mark(connective.mark, Finding { verdict, working: [] }))
   }
 
   Filled { sentence: template.sentence, outcome: outcome_of(parts), parts }
@@ -194,7 +200,7 @@ spec fn is_in_last_set(member: Int, at: Int, templates: [Template]) -> Bool {
   0 <= member < at <= templates.size
     and not templates[member].sentence.is_silent()
     and every later in member + 1..at {
-      templates[later].sentence.is_silent() or templates[later].link is :fallback
+      templates[later].sentence.is_silent() or templates[later].sentence.connective == :fallback
     }
 }
 
@@ -211,7 +217,7 @@ spec fn follows_set(at: Int, templates: [Template]) -> Bool {
 // Whether the sentence at `at` has {also}, and none of the set before it was printed.
 spec fn leans_on_drop(at: Int, templates: [Template], sentences: [Filled]) -> Bool {
   templates.get(at) is some(template)
-    and template.link is :leaning
+    and template.sentence.connective == :leaning
     and follows_set(at, templates)
     and not follows_printed_set(at, templates, sentences)
 }
@@ -229,7 +235,7 @@ pub fn write(source: Article, town: Town, edition: Edition) -> Story {
   // A sentence is unused just when it's a fallback, and an earlier one of its set was printed.
   claim every at, template in source.templates {
     (result.sentences[at].outcome is :unused)
-      == (template.link is :fallback
+      == (template.sentence.connective == :fallback
         and follows_printed_set(at, source.templates, result.sentences))
   }
 
@@ -238,7 +244,7 @@ pub fn write(source: Article, town: Town, edition: Edition) -> Story {
   claim every at, template in source.templates {
     filled = result.sentences[at]
     is_cut_off = leans_on_drop(at, source.templates, result.sentences)
-      or (template.link is :fallback
+      or (template.sentence.connective == :fallback
         and follows_cut_off_set(at, source.templates, result.sentences))
     filled.sentence == template.sentence
       and (filled.outcome is :unused
@@ -249,7 +255,7 @@ pub fn write(source: Article, town: Town, edition: Edition) -> Story {
 
   // Whatever the figures, a reader never gets two sentences of one set.
   claim every at, template in source.templates {
-    if template.link is :fallback and result.sentences[at].outcome is :kept(_) {
+    if template.sentence.connective == :fallback and result.sentences[at].outcome is :kept(_) {
       every member in 0..at {
         if is_in_last_set(member, at, source.templates) {
           result.sentences[member].outcome is :dropped(_)
@@ -276,7 +282,7 @@ pub fn write(source: Article, town: Town, edition: Edition) -> Story {
     invariant (standing is :cut_off) == follows_cut_off_set(at, source.templates, filled)
 
     next = fill(template, standing, town, edition)
-    if not next.sentence.is_silent() { standing = standing.after(template.link, next.outcome) }
+    if not next.sentence.is_silent() { standing = standing.after(next) }
     filled.push(next)
   }
 

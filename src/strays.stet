@@ -33,13 +33,13 @@ fn is_wordy(uncommented: [u8]) -> Bool {
     .any(char => unicode.is_letter(char) or char.is_digit())
 }
 
-// Whether any words follow the mark at `link` in its own paragraph, heading or item. A block may
-// carry on into an item or a quote, since the mark has no stop, but those words aren't its own.
-fn has_words_after(block: Block, plain: Plain, link: Int) -> Bool {
-  for at in link + 1..block.words.size {
+// Whether any words follow the connective at `mark` in its own paragraph, heading or item. A block
+// may carry on into an item or a quote, since the mark has no stop, but those words aren't its own.
+fn has_words_after(block: Block, plain: Plain, mark: Int) -> Bool {
+  for at in mark + 1..block.words.size {
     word = block.words[at]
     if word.starts_line()
-        and (has_marker(block.words[at..]) or quote_depth(block, at) > quote_depth(block, link)) {
+        and (has_marker(block.words[at..]) or quote_depth(block, at) > quote_depth(block, mark)) {
       return false
     }
 
@@ -49,10 +49,10 @@ fn has_words_after(block: Block, plain: Plain, link: Int) -> Bool {
   false
 }
 
-// Whether what follows the mark at `link` on its line would begin a block. A row's first cell may
-// look like a marker.
-fn is_early(block: Block, link: Int) -> Bool {
-  rest = block.words[link + 1..]
+// Whether what follows the connective at `mark` on its line would begin a block. A row's first cell
+// may look like a marker.
+fn is_early(block: Block, mark: Int) -> Bool {
+  rest = block.words[mark + 1..]
   rest.first() is some(next)
     and not next.starts_line()
     and (words.begins_quote(next.text) or (has_marker(rest) and not block.is_row()))
@@ -64,7 +64,7 @@ pub fn find(block: Block, plain: Plain, start: Int, end: Int) -> Map<Int, Stray>
   for at in start..end {
     word = block.words[at]
     if at > start { offset += word.space.size }
-    if words.is_link(word.text) {
+    if word.connective is not none {
       if is_early(block, at) {
         found[offset] = :early
       } else if at == start and not has_words_after(block, plain, at) {

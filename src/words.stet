@@ -1,8 +1,8 @@
 // Cuts an article into words, and tells which of them can end a sentence.
 import scan
 import unicode
-import ./article { also_mark, else_mark }
 import ./blocks
+import ./connectives { Connective }
 import ./fences
 import ./mistake { Mistake }
 
@@ -14,10 +14,9 @@ pub data Word {
   text: Str,
   line: Int,
   is_fenced_code: Bool = false,
+  connective: Connective? = none,  // if that's what the word is
   closes: Str = "",  // for a » that's set off by a space, the last word of its quotation
 }
-
-pub fn is_link(text: Str) -> Bool { text == also_mark or text == else_mark }
 
 const mark_stops = ascii_set("\{}")
 
@@ -91,12 +90,14 @@ pub fn split(article: Str) -> List<Word> {
     start = scanner.offset()
 
     // {also} and {else} aren't printed, so they aren't words that lead in to a fence.
-    link_size = match found.last() {
-      some(last) if is_link(last.text) and not space.has('\n') => last.text.size + space.size
+    unprinted = match found.last() {
+      some(last) if last.connective is not none and not space.has('\n') =>
+        last.text.size + space.size
       else => 0
     }
 
-    code_size = fences.code_size(article[..start - link_size], scanner.rest)
+    connective = connectives.opening(scanner.rest)
+    code_size = fences.code_size(article[..start - unprinted], scanner.rest)
     loop {
       _ = scanner.eat_chars_while(char => not char.is_space() and char is not '{' | '}')
       if eat_joining_space(edit scanner) { continue }
@@ -108,7 +109,7 @@ pub fn split(article: Str) -> List<Word> {
       if scanner.eat("\{") {
         _ = scanner.eat_until_one_of(mark_stops)
         if not scanner.eat("}") { fail Mistake { line: here, message: "a \{ isn't closed" } }
-        if is_link(scanner.text_since(start)) { break }
+        if connective is not none { break }
         continue
       }
 
@@ -125,7 +126,15 @@ pub fn split(article: Str) -> List<Word> {
 
     text = scanner.text_since(start)
     closes = closed_by(text, space, found)
-    found.push(Word { space, text, line, is_fenced_code: code_size is not none, closes })
+    found.push(Word {
+      space,
+      text,
+      line,
+      is_fenced_code: code_size is not none,
+      connective,
+      closes,
+    })
+
     line += text.count("\n")
   }
 }
@@ -246,7 +255,7 @@ fn up_to_stop(word: Str) -> (Str, Bool) {
 fn is_plainly_first(word: Word) -> Bool {
   word.starts_line()
     and (word.space.starts_with("  ")
-      or is_link(word.text)
+      or word.connective is not none
       or first_words.words().has(word.text.trim_suffix(",")))
 }
 
