@@ -2,7 +2,7 @@
 import ./connectives { Connective }
 import ./marks { Mark }
 import ./mistake { Mistake }
-import ./sentences { Sentence }
+import ./sentences { Braces, Sentence }
 import ./style { Style }
 import ./words
 
@@ -22,64 +22,82 @@ pub spec fn only_names(pieces: [Piece]) -> Bool {
   every piece in pieces { piece is :text(_) | :mark(_, :town | :region | :year(_), _) }
 }
 
-// Fails if a mark that can drop its sentence is in one that has to stay.
-fn refuse_if_fragile(sentence: Sentence, written: Str, line: Int) {
+fn refuse_if_stray(braces: Braces, written: Str) {
+  stray = braces.stray else return
+  fail Mistake { line: braces.line, message: "{written} {stray.problem}" }
+}
+
+// Fails if a mark that can drop its sentence stands where it can't work, or in a sentence that has
+// to stay.
+fn refuse_if_misplaced(sentence: Sentence, braces: Braces, written: Str) {
+  refuse_if_stray(braces, written)
   held = sentence.holds else return
   fail Mistake {
-    line,
+    line: braces.line,
     message: "{written} can drop its sentence, which would break {held.place}: {held.remedy}",
   }
 }
 
-// Fails if the mark at this offset in the sentence stands where it can't work.
-fn refuse_if_stray(sentence: Sentence, offset: Int, written: Str, line: Int) {
-  stray = sentence.strays.get(offset) else return
-  fail Mistake { line, message: "{written} {stray.problem}" }
+// Fails for braces that hold no mark. That includes a connective that doesn't open its sentence.
+fn refuse_unread(sentence: Sentence, braces: Braces, written: Str) -> never {
+  if connectives.opening(written) is some(connective) {
+    refuse_if_stray(braces, written)
+    if sentence.connective is some(first) and first != connective {
+      both = "{Connective.fallback.mark} and {Connective.leaning.mark}"
+      fail Mistake { line: braces.line, message: "{both} can't be in one sentence" }
+    }
+  }
+
+  advice = marks.advice(sentence.request(braces))
+  fail Mistake { line: braces.line, message: "can't read {written}: {advice}" }
 }
 
+fn read_mark(sentence: Sentence, braces: Braces) -> Piece {
+  claim if succeeds and sentence.holds is not none { only_names([result]) }
+
+  request = sentence.request(braces)
+  written = "\{{request.words().list().join(" ")}}"
+  mark = marks.read(request) else refuse_unread(sentence, braces, written)
+  if mark.can_drop() { refuse_if_misplaced(sentence, braces, written) }
+  :mark(written, mark, braces.line)
+}
+
+// Where a sentence's words begin after its connective. That may be on the next line of a block
+// quote, whose > the layout has already.
+fn start_after(connective: Connective, text: Str) -> Int {
+  var rest = text.trim_prefix(connective.mark).trim_start()
+  while words.begins_quote(rest) { rest = rest[1..].trim_start() }
+  text.size - rest.size
+}
+
+// Cuts a sentence at its marks. Its connective isn't printed, so that's no piece.
 fn pieces_of(sentence: Sentence) -> List<Piece> {
-  claim if succeeds and sentence.holds is not none {
-    sentence.connective is none and only_names(result)
+  claim if succeeds and sentence.holds is not none { only_names(result) }
+
+  text = sentence.text
+  var pieces = List<Piece>()
+  var from = sentence.connective.map(connective => start_after(connective, text)) else 0
+  for braces in sentence.braces {
+    if braces.start < from { continue }
+    if from < braces.start { pieces.push(:text(text[from..braces.start])) }
+    pieces.push(read_mark(sentence, braces))
+    from = braces.end
   }
 
-  var pieces = List<Piece>(), rest: Str = sentence.text
+  if from < text.size { pieces.push(:text(text[from..])) }
+  pieces
+}
+
+fn template_of(sentence: Sentence) -> Template {
+  claim if succeeds and result.sentence.holds is not none {
+    result.sentence.connective is none and only_names(result.pieces)
+  }
+
   if sentence.connective is some(connective) {
-    refuse_if_stray(sentence, 0, connective.mark, sentence.line)
-    refuse_if_fragile(sentence, connective.mark, sentence.line)
-    rest = rest.trim_prefix(connective.mark).trim_start()
-
-    // The words may begin on the next line of a block quote, whose > the layout has already.
-    while words.begins_quote(rest) { rest = rest[1..].trim_start() }
+    refuse_if_misplaced(sentence, sentence.braces[0], connective.mark)
   }
 
-  loop {
-    (before, opened) = rest.cut('{')
-    if not before.is_empty() { pieces.push(:text(before)) }
-    inside = opened else return pieces
-    (request, some(after)) = inside.cut('}') else panic("a sentence's braces are in pairs")
-    written = "\{{request.words().list().join(" ")}}"
-    offset = sentence.text.size - inside.size - 1
-    line = sentence.line + sentence.text[..offset].count("\n")
-    if connectives.opening(written) is some(connective) {
-      refuse_if_stray(sentence, offset, written, line)
-      if sentence.connective is some(first) and first != connective {
-        fail Mistake {
-          line,
-          message: "{Connective.fallback.mark} and {Connective.leaning.mark} can't be in one sentence",
-        }
-      }
-    }
-
-    mark = marks.read(request)
-      else fail Mistake { line, message: "can't read {written}: {marks.advice(request)}" }
-    if mark.can_drop() {
-      refuse_if_stray(sentence, offset, written, line)
-      refuse_if_fragile(sentence, written, line)
-    }
-
-    pieces.push(:mark(written, mark, line))
-    rest = after
-  }
+  Template { sentence, pieces: pieces_of(sentence) }
 }
 
 // Fails if a sentence with none before it opens with this connective.
@@ -96,7 +114,7 @@ pub fn read(text: Str) -> Article {
     refuse_if_first(first, :fallback)
   }
 
-  Article { templates: all.map(sentence => Template { sentence, pieces: pieces_of(sentence) }) }
+  Article { templates: all.map(sentence => template_of(sentence)) }
 }
 
 pub fn Template.marks(self) -> List<Mark> {

@@ -6,18 +6,21 @@ import ./emphasis
 import ./fences
 import ./fragile { Fragile }
 import ./layout { Place }
-import ./markup
+import ./markup { Plain }
 import ./quotations
 import ./strays { Stray }
 import ./words { Word, is_sentence_end }
+
+// A mark that hasn't been read yet. With its braces, it's `start..end` of its sentence's text.
+pub data Braces { start: Int, end: Int, line: Int, stray: Stray? }
 
 pub data Sentence {
   place: Place,
   text: Text,
   line: Int,
-  connective: Connective?,  // that it opens with
+  braces: List<Braces>,
+  connective: Connective?,  // that it opens with, which is then in the first of its braces
   holds: Fragile?,          // what dropping it would break
-  strays: Map<Int, Stray>,  // by where each mark begins in the text
   is_commented: Bool,       // it's nothing but comments
 }
 
@@ -77,8 +80,25 @@ fn starts_of(block: Block, seen: [Text]) -> List<Int> {
   starts
 }
 
-fn text_of(run: [Word]) -> Text {
-  run[0].text + run[1..].map(word => word.space + word.text).join("")
+// The text of the sentence that's made of words `start..end`, and each pair of braces in it.
+fn as_written(block: Block, plain: Plain, start: Int, end: Int) -> (Text, List<Braces>) {
+  var text = "", braces = List<Braces>()
+  for at in start..end {
+    word = block.words[at]
+    if at > start { text.add(word.space) }
+    for (open, close) in word.braces() {
+      braces.push(Braces {
+        start: text.size + open,
+        end: text.size + close + 1,
+        line: word.line + word.text[..open].count("\n"),
+        stray: strays.find(block, plain, at, open, opens_sentence: at == start),
+      })
+    }
+
+    text.add(word.text)
+  }
+
+  (text, braces)
 }
 
 pub fn split(article: Str) -> List<Sentence> {
@@ -98,13 +118,14 @@ pub fn split(article: Str) -> List<Sentence> {
         :follows(run[0].space, emphasis.open_at(spans, start))
       }
 
+      (text, braces) = as_written(block, plain[index], start, end)
       sentences.push(Sentence {
         place,
-        text: text_of(run),
+        text,
         line: run[0].line,
+        braces,
         connective: run[0].connective,
         holds: fragile.within(fragile_spans[index], start, end - 1),
-        strays: strays.find(block, plain[index], start, end),
         is_commented: plain[index].uncommented[start..end].all(word => word.trim().is_empty()),
       })
     }
@@ -112,6 +133,9 @@ pub fn split(article: Str) -> List<Sentence> {
 
   sentences
 }
+
+// What's between one pair of its braces.
+pub fn Sentence.request(self, braces: Braces) -> Str { @text[braces.start + 1..braces.end - 1] }
 
 // A rule across the page or a hidden comment is laid out as a sentence is, but says nothing.
 pub fn Sentence.is_silent(self) -> Bool {

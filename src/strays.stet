@@ -58,28 +58,10 @@ fn is_early(block: Block, mark: Int) -> Bool {
     and (words.begins_quote(next.text) or (has_marker(rest) and not block.is_row()))
 }
 
-// The stray marks of the sentence that's made of words `start..end`, by their offsets in its text.
-pub fn find(block: Block, plain: Plain, start: Int, end: Int) -> Map<Int, Stray> {
-  var found = Map<Int, Stray>(), offset = 0
-  for at in start..end {
-    word = block.words[at]
-    if at > start { offset += word.space.size }
-    if word.connective is not none {
-      if is_early(block, at) {
-        found[offset] = :early
-      } else if at == start and not has_words_after(block, plain, at) {
-        found[offset] = :wordless
-      }
-    }
-
-    for within, byte in word.text.bytes {
-      if byte == '{' and plain.uncommented[at][within] != byte {
-        found[offset + within] = :commented
-      }
-    }
-
-    offset += word.text.size
-  }
-
-  found
+// Why the mark at byte `within` of word `at` can't work there, or none if it can.
+pub fn find(block: Block, plain: Plain, at: Int, within: Int, opens_sentence: Bool) -> Stray? {
+  if plain.uncommented[at][within] != '{' { return :commented }
+  if block.words[at].connective is none { return none }
+  if is_early(block, at) { return :early }
+  if opens_sentence and not has_words_after(block, plain, at) { :wordless } else { none }
 }

@@ -314,6 +314,17 @@ pub fn leads_to_sentence(before: Str) -> Bool {
 
 pub fn Word.starts_line(self) -> Bool { @space.has('\n') }
 
+// Where each of its marks has its { and its }.
+pub fn Word.braces(self) -> List<(Int, Int)> {
+  var pairs = List<(Int, Int)>(), open = 0
+  for at, byte in @text.bytes {
+    if byte == '{' { open = at }
+    if byte == '}' { pairs.push((open, at)) }
+  }
+
+  pairs
+}
+
 pub fn Word.is_lead_in(self) -> Bool { up_to_stop(@text).0.ends_with(":") }
 
 // How many backticks the open code began with, or 0, after a run of them. Only as many close it.
