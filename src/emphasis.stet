@@ -1,5 +1,6 @@
 // Finds Markdown's bold, italic and struck-out text, which may run across several sentences.
 import unicode
+import ./code
 import ./words { Word }
 
 // Text between two of `delimiter`, which opens in one word and closes in the same or a later one.
@@ -8,7 +9,11 @@ pub data Span { delimiter: Text, first_word: Int, last_word: Int }
 // A run of one character, such as ***, with how much of it hasn't been closed yet.
 data Opener { char: Char, size: Int, word: Int }
 
-type Matcher { open: List<Opener> = [], spans: List<Span> = [], backticks: Int = 0 }
+type Matcher {
+  open: List<Opener> = [],
+  spans: List<Span> = [],
+  code: code.Tracker = code.Tracker(),
+}
 
 // A mark counts as a word, since that's what it will become.
 fn is_wordlike(char: Char?) -> Bool {
@@ -38,9 +43,11 @@ fn Matcher.close(edit self, char: Char, size: Int, word: Int) -> Int {
 // `before` and `after` are the run's neighbors within its word.
 fn Matcher.pass_run(edit self, run: [Char], before: Char?, after: Char?, word: Int) {
   char = run[0]
-  if char == '`' { @backticks = words.code_after(@backticks, run.size) }
+
+  // Tildes that are never closed stop a cut, but emphasis that began before them can still end.
+  @code.pass(run, is_fence: false)
   is_delimiter = char is '*' | '_' or (char == '~' and run.size == 2)
-  if @backticks > 0 or not is_delimiter or before == '\\' { return }
+  if @code.is_in_code() or not is_delimiter or before == '\\' { return }
   can_open = after is not none and not is_wordlike(before)
 
   // Between punctuation, as in **a (*"b"*)**, a run that's too short to close its opener is a new

@@ -2,6 +2,8 @@
 import scan
 import unicode
 import ./blocks { Block }
+import ./code
+import ./comments
 import ./connectives
 
 type Kind = literal | code | tag(name: Text) | comment | connective
@@ -10,18 +12,6 @@ data Markup { kind: Kind, size: Int }
 
 const tag_stops = ascii_set("<>=")
 const spaces = ascii_set(" \t\r\n")
-
-// Backticks that are never closed are just backticks.
-fn code_at(text: Str) -> Markup {
-  var scanner = scan.new(text)
-  opening = scanner.eat_while("`")
-  while not scanner.is_at_end() {
-    _ = scanner.eat_until('`')
-    if scanner.eat_while("`") == opening { return Markup { kind: :code, size: scanner.offset() } }
-  }
-
-  Markup { kind: :literal, size: opening.size }
-}
 
 fn tag_at(text: Str) -> Markup? {
   var scanner = scan.new(text)
@@ -54,11 +44,12 @@ fn markup_at(text: Str) -> Markup {
     return Markup { kind: :connective, size: connective.mark.size }
   }
 
-  if text.starts_with("`") { return code_at(text) }
-  if text.starts_with("<!--") and text.cut_text("-->") is (comment, some(_)) {
-    return Markup { kind: :comment, size: comment.size + "-->".size }
+  if code.inline_size(text) is some(size) { return Markup { kind: :code, size } }
+  if text.starts_with("`") {
+    return Markup { kind: :literal, size: code.backticks_at(text).size }
   }
 
+  if comments.size_at(text) is some(size) { return Markup { kind: :comment, size } }
   first = text.chars.first() else panic("there's text left")
   tag_at(text) else Markup { kind: :literal, size: first.utf8_size() }
 }

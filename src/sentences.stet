@@ -1,9 +1,9 @@
 // Cuts an article into sentences. Where it's unclear whether a sentence has ended, it carries on,
 // since dropping two is safer than printing half of one.
 import ./blocks { Block }
+import ./code
 import ./connectives { Connective }
 import ./emphasis
-import ./fences
 import ./fragile { Fragile }
 import ./layout { Place }
 import ./markup { Plain }
@@ -26,7 +26,7 @@ pub data Sentence {
 
 // An aside, a link, code or text in HTML tags is kept in one piece, as a quotation is, so that a
 // drop can't leave it open.
-type Nesting { backticks: Int = 0, tildes: Int = 0, brackets: Int = 0, tags: Int = 0 }
+type Nesting { code: code.Tracker = code.Tracker(), brackets: Int = 0, tags: Int = 0 }
 
 const inline_tags = """
   a abbr b bdi bdo cite code data del dfn em i ins kbd mark q rp rt ruby s samp small span strong sub
@@ -40,19 +40,18 @@ fn Nesting.pass(edit self, word: Word, opens_line: Bool) {
     @tags = if tag.starts_with("/") { max(@tags - 1, 0) } else { @tags + 1 }
   }
 
-  // Within a line, tildes may be just an ornament.
-  is_fence = opens_line and fences.opening(word.text) is not none
+  is_fence = opens_line and code.fence_at(word.text) is not none
   for run in word.text.char_list().chunks_by(char => char) {
+    @code.pass(run, is_fence)
     match run[0] {
-      '~' if run.size >= 3 and (is_fence or @tildes > 0) =>
-        @tildes = words.code_after(@tildes, run.size)
-      '`' => @backticks = words.code_after(@backticks, run.size)
       '(' | '[' => @brackets += run.size
       ')' | ']' => @brackets = max(@brackets - run.size, 0)
       else => {}
     }
   }
 }
+
+fn Nesting.is_open(self) -> Bool { @code.is_in_code() or @brackets > 0 or @tags > 0 }
 
 // Where each of a block's sentences begins, among its words. A table's row stays in one piece,
 // since half of one would put figures under the wrong headings.
@@ -65,7 +64,7 @@ fn starts_of(block: Block, seen: [Text]) -> List<Int> {
     if word.starts_line() { opens_line = true }
     nesting.pass(word, opens_line)
     if word.connective is none { opens_line = false }
-    if nesting != Nesting {} or quoted.any(quotation => quotation.goes_on_after(at)) { continue }
+    if nesting.is_open() or quoted.any(quotation => quotation.goes_on_after(at)) { continue }
     is_item_number = starts.last() == at and word.text.trim_suffix(".").parse_digits(10) is not none
 
     // This may be a list's only item, or a wrapped sentence's end. Cutting could leave it bare.

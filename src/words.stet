@@ -2,8 +2,9 @@
 import scan
 import unicode
 import ./blocks
+import ./code
+import ./comments
 import ./connectives { Connective }
-import ./fences
 import ./mistake { Mistake }
 
 // A run of text without whitespace, apart from no-break spaces and any inside a mark, a comment or
@@ -37,19 +38,10 @@ fn after_last(text: Str, separator: Str) -> Str {
   parts[parts.size - 1]
 }
 
-// Comments don't nest, so the first --> after one opens is its end.
-fn opens_comment(text: Str) -> Bool { after_last(text, "-->").contains("<!--") }
-
-// Whether a word so far has opened an HTML comment, or code in running text, which the rest of the
-// article closes. Backticks that begin a line are a fence, and don't close that code.
-fn is_unfinished(text: Str, rest: Str) -> Bool {
-  fence = unicode.split_prefix_where(text, char => char == '`').0
-  if fence.size < 3 { return opens_comment(text) and rest.contains("-->") }
-  if text.count(fence) > 1 {
-    return opens_comment(after_last(text, fence)) and rest.contains("-->")
-  }
-
-  rest.cut_text(fence) is (code, some(_)) and not fences.ends_in_margin(code)
+// Whether a word so far has opened code or a comment, which the rest of the article closes.
+fn is_unfinished(word: Str, rest: Str) -> Bool {
+  after_code = code.after_long(word) else return code.is_closed_later(word, rest)
+  comments.is_left_open(after_code, rest)
 }
 
 // A > quotes the line that it begins, unless it's a sign, as in >50%. In >1. it quotes an item.
@@ -97,7 +89,7 @@ pub fn split(article: Str) -> List<Word> {
     }
 
     connective = connectives.opening(scanner.rest)
-    code_size = fences.code_size(article[..start - unprinted], scanner.rest)
+    code_size = code.fenced_size(article[..start - unprinted], scanner.rest)
     loop {
       _ = scanner.eat_chars_while(char => not char.is_space() and char is not '{' | '}')
       if eat_joining_space(edit scanner) { continue }
@@ -326,8 +318,3 @@ pub fn Word.braces(self) -> List<(Int, Int)> {
 }
 
 pub fn Word.is_lead_in(self) -> Bool { up_to_stop(@text).0.ends_with(":") }
-
-// How many backticks the open code began with, or 0, after a run of them. Only as many close it.
-pub fn code_after(open: Int, backticks: Int) -> Int {
-  if open == 0 { backticks } else if open == backticks { 0 } else { open }
-}
