@@ -16,14 +16,25 @@ type Matcher {
   is_reversed: Bool = false,  // a » came first, as in German
 }
 
-fn kind_of(char: Char) -> Kind? {
-  match char {
-    '\'' | '‘' | '’' => :single
-    '"' | '“' | '”' => :double
-    '«' | '»' => :angled
-    else => none
-  }
+// Which end of a quotation a mark is made for.
+type Side = opening | closing | either
+
+table quotation_mark(char: Char) -> (Kind, Side)? {
+  '\'' => (:single, :either)
+  '‘'  => (:single, :opening)
+  '’'  => (:single, :closing)
+  '"'  => (:double, :either)
+  '“'  => (:double, :opening)
+  '”'  => (:double, :closing)
+  '«'  => (:angled, :opening)
+  '»'  => (:angled, :closing)
+  else => none
 }
+
+fn kind_of(char: Char) -> Kind? { quotation_mark(char).map(mark => mark.0) }
+
+pub fn can_open(char: Char) -> Bool { quotation_mark(char) is some((_, :opening | :either)) }
+pub fn can_close(char: Char) -> Bool { quotation_mark(char) is some((_, :closing | :either)) }
 
 fn is_wordlike(char: Char) -> Bool { unicode.is_letter(char) or char.is_digit() or char == '{' }
 
@@ -38,7 +49,8 @@ fn may_lead_in(char: Char) -> Bool {
 
 // `before` and `after` are the rest of the mark's word.
 fn Matcher.is_opening(self, char: Char, kind: Kind, before: [Char], after: [Char]) -> Bool {
-  if char is '“' | '”' | '’' | '»' { return char == '“' }
+  if not can_open(char) { return false }
+  if char == '“' { return true }
   if char == '«' {
     return not @is_reversed or before.is_empty() or after.any(is_wordlike)
   }

@@ -6,6 +6,8 @@ import ./code
 import ./comments
 import ./connectives { Connective }
 import ./mistake { Mistake }
+import ./punctuation { is_closer, is_dash, is_no_break, is_opener, without_openers }
+import ./quotations
 
 // A run of text without whitespace, apart from no-break spaces and any inside a mark, a comment or
 // fenced code. {also} or {else} is a word by itself, so that it can't hide what opens right after
@@ -22,7 +24,6 @@ pub data Word {
 const mark_stops = ascii_set("\{}")
 
 fn is_space(char: Char) -> Bool { char.is_space() }
-fn is_no_break(char: Char) -> Bool { char is '\u{a0}' | '\u{2007}' | '\u{202f}' }
 
 // No-break spaces join what's on each side of them, unless that's another space.
 fn eat_joining_space(edit scanner: scan.Scanner) -> Bool {
@@ -148,18 +149,6 @@ const first_words = """
   In On At By For Of If When While However Meanwhile
   """
 
-fn is_opening_quote(char: Char) -> Bool { char is '"' | '\'' | '“' | '‘' | '«' }
-
-fn is_opener(char: Char) -> Bool {
-  is_opening_quote(char) or char is '(' | '[' | '*' | '_' | '~'
-}
-
-fn is_dash(char: Char) -> Bool { char is '-' | '–' | '—' }
-
-fn is_closer(char: Char) -> Bool {
-  char is '"' | '\'' | '”' | '’' | '»' | ')' | ']' | '*' | '_' | '~'
-}
-
 // Whether it's like J or U.S, without its last full stop.
 fn is_initials(stem: Str) -> Bool {
   stem.split('.').all(part => part.char_count() == 1 and part.chars.all(unicode.is_letter))
@@ -190,8 +179,6 @@ fn is_word_ending(part: Str) -> Bool {
     and after.trim_end().trim_prefix("'").char_list() is [letter, '.']
     and unicode.is_lower(letter)
 }
-
-fn without_openers(text: Str) -> Str { unicode.split_prefix_where(text, is_opener).1 }
 
 // Takes out the spaces just inside « and », so that they're read as other quotation marks are.
 fn closed_up(text: Str) -> Text {
@@ -300,7 +287,7 @@ pub fn leads_to_sentence(before: Str) -> Bool {
     line: 0,
   }
 
-  (last.is_lead_in() and openers.chars.any(is_opening_quote))
+  (last.is_lead_in() and openers.chars.any(quotations.can_open))
     or is_sentence_end(last, Word { space, text: "", line: 0 })
 }
 
