@@ -2,6 +2,7 @@
 import ./blocks { Block }
 import ./markup { Plain }
 import ./quotations
+import ./tags
 
 pub table Fragile | place: Str                 | remedy: Str {
   html            | "a block of HTML"          | "use Markdown, or put blank lines between the tags and the text"
@@ -12,20 +13,13 @@ pub table Fragile | place: Str                 | remedy: Str {
 // The part of one block that's fragile.
 pub data Span { kind: Fragile, first_word: Int, last_word: Int }
 
-const html_blocks = """
-  address article aside blockquote body caption center col colgroup dd details dialog dir div dl dt
-  fieldset figcaption figure footer form h1 h2 h3 h4 h5 h6 head header hgroup hr html iframe legend
-  li main menu nav noscript ol optgroup option p pre script search section style summary table tbody
-  td textarea tfoot th thead title tr ul
-  """
-
 fn rest_of(block: Block, first_word: Int, kind: Fragile) -> Span {
   Span { kind, first_word, last_word: block.words.size - 1 }
 }
 
 fn add_html(all: [Block], plain: [Plain], edit found: [List<Span>]) {
   for at, block in all {
-    if not plain[at].tags.any(name => html_blocks.words().has(name)) { continue }
+    if not plain[at].tags.any(name => tags.is_block(name)) { continue }
     found[at].push(rest_of(block, 0, :html))
     if markup.tag_ending(all, at).has('>') { found[at + 1].push(rest_of(all[at + 1], 0, :html)) }
   }

@@ -1,42 +1,14 @@
-// Tells a block's own words from its code, its comments and its HTML tags.
-import scan
-import unicode
+// Tells a block's own words from its code, its comments and its HTML tags, as a reader would.
+// code.stet, comments.stet and tags.stet say what each of those looks like.
 import ./blocks { Block }
 import ./code
 import ./comments
 import ./connectives
+import ./tags
 
 type Kind = literal | code | tag(name: Text) | comment | connective
 
 data Markup { kind: Kind, size: Int }
-
-const tag_stops = ascii_set("<>=")
-const spaces = ascii_set(" \t\r\n")
-
-fn tag_at(text: Str) -> Markup? {
-  var scanner = scan.new(text)
-  if not (scanner.eat("</") or scanner.eat("<")) { return none }
-  name = scanner.eat_chars_while(char => unicode.is_letter(char) or char.is_digit())
-  next = try scanner.peek()
-  if not unicode.is_letter(try name.chars.first()) or not (next.is_space() or next is '>' | '/') {
-    return none
-  }
-
-  loop {
-    _ = scanner.eat_until_one_of(tag_stops)
-    if scanner.eat(">") {
-      return Markup { kind: :tag(name.lower_ascii()), size: scanner.offset() }
-    }
-
-    if not scanner.eat("=") { return none }
-
-    // An attribute's value may have a < or a > in it.
-    scanner.skip_while(spaces)
-    for quote in ["\"", "'"] {
-      if scanner.eat(quote) and scanner.rest.contains(quote) { _ = scanner.eat_until_text(quote) }
-    }
-  }
-}
 
 fn markup_at(text: Str) -> Markup {
   if text.first_bytes(2) is "\\\\" | "\\<" | "\\`" { return Markup { kind: :literal, size: 2 } }
@@ -50,15 +22,30 @@ fn markup_at(text: Str) -> Markup {
   }
 
   if comments.size_at(text) is some(size) { return Markup { kind: :comment, size } }
+  if tags.tag_at(text) is some(tag) { return Markup { kind: :tag(tag.name), size: tag.size } }
   first = text.chars.first() else panic("there's text left")
-  tag_at(text) else Markup { kind: :literal, size: first.utf8_size() }
+  Markup { kind: :literal, size: first.utf8_size() }
 }
 
-pub data Plain {
-  words: List<Text>,  // what a reader sees of each of the block's words, which may be nothing
-  tags: List<Text>,  // the names of its opening and closing tags, in small letters
-  uncommented: List<List<u8>>,  // each word as written, with a space for each byte of a comment
+pub type Plain {
+  // what a reader sees of each of the block's words, which may be nothing
+  pub readonly words: List<Text>,
+  pub readonly tags: List<Text>,  // the names of its opening and closing tags, in small letters
+  uncommented: List<List<u8>>,    // each word as written, with a space for each byte of a comment
 }
+
+// Whether a word is more than punctuation, a comment or a line break.
+pub fn Plain.is_wordy(self, word: Int) -> Bool {
+  tags.shows_something(@uncommented[word].utf8() else panic("a comment is blanked out whole"))
+}
+
+// Whether words `start..end` are nothing but comments.
+pub fn Plain.is_commented(self, start: Int, end: Int) -> Bool {
+  @uncommented[start..end].all(word => word.trim().is_empty())
+}
+
+// Whether a comment hides the { at this byte of a word.
+pub fn Plain.hides_brace(self, word: Int, within: Int) -> Bool { @uncommented[word][within] != '{' }
 
 // A tag may end with a > on a line of its own, which is laid out with the next block.
 pub fn tag_ending(all: [Block], at: Int) -> Str {

@@ -22,3 +22,10 @@ test "tildes that are never closed stop a cut, but not emphasis" {
     == "*Bb.\n~~~ cc.* Dd. It 20.\n"
   expect cut("Bb.\n~~~ cc. Dd.") == "Bb.|~~~ cc. Dd."
 }
+
+test "half a tag, or one in code or a comment, stops a cut, but gets nothing refused" {
+  form = each("<T and", "`<T>`", "<!-- <T> -->")
+  text = "Aa {form} aa. It \{change x}."
+  expect cut(text.replace("T", "b")) == text.replace("T", "b")
+  expect article_complaint(text.replace("T", "p")) == "none"
+}

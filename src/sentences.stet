@@ -9,6 +9,7 @@ import ./layout { Place }
 import ./markup { Plain }
 import ./quotations
 import ./strays { Stray }
+import ./tags
 import ./words { Word, is_sentence_end }
 
 // A mark that hasn't been read yet. With its braces, it's `start..end` of its sentence's text.
@@ -28,18 +29,9 @@ pub data Sentence {
 // drop can't leave it open.
 type Nesting { code: code.Tracker = code.Tracker(), brackets: Int = 0, tags: Int = 0 }
 
-const inline_tags = """
-  a abbr b bdi bdo cite code data del dfn em i ins kbd mark q rp rt ruby s samp small span strong sub
-  sup time u var
-  """
-
 fn Nesting.pass(edit self, word: Word, opens_line: Bool) {
   if word.is_fenced_code { return }
-  for tag in word.text.lower_ascii().split('<').list()[1..] {
-    if not inline_tags.words().has(tag.trim_prefix("/").cut('>').0) { continue }
-    @tags = if tag.starts_with("/") { max(@tags - 1, 0) } else { @tags + 1 }
-  }
-
+  @tags = tags.depth_after(@tags, word.text)
   is_fence = opens_line and code.fence_at(word.text) is not none
   for run in word.text.char_list().chunks_by(char => char) {
     @code.pass(run, is_fence)
@@ -125,7 +117,7 @@ pub fn split(article: Str) -> List<Sentence> {
         braces,
         connective: run[0].connective,
         holds: fragile.within(fragile_spans[index], start, end - 1),
-        is_commented: plain[index].uncommented[start..end].all(word => word.trim().is_empty()),
+        is_commented: plain[index].is_commented(start, end),
       })
     }
   }

@@ -1,6 +1,5 @@
 // Finds the marks that stand where they can't work. Those that can't drop a sentence work anywhere,
 // and it's left to the caller to pass them.
-import unicode
 import ./blocks { Block }
 import ./markup { Plain }
 import ./words { Word }
@@ -25,14 +24,6 @@ fn quote_depth(block: Block, at: Int) -> Int {
   (first?.space else block.frame.margin).count(">")
 }
 
-// A picture counts as words, by the letters of its tag or address, but a line break doesn't.
-fn is_wordy(uncommented: [u8]) -> Bool {
-  text = uncommented.utf8() else panic("a comment is blanked out whole")
-  text.lower_ascii()
-    .replace("<br", "").chars
-    .any(char => unicode.is_letter(char) or char.is_digit())
-}
-
 // Whether any words follow the connective at `mark` in its own paragraph, heading or item. A block
 // may carry on into an item or a quote, since the mark has no stop, but those words aren't its own.
 fn has_words_after(block: Block, plain: Plain, mark: Int) -> Bool {
@@ -43,7 +34,7 @@ fn has_words_after(block: Block, plain: Plain, mark: Int) -> Bool {
       return false
     }
 
-    if block.is_row() or word.is_fenced_code or is_wordy(plain.uncommented[at]) { return true }
+    if block.is_row() or word.is_fenced_code or plain.is_wordy(at) { return true }
   }
 
   false
@@ -60,7 +51,7 @@ fn is_early(block: Block, mark: Int) -> Bool {
 
 // Why the mark at byte `within` of word `at` can't work there, or none if it can.
 pub fn find(block: Block, plain: Plain, at: Int, within: Int, opens_sentence: Bool) -> Stray? {
-  if plain.uncommented[at][within] != '{' { return :commented }
+  if plain.hides_brace(at, within) { return :commented }
   if block.words[at].connective is none { return none }
   if is_early(block, at) { return :early }
   if opens_sentence and not has_words_after(block, plain, at) { :wordless } else { none }

@@ -8,6 +8,7 @@ import ./connectives { Connective }
 import ./mistake { Mistake }
 import ./punctuation { is_closer, is_dash, is_no_break, is_opener, without_openers }
 import ./quotations
+import ./tags
 
 // A run of text without whitespace, apart from no-break spaces and any inside a mark, a comment or
 // fenced code. {also} or {else} is a word by itself, so that it can't hide what opens right after
@@ -162,22 +163,10 @@ fn is_time(stem: Str) -> Bool {
     and last.is_digit()
 }
 
-// What follows a word's last dash, no-break space or tag. A tag may have opened in an earlier word,
-// so any > is taken for the end of one.
+// What follows a word's last dash, no-break space or tag.
 fn last_part(word: Str) -> Str {
-  unicode.split_suffix_where(
-    after_last(word, "&nbsp;"),
-    char => not (is_dash(char) or is_no_break(char) or char == '>'),
-  ).1
-}
-
-// Whether what follows a < closes a tag just before a word's last letter, as in £<b>5</b>m. or
-// <b>Rao</b>'s. That letter is no initial.
-fn is_word_ending(part: Str) -> Bool {
-  (tag, some(after)) = part.cut('>') else return false
-  tag.starts_with("/")
-    and after.trim_end().trim_prefix("'").char_list() is [letter, '.']
-    and unicode.is_lower(letter)
+  untagged = tags.after_last(after_last(word, "&nbsp;"))
+  unicode.split_suffix_where(untagged, char => not (is_dash(char) or is_no_break(char))).1
 }
 
 // Takes out the spaces just inside « and », so that they're read as other quotation marks are.
@@ -195,13 +184,9 @@ fn closed_up(text: Str) -> Text {
   tight
 }
 
-// These may hold a title or someone's words, as a quotation does.
-const enclosing_tags = "</a> </cite> </em> </i> </q>"
-
-// Takes one piece off the end of a word: bold, a tag, a link's address, or a note such as [^1].
-fn without_markup(text: Str) -> Str? {
+// Takes one piece off the end of a word: bold, a link's address, or a note such as [^1].
+fn without_markdown(text: Str) -> Str? {
   if text.last_bytes(2) is "**" | "__" | "~~" { return text[..text.size - 2] }
-  if text.ends_with(">") and text.find_last('<') is some(at) { return text[..at] }
   if text.cut_text("](") is (link, some(address))
       and address.ends_with(")")
       and address.count(")") == address.count("(") + 1 {
@@ -217,8 +202,10 @@ fn without_markup(text: Str) -> Str? {
 fn up_to_stop(word: Str) -> (Str, Bool) {
   var bare = word, is_enclosed = false
   loop {
-    if enclosing_tags.words().any(tag => bare.ends_with(tag)) { is_enclosed = true }
-    if without_markup(bare) is some(shorter) {
+    if tags.cut_last(bare) is some((shorter, encloses)) {
+      bare = shorter
+      is_enclosed = is_enclosed or encloses
+    } else if without_markdown(bare) is some(shorter) {
       bare = shorter
     } else if bare.chars.last() is some(last) and is_closer(last) {
       bare = bare[..bare.size - last.utf8_size()]
@@ -247,7 +234,7 @@ pub fn is_sentence_end(word: Word, next: Word) -> Bool {
   // A quoted question is often followed by who asked it.
   if bare.ends_with("?") or bare.ends_with("!") { return not is_enclosed or is_plainly_first(next) }
 
-  if bare.cut_last('<').1 is some(part) and is_word_ending(part) { return true }
+  if tags.ends_in_lone_letter(bare) { return true }
   stem = without_openers(last_part(bare)).strip_suffix(".") else return false
 
   // Only a title counts after a slash, since N/A doesn't end in an initial.
@@ -256,27 +243,10 @@ pub fn is_sentence_end(word: Word, next: Word) -> Bool {
     or not (abbreviations.words().has(stem) or is_initials(stem) or is_time(stem))
 }
 
-// A no-break space takes the place of a tag that sets a word off, as in said<br>Dr.
-fn without_tags(text: Str) -> Text {
-  parts = text.split('<').list()
-  var plain = Text(parts[0])
-  for part in parts[1..] {
-    if part.cut('>').1 is some(after) {
-      is_word = without_openers(after).chars.first() is some(first) and unicode.is_letter(first)
-      if is_word and not is_word_ending(part) { plain.push_char('\u{a0}') }
-      plain.add(after)
-    } else {
-      plain.add("<{part}")
-    }
-  }
-
-  plain
-}
-
 // Whether a word after this text would open a sentence. That may be one within a quotation or an
 // aside, where the article isn't cut.
 pub fn leads_to_sentence(before: Str) -> Bool {
-  plain = closed_up(without_tags(before))
+  plain = closed_up(tags.removed(before))
   if not plain.chars.any(char => unicode.is_letter(char) or char.is_digit()) { return true }
   (spaced, openers) = unicode.split_suffix_where(plain, is_opener)
   (earlier, space) = unicode.split_suffix_where(spaced, is_space)
