@@ -1,7 +1,8 @@
 // Groups an article's words into paragraphs, headings, items and rows, and sets each one's Markdown
 // apart from its sentences.
 import ./connectives { Connective }
-import ./words { Word, is_sentence_end }
+import ./stops
+import ./words { Word }
 
 pub type Kind =
   | paragraph
@@ -111,15 +112,16 @@ pub fn is_indented_under(margin: Str, outer_margin: Str) -> Bool {
 fn Line.is_under(self, item: Frame) -> Bool { is_indented_under(@margin, item.margin) }
 
 // Whether a sentence can't be running on from this line to the next.
-fn Line.is_finished(self, next: Line) -> Bool {
-  @last_word().is_lead_in() or is_sentence_end(@last_word(), next.words[0])
+fn Line.is_finished(self) -> Bool {
+  last = @last_word()
+  last.ending is not :runs_on or stops.is_lead_in(last.text)
 }
 
 // Whether a line that begins like an item is one, and not a sentence that was wrapped just before a
 // dash or a number. `rest` is the lines from this one on, and `items` those that are still open.
 fn is_item(previous: Line, rest: [Line], items: [Frame]) -> Bool {
   line = rest[0]
-  if previous.is_finished(line) { return true }
+  if previous.is_finished() { return true }
 
   // The number that follows 9 may be 10 or 12, but 2019 is a year.
   if line.number() is some(number) and number != 1 {
@@ -151,7 +153,7 @@ fn carries_on(previous: Line, rest: [Line], items: [Frame]) -> Bool {
   if previous.ends_code() and rest.get(1) is some(next) and next.is_underline() { return false }
   match kind_of(rest, none) {
     :paragraph =>
-      rest[0].margin.count(">") <= previous.margin.count(">") or not previous.is_finished(rest[0])
+      rest[0].margin.count(">") <= previous.margin.count(">") or not previous.is_finished()
     :item => not is_item(previous, rest, items)
     :heading | :column_headings | :row | :rule => false
   }

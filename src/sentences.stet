@@ -8,9 +8,10 @@ import ./fragile { Fragile }
 import ./layout { Place }
 import ./markup { Plain }
 import ./quotations
+import ./stops
 import ./strays { Stray }
 import ./tags
-import ./words { Word, is_sentence_end }
+import ./words { Word }
 
 // A mark that hasn't been read yet. With its braces, it's `start..end` of its sentence's text.
 pub data Braces { start: Int, end: Int, line: Int, stray: Stray? }
@@ -45,6 +46,20 @@ fn Nesting.pass(edit self, word: Word, opens_line: Bool) {
 
 fn Nesting.is_open(self) -> Bool { @code.is_in_code() or @brackets > 0 or @tags > 0 }
 
+fn can_cut_after(word: Word, is_first: Bool) -> Bool {
+  match word.ending {
+    :runs_on => false
+    :earlier_stop => not is_first  // A stop can't end two sentences.
+    :own => {
+      is_item_number = is_first and word.text.trim_suffix(".").parse_digits(10) is not none
+
+      // This may be a list's only item, or a wrapped sentence's end. Cutting could leave it bare.
+      may_be_item = word.starts_line() and word.text == "1."
+      not (is_item_number or may_be_item)
+    }
+  }
+}
+
 // Where each of a block's sentences begins, among its words. A table's row stays in one piece,
 // since half of one would put figures under the wrong headings.
 fn starts_of(block: Block, seen: [Text]) -> List<Int> {
@@ -56,16 +71,11 @@ fn starts_of(block: Block, seen: [Text]) -> List<Int> {
     if word.starts_line() { opens_line = true }
     nesting.pass(word, opens_line)
     if word.connective is none { opens_line = false }
-    if nesting.is_open() or quoted.any(quotation => quotation.goes_on_after(at)) { continue }
-    is_item_number = starts.last() == at and word.text.trim_suffix(".").parse_digits(10) is not none
-
-    // This may be a list's only item, or a wrapped sentence's end. Cutting could leave it bare.
-    may_be_item = word.starts_line() and word.text == "1."
-
-    // A » that opens a sentence closes nothing.
-    is_ornament = starts.last() == at and not word.closes.is_empty()
-    if is_item_number or may_be_item or is_ornament { continue }
-    if is_sentence_end(word, block.words[at + 1]) { starts.push(at + 1) }
+    if can_cut_after(word, is_first: starts.last() == at)
+        and not nesting.is_open()
+        and not quoted.any(quotation => quotation.goes_on_after(at)) {
+      starts.push(at + 1)
+    }
   }
 
   starts
@@ -93,7 +103,9 @@ fn as_written(block: Block, plain: Plain, start: Int, end: Int) -> (Text, List<B
 }
 
 pub fn split(article: Str) -> List<Sentence> {
-  all = blocks.split(words.split(article))
+  var all_words = words.split(article)
+  stops.find_endings(edit all_words)
+  all = blocks.split(all_words)
   plain = markup.read(all)
   fragile_spans = fragile.spans(all, plain)
   var sentences = List<Sentence>()

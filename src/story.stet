@@ -1,5 +1,6 @@
 // One town's version of the article.
 import ./article { Article, Piece, Template }
+import ./capitals { leads_to_sentence }
 import ./connectives { Connective }
 import ./editions { Edition }
 import ./figures { Town }
@@ -9,7 +10,6 @@ import ./phrases { Finding, Verdict }
 import ./sentences { Sentence }
 import ./support { is_supported }
 import ./wording
-import ./words { leads_to_sentence }
 
 pub type Part = text(Text) | mark(written: Text, finding: Finding)
 
