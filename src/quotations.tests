@@ -87,6 +87,7 @@ test "a sentence ends after any closing mark just where it does after a straight
 
 test "a » that closes nothing, or that opens as in German, holds nothing together" {
   expect cut("Aa. » Bb. Home » News. Cc.") == "Aa.|» Bb.|Home » News.|Cc."
+  expect cut("Aa. » » Bb.") == "Aa.|» »|Bb."
   expect cut("Rao: »Aa« bb. Cc. Dd.") == "Rao: »Aa« bb.|Cc.|Dd."
   expect cut("See « Aa »'s map. Bb. Cc.") == "See « Aa »'s map.|Bb.|Cc."
 }

@@ -24,7 +24,7 @@ pub data Word {
   ending: Ending = :runs_on,       // until stops.find_endings has looked
 }
 
-const mark_stops = ascii_set("\{}")
+const braces = ascii_set("\{}")
 
 // No-break spaces join what's on each side of them, unless that's another space.
 fn eat_joining_space(edit scanner: scan.Scanner) -> Bool {
@@ -60,13 +60,63 @@ fn eat_space(edit scanner: scan.Scanner) -> Str {
   scanner.text[start..scanner.offset()]
 }
 
+fn mistake_at(article: Str, offset: Int, message: Str) -> Mistake {
+  Mistake { line: 1 + article[..offset].count("\n"), message }
+}
+
+// Eats a mark, with any spaces in it, if that's what comes next.
+fn eat_mark(edit scanner: scan.Scanner) -> Bool {
+  start = scanner.offset()
+  if scanner.eat("}") {
+    fail mistake_at(scanner.text, start, "a } has no \{ before it")
+  }
+
+  if not scanner.eat("\{") { return false }
+  _ = scanner.eat_until_one_of(braces)
+  if not scanner.eat("}") { fail mistake_at(scanner.text, start, "a \{ isn't closed") }
+  true
+}
+
+// Eats up to the next space that isn't in a mark, and doesn't join.
+fn eat_unspaced(edit scanner: scan.Scanner) {
+  loop {
+    _ = scanner.eat_chars_while(char => not char.is_space() and char is not '{' | '}')
+    if not (eat_joining_space(edit scanner) or eat_mark(edit scanner)) { return }
+  }
+}
+
+// Eats a word that carries on past spaces for as long as `goes_on(so_far, rest)`.
+fn eat_word(edit scanner: scan.Scanner, goes_on: fn(Str, Str) -> Bool) {
+  start = scanner.offset()
+  eat_unspaced(edit scanner)
+  while goes_on(scanner.text_since(start), scanner.rest) {
+    _ = scanner.eat_chars_while(char => char.is_space())
+    eat_unspaced(edit scanner)
+  }
+}
+
+// `lead` is what's printed of the article before the word.
+fn read_word(edit scanner: scan.Scanner, lead: Str, space: Str, line: Int) -> Word {
+  start = scanner.offset()
+  if connectives.opening(scanner.rest) is some(connective) and scanner.eat(connective.mark) {
+    return Word { space, text: scanner.text_since(start), line, connective }
+  }
+
+  if code.fenced_size(lead, scanner.rest) is some(size) {
+    eat_word(edit scanner, (so_far, _) => so_far.size < size)
+    return Word { space, text: scanner.text_since(start), line, is_fenced_code: true }
+  }
+
+  eat_word(edit scanner, is_unfinished)
+  Word { space, text: scanner.text_since(start), line }
+}
+
 pub fn split(article: Str) -> List<Word> {
   var scanner = scan.new(article), found = List<Word>(), line = 1
   loop {
     space = eat_space(edit scanner)
     if scanner.is_at_end() { return found }
     line += space.count("\n")
-    start = scanner.offset()
 
     // {also} and {else} aren't printed, so they aren't words that lead in to a fence.
     unprinted = match found.last() {
@@ -75,38 +125,9 @@ pub fn split(article: Str) -> List<Word> {
       else => 0
     }
 
-    connective = connectives.opening(scanner.rest)
-    code_size = code.fenced_size(article[..start - unprinted], scanner.rest)
-    loop {
-      _ = scanner.eat_chars_while(char => not char.is_space() and char is not '{' | '}')
-      if eat_joining_space(edit scanner) { continue }
-      here = line + scanner.text_since(start).count("\n")
-      if scanner.eat("}") {
-        fail Mistake { line: here, message: "a } has no \{ before it" }
-      }
-
-      if scanner.eat("\{") {
-        _ = scanner.eat_until_one_of(mark_stops)
-        if not scanner.eat("}") { fail Mistake { line: here, message: "a \{ isn't closed" } }
-        if connective is not none { break }
-        continue
-      }
-
-      so_far = scanner.text_since(start)
-      goes_on = if code_size is some(size) {
-        so_far.size < size
-      } else {
-        is_unfinished(so_far, scanner.rest)
-      }
-
-      if not goes_on { break }
-      _ = scanner.eat_chars_while(char => char.is_space())
-    }
-
-    text = scanner.text_since(start)
-    found.push(Word { space, text, line, is_fenced_code: code_size is not none, connective })
-
-    line += text.count("\n")
+    word = read_word(edit scanner, article[..scanner.offset() - unprinted], space, line)
+    line += word.text.count("\n")
+    found.push(word)
   }
 }
 
