@@ -59,7 +59,7 @@ pub fn Mark.measures(self) -> List<Text> {
 }
 
 // The group that it speaks of, if any.
-fn Mark.across(self) -> Across? {
+pub fn Mark.across(self) -> Across? {
   match self {
     :figure(_, _, _, across) | :change(_, _, across) | :record(_, _, across) => across
     :rank(_, _, across) | :ranked(_, _, across) | :compare(_, across) => across
@@ -71,13 +71,18 @@ pub fn Mark.needs_region(self) -> Bool { self is :region or @across() == :region
 
 // The towns that it covers in this town's story, if it speaks of a group.
 pub fn Mark.scope(self, town: Town, year: Year) -> Scope? {
-  across = try @across()
-  since: Int? = match self {
-    :change(_, when, _) | :ranked(_, some(when), _) => when.in_story_of(year)
+  claim (result is none) == (@across() is none)
+
+  match self {
+    :change(measure, since, some(across)) | :ranked(measure, some(since), across) =>
+      Scope(measure, across, since.in_story_of(year), town)
+    :figure(measure, _, _, some(across))
+      | :record(measure, _, some(across))
+      | :rank(measure, _, across)
+      | :ranked(measure, none, across)
+      | :compare(measure, across) => Scope(measure, across, none, town)
     else => none
   }
-
-  Scope(@measures()[0], across, since, town)
 }
 
 // Whether some table could leave it unsupported.

@@ -4,7 +4,7 @@ import ./comparisons
 import ./editions { Edition }
 import ./exact { Exact }
 import ./figures { Figure, Table, Town, Year }
-import ./groups { Across, Group, Scope }
+import ./groups { Group, Scope }
 import ./marks { Mark, Noun }
 import ./meaning
 import ./ranks { End }
@@ -121,6 +121,24 @@ fn Checker.note_if_small(edit self, subject: Town, measure: Str, year: Int) {
   @note("{count.value.working()} is a very small count, since it's under {limit.working()}")
 }
 
+// A figure in the story's year, unless its count is too small for it to be `used`, as in "ranked".
+fn Checker.look_up_unless_small(edit self, subject: Town, measure: Str, used: Str) -> Exact {
+  figure = @look_up(subject, measure, @edition.year)
+  if is_small(subject, measure, @edition.year, @edition.style) {
+    @note_if_small(subject, measure, @edition.year)
+    fail Unsupported { reason: "a very small count isn't {used}" }
+  }
+
+  figure.value
+}
+
+// Shows how far `value` is from `base`. `size` is that as a proportion of `base`, without its sign.
+fn Checker.note_difference(edit self, value: Exact, base: Exact, size: Exact) {
+  sign = if value.is_below(base) { "-" } else { "+" }
+  from = base.working()
+  @note("({value.working()} - {from}) ÷ {from} = {sign}{size.percent_working()}")
+}
+
 fn Checker.percentage(edit self, proportion: Exact) -> Text {
   words = wording.percentage(proportion)
   @note("no landmark is near enough, and {proportion.percent_working()} is written as {words}")
@@ -158,7 +176,6 @@ fn Checker.change(edit self, subject: Town, measure: Str, since: Int) -> Text {
   before = @look_up(subject, measure, since)
   after = @look_up(subject, measure, year)
   desk = @edition.style
-  (from, to) = (before.value.working(), after.value.working())
   has_small_end = is_small(subject, measure, since, desk) or is_small(subject, measure, year, desk)
   match changes.judge(before.value, after.value, has_small_end, desk) {
     :unchanged => {
@@ -177,8 +194,7 @@ fn Checker.change(edit self, subject: Town, measure: Str, since: Int) -> Text {
       "{direction.name} from {first} to {second}"
     }
     :measured(direction, size, scale) => {
-      sign = if direction is :rose { "+" } else { "-" }
-      @note("({to} - {from}) ÷ {from} = {sign}{size.percent_working()}")
+      @note_difference(after.value, before.value, size)
       match scale {
         :steady => {
           @note_steady(size)
@@ -269,29 +285,23 @@ fn Checker.rank(edit self, scope: Scope, named_end: End?) -> Text {
   claim succeeds == support.has_rank(scope, @sentence, @town, @edition)
   claim if succeeds { meaning.says_rank(result, scope, named_end, @town, @edition) }
 
-  measure = scope.measure
-  own = @look_up(@town, measure, @edition.year)
-  if is_small(@town, measure, @edition.year, @edition.style) {
-    @note_if_small(@town, measure, @edition.year)
-    fail Unsupported { reason: "a very small count isn't ranked" }
-  }
-
+  own = @look_up_unless_small(@town, scope.measure, "ranked")
   @cover(scope)
   rivals = rivals_of(@town, @edition, scope)
-  level = rivals.filter(rival => rival.value.equals(own.value)).map(rival => Text(rival.town))
-  if rivals.all(rival => rival.value.equals(own.value)) {
+  level = rivals.filter(rival => rival.value.equals(own)).map(rival => Text(rival.town))
+  if rivals.all(rival => rival.value.equals(own)) {
     fail Unsupported { reason: "no town has a different figure" }
   }
 
   end = named_end else :highest
-  standing = ranks.standing(own.value, rivals.map(rival => copy rival.value), end)
-  prove standing.place == 1 + meaning.rivals_ahead(own.value, end, scope, @town, @edition) by {
-    meaning.counts_rivals(@edition.table.towns, own.value, end, scope, @town, @edition.year)
+  standing = ranks.standing(own, rivals.map(rival => copy rival.value), end)
+  prove standing.place == 1 + meaning.rivals_ahead(own, end, scope, @town, @edition) by {
+    meaning.counts_rivals(@edition.table.towns, own, end, scope, @town, @edition.year)
   }
 
-  @note_side(own.value, rivals, :highest)
+  @note_side(own, rivals, :highest)
   if not level.is_empty() { @note("exactly level: {wording.short_list(level)}") }
-  @note_side(own.value, rivals, :lowest)
+  @note_side(own, rivals, :lowest)
   @note("place = {standing.place - 1} {end.comparative} + 1 = {standing.place}")
 
   joint = if standing.is_joint { "joint " } else { "" }
@@ -361,10 +371,9 @@ fn Checker.group_figure(edit self, scope: Scope, year: Int, noun: Noun?) -> Text
   @figure(group.total, scope.measure, year, noun)
 }
 
-fn Checker.group_change(edit self, measure: Str, across: Across, since: Int) -> Text {
-  scope = Scope(measure, across, since, @town)
+fn Checker.group_change(edit self, scope: Scope, since: Int) -> Text {
   @cover(scope)
-  @change(@edition.group(scope).total, measure, since)
+  @change(@edition.group(scope).total, scope.measure, since)
 }
 
 fn Checker.group_record(edit self, scope: Scope, named_end: End?) -> Text {
@@ -377,30 +386,18 @@ fn Checker.group_record(edit self, scope: Scope, named_end: End?) -> Text {
   @record(group.total, scope.measure, named_end)
 }
 
-// A rate in the story's year, unless its count is too small to compare.
-fn Checker.comparable(edit self, subject: Town, measure: Str) -> Exact {
-  figure = @look_up(subject, measure, @edition.year)
-  if is_small(subject, measure, @edition.year, @edition.style) {
-    @note_if_small(subject, measure, @edition.year)
-    fail Unsupported { reason: "a very small count isn't compared" }
-  }
-
-  figure.value
-}
-
 fn Checker.compare(edit self, scope: Scope) -> Text {
   claim succeeds == support.has_comparison(scope, @sentence, @town, @edition)
   claim if succeeds { meaning.says_comparison(result, scope, @town, @edition) }
 
-  own = @comparable(@town, scope.measure)
+  own = @look_up_unless_small(@town, scope.measure, "compared")
   @cover(scope)
   group = @edition.group(scope)
   if group.covered == 1 {
     fail Unsupported { reason: "no other town in the group has a figure" }
   }
 
-  overall = @comparable(group.total, scope.measure)
-  arithmetic = "({own.working()} - {overall.working()}) ÷ {overall.working()}"
+  overall = @look_up_unless_small(group.total, scope.measure, "compared")
   match comparisons.judge(own, overall, @edition.style) {
     :impossible => fail Unsupported { reason: "a rate that isn't above zero isn't compared" }
     :equal => {
@@ -408,18 +405,18 @@ fn Checker.compare(edit self, scope: Scope) -> Text {
       "the same as"
     }
     :close(gap) => {
-      @note("{arithmetic} = {if own.is_below(overall) { "-" } else { "+" }}{gap.percent_working()}")
+      @note_difference(own, overall, gap)
       @note_steady(gap)
       "about the same as"
     }
     :above(gap, landmark) => {
-      @note("{arithmetic} = +{gap.percent_working()}")
+      @note_difference(own, overall, gap)
       found = landmark else return "{@percentage(gap)} above"
       @note(found.working(gap, @edition.style.change_margins))
       found.words()
     }
     :below(gap) => {
-      @note("{arithmetic} = -{gap.percent_working()}")
+      @note_difference(own, overall, gap)
       "{@percentage(gap)} below"
     }
   }
@@ -469,6 +466,12 @@ fn Checker.share(edit self, part_measure: Str, whole_measure: Str) -> Text {
   }
 }
 
+fn Checker.scope_of(self, mark: Mark) -> Scope {
+  proved require mark.across() is not none
+
+  mark.scope(@town, @edition.year) else panic("a mark that speaks of a group has a scope")
+}
+
 fn Checker.words_for(edit self, mark: Mark) -> Text {
   claim succeeds == support.is_supported(mark, @sentence, @town, @edition)
   claim if succeeds { meaning.says(result, mark, @town, @edition) }
@@ -480,19 +483,15 @@ fn Checker.words_for(edit self, mark: Mark) -> Text {
     :region => @town.region_name()
     :year(when) => "{when.in_story_of(year)}"
     :figure(measure, when, noun, none) => @figure(@town, measure, when.in_story_of(year), noun)
-    :figure(measure, when, noun, some(across)) =>
-      @group_figure(Scope(measure, across, none, @town), when.in_story_of(year), noun)
+    :figure(_, when, noun, some(_)) => @group_figure(@scope_of(mark), when.in_story_of(year), noun)
     :change(measure, since, none) => @change(@town, measure, since.in_story_of(year))
-    :change(measure, since, some(across)) => @group_change(measure, across, since.in_story_of(year))
-    :rank(measure, end, across) => @rank(Scope(measure, across, none, @town), end)
-    :ranked(measure, since, across) => {
-      scope = Scope(measure, across, since.map(when => when.in_story_of(year)), @town)
-      wording.cardinal(@count_covered(scope))
-    }
+    :change(_, since, some(_)) => @group_change(@scope_of(mark), since.in_story_of(year))
+    :rank(_, end, _) => @rank(@scope_of(mark), end)
+    :ranked(_, _, _) => wording.cardinal(@count_covered(@scope_of(mark)))
     :record(measure, end, none) => @record(@town, measure, end)
-    :record(measure, end, some(across)) => @group_record(Scope(measure, across, none, @town), end)
+    :record(_, end, some(_)) => @group_record(@scope_of(mark), end)
     :share(part, whole) => @share(part, whole)
-    :compare(rate, across) => @compare(Scope(rate, across, none, @town))
+    :compare(_, _) => @compare(@scope_of(mark))
   }
 }
 
