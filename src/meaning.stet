@@ -2,12 +2,12 @@
 // leave digits and a landmark's own words to the code that writes them.
 import ./changes
 import ./comparisons
+import ./decimals
 import ./editions { Edition }
 import ./exact { Exact, same }
 import ./figures { Town }
 import ./groups { Scope }
 import ./marks { Mark, Noun }
-import ./phrases
 import ./ranks { End, is_ahead }
 import ./shares
 import ./support { figure_of, is_record, is_unbeaten, rival_figure, scope_of, subject_of, year_of }
@@ -23,7 +23,7 @@ pub spec fn says_figure(
 ) -> Bool {
   opaque
   figure = figure_of(town, measure, year) else return false
-  number = figure.value.to_fixed(phrases.places_for(figure, [figure], measure, edition.style))
+  number = figure.value.to_fixed(decimals.places_for(figure, [figure], measure, edition.style))
   forms = noun else return text == number
   text == "{number} {if number == "1" { forms.one } else { forms.many }}"
 }
@@ -38,8 +38,8 @@ pub spec fn says_change(text: Str, measure: Str, since: Int, town: Town, edition
     :unchanged => text == "stayed the same"
     :plain(_, _) => {
       from =
-        before.value.to_fixed(phrases.places_for(before, [before, after], measure, edition.style))
-      to = after.value.to_fixed(phrases.places_for(after, [before, after], measure, edition.style))
+        before.value.to_fixed(decimals.places_for(before, [before, after], measure, edition.style))
+      to = after.value.to_fixed(decimals.places_for(after, [before, after], measure, edition.style))
       text == "{verb} from {from} to {to}"
     }
     :measured(_, _, :steady) => text == "barely changed"
@@ -63,7 +63,7 @@ pub spec fn says_share(
     :nothing => text == "none"
     :plain => {
       (top, bottom) =
-        phrases.places_out_of(part, whole, (part_measure, whole_measure), edition.style)
+        decimals.places_out_of(part, whole, (part_measure, whole_measure), edition.style)
       text == "{part.value.to_fixed(top)} out of {whole.value.to_fixed(bottom)}"
     }
     :measured(_, some(found)) => text == found.words()

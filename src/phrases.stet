@@ -1,6 +1,7 @@
 // Puts each mark into words for one town, and writes down the arithmetic behind them.
 import ./changes
 import ./comparisons
+import ./decimals { places_for, places_out_of }
 import ./editions { Edition }
 import ./exact { Exact }
 import ./figures { Figure, Table, Town, Year }
@@ -68,15 +69,6 @@ fn Checker.look_up(edit self, subject: Town, measure: Str, year: Int) -> Figure 
 
   copy subject.series_of(measure).get(year)
     else fail Unsupported { reason: "there's no figure for {measure} in {year}" }
-}
-
-// How many places a figure is written to: the table's, or a rate's or the desk's. It adds places
-// where rounding would turn something into nothing, or make two of the figures in `shown` look the
-// same.
-pub fn places_for(figure: Figure, shown: [Figure], measure: Str, desk: Style) -> Size {
-  if not desk.places.has(measure) and not desk.rates.has(measure) { return figure.places }
-  wanted = desk.places.get(measure) else figure.places
-  wording.places_to_tell_apart(shown.map(other => other.value) + [exact.whole(0)], wanted)
 }
 
 fn Checker.number(edit self, figure: Figure, places: Size) -> Text {
@@ -420,21 +412,6 @@ fn Checker.compare(edit self, scope: Scope) -> Text {
       "{@percentage(gap)} below"
     }
   }
-}
-
-// The two measures may be rounded differently. Where that would make some look like all, or all
-// look like more or less, they're written as the table has them.
-pub fn places_out_of(
-  part: Figure,
-  whole: Figure,
-  measures: (Str, Str),
-  desk: Style,
-) -> (Size, Size) {
-  places =
-    (places_for(part, [part], measures.0, desk), places_for(whole, [whole], measures.1, desk))
-  (top, bottom) = (part.value.rounded(places.0), whole.value.rounded(places.1))
-  is_true = if part.value.equals(whole.value) { top.equals(bottom) } else { top.is_below(bottom) }
-  if is_true { places } else { (part.places, whole.places) }
 }
 
 fn Checker.share(edit self, part_measure: Str, whole_measure: Str) -> Text {
