@@ -5,6 +5,7 @@ import unicode
 import ./exact { Exact }
 import ./mistake { Mistake }
 import ./names
+import ./spellings { Spellings }
 
 pub type Year = Int where 1000 <= it <= 9999
 
@@ -17,7 +18,8 @@ pub data Figure { value: Exact, places: Size, source: Source }
 // One town's figures for one measure, by year. A missing year has no entry.
 pub type Series = Map<Int, Figure>
 
-// `region` is none if the article has no need of that column.
+// `key` names its files, and is what --town is matched with. `region` is none if the article has no
+// need of that column.
 pub data Town { name: Text, key: Text, region: Text? = none, series: Map<Text, Series> }
 
 // `columns` names all that the table has, whether or not they were read.
@@ -58,69 +60,43 @@ fn next_row(edit reader: csv.Reader) -> Bool {
   reader.next() catch e { fail Mistake { line: e.line, message: "{e.kind.message()}" } }
 }
 
-// A table as it's being read, with what's needed to notice a repeated town, row or region. Towns
-// and regions are known here by their likeness, which is their key without invisible characters.
-type Builder {
-  towns: Map<Text, Town> = Map(),
-  row_lines: Map<(Text, Year), Int> = Map(),
-  years: Set<Year> = Set(),
-  regions: Map<Text, Text> = Map(),  // each one's spelling
+fn new_town(name: Str, measures: [Text]) -> Town {
+  Town { name, key: names.town_key(name), series: Map.of(measures, measure => (measure, Series())) }
 }
 
-fn too_like(name: Str, known: Str, kind: Str, line: Int) -> Mistake {
-  (later, earlier) = (names.spelled_out(name), names.spelled_out(known))
-  Mistake { line, message: "\"{later}\" is too like \"{earlier}\" to be another {kind}" }
+fn Town.set_region(edit self, region: Str, line: Int) {
+  if @region is some(first) and first != region {
+    fail Mistake { line, message: "{@name} can't be in {region}, since it's in {first}" }
+  }
+
+  @region = region
 }
 
-// Returns the likeness of the row's town.
-fn Builder.add_row(edit self, name: Str, year: Year, measures: [Text], line: Int) -> Text {
-  key = names.town_key(name)
-  if key.is_empty() or name.chars.any(char => char.is_unsafe_to_print()) {
-    fail Mistake { line, message: "the town's name is blank or can't be printed" }
-  }
-
-  // Two spellings would split one town's years in two, and could give the halves the same file.
-  likeness = names.town_key(names.without_invisible(key))
-  known = @towns.get_or_insert_by(likeness, () => Town {
-    name,
-    key,
-    series: Map.of(measures, measure => (measure, Series())),
-  }).name
-
-  if known != name { fail too_like(name, known, "town", line) }
-  if @row_lines.get((likeness, year)) is some(first) {
-    fail Mistake { line, message: "{name} already has a row for {year}, on line {first}" }
-  }
-
-  @row_lines[(likeness, year)] = line
-  @years.add(year)
-  likeness
-}
-
-fn Builder.add_region(edit self, likeness: Str, region: Str, line: Int) {
-  region_key = names.region_key(region)
-  if region_key.is_empty() or region.chars.any(char => char.is_unsafe_to_print()) {
-    fail Mistake { line, message: "the region is blank or can't be printed" }
-  }
-
-  // Two spellings would split one region's towns in two.
-  known = @regions.get_or_insert(names.region_key(names.without_invisible(region_key)), region)
-  if known != region { fail too_like(region, known, "region", line) }
-  edit town = @towns.get(likeness) else panic("the row's town was added")
-  if town.region is some(first) and first != region {
-    fail Mistake { line, message: "{town.name} can't be in {region}, since it's in {first}" }
-  }
-
-  town.region = region
-}
-
-fn Builder.add_cell(edit self, likeness: Str, measure: Str, year: Year, cell: Str, line: Int) {
+fn Town.add_cell(edit self, measure: Str, year: Year, cell: Str, line: Int) {
   if is_missing(cell) { return }
   value = exact.read(cell)
     else fail Mistake { line, message: "\"{cell}\" under {measure} isn't a number" }
-  edit town = @towns.get(likeness) else panic("the row's town was added")
-  edit series = town.series.get(measure) else panic("a town has a series for each measure")
+  edit series = @series.get(measure) else panic("a town has a series for each measure")
   series[year] = Figure { value, places: (cell.cut('.').1 else "").size, source: :line(line) }
+}
+
+// A table as it's being read, with what's needed to notice a second spelling or a repeated row.
+type Builder {
+  towns: Map<Text, Town> = Map(),  // by name
+  years: Set<Year> = Set(),
+  row_lines: Map<(Text, Year), Int> = Map(),
+  town_names: Spellings = Spellings(:town),
+  region_names: Spellings = Spellings(:region),
+}
+
+fn Builder.add_row(edit self, name: Str, year: Year, line: Int) {
+  @town_names.add(name, line)
+  if @row_lines.get((name, year)) is some(first) {
+    fail Mistake { line, message: "{name} already has a row for {year}, on line {first}" }
+  }
+
+  @row_lines[(name, year)] = line
+  @years.add(year)
 }
 
 // Reads only the columns in `measures`, and the regions if they're asked for, so the others may
@@ -145,11 +121,15 @@ pub fn read(text: Str, measures: [Text], with_regions: Bool = false) -> Table {
 
     year = read_year(cells[year_column])
       else fail Mistake { line, message: "\"{cells[year_column]}\" isn't a year such as 2025" }
-    likeness = builder.add_row(cells[town_column], year, measures, line)
-    if region_column is some(column) { builder.add_region(likeness, cells[column], line) }
-    for at, measure in measures {
-      builder.add_cell(likeness, measure, year, cells[columns[at]], line)
+    name = cells[town_column]
+    builder.add_row(name, year, line)
+    edit town = builder.towns.get_or_insert_by(name, () => new_town(name, measures))
+    if region_column is some(column) {
+      builder.region_names.add(cells[column], line)
+      town.set_region(cells[column], line)
     }
+
+    for at, measure in measures { town.add_cell(measure, year, cells[columns[at]], line) }
   }
 
   if builder.towns.is_empty() { fail Mistake { line: 1, message: "the table has no towns" } }

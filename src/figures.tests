@@ -119,6 +119,8 @@ test "no invisible character tells two names apart, wherever it is" {
   }
 }
 
+test "nor does one that stands between two spaces" { check_twins("St. Ives", "St. \u{200b} Ives") }
+
 type Insertions = List<(u8, u8, Bool)> where it.size <= 4
 
 test "nor do several, in either name" (name: Name, insertions: Insertions) {
@@ -163,4 +165,9 @@ test "a name with an invisible character and no twin keeps its spelling and its 
     expect run_command("a.txt f.csv --out o --replace").exit_code == 0
     expect read_file("o/stories/a\u{ad}sh.txt") == "A\u{ad}sh is in the North\u{200b}.\n"
   })
+}
+
+test "a name of nothing but invisible characters is accepted" {
+  expect table_complaint("town,region,year,thefts\n\u{200b},\u{200b},2025,1", with_regions: true)
+    == "none"
 }
