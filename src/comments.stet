@@ -16,7 +16,6 @@ pub fn size_at(text: Str) -> Int? {
 // also taken in by a <!-- that's in code, in a tag or after a \. That hides nothing, but it makes
 // one word of all up to the next -->.
 pub fn is_left_open(word: Str, rest: Str) -> Bool {
-  if not word.contains(opener) { return false }
-  parts = word.split_text(closer)
-  parts[parts.size - 1].contains(opener) and rest.contains(closer)
+  if not word.has('<') { return false }
+  (word.cut_last_text(closer).1 else word).contains(opener) and rest.contains(closer)
 }

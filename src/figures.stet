@@ -60,8 +60,8 @@ fn next_row(edit reader: csv.Reader) -> Bool {
   reader.next() catch e { fail Mistake { line: e.line, message: "{e.kind.message()}" } }
 }
 
-fn new_town(name: Str, measures: [Text]) -> Town {
-  Town { name, key: names.town_key(name), series: Map.of(measures, measure => (measure, Series())) }
+fn new_town(name: Str, key: Str, measures: [Text]) -> Town {
+  Town { name, key, series: Map.of(measures, measure => (measure, Series())) }
 }
 
 fn Town.set_region(edit self, region: Str, line: Int) {
@@ -80,23 +80,15 @@ fn Town.add_cell(edit self, measure: Str, year: Year, cell: Str, line: Int) {
   series[year] = Figure { value, places: (cell.cut('.').1 else "").size, source: :line(line) }
 }
 
-// A table as it's being read, with what's needed to notice a second spelling or a repeated row.
-type Builder {
-  towns: Map<Text, Town> = Map(),  // by name
-  years: Set<Year> = Set(),
-  row_lines: Map<(Text, Year), Int> = Map(),
-  town_names: Spellings = Spellings(:town),
-  region_names: Spellings = Spellings(:region),
-}
+// The line of each town's row for each year.
+type RowLines = Map<(Text, Year), Int>
 
-fn Builder.add_row(edit self, name: Str, year: Year, line: Int) {
-  @town_names.add(name, line)
-  if @row_lines.get((name, year)) is some(first) {
+fn add_row(edit lines: RowLines, name: Str, year: Year, line: Int) {
+  if lines.get((name, year)) is some(first) {
     fail Mistake { line, message: "{name} already has a row for {year}, on line {first}" }
   }
 
-  @row_lines[(name, year)] = line
-  @years.add(year)
+  lines[(name, year)] = line
 }
 
 // Reads only the columns in `measures`, and the regions if they're asked for, so the others may
@@ -110,7 +102,8 @@ pub fn read(text: Str, measures: [Text], with_regions: Bool = false) -> Table {
   region_column = if with_regions { some(header.find("region")) } else { none }
   columns = measures.map(measure => header.find(measure))
 
-  var builder = Builder {}
+  var towns = Map<Text, Town>(), years = Set<Year>(), row_lines = RowLines()
+  var town_names = Spellings(:town), region_names = Spellings(:region)
   while next_row(edit reader) {
     line = reader.line
     cells = reader.row.map(cell => unicode.trim(cell))
@@ -122,16 +115,18 @@ pub fn read(text: Str, measures: [Text], with_regions: Bool = false) -> Table {
     year = read_year(cells[year_column])
       else fail Mistake { line, message: "\"{cells[year_column]}\" isn't a year such as 2025" }
     name = cells[town_column]
-    builder.add_row(name, year, line)
-    edit town = builder.towns.get_or_insert_by(name, () => new_town(name, measures))
+    edit town =
+      towns.get_or_insert_by(name, () => new_town(name, town_names.add(name, line), measures))
+    add_row(edit row_lines, name, year, line)
+    years.add(year)
     if region_column is some(column) {
-      builder.region_names.add(cells[column], line)
+      _ = region_names.add(cells[column], line)
       town.set_region(cells[column], line)
     }
 
     for at, measure in measures { town.add_cell(measure, year, cells[columns[at]], line) }
   }
 
-  if builder.towns.is_empty() { fail Mistake { line: 1, message: "the table has no towns" } }
-  Table { header, towns: builder.towns.values(), years: builder.years }
+  if towns.is_empty() { fail Mistake { line: 1, message: "the table has no towns" } }
+  Table { header, towns: towns.values(), years }
 }

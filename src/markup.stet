@@ -10,21 +10,22 @@ type Kind = literal | code | tag(name: Text) | comment | connective
 
 data Markup { kind: Kind, size: Int }
 
+fn literal(size: Int) -> Markup { Markup { kind: :literal, size } }
+
 fn markup_at(text: Str) -> Markup {
-  if text.first_bytes(2) is "\\\\" | "\\<" | "\\`" { return Markup { kind: :literal, size: 2 } }
-  if connectives.opening(text) is some(connective) {
-    return Markup { kind: :connective, size: connective.mark.size }
-  }
-
-  if code.inline_size(text) is some(size) { return Markup { kind: :code, size } }
-  if text.starts_with("`") {
-    return Markup { kind: :literal, size: code.backticks_at(text).size }
-  }
-
-  if comments.size_at(text) is some(size) { return Markup { kind: :comment, size } }
-  if tags.tag_at(text) is some(tag) { return Markup { kind: :tag(tag.name), size: tag.size } }
   first = text.chars.first() else panic("there's text left")
-  Markup { kind: :literal, size: first.utf8_size() }
+  match first {
+    '\\' if text.get(1) is some('\\' | '<' | '`') => literal(2)
+    '{' if connectives.opening(text) is some(connective) => Markup {
+      kind: :connective,
+      size: connective.mark.size,
+    }
+    '`' if code.inline_size(text) is some(size) => Markup { kind: :code, size }
+    '`' => literal(code.backticks_at(text).size)
+    '<' if comments.size_at(text) is some(size) => Markup { kind: :comment, size }
+    '<' if tags.tag_at(text) is some(tag) => Markup { kind: :tag(tag.name), size: tag.size }
+    else => literal(first.utf8_size())
+  }
 }
 
 pub type Plain {

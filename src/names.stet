@@ -5,19 +5,19 @@ fn is_separator(char: Char) -> Bool {
   char.is_space() or char.is_unsafe_to_print() or unicode.is_punctuation_or_symbol(char)
 }
 
-fn words(name: Str) -> List<Text> {
+fn words_joined(name: Str, joiner: Str) -> Text {
   key = unicode.name_key(name)
-  unicode.split_where(key, is_separator).filter(word => not word.is_empty()).map(word => Text(word))
+  unicode.split_where(key, is_separator).filter(word => not word.is_empty()).join(joiner)
 }
 
 // The name by which a story refers to a column: "Cycle thefts" is cycle_thefts.
-pub fn column_key(name: Str) -> Text { words(name).join("_") }
+pub fn column_key(name: Str) -> Text { words_joined(name, "_") }
 
 // The name of a town's files: "St. Ives" is st-ives.
-pub fn town_key(name: Str) -> Text { words(name).join("-") }
+pub fn town_key(name: Str) -> Text { words_joined(name, "-") }
 
 // What's left of a region's name without its case, punctuation and spaces.
-pub fn region_key(name: Str) -> Text { words(name).join("") }
+pub fn region_key(name: Str) -> Text { words_joined(name, "") }
 
 // Such as a zero-width space or a soft hyphen, which come with text that's pasted from a web page.
 fn is_invisible(char: Char) -> Bool {

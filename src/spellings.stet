@@ -27,16 +27,16 @@ pub type Spellings { kind: Kind, by_likeness: Map<Text, Text> = Map() }
 
 pub fn Spellings.new(kind: Kind) -> Spellings { Spellings { kind } }
 
-// Fails if the name is blank, can't be printed, or is another spelling of an earlier one. So any
-// two names that were added stand for the same place just when they're equal.
-pub fn Spellings.add(edit self, name: Str, line: Int) {
+// Returns the name's key. Fails if it's blank, can't be printed, or is another spelling of an
+// earlier one. So any two names that were added stand for the same place just when they're equal.
+pub fn Spellings.add(edit self, name: Str, line: Int) -> Text {
   key = @kind.key(name)
   if key.is_empty() or name.chars.any(char => char.is_unsafe_to_print()) {
     fail Mistake { line, message: "{@kind.subject} is blank or can't be printed" }
   }
 
   known = @by_likeness.get_or_insert(@kind.likeness(key), name)
-  if known == name { return }
+  if known == name { return key }
   (later, earlier) = (names.spelled_out(name), names.spelled_out(known))
   fail Mistake { line, message: "\"{later}\" is too like \"{earlier}\" to be another {@kind.name}" }
 }

@@ -5,22 +5,24 @@ import ./punctuation { is_closer, is_dash, is_no_break, without_openers }
 import ./tags
 import ./words { Word }
 
+fn set_of(list: Str) -> Set<Text> { Set.of(list.words().map(word => Text(word))) }
+
 // These come before a name or a number, so they never end a sentence.
-const titles = """
+const titles = set_of("""
   Mr Mrs Ms Mx Dr Prof Rev Fr St Mt Ft Cllr Coun Gov Sen Rep Hon Rt Gen Col Maj Capt Lt Sgt Det Insp
   Supt Ch Con Asst No Nos vs approx e.g i.e
-  """
+  """)
 
 // These may end a sentence, or may not.
-const abbreviations = """
+const abbreviations = set_of("""
   Jan Feb Mar Apr Jun Jul Aug Sep Sept Oct Nov Dec Jr Sr Inc Ltd Co Corp Dept Ave Rd Blvd etc
-  """
+  """)
 
 // These only have a capital when they open a sentence.
-const first_words = """
+const first_words = set_of("""
   A An The This That These Those There It Its He His She Her We Our They Their You And But Yet Then
   In On At By For Of If When While However Meanwhile
-  """
+  """)
 
 // Whether it's like J or U.S, without its last full stop.
 fn is_initials(stem: Str) -> Bool {
@@ -35,10 +37,7 @@ fn is_time(stem: Str) -> Bool {
     and last.is_digit()
 }
 
-fn after_last(text: Str, separator: Str) -> Str {
-  parts = text.split_text(separator)
-  parts[parts.size - 1]
-}
+fn after_last(text: Str, separator: Str) -> Str { text.cut_last_text(separator).1 else text }
 
 // What follows a word's last dash, no-break space or tag.
 fn last_part(word: Str) -> Str {
@@ -49,8 +48,8 @@ fn last_part(word: Str) -> Str {
 // Takes one piece off the end of a word: bold, a link's address, or a note such as [^1].
 fn without_markdown(text: Str) -> Str? {
   if text.last_bytes(2) is "**" | "__" | "~~" { return text[..text.size - 2] }
-  if text.cut_text("](") is (link, some(address))
-      and address.ends_with(")")
+  if text.ends_with(")")
+      and text.cut_text("](") is (link, some(address))
       and address.count(")") == address.count("(") + 1 {
     return text[..link.size + 1]
   }
@@ -93,11 +92,12 @@ fn stop_of(word: Str) -> Stop {
 
   // That letter is no initial.
   if tags.ends_in_lone_letter(bare) { return :sure }
-  stem = without_openers(last_part(bare)).strip_suffix(".") else return :absent
+  unstopped = bare.strip_suffix(".") else return :absent
+  stem = without_openers(last_part(unstopped))
 
   // Only a title counts after a slash, since N/A doesn't end in an initial.
-  if titles.words().has(without_openers(after_last(stem, "/"))) { return :absent }
-  is_shortened = abbreviations.words().has(stem) or is_initials(stem) or is_time(stem)
+  if titles.has(without_openers(after_last(stem, "/"))) { return :absent }
+  is_shortened = abbreviations.has(stem) or is_initials(stem) or is_time(stem)
   if is_shortened { :doubtful } else { :sure }
 }
 
@@ -107,7 +107,7 @@ fn is_plainly_first(space: Str, word: Str) -> Bool {
   space.has('\n')
     and (space.starts_with("  ")
       or connectives.opening(word) is not none
-      or first_words.words().has(word.trim_suffix(",")))
+      or first_words.has(word.trim_suffix(",")))
 }
 
 // Whether a sentence ends at this word, given the space after it. Leave out the next word if it
@@ -123,7 +123,7 @@ pub fn is_end(word: Str, space: Str, next: Str = "") -> Bool {
 
 // Takes out the spaces just inside « and », so that they're read as other quotation marks are.
 pub fn closed_up(text: Str) -> Text {
-  if not (text.contains("«") or text.contains("»")) { return text }
+  if text.is_ascii() or not (text.contains("«") or text.contains("»")) { return text }
   var tight = ""
   for char in text.chars {
     if char == '»' {

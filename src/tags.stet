@@ -85,6 +85,7 @@ pub fn ends_in_lone_letter(word: Str) -> Bool {
 
 // How many inline tags are open after a word, if `depth` were before it.
 pub fn depth_after(depth: Int, word: Str) -> Int {
+  if not word.has('<') { return depth }
   var open = depth
   for tag in word.lower_ascii().split('<').list()[1..].map(part => Loose(part)) {
     if not inline_names.words().has(tag.inside.trim_prefix("/")) { continue }
