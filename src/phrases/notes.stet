@@ -78,6 +78,14 @@ fn Checker.note_if_small(edit self, subject: Town, measure: Str, year: Int) {
 
 // A figure in the story's year, unless its count is too small for it to be `used`, as in "ranked".
 fn Checker.look_up_unless_small(edit self, subject: Town, measure: Str, used: Str) -> Exact {
+  claim succeeds
+    == (figure_of(subject, measure, @edition.year) is not none
+      and not support.is_small(subject, measure, @edition.year, @edition.style))
+  claim if succeeds { @working.size > 0 }
+  claim if succeeds {
+    figure_of(subject, measure, @edition.year) is some(found) and identical(found.value, result)
+  }
+
   figure = @look_up(subject, measure, @edition.year)
   if is_small(subject, measure, @edition.year, @edition.style) {
     @note_if_small(subject, measure, @edition.year)
