@@ -20,10 +20,10 @@ pub data Sentence {
   place: Place,
   text: Text,
   line: Int,
-  braces: List<Braces>,
-  connective: Connective?,  // that it opens with, which is then in the first of its braces
-  holds: Fragile?,          // what dropping it would break
-  is_commented: Bool,       // it's nothing but comments
+  braces: Frozen<List<Braces>>,  // shared, since every story has a copy of the sentence
+  connective: Connective?,       // that it opens with, which is then in the first of its braces
+  holds: Fragile?,               // what dropping it would break
+  is_commented: Bool,            // it's nothing but comments
 }
 
 // An aside, a link, code or text in HTML tags is kept in one piece, as a quotation is, so that a
@@ -126,7 +126,7 @@ pub fn split(article: Str) -> List<Sentence> {
         place,
         text,
         line: run[0].line,
-        braces,
+        braces: Frozen.of(braces),
         connective: run[0].connective,
         holds: fragile.within(fragile_spans[index], start, end - 1),
         is_commented: plain[index].is_commented(start, end),
