@@ -1,17 +1,21 @@
 # Notes
 
 ## Rules that must always hold
+Rules 5, 8 and 10 are about sentences, quotations and sets as the program finds them. The
+[known limits](README.md#known-limits) list the articles where a reader would find others.
+
 1. Towns and years are compared on their exact figures. Two that only round alike aren't "joint".
 2. A record never reaches across a missing year, and no year that it covers beats it.
-3. A change from zero never gets a percentage or a word like "doubled". A very small count never gets
-   one either, or a rank, and nor does a rate whose count is very small.
+3. A change from zero, or to or from a very small count, never gets a percentage or a word like
+   "doubled". A very small count is never ranked, and a rate is very small when its count is.
 4. The words are true: "rose" means it rose, and "nearly" means just short, by the desk's threshold.
 5. A sentence that the figures can't support is dropped whole and reported, unless it's an unused
    fallback. No other is dropped, except by `{also}`. A dropped or unused sentence leaves nothing
-   behind, such as an item's number or half of a pair of `**`.
+   behind, such as an item's number or half of a pair of `**`, apart from the markup in the known limits.
 6. Every phrase in a story has its arithmetic on that story's checking sheet.
-7. A run never leaves stories and sheets from different runs, and never replaces other people's files.
-   It leaves nothing outside `--out`. README.md gives the one limit, the last moment before the swap.
+7. A run never leaves stories and sheets from different runs, and never replaces other people's files,
+   apart from one that's saved in the last moment before the swap. A run that isn't interrupted leaves
+   nothing outside `--out`.
 8. No drop or unused fallback takes part of a quotation, a footnote or fenced code and leaves the rest,
    or takes a tag of an HTML block. An article where one could is refused, whatever the figures are.
 9. A group's figure never takes a missing figure for zero. Within one phrase, its counts, bases and
@@ -44,11 +48,11 @@
   `North<U+200B>`. A name with no twin keeps them, in its story, in its files' names and for `--town`.
 - A name of nothing but invisible characters is accepted, though one of nothing but punctuation is blank.
 - A style's lines for a measure that the article doesn't use are ignored, so one style suits many tables.
-  A line that can't be read is still refused.
+  A line that can't be read is still refused, and so is a second `places of` or `small count of`.
 - A region that can't be printed is refused. Spaces count as punctuation in a region's name,
   so "North East" and "Northeast" can't both be regions.
 - A list that counts 1, 2, 3 closes up around a dropped item, and other numbers stay as written. What
-  was indented under a dropped item moves out to its level.
+  was indented under a dropped item moves out to its level, though code or a table does so only in part.
 - When a table's first row is dropped, its other rows stay, under blank headings. Headings stay when all
   the rows below them go, as a list's lead-in does.
 - Before a title or initials, `&nbsp;` counts as a no-break space, and any `>` as the end of a tag.
@@ -77,8 +81,9 @@
   that begins or ends a line. One that's never closed holds the rest of its paragraph in one piece.
 - A lone line that begins like an item, after a line with no stop or colon, is read as part of that
   line's sentence, unless it comes straight after `{also}` or `{else}`, which is then refused.
-- `{also}` and `{else}` look past any rules across the page and comments. Otherwise each of those counts as a
-  sentence, and it stays whichever of a set is printed.
+- `{also}` and `{else}` look past any rules across the page and comments, but are refused straight after a
+  comment in their own paragraph. Otherwise a rule or a comment counts as a sentence, and it stays
+  whichever of a set is printed.
 - `{else}` is a mistake when only comments or rules come before it. `{also}` is accepted there.
 - `{also}` or `{else}` before a `#`, number, bullet or `>` is refused in mid-line too, as in
   `## {else} 1. Thefts`. In a table's row, only a `>` is.

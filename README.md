@@ -70,7 +70,8 @@ A sentence is dropped if a figure that it needs is missing, or:
 A sentence ends at `.`, `?` or `!`, and with its paragraph, heading or list item. A table's row
 counts as one sentence, and a quotation, an aside in brackets, a link, code, an HTML comment or text
 in inline HTML tags stays in one piece. Code that's fenced by backticks or `~~~` is one sentence,
-which ends at its closing fence. The sheet shows each sentence as it was cut.
+which ends at its closing fence. The sheet shows each sentence as it was cut, and the
+[known limits](#known-limits) say where that goes wrong.
 - A quotation is in straight or curly marks, single or double, or in «…», with or without spaces inside.
 - A stop before a small letter never ends one, and nor do common titles such as "Dr." and "St.".
 - Initials, "U.S.", "Jan." and a `?` or `!` in quotes, brackets or italics may not be the end. They
@@ -80,10 +81,6 @@ which ends at its closing fence. The sheet shows each sentence as it was cut.
   slash, as in "Ash/St. Ives", and "a.m." and "p.m." after a digit. "£5m.", "21st." and "N/A." end a sentence.
 - Any other stop before a capital, a number or a mark does end one. To prevent that, as in "Fig. 3" or
   "Yahoo! News", put a no-break space in place of the space after it.
-
-A drop can still take half of these, so keep marks that can drop out of them: text in `<font>` or `<label>`,
-a quotation in other marks such as „…“, and one that seems to close early, at an apostrophe or inches with
-punctuation or a mark beside it, as in `'It is the owners', not ours. …'`
 
 A heading's `#` or underline, an item's bullet or number, a block quote's `>` and bold or italic stay
 for as long as one of their sentences does, and go with the last. A second marker on a line, as in
@@ -185,6 +182,38 @@ measure in its own way, which suits a column that isn't a count:
     small count of jobless_rate = 0
     places of jobless_rate = 1
 
+## Known limits
+These can mislead a reader, and the program gives no warning:
+- **Any column can be summed.** With percentages of 4.5 and 6.1, `{figure jobless_rate across all}` gives 10.6.
+- **A misspelled measure in the style is ignored,** so `small count of theft = 50` does nothing for `thefts`.
+  A `#` comment after a landmark's words is printed in the stories.
+- **A "Total" row is ranked and summed as a town,** and "N/A" is taken for a region's name.
+- **A heading's symbols are ignored,** so "Thefts (%)" is the measure `thefts`.
+- **A rate can be a record** even if this year's count is too small to rank or compare.
+- **Part of a dropped sentence can be printed** if it has an unknown abbreviation, such as "Cmdr. Rao".
+- **A drop can change what somebody said.** It can take a sentence from a `>` block quote. It can take half
+  of a quotation that's in „…“ or `&ldquo;…&rdquo;`, opens after `&nbsp;`, has no new opening mark in its
+  second paragraph, or seems to close early, as in `'It is the owners', not ours. …'` or at inches.
+- **`{also}` and `{else}` can look back to the wrong sentence,** such as a link's definition, a footnote or a
+  picture. Then an `{also}` sentence outlives the one that it needs, or a fallback is never used. Each mark
+  covers just one sentence, so a fallback headline of two sentences gives every town two headlines.
+
+These lose words, spoil the layout or get in the way:
+- **Two sentences can be taken for one,** and go together. That happens at "High St." or "U.S.", before
+  "iPhones", and at a stop before `<sup>`, `¹`, a line-ending `\` or an unspaced `<br>`. `'em`, a comment with
+  `:(` or an HTML link whose address ends in `/` joins the rest of its paragraph. A sentence that's lost
+  with an unused fallback is on the sheet, but not in `dropped.csv`.
+- **A drop can break markup:** front matter, `<font>`, `<label>`, brackets or `<em>` over two paragraphs, and
+  code or a table under a dropped item. A footnote stays when its sentence goes, and an unused fallback for
+  a table's first row leaves a blank row.
+- **Some sound input is misread.** A mark that's wrapped in a block quote takes in the next line's `>`. A
+  comment just before `{else}` or `{also}` in its paragraph is refused, and so is a style that sets the places
+  or the small count of an unused measure twice. One blank row for next year moves the run to that year.
+- **An interrupted run leaves a hidden `.partial-tree-of-…` folder** beside `--out`, until the next run there.
+  A shared `--out` folder can lose its group's right to write. A file that somebody saves there in the last
+  moment before `--replace` swaps the folders is lost.
+- **Ranking is slow far past 3,000 towns.** One `{rank}` for 10,000 takes about half a minute.
+
 ## What's proved, and what's tested
 Proved for all figures and thresholds, from the table, article and style as they were read, to the
 story's text. [src/support.stet](src/support.stet), [src/meaning.stet](src/meaning.stet) and
@@ -230,8 +259,7 @@ The proofs cover runs that finish without a panic. They stop at these, which are
 - choosing the year, cutting sentences, and finding marks and Markdown;
 - finding the sentence that an `{else}` or an `{also}` belongs to, and the one that it looks back to past
   comments and rules. If that goes wrong, a story can get both choices or neither, or keep a sentence that
-  `{also}` should drop. It does when a link's definition or a footnote comes between the two, as
-  [REVIEWS.md](REVIEWS.md) shows;
+  `{also}` should drop. It does when a link's definition or a footnote comes between the two;
 - the last step of joining a story's sentences or a sheet's lines, and the Markdown and spaces around them;
 - writing a number: its decimal places, rounding, percentages, and words such as "third" or "six";
 - putting "nearly" or "more than" into a landmark's words, which of two as close wins, and capitals;
@@ -246,6 +274,4 @@ quotations that none is cut in two, however its lines are wrapped. Generated fen
 and by itself, and generated speeches and footnotes that just the marks in them are refused. Names are
 tried with each kind of invisible character, marks in generated comments, `{else}` and `{also}` on each side of a
 line's margin and marker, and titles after each kind of no-break space and tag. Simulated
-kills, power cuts and simultaneous runs test that the folder is always all of one run. It's checked for
-other people's files again once the new stories are written, but a file saved there between then and
-the swap is lost, since `--replace` doesn't keep the old folder.
+kills, power cuts and simultaneous runs test that the folder is always all of one run.
