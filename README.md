@@ -1,37 +1,67 @@
 # Local Stories From Figures
 
-`localstories` fills one news article with each town's figures. It picks words such as "nearly
-doubled", "joint third" or "the highest in six years" by the desk's thresholds, drops any sentence
-that the figures can't support, and writes a checking sheet with the arithmetic behind every phrase.
+`localstories` is for a newsroom's data desk that writes one article for hundreds of towns. It fills the
+article with each town's figures, and picks words such as "nearly doubled" or "joint third" by the desk's
+thresholds. It drops any sentence that the figures can't support, and writes a checking sheet with the
+arithmetic behind every phrase.
+
+## An example
+The table, [example/figures.csv](example/figures.csv), has a row for each town and year. These are some
+of its rows. `[c]` marks a figure that was withheld.
+
+    Town,Year,Burglaries,Solved
+    Ashcombe,2024,40,
+    Ashcombe,2025,78,25
+    St. Orla,2024,[c],
+    St. Orla,2025,57,57
+
+The article, [example/article.txt](example/article.txt), has marks in braces where the towns differ. It
+begins:
+
+    # Burglary in {town}: the {year} figures
+
+    Burglaries in {town} {change burglaries} last year, police figures show. Officers recorded {figure burglaries | break-in | break-ins} in {year}. {also} The total is {record burglaries}.
+
+Build the program, and ask for one town:
 
     stet build
     tmp/main example/article.txt example/figures.csv --town Ashcombe
-    tmp/main example/article.txt example/figures.csv --style example/desk.style --out tmp/run
 
-The first run prints one town's story and sheet. The second writes, for every town:
+It prints the town's story, which begins:
 
-| In the folder | |
-|-|-|
-| `stories/TOWN.txt` | the story |
-| `checks/TOWN.txt` | its checking sheet |
-| `dropped.csv` | every dropped sentence, with its town and the reason |
+    # Burglary in Ashcombe: the 2025 figures
 
-    Printed: Burglaries in Ashcombe nearly doubled last year, police figures show.
+    Burglaries in Ashcombe nearly doubled last year, police figures show. Officers recorded 78 break-ins in 2025. The total is the highest in six years.
+
+The checking sheet comes after the story, and shows where each phrase came from:
+
       {change burglaries} gives "nearly doubled"
         burglaries in 2024 = 40 (table line 7)
         burglaries in 2025 = 78 (table line 8)
         (78 - 40) ÷ 40 = +95%
 
+St. Orla has no figure for 2024, so its story loses the change and the record. That paragraph is just:
+
+    Officers recorded 57 break-ins in 2025.
+
+## Writing every town's story
+Give `--out` in place of `--town`. This run also takes the desk's own thresholds from a style file:
+
+    tmp/main example/article.txt example/figures.csv --style example/desk.style --out tmp/run
+
+The folder gets each story in `stories/TOWN.txt`, and its sheet in `checks/TOWN.txt`. Its `dropped.csv`
+lists every dropped sentence, with the town and the reason.
+
 Stories are about the table's latest year, or the one given by `--year`. To write over an earlier
 run, and any edits made to its files, add `--replace`. A folder that holds anything else is refused,
 and so is one with a renamed copy of a story, or a sheet that has lost its heading or its story.
 
-It exits with 0 even if sentences were dropped, 1 for a mistake in a file, 2 for a wrong option or a
-file that can't be read, and 3 if it couldn't write.
+The program exits with 0 even if sentences were dropped. It exits with 1 for a mistake in a file, with 2
+for a wrong option or a file that can't be read, and with 3 if it couldn't write.
 
 ## The table
-A UTF-8 CSV with the columns `town` and `year`, and one for each measure. A column headed "Cycle
-thefts" is the measure `cycle_thefts`. Figures are decimals such as `12`, `-0.5` or `"1,234"`. A
+The table is a UTF-8 CSV with the columns `town` and `year`, and one for each measure. A column headed
+"Cycle thefts" is the measure `cycle_thefts`. Figures are decimals such as `12`, `-0.5` or `"1,234"`. A
 figure is missing if it has no row, or its cell is blank or one of `- .. : * x NA N/A [x] [c] [z] <5`.
 Every row counts as a town, so leave out totals. No two towns may differ just in case, punctuation or
 invisible characters, such as a zero-width space or a soft hyphen.
@@ -40,7 +70,7 @@ A `region` column is only read if the article has `{region}` or `across region`.
 a region, a town can have only one, and no two may differ just in those ways.
 
 ## The article
-Ordinary text or Markdown, with marks in braces. YEAR is a year, or `previous year`.
+The article is ordinary text or Markdown, with marks in braces. YEAR is a year, or `previous year`.
 
 | Mark | Gives |
 |-|-|
@@ -67,39 +97,12 @@ A sentence is dropped if a figure that it needs is missing, or:
 - a mark for a **group** covers no town, or leaves some out and the sentence doesn't give the `{ranked …}`
   for the same measure, group and years.
 
-A sentence ends at `.`, `?` or `!`, and with its paragraph, heading or list item. A table's row
-counts as one sentence, and a quotation, an aside in brackets, a link, code, an HTML comment or text
-in inline HTML tags stays in one piece. Code that's fenced by backticks or `~~~` is one sentence,
-which ends at its closing fence. The sheet shows each sentence as it was cut, and the
-[known limits](#known-limits) say where that goes wrong.
-- A quotation is in straight or curly marks, single or double, or in «…», with or without spaces inside.
-- A stop before a small letter never ends one, and nor do common titles such as "Dr." and "St.".
-- Initials, "U.S.", "Jan." and a `?` or `!` in quotes, brackets or italics may not be the end. They
-  only count at the end of a line, if it ends in two spaces or the next begins with `{also}`, `{else}`
-  or a word such as "The", "It" or "But".
-- Those are read the same after a no-break space or a tag as after an ordinary space. So are titles after a
-  slash, as in "Ash/St. Ives", and "a.m." and "p.m." after a digit. "£5m.", "21st." and "N/A." end a sentence.
-- Any other stop before a capital, a number or a mark does end one. To prevent that, as in "Fig. 3" or
-  "Yahoo! News", put a no-break space in place of the space after it.
-
-A heading's `#` or underline, an item's bullet or number, a block quote's `>` and bold or italic stay
-for as long as one of their sentences does, and go with the last. A second marker on a line, as in
-`- [ ]`, is read as ordinary text, so it goes with the one sentence that it's in.
-
-Every mark but `{town}`, `{region}`, `{year}` and `{previous year}` can drop its sentence, and that
-includes `{also}` and `{else}`. Whatever the figures are, the article is refused, with the line of the
-first such mark, if one is in:
-- a sentence that holds any part of a **quotation that runs on**. One runs on when a paragraph leaves it
-  open and the next begins with an opening quotation mark. Close it in each paragraph instead.
-  Without that new opening mark, a quotation doesn't run on. So `"We are worried.` and then a paragraph
-  `Thefts {change x}."` is accepted, and a drop there takes the closing mark with it.
-- a paragraph, heading, item or row that has a tag of an **HTML block**, such as `<p>`, `</div>` or
-  `<td>`. Use Markdown, or put blank lines between the tags and the text. Inline tags, `<br>`, `<img>`
-  and tags in code or in a comment don't count.
-- a **footnote**, from its `[^label]:` on, with whatever is indented under it. Move it into the story.
-- an **HTML comment**, from `<!--` to `-->`. Move it out, or remove its braces.
+Every mark but `{town}`, `{region}`, `{year}` and `{previous year}` can drop its sentence. The sheet shows
+each sentence as it was cut, and the [finer points](#finer-points-of-cutting-sentences) say how that's done.
 
 ## Fallbacks
+A sentence that opens with `{else}` is a second choice for the one before it:
+
     # Thefts in {town} {change thefts}
     # {else} Police recorded {figure thefts} thefts in {town}
 
@@ -111,37 +114,18 @@ figures support.
 - For `{also}`, a set is one sentence, so an `{also}` after it drops its sentence just when none of the
   set was printed. If an `{also}` drops a set's first sentence, its fallbacks are dropped and reported too.
 
+Put `{else}` or `{also}` just before its sentence's first word, after any `#`, number, bullet or `>`.
 It's a mistake to have `{else}` with no sentence before it, anywhere but at a sentence's start, or in
 one sentence with `{also}`.
 
-### Where `{else}` and `{also}` go
-Put either just before its sentence's first word, with or without a space. That's after any `#`, number,
-bullet or `>`, but before a row's first `|` or an opening fence. Within a paragraph, it may have its own line.
+## The desk's style
+[src/house.style](src/house.style) has the built-in thresholds and landmark words, and explains them.
+A `--style` file has the same form, and only needs the lines that differ. If it has any `rise`, `fall`,
+`above` or `share` landmarks, they replace all the built-in ones of that kind. It can also treat one
+measure in its own way, which suits a column that isn't a count:
 
-    1. Thefts {change thefts}.
-    2. {else} There were {figure thefts}.
-
-    > Thefts {change thefts}.
-    > {also} Police want help.
-
-    Thefts {change thefts}.
-    {else}
-    There were {figure thefts}.
-
-    | Town | Thefts |
-    |-|-|
-    | {town} | {change thefts} |
-    {else} | {town} | {figure thefts} |
-
-    {also} ~~~
-    Total: {figure thefts}
-    ~~~
-
-The article is refused, with the mark's line, if:
-- what follows the mark on its line would begin a heading, an item or a block quote, as in
-  `{else} 2. There were…` or `{else} # There were…`;
-- no words follow it in its own paragraph, heading or item, as when it's alone on the line above a heading,
-  an item or a row.
+    small count of jobless_rate = 0
+    places of jobless_rate = 1
 
 ## Rates and groups
 A line of the style defines a rate: one column (the count) per a whole number of another (the base).
@@ -173,18 +157,10 @@ of the group's rate, and is "about the same" if it's under `steady`. A town that
 A sheet shows each rate's table lines and division, and each group's sums, how many towns they cover
 and which are left out. It names ten of those at most, and counts the rest.
 
-## The desk's style
-[src/house.style](src/house.style) has the built-in thresholds and landmark words, and explains them.
-A `--style` file has the same form, and only needs the lines that differ. If it has any `rise`, `fall`,
-`above` or `share` landmarks, they replace all the built-in ones of that kind. It can also treat one
-measure in its own way, which suits a column that isn't a count:
-
-    small count of jobless_rate = 0
-    places of jobless_rate = 1
-
 ## Known limits
 These can mislead a reader, and the program gives no warning:
-- **Any column can be summed.** With percentages of 4.5 and 6.1, `{figure jobless_rate across all}` gives 10.6.
+- **Any column can be summed.** With percentages of 4.5 and 6.1, `{figure jobless_rate across all}` gives
+  10.6.
 - **A misspelled measure in the style is ignored,** so `small count of theft = 50` does nothing for `thefts`.
   A `#` comment after a landmark's words is printed in the stories.
 - **A "Total" row is ranked and summed as a town,** and "N/A" is taken for a region's name.
@@ -215,14 +191,14 @@ These lose words, spoil the layout or get in the way:
 - **Ranking is slow far past 3,000 towns.** One `{rank}` for 10,000 takes about half a minute.
 
 ## What's proved, and what's tested
-Proved for all figures and thresholds, from the table, article and style as they were read, to the
-story's text. [src/support.stet](src/support.stet), [src/meaning.stet](src/meaning.stet) and
+These rules are proved for all figures and thresholds, from the table, article and style as they were
+read, to the story's text. [src/support.stet](src/support.stet), [src/meaning.stet](src/meaning.stet) and
 [src/derived.stet](src/derived.stet) have the terms.
 - Each sentence is kept, dropped or unused. It's unused just when it's a fallback and an earlier one of its
   set is kept, so no two of one set are kept.
-- Any other is dropped, with a reason, just when a figure is missing or another rule above rules out one
-  of its marks, or when `{also}` drops it or the first of its set. `{also}` does that just when none of the
-  set before was kept.
+- Any other is dropped, with a reason, just when a figure is missing or another rule under "The article"
+  rules out one of its marks, or when `{also}` drops it or the first of its set. `{also}` does that just
+  when none of the set before was kept.
 - A sentence that's kept is the desk's words and its marks' words, in order, and the story contains it. If
   no sentence is kept, the story is empty. That a story has nothing more, such as the words of a dropped or
   unused sentence, is only tested.
@@ -265,13 +241,78 @@ The proofs cover runs that finish without a panic. They stop at these, which are
 - putting "nearly" or "more than" into a landmark's words, which of two as close wins, and capitals;
 - the rest of a sheet, `dropped.csv`, and which file each story and sheet goes in.
 
-Whole stories are compared with a plain model on generated tables and styles, which have decimals,
-negative figures and figures that only round alike. A second model checks rates, groups and comparisons
-in the house style, on tables with gaps and bases of zero, and a script runs 3,000 towns. A third checks the
-stories, sheets and reports of articles with fallbacks. Generated Markdown articles test that a story is
-the article as if its dropped and unused sentences had never been written, and generated sentences and
-quotations that none is cut in two, however its lines are wrapped. Generated fenced code tests that it goes whole
-and by itself, and generated speeches and footnotes that just the marks in them are refused. Names are
-tried with each kind of invisible character, marks in generated comments, `{else}` and `{also}` on each side of a
-line's margin and marker, and titles after each kind of no-break space and tag. Simulated
-kills, power cuts and simultaneous runs test that the folder is always all of one run.
+The tests include these:
+- Whole stories are compared with a plain model on generated tables and styles, which have decimals,
+  negative figures and figures that only round alike.
+- A second model checks rates, groups and comparisons in the house style, on tables with gaps and bases
+  of zero. A third checks the stories, sheets and reports of articles with fallbacks.
+- Generated Markdown articles test that a story is the article as if its dropped and unused sentences had
+  never been written.
+- Generated sentences, quotations and fenced code test that none of them is cut in two. Generated speeches,
+  footnotes and comments test that just the marks in them are refused.
+- Names are tried with each kind of invisible character, and titles after each kind of no-break space and
+  tag. `{else}` and `{also}` are tried on each side of a line's margin and marker.
+- Simulated kills, power cuts and simultaneous runs test that the folder is always all of one run.
+- A script runs 3,000 towns through the built program.
+
+## Finer points of cutting sentences
+A sentence ends at `.`, `?` or `!`, and with its paragraph, heading or list item. A table's row
+counts as one sentence, and a quotation, an aside in brackets, a link, code, an HTML comment or text
+in inline HTML tags stays in one piece. Code that's fenced by backticks or `~~~` is one sentence,
+which ends at its closing fence. The [known limits](#known-limits) give the exceptions.
+- A quotation is in straight or curly marks, single or double, or in «…», with or without spaces inside.
+- A stop before a small letter never ends one, and nor do common titles such as "Dr." and "St.".
+- Initials, "U.S.", "Jan." and a `?` or `!` in quotes, brackets or italics may not be the end. They
+  only count at the end of a line, if it ends in two spaces or the next begins with `{also}`, `{else}`
+  or a word such as "The", "It" or "But".
+- Those are read the same after a no-break space or a tag as after an ordinary space. So are titles after a
+  slash, as in "Ash/St. Ives", and "a.m." and "p.m." after a digit. "£5m.", "21st." and "N/A." end a sentence.
+- Any other stop before a capital, a number or a mark does end one. To prevent that, as in "Fig. 3" or
+  "Yahoo! News", put a no-break space in place of the space after it.
+
+A heading's `#` or underline, an item's bullet or number, a block quote's `>` and bold or italic stay
+for as long as one of their sentences does, and go with the last. A second marker on a line, as in
+`- [ ]`, is read as ordinary text, so it goes with the one sentence that it's in.
+
+### Where a mark that can drop is refused
+Whatever the figures are, the article is refused if a mark that can drop its sentence is in one of these
+places. That includes `{also}` and `{else}`, and the message gives the line of the first such mark.
+- It can't be in a sentence that holds any part of a **quotation that runs on**. One runs on when a
+  paragraph leaves it open and the next begins with an opening quotation mark. Close it in each paragraph
+  instead. Without that new opening mark, it doesn't run on, and nothing is refused.
+- It can't be in a paragraph, heading, item or row that has a tag of an **HTML block**, such as `<p>`,
+  `</div>` or `<td>`. Use Markdown, or put blank lines between the tags and the text. Inline tags, `<br>`,
+  `<img>` and tags in code or in a comment don't count.
+- It can't be in a **footnote**, from its `[^label]:` on, with whatever is indented under it. Move it into
+  the story.
+- It can't be in an **HTML comment**, from `<!--` to `-->`. Move it out, or remove its braces.
+
+### Where `{else}` and `{also}` go
+Either may have a space after it or not, and within a paragraph it may have its own line. It goes after
+a line's marker, but before a row's first `|` or an opening fence.
+
+    1. Thefts {change thefts}.
+    2. {else} There were {figure thefts}.
+
+    > Thefts {change thefts}.
+    > {also} Police want help.
+
+    Thefts {change thefts}.
+    {else}
+    There were {figure thefts}.
+
+    | Town | Thefts |
+    |-|-|
+    | {town} | {change thefts} |
+    {else} | {town} | {figure thefts} |
+
+    {also} ~~~
+    Total: {figure thefts}
+    ~~~
+
+The article is refused, with the mark's line, if:
+- what follows the mark on its line would begin a heading, an item or a block quote, as in
+  `{else} 2. There were…` or `{else} # There were…`;
+- no words follow it in its own paragraph, heading or item, as when it's alone on the line above a heading,
+  an item or a row.
+

@@ -12,3 +12,12 @@ grep -qF 'had the joint third highest count of the six towns' run/stories/ashcom
 grep -qF '(78 - 40) ÷ 40 = +95%' run/checks/ashcombe.txt
 grep -qF 'Burglaries in Dunmere rose from 0 to 5' run/stories/dunmere.txt
 grep -qF "a record needs 4 years, but there's no figure for 2022" run/dropped.csv
+
+# Each line that README.md shows of the table, the article, a story or a sheet is really there.
+"$PROGRAM" "$example/article.txt" "$example/figures.csv" --town Ashcombe > real
+"$PROGRAM" "$example/article.txt" "$example/figures.csv" --town 'St. Orla' >> real
+cat "$example/article.txt" "$example/figures.csv" >> real
+sed -n '/^## An example/,/^## Writing/s/^    //p' "$example/../README.md" |
+  grep -v -e '^stet ' -e '^tmp/main ' > shown
+test -s shown
+test -z "$(grep -vxFf real shown)"
